@@ -1,0 +1,149 @@
+// The fewest changes that explain one passage, and every way of getting by with so few.
+//
+// Copies, wordings and histories are numbered as in sankoff.stet. `readings` has the wording of
+// each copy whose text survives here. It has none both for a lost copy and for a damaged one, so
+// nothing below can treat a gap as a wording.
+import ./sankoff { Solution, Step, is_history, is_tree, takes }
+
+part proofs/parsimony
+
+// `steps` has, for each copy, what it and its source read in the best histories.
+pub data Explanation { changes: Int, steps: List<List<Step>> }
+
+// A history is faithful if it leaves every surviving reading as it is.
+pub spec fn is_faithful(readings: [Size?], history: [Size]) -> Bool {
+  history.size == readings.size
+    and every at, reading in readings { reading is none or reading == history[at] }
+}
+
+// The number of copies that differ from their source.
+pub spec fn change_count(sources: [Size], history: [Size]) -> Int {
+  range_list(0, sources.size).count(at => differs(sources, history, at))
+}
+
+pub spec fn differs(sources: [Size], history: [Size], at: Int) -> Bool {
+  sources.get(at) is some(source) and history.get(at) != history.get(source)
+}
+
+pub spec fn is_passage(sources: [Size], readings: [Size?], wordings: Int) -> Bool {
+  is_tree(sources)
+    and wordings > 0
+    and readings.size == sources.size
+    and every reading in readings { (reading else 0) < wordings }
+}
+
+// Whether a faithful history, made of the passage's own wordings, has just this many changes.
+pub spec fn explains(
+  sources: [Size],
+  readings: [Size?],
+  wordings: Int,
+  history: [Size],
+  changes: Int,
+) -> Bool {
+  is_history(history, sources.size, wordings)
+    and is_faithful(readings, history)
+    and change_count(sources, history) == changes
+}
+
+pub fn explain(sources: [Size], readings: [Size?], wordings: Size) -> Explanation {
+  proved require is_passage(sources, readings, wordings)
+  claim result.steps.size == sources.size
+
+  // The count is the true minimum: some history has that many changes, and none has fewer, even
+  // if it gives the lost copies wordings that no manuscript has.
+  claim any history: List<Size> {
+    explains(sources, readings, wordings, history, result.changes)
+  }
+
+  claim every history: List<Size> {
+    if is_faithful(readings, history) { change_count(sources, history) >= result.changes }
+  }
+
+  // No equally good history is left out, and nothing is offered that needs an extra change.
+  claim every history: List<Size> {
+    if explains(sources, readings, wordings, history, result.changes) {
+      every at, steps in result.steps {
+        any step in steps { takes(sources, history, at, step) }
+      }
+    }
+  }
+
+  claim every at, steps in result.steps {
+    every step in steps {
+      is_possible(sources, readings, wordings, result.changes, at, step)
+    }
+  }
+
+  // A surviving reading is never altered.
+  claim every at, reading in readings {
+    every step in result.steps[at] { reading is none or reading == step.to }
+  }
+
+  // Gaps never make a change: if all that survives agrees, there's none.
+  claim every wording in 0..wordings {
+    if every reading in readings { reading is none or reading == wording } { result.changes == 0 }
+  } by {
+    agreement_is_free(sources, readings, wordings, wording)
+  }
+
+  costs = readings.map(reading => costs_of(reading, wordings, sources.size))
+  spec penalties = costs
+  solution = sankoff.solve(sources, costs, wordings, sources.size)
+  proof solution_explains(sources, readings, wordings, penalties, solution)
+  Explanation { changes: solution.cost, steps: solution.steps }
+}
+
+// The wordings that a copy has in the best histories, in order. More than one means uncertainty.
+pub fn Explanation.wordings_of(self, at: Size) -> List<Size> {
+  require at < @steps.size
+  claim every wording: Size {
+    result.has(wording) == any step in @steps[at] { step.to == wording }
+  }
+
+  var wordings = List<Size>()
+  for done, step in @steps[at] {
+    invariant every wording: Size {
+      wordings.has(wording) == any earlier in @steps[at][..done] { earlier.to == wording }
+    }
+
+    if not wordings.has(step.to) { wordings.push(step.to) }
+  }
+
+  wordings.sorted()
+}
+
+// Whether a copy differs from its source in all of the best histories, in some or in none.
+pub type Change = certain | possible | absent
+
+pub fn Explanation.change_at(self, at: Size) -> Change {
+  require at < @steps.size
+  claim (result is :absent) == every step in @steps[at] { step.from == step.to }
+  claim (result is :possible)
+    == ((any step in @steps[at] { step.from == step.to })
+      and any step in @steps[at] { step.from != step.to })
+
+  if @steps[at].all(step => step.from == step.to) { return :absent }
+  if @steps[at].all(step => step.from != step.to) { :certain } else { :possible }
+}
+
+pub spec fn is_possible(
+  sources: [Size],
+  readings: [Size?],
+  wordings: Int,
+  changes: Int,
+  at: Int,
+  step: Step,
+) -> Bool {
+  any history: List<Size> {
+    explains(sources, readings, wordings, history, changes) and takes(sources, history, at, step)
+  }
+}
+
+// Altering a surviving reading costs more than a change on every branch would, so it never pays.
+fn costs_of(reading: Size?, wordings: Size, penalty: Size) -> List<Int> {
+  List.filled_by(wordings, wording => if reading is none or reading == wording {
+    0
+  } else {
+    penalty
+  })
+}
