@@ -1,0 +1,251 @@
+// The family tree: which book was copied from which. It holds names only, so no change to it can
+// touch a reading.
+import json { Json }
+
+// The archetype is the lost book at the top, from which all the others descend.
+pub type Book = archetype | lost(Text) | surviving(Text)
+pub Book is Json
+
+pub fn Book.name(self) -> Text {
+  match self {
+    :archetype => "Ω"
+    :lost(name) | :surviving(name) => name
+  }
+}
+
+pub data Link { book: Book, source: Book }
+pub Link is Json
+
+// Each book has one source, and comes after it. So there's no loop, and nothing hangs loose.
+pub type Stemma { pub readonly links: List<Link> = [] }
+  // allow(slow-guard): A tradition has tens of books, or at most hundreds.
+  claim every at, link in @links {
+    link.book is not :archetype and every earlier in 0..at { @links[earlier].book != link.book }
+  }
+  // allow(slow-guard): The same.
+  claim every at, link in @links {
+    link.source is :archetype or any earlier in 0..at { @links[earlier].book == link.source }
+  }
+
+pub Stemma is Json
+
+pub fn Stemma.new() -> Stemma { Stemma {} }
+
+pub fn Stemma.has(self, book: Book) -> Bool {
+  book is :archetype or @links.any(link => link.book == book)
+}
+
+pub fn Stemma.source_of(self, book: Book) -> Book? {
+  (try @links.first_where(link => link.book == book)).source
+}
+
+pub fn Stemma.copies_of(self, source: Book) -> List<Book> {
+  @links.filter(link => link.source == source).map(link => link.book)
+}
+
+// The tree in the form that parsimony.stet takes, where a book is known by its place in `books`.
+pub type Numbered { pub readonly books: List<Book>, pub readonly sources: List<Size> }
+  claim is_numbered(@books, @sources)
+
+fn is_numbered(books: [Book], sources: [Size]) -> Bool {
+  books.size == sources.size
+    and sources.first() == 0
+    and every at in 1..sources.size { sources[at] < at }
+}
+
+pub fn Stemma.numbered(self) -> Numbered {
+  claim result.books.size == @links.size + 1 and result.books[0] is :archetype
+  claim every at, link in @links {
+    result.books[at + 1] == link.book and result.books[result.sources[at + 1]] == link.source
+  }
+
+  var books: List<Book> = [:archetype], sources: List<Size> = [0]
+  for done, link in @links {
+    invariant books.size == done + 1 and books[0] is :archetype and is_numbered(books, sources)
+    invariant every at in 0..done {
+      books[at + 1] == @links[at].book and books[sources[at + 1]] == @links[at].source
+    }
+
+    sources.push(books.find(link.source) else panic("a source comes before its copies"))
+    books.push(link.book)
+  }
+
+  Numbered { books, sources }
+}
+
+// A book, and all that descends from it.
+pub fn Stemma.branch(self, top: Book) -> List<Book> {
+  claim result.has(top) and result.has(:archetype) == (top is :archetype)
+  claim every link in @links {
+    result.has(link.book) == (link.book == top or result.has(link.source))
+  }
+
+  var books: List<Book> = [top]
+  for done, link in @links {
+    invariant books.has(top)
+    invariant every book in books {
+      book == top or any at in 0..done { @links[at].book == book }
+    }
+
+    invariant every at in 0..done {
+      books.has(@links[at].book) == (@links[at].book == top or books.has(@links[at].source))
+    }
+
+    if books.has(link.source) { books.push(link.book) }
+  }
+
+  books
+}
+
+pub fn Stemma.add(edit self, book: Book, source: Book) {
+  require @has(source) and not @has(book)
+  claim @links == old @links + [Link { book, source }]
+
+  @links.push(Link { book, source })
+}
+
+// Puts a new book between an old one and its source.
+pub fn Stemma.insert_above(edit self, added: Book, book: Book) {
+  require @has(book) and book is not :archetype and not @has(added)
+  claim @links.size == old @links.size + 1
+  claim every link in old @links {
+    if link.book == book {
+      @links.has(Link { book, source: added })
+        and @links.has(Link { book: added, source: link.source })
+    } else {
+      @links.has(link)
+    }
+  }
+
+  at = @links.find_where(link => link.book == book) else panic("the book is in the tree")
+  source = @links[at].source
+  @links[at].source = added
+  @links.insert(at, Link { book: added, source })
+}
+
+// Takes a book out. Its copies become copies of its source.
+pub fn Stemma.remove(edit self, book: Book) {
+  require @has(book) and book is not :archetype
+  claim @links.size == old @links.size - 1 and not @has(book)
+  claim every link in old @links {
+    if link.book != book and link.source != book { @links.has(link) }
+  }
+
+  at = @links.find_where(link => link.book == book) else panic("the book is in the tree")
+  source = @links[at].source
+  _ = @links.remove(at)
+  for edit link in @links {
+    if link.source == book { link.source = source }
+  }
+}
+
+// Gives a book another source. Its own copies go with it.
+pub fn Stemma.move(edit self, book: Book, source: Book) {
+  require @has(book) and @has(source) and not @branch(book).has(source)
+  claim every link in @links { (old self).has(link.book) }
+  claim every link in old @links { @links.has(link.moved(book, source)) }
+
+  // The branch goes last, so that it comes after its new source.
+  branch = @branch(book)
+  var moved = Stemma()
+  for done, link in @links {
+    invariant every kept in moved.links { @has(kept.book) }
+    invariant every at in 0..done { branch.has(@links[at].book) or moved.links.has(@links[at]) }
+
+    // allow(slow-guard): The tree is small.
+    if not branch.has(link.book) { moved.add(link.book, link.source) }
+  }
+
+  for done, link in @links {
+    invariant every kept in moved.links { @has(kept.book) }
+    invariant every at, it in @links {
+      if at < done or not branch.has(it.book) { moved.links.has(it.moved(book, source)) }
+    }
+
+    if branch.has(link.book) {
+      // allow(slow-guard): The tree is small.
+      moved.add(link.book, if link.book == book { source } else { link.source })
+    }
+  }
+
+  @links = moved.links
+}
+
+pub spec fn Link.moved(self, book: Book, source: Book) -> Link {
+  if @book == book { Link { book, source } } else { self }
+}
+
+// The tree for a table that has these manuscripts. One that's new hangs from the archetype, and one
+// that has gone leaves its copies to its source.
+pub fn Stemma.fitted(self, names: [Text]) -> Stemma {
+  claim every name in names { result.has(:surviving(name)) }
+
+  var fitted = copy self
+  for link in @links {
+    if link.book is :surviving(name) and not names.has(name) { fitted.remove(link.book) }
+  }
+
+  for done, name in names {
+    invariant every earlier in names[..done] { fitted.has(:surviving(earlier)) }
+
+    if not fitted.has(:surviving(name)) { fitted.add(:surviving(name), :archetype) }
+  }
+
+  fitted
+}
+
+const greek_letters = "α β γ δ ε ζ η θ ι κ λ μ ν ξ π ρ σ τ υ φ χ ψ"
+
+// Editors call lost books by Greek letters. This takes the first that's free, and then α2, β2…
+pub fn Stemma.next_lost(self) -> Book {
+  claim result is :lost(_) and not @has(result)
+
+  var round = 1
+  loop {
+    for letter in greek_letters.split(' ') {
+      name = if round == 1 { "{letter}" } else { "{letter}{round}" }
+      if not @has(:lost(name)) and not @has(:surviving(name)) { return :lost(name) }
+    }
+
+    round += 1
+  }
+}
+
+// A lost book with fewer than two copies explains nothing, so the count is the same without it.
+pub fn Stemma.is_idle(self, book: Book) -> Bool { book is :lost(_) and @copies_of(book).size < 2 }
+
+pub fn Stemma.remove_idle(edit self) {
+  // Removing one can leave its source idle, so copies are tried before their sources.
+  for link in reverse copy @links {
+    // allow(slow-guard): The tree is small.
+    if @is_idle(link.book) { @remove(link.book) }
+  }
+}
+
+// Where a branch can be put: under another book, or beside it under a new lost book.
+pub type Place = under(Book) | beside(Book)
+
+pub data Move { book: Book, place: Place }
+
+// All the places that would make a different tree.
+pub fn Stemma.places_for(self, book: Book) -> List<Place> {
+  source = @source_of(book) else return []
+  branch = @branch(book)
+  others = @numbered().books.filter(other => not branch.has(other))
+  others.filter(other => other != source).map(other => Place.under(other))
+    + others.filter(other => other is not :archetype).map(other => Place.beside(other))
+}
+
+pub fn Stemma.after(self, move: Move) -> Stemma {
+  var next = copy self
+  match move.place {
+    :under(source) => next.move(move.book, source)
+    :beside(sibling) => {
+      shared = @next_lost()
+      next.insert_above(shared, sibling)
+      next.move(move.book, shared)
+    }
+  }
+
+  next
+}
