@@ -242,6 +242,8 @@ pub fn Stemma.after(self, move: Move) -> Stemma {
     :under(source) => next.move(move.book, source)
     :beside(sibling) => {
       shared = @next_lost()
+
+      // allow(slow-guard): The tree is small.
       next.insert_above(shared, sibling)
       next.move(move.book, shared)
     }

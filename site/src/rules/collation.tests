@@ -1,0 +1,20 @@
+test "the commonest wording comes first, and a tie goes to the earlier" {
+  passage = Passage("1", ["oak", "ash", "elm", "ash"])
+  expect passage.wordings == ["ash", "oak", "elm"]
+  expect passage.cells == [:wording(1), :wording(0), :wording(2), :wording(0)]
+  expect passage.floor() == 2
+}
+
+test "two gaps don't agree, even if the same letters are left in both" {
+  mark = each("", "?", "—", "lac.", "LAC", "[illegible]", "the l[...] frost", "the l[…] frost")
+  passage = Passage("1", [mark, mark])
+  expect not passage.agrees(0, 1)
+  expect passage.wordings.is_empty() and passage.floor() == 0
+}
+
+test "an omission, or a word that only looks like a mark, is a reading" {
+  word = each("om.", "missing", "lace", "why?", "[and]")
+  expect Passage("1", [word, word]).agrees(0, 1)
+}
+
+expect [letter(0), letter(25), letter(26)] == ["a", "z", "a2"]

@@ -1,0 +1,81 @@
+// Reads a table of readings from a CSV file, or from cells that were copied out of a spreadsheet.
+import csv
+import unicode
+import ./collation { Collation, Passage }
+
+pub type Problem =
+  | unreadable(line: Int)
+  | too_few_manuscripts
+  | no_passages
+  | unnamed(number: Int)
+  | named_twice(name: Text)
+  | too_many_cells(label: Text)
+
+pub fn Problem.message(self) -> Text {
+  match self {
+    :unreadable(line) => "Line {line} can't be read. Check that its quotation marks are in pairs."
+    :too_few_manuscripts =>
+      "The table needs a heading for the passages, and then at least two manuscripts."
+    :no_passages => "The table names its manuscripts, but has no passages yet."
+    :unnamed(number) => "Manuscript {number} has readings, but no name."
+    :named_twice(name) => "Two manuscripts are both called “{name}”."
+    :too_many_cells(label) => "“{label}” has more cells than the headings do. A wording with a comma in it needs quotation marks."
+  }
+}
+
+// Usually each row is a passage. In a table that `is_turned`, each row is a manuscript.
+pub fn read(text: Str, is_turned: Bool = false) -> Collation {
+  rows = read_rows(text)
+  lines = if is_turned { turned(rows) } else { rows }
+  [headings, ..] = lines else fail Problem.too_few_manuscripts
+
+  var manuscripts = List<Text>(), columns = List<Size>()
+  for column in 1..headings.size {
+    // Spreadsheets often save empty columns.
+    if lines.all(line => line[column].is_empty()) { continue }
+    name = headings[column]
+    if name.is_empty() { fail Problem.unnamed(manuscripts.size + 1) }
+    if manuscripts.has(name) { fail Problem.named_twice(name) }
+    manuscripts.push(name)
+    columns.push(column)
+  }
+
+  var passages = List<Passage>()
+  for line in lines[1..] {
+    if is_blank(line) { continue }
+    label = if line[0].is_empty() { "#{passages.size + 1}" } else { line[0] }
+    passages.push(Passage(label, columns.map(column => line[column])))
+  }
+
+  if manuscripts.size < 2 { fail Problem.too_few_manuscripts }
+  if passages.is_empty() { fail Problem.no_passages }
+  Collation { manuscripts, passages }
+}
+
+// Every row comes back as long as the first. One that stops early ends in gaps.
+fn read_rows(text: Str) -> List<List<Text>> {
+  separator = csv.guess_separator(text)
+  repaired = csv.repair(text, separator, csv.Leniency { quotes: :allow_bare })
+  raw = csv.rows(repaired, separator) catch e { fail Problem.unreadable(e.line) }
+  var rows = raw.map(row => row.map(cell => tidied(cell))).filter(row => not is_blank(row))
+  width = (rows.first() else return []).size
+  for edit row in rows {
+    if row.size > width and not is_blank(row[width..]) { fail Problem.too_many_cells(row[0]) }
+    row.truncate(width)
+    row.grow_by(width - row.size, "")
+  }
+
+  rows
+}
+
+// Spacing, and the way that an accent is encoded, can't be seen, so they don't make a variant.
+fn tidied(cell: Str) -> Text {
+  unicode.nfc(unicode.trim(cell)).replace("\u{a0}", " ").words().list().join(" ")
+}
+
+fn is_blank(cells: [Text]) -> Bool { cells.all(cell => cell.is_empty()) }
+
+fn turned(rows: [List<Text>]) -> List<List<Text>> {
+  width = (rows.first() else return []).size
+  List.filled_by(width, column => rows.map(row => row[column]))
+}
