@@ -1,4 +1,5 @@
-import ./stemma { Book, Stemma }
+import ./collation { Collation, Passage }
+import ./stemma { Book, Move, Stemma }
 
 // In these tests, a book with a name in capitals survives.
 pub fn book(name: Str) -> Book {
@@ -19,4 +20,35 @@ pub fn tree(links: Str) -> Stemma {
 
 pub fn written(stemma: Stemma) -> Text {
   stemma.links.map(link => "{link.source.name()}>{link.book.name()}").join(" ")
+}
+
+// Each passage is a word with a letter for each manuscript, from A on. A ? is a gap.
+pub fn table(passages: Str) -> Collation {
+  rows = passages.words().list()
+  Collation {
+    manuscripts: List.filled_by(rows[0].size, at => "{Char(u8('A') + u8(at))}"),
+    passages: rows.map(row => Passage(row, List.filled_by(row.size, at => "{Char(row[at])}"))),
+  }
+}
+
+pub type Mark = x | y | z | gap
+
+// A tree of five manuscripts, in any shape and with lost books anywhere, and a table for it.
+pub data Tradition { moves: [(u8, u8); 5], passages: [[Mark; 5]; 6] }
+
+pub fn Tradition.stemma(self) -> Stemma {
+  var stemma = tree("Ω>A Ω>B Ω>C Ω>D Ω>E")
+  for (which, to) in @moves {
+    moved = stemma.links[Int(which) % stemma.links.size].book
+    places = stemma.places_for(moved)
+    if places.is_empty() { continue }
+    stemma = stemma.after(Move { book: moved, place: places[Int(to) % places.size] })
+  }
+
+  stemma
+}
+
+pub fn Tradition.collation(self) -> Collation {
+  rows = @passages.map(row => row.map(mark => if mark is :gap { "?" } else { mark.name }).join(""))
+  table(rows.join(" "))
 }

@@ -1,0 +1,132 @@
+// What a whole table says about one tree, and how that differs from what it says about another.
+import ./collation { Cell, Collation, Passage }
+import ./parsimony { Change, Explanation, change_count, explain, explains, is_faithful }
+import ./stemma { Book, Numbered, Stemma }
+
+// There's an explanation for each passage. A book is known by its place in `tree.books`.
+pub data Evidence { collation: Collation, tree: Numbered, explanations: List<Explanation> }
+
+// What the table says that a book reads. That's nothing if it's lost, or if it has a gap here.
+pub spec fn attested(manuscripts: [Text], passage: Passage, book: Book) -> Size? {
+  :surviving(name) = book else return none
+  :wording(number) = try passage.cells.get(try manuscripts.find(name)) else return none
+  number
+}
+
+// The passage takes this many changes in some history, and fewer in none.
+pub spec fn is_fewest(manuscripts: [Text], passage: Passage, tree: Numbered, changes: Int) -> Bool {
+  readings = tree.books.map(book => attested(manuscripts, passage, book))
+  (any history: List<Size> {
+    is_faithful(readings, history) and change_count(tree.sources, history) == changes
+  })
+    and every history: List<Size> {
+      if is_faithful(readings, history) { change_count(tree.sources, history) >= changes }
+    }
+}
+
+pub fn weigh(collation: Collation, stemma: Stemma) -> Evidence {
+  claim result.collation == collation and result.tree == stemma.numbered()
+  claim result.explanations.size == collation.passages.size
+  claim every at, passage in collation.passages {
+    is_fewest(collation.manuscripts, passage, result.tree, result.explanations[at].changes)
+  }
+
+  tree = stemma.numbered()
+  columns = columns_of(collation.manuscripts, tree.books)
+  explanations = collation.passages.map(
+    passage => explain_passage(collation.manuscripts, passage, tree, columns)
+  )
+  Evidence { collation, tree, explanations }
+}
+
+fn explain_passage(
+  manuscripts: [Text],
+  passage: Passage,
+  tree: Numbered,
+  columns: [Size?],
+) -> Explanation {
+  proved require columns == columns_of(manuscripts, tree.books)
+  claim is_fewest(manuscripts, passage, tree, result.changes)
+
+  readings = readings_in(passage, columns)
+  prove readings == tree.books.map(book => attested(manuscripts, passage, book))
+  explain(tree.sources, readings, max(passage.wordings.size, 1))
+}
+
+pub fn columns_of(manuscripts: [Text], books: [Book]) -> List<Size?> {
+  books.map(book => if book is :surviving(name) { manuscripts.find(name) } else { none })
+}
+
+pub fn readings_in(passage: Passage, columns: [Size?]) -> List<Size?> {
+  columns.map(column => (try passage.cells.get(try column)).reading())
+}
+
+pub fn Evidence.changes(self) -> Int { @explanations.sum(it => it.changes) }
+
+// No tree needs fewer changes than this, though there may be none that needs so few.
+pub fn Evidence.floor(self) -> Int { @collation.passages.sum(passage => passage.floor()) }
+
+// How many times a wording has to arise again, by coincidence. A passage with any resists the tree.
+pub fn Evidence.extra_in(self, passage: Size) -> Int {
+  @explanations[passage].changes - @collation.passages[passage].floor()
+}
+
+pub fn Evidence.passages_where(self, test: fn(Size) -> Bool) -> List<Size> {
+  List.filled_by(@explanations.size, passage => Size(passage)).filter(passage => test(passage))
+}
+
+pub fn Evidence.resisting(self) -> List<Size> { @passages_where(passage => @extra_in(passage) > 0) }
+
+// The changes that a book's scribe made are between `least` and `most`, among the best histories.
+pub data Span { least: Int, most: Int }
+
+pub fn Evidence.changes_by(self, book: Size) -> Span {
+  changes = @explanations.map(it => it.change_at(book))
+  Span { least: changes.count(it => it is :certain), most: changes.count(it => it is not :absent) }
+}
+
+// What's known of one book's text in one passage. An inference may have several wordings, or none
+// if the passage survives nowhere.
+pub type Knowledge =
+  | survives(Size)
+  | damaged(left: Text, inferred: List<Size>)
+  | lost(inferred: List<Size>)
+
+pub fn Knowledge.wordings(self) -> List<Size> {
+  match self {
+    :survives(wording) => [wording]
+    :damaged(_, inferred) | :lost(inferred) => inferred
+  }
+}
+
+pub fn Evidence.knowledge(self, passage: Size, book: Size) -> Knowledge {
+  here = @collation.passages[passage]
+  inferred: List<Size> = if here.wordings.is_empty() {
+    []
+  } else {
+    @explanations[passage].wordings_of(book)
+  }
+
+  :surviving(name) = @tree.books[book] else return :lost(inferred)
+  column = @collation.manuscripts.find(name) else panic("the tree is fitted to the table")
+  match here.cells[column] {
+    :wording(number) => :survives(number)
+    :gap(left) => :damaged(left, inferred)
+  }
+}
+
+// The passages that need fewer changes after a move, those that need more, and the sum of it all.
+pub data Shift { gained: List<Size>, lost: List<Size>, before: Int, after: Int }
+
+pub fn shift(before: Evidence, after: Evidence) -> Shift {
+  Shift {
+    gained: before.passages_where(
+      at => after.explanations[at].changes < before.explanations[at].changes
+    ),
+    lost: before.passages_where(
+      at => after.explanations[at].changes > before.explanations[at].changes
+    ),
+    before: before.changes(),
+    after: after.changes(),
+  }
+}

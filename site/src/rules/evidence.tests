@@ -1,0 +1,58 @@
+import ./helpers { Tradition, table, tree }
+
+const two_families = "Ω>α α>A α>B Ω>β β>C β>D"
+
+test "a passage resists the tree if a wording has to arise twice" {
+  evidence = weigh(table("xxyy xyxy xxxx xyzx ????"), tree(two_families))
+  expect evidence.explanations.map(it => it.changes) == [1, 2, 0, 2, 0]
+  expect evidence.changes() == 5 and evidence.floor() == 4
+  expect evidence.resisting() == [1]
+}
+
+test "a manuscript's readings are found by its name, wherever it is in the tree" {
+  expect weigh(table("xxyy"), tree("Ω>D D>C C>B B>A")).changes() == 1
+  expect weigh(table("xxyy"), tree("Ω>D D>A A>C C>B")).changes() == 3
+}
+
+test "a scribe's changes are a range, if some could have been another's" {
+  evidence = weigh(table("xxyy yxxx xxxy"), tree(two_families))
+  expect evidence.changes_by(1) == Span { least: 0, most: 1 }
+  expect evidence.changes_by(2) == Span { least: 1, most: 1 }
+  expect evidence.changes_by(3) == Span { least: 0, most: 0 }
+}
+
+test "what's inferred is kept apart from what survives" {
+  evidence = weigh(table("xxy? ????"), tree(two_families))
+  expect evidence.knowledge(0, 0) == :lost([0, 1])
+  expect evidence.knowledge(0, 1) == :lost([0])
+  expect evidence.knowledge(0, 5) == :survives(1)
+  expect evidence.knowledge(0, 6) == :damaged("?", [0, 1])
+  expect evidence.knowledge(1, 0) == :lost([])
+}
+
+test "a shift lists what's gained and what's lost" {
+  passages = table("xxyy xyxy xyxy xxxy")
+  moved =
+    shift(weigh(passages, tree(two_families)), weigh(passages, tree("Ω>α α>A α>C Ω>β β>B β>D")))
+  expect moved == Shift { gained: [1, 2], lost: [0], before: 6, after: 5 }
+}
+
+test "no tree gets below the floor" (tradition: Tradition) {
+  evidence = weigh(tradition.collation(), tradition.stemma())
+  for passage in 0..evidence.explanations.size { expect evidence.extra_in(passage) >= 0 }
+}
+
+test "neither an idle lost book nor a manuscript of gaps affects the count" (tradition: Tradition) {
+  (passages, stemma) = (tradition.collation(), tradition.stemma())
+  changes = weigh(passages, stemma).changes()
+  var tidy = copy stemma
+  tidy.remove_idle()
+  expect weigh(passages, tidy).changes() == changes
+
+  with_gaps = table(passages.passages.map(it => "{it.label}?").join(" "))
+  for link in stemma.links {
+    var larger = copy stemma
+    larger.insert_above(:surviving("F"), link.book)
+    expect weigh(with_gaps, larger).changes() == changes
+  }
+}
