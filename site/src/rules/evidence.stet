@@ -3,7 +3,7 @@ import ./collation { Cell, Collation, Passage }
 import ./parsimony { Change, Explanation, change_count, explain, explains, is_faithful }
 import ./stemma { Book, Numbered, Stemma }
 
-// There's an explanation for each passage. A book is known by its place in `tree.books`.
+// There's an explanation for each passage. A book is known by its position in `tree.books`.
 pub data Evidence { collation: Collation, tree: Numbered, explanations: List<Explanation> }
 
 // What the table says that a book reads. That's nothing if it's lost, or if it has a gap here.
@@ -115,8 +115,14 @@ pub fn Evidence.knowledge(self, passage: Size, book: Size) -> Knowledge {
   }
 }
 
+pub fn Evidence.has_gap(self, passage: Size, book: Size) -> Bool {
+  @knowledge(passage, book) is :damaged(..)
+}
+
 // The passages that need fewer changes after a move, those that need more, and the sum of it all.
 pub data Shift { gained: List<Size>, lost: List<Size>, before: Int, after: Int }
+
+pub fn Shift.difference(self) -> Int { @after - @before }
 
 pub fn shift(before: Evidence, after: Evidence) -> Shift {
   Shift {

@@ -43,7 +43,7 @@ pub fn Stemma.copies_of(self, source: Book) -> List<Book> {
   @links.filter(link => link.source == source).map(link => link.book)
 }
 
-// The tree in the form that parsimony.stet takes, where a book is known by its place in `books`.
+// The tree in the form that parsimony.stet takes, where a book is known by its position in `books`.
 pub type Numbered { pub readonly books: List<Book>, pub readonly sources: List<Size> }
   claim is_numbered(@books, @sources)
 
@@ -51,6 +51,10 @@ fn is_numbered(books: [Book], sources: [Size]) -> Bool {
   books.size == sources.size
     and sources.first() == 0
     and every at in 1..sources.size { sources[at] < at }
+}
+
+pub fn Numbered.number_of(self, book: Book) -> Size {
+  @books.find(book) else panic("the book is in the tree")
 }
 
 pub fn Stemma.numbered(self) -> Numbered {
@@ -224,6 +228,12 @@ pub fn Stemma.remove_idle(edit self) {
 
 // Where a branch can be put: under another book, or beside it under a new lost book.
 pub type Place = under(Book) | beside(Book)
+
+pub fn Place.book(self) -> Book {
+  match self {
+    :under(book) | :beside(book) => book
+  }
+}
 
 pub data Move { book: Book, place: Place }
 
