@@ -1,0 +1,49 @@
+import ./helpers { Tradition, book, table, tree }
+
+const two_families = "Ω>α α>A α>B α>C Ω>β β>D β>E"
+
+fn clues_in(passages: Str, links: Str) -> List<Clue> {
+  clues(weigh(table(passages), tree(links)), tree(links))
+}
+
+test "one coincidence is chance" {
+  expect clues_in("xxxyy xxyxy xxxxx", two_families).is_empty()
+}
+
+test "a book that only ever sides with another family is misplaced" {
+  [clue] = clues_in("xxyyyx xxyyyx xxyyyx", "{two_families} α>F") else panic("one clue")
+  expect clue.verdict is :misplaced and clue.shared == [0, 1, 2]
+  expect clue.move == Move { book: book("C"), place: :under(book("β")) }
+  expect clue.shift.difference() == -3
+}
+
+test "a book that sides with two families may have had two sources" {
+  [clue] = clues_in("xxxyy xxxyy xxxyy xxyxy xxyxy", two_families) else panic("one clue")
+  expect clue.verdict is :two_sources and clue.is_mutual
+  expect (clue.move.book, clue.other) == (book("C"), book("E"))
+  expect clue.shared == [3, 4] and clue.shift.lost == [0, 1, 2]
+}
+
+test "two books with errors of their own need a shared source, and not two sources" {
+  passages = "yyxxx yyxxx yxxxx yxxxx xyxxx xyxxx"
+  [clue] = clues_in(passages, "Ω>A Ω>B Ω>C Ω>D Ω>E") else panic("one clue")
+  expect clue.verdict is :misplaced
+  expect clue.move == Move { book: book("A"), place: :beside(book("B")) }
+}
+
+test "books that are damaged in the same places have nothing in common" {
+  expect clues_in("xxxyy xxxyy xx?x? xx?x? xx?x?", two_families).is_empty()
+}
+
+test "a clue rests on no gap, and its passages are all gained by its move" (tradition: Tradition) {
+  (passages, stemma) = (tradition.collation(), tradition.stemma())
+  for clue in clues(weigh(passages, stemma), stemma) {
+    expect stemma.places_for(clue.move.book).has(clue.move.place)
+    expect clue.shared.size >= 2 and clue.shared.all(passage => clue.shift.gained.has(passage))
+    expect clue.verdict is :two_sources or clue.shift.difference() < 0
+    for side in [clue.move.book, clue.other] {
+      column = passages.manuscripts.find(side.name()) else continue
+      expect clue.shared.all(passage => passages.passages[passage].cells[column] is :wording(_))
+    }
+  }
+}
