@@ -1,0 +1,61 @@
+// Where each book is drawn. The archetype is at the top, and each generation is a row.
+import ./stemma { Numbered }
+
+pub const card_width = 136.0
+pub const card_height = 66.0
+
+// A branch ends in a straight stem above its card, which has room for a label.
+pub const stem_height = 36.0
+
+const column_width = 148.0
+const row_height = 146.0
+const margin = 24.0
+const bottom_margin = 76.0
+
+// A small tree is centered in this much room, so that it isn't blown up to fill the frame.
+const least_width = 760.0
+const least_height = 460.0
+
+pub data Point { x: F64, y: F64 }
+
+// `tops` has the middle of the top edge of each book's card.
+pub data Layout { width: F64, height: F64, tops: List<Point> }
+
+// Each book that has no copies takes a column, and any other is centered over its copies.
+pub fn arrange(tree: Numbered) -> Layout {
+  spans = column_spans(tree.sources)
+  var first_columns: List<Int> = [0], next_columns: List<Int> = [0], rows: List<Int> = [0]
+  for at in 1..spans.size {
+    source = tree.sources[at]
+    first_columns.push(next_columns[source])
+    next_columns.push(next_columns[source])
+    next_columns[source] += spans[at]
+    rows.push(rows[source] + 1)
+  }
+
+  tree_width = F64(spans[0]) * column_width
+  width = max(tree_width + 2.0 * margin, least_width)
+  tops = List.filled_by(spans.size, at => Point {
+    x: (width - tree_width) / 2.0 + (F64(first_columns[at]) + F64(spans[at]) / 2.0) * column_width,
+    y: margin + F64(rows[at]) * row_height,
+  })
+
+  lowest = margin + F64(rows.max() else 0) * row_height
+  Layout { width, height: max(lowest + card_height + bottom_margin, least_height), tops }
+}
+
+fn column_spans(sources: [Size]) -> List<Int> {
+  var spans = List.filled(sources.size, 0)
+  for at in reverse 0..sources.size {
+    spans[at] = max(spans[at], 1)
+    if at > 0 { spans[sources[at]] += spans[at] }
+  }
+
+  spans
+}
+
+// An SVG path from the bottom of a source's card to the top of its copy's.
+pub fn branch_path(source: Point, top: Point) -> Text {
+  (start, stem) = (source.y + card_height, top.y - stem_height)
+  "M {source.x} {start} C {source.x} {stem} {top.x} {start} {top.x} {stem} L {top.x} {top.y}"
+}

@@ -1,0 +1,19 @@
+// All that a scholar's work consists of, as it's saved in the browser and in a file.
+import json { Json }
+import ./collation { Collation }
+import ./stemma { Stemma }
+import ./table_text
+
+// The table is kept just as it was given, and is read again each time that the project is opened.
+pub data Table is Json { text: Text, is_turned: Bool = false }
+
+pub fn Table.read(self) -> Collation { table_text.read(@text, is_turned: @is_turned) }
+
+pub data Project is Json { title: Text, table: Table, stemma: Stemma }
+
+// Returns none unless the table can be read, and the tree has just its manuscripts.
+pub fn decode(text: Str) -> Project? {
+  project = try json.try_decode<Project>(text)
+  collation = project.table.read() catch _ { return none }
+  if project.stemma.fitted(collation.manuscripts) == project.stemma { project } else { none }
+}

@@ -1,0 +1,15 @@
+import ./helpers { tree }
+import ./sample { sample }
+
+test "a project reads back as it was written" { expect decode(json.encode(sample())) == sample() }
+
+test "a project whose tree doesn't match its table is refused" {
+  table = Table { text: "Passage,A,B\n1,oak,ash" }
+  expect decode(json.encode(Project { title: "", table, stemma: tree("Ω>A A>B") })) is not none
+  stemma = tree(each("Ω>A", "Ω>A A>B A>C"))
+  expect decode(json.encode(Project { title: "", table, stemma })) is none
+}
+
+test "a project whose table can't be read is refused" {
+  expect decode(json.encode(Project { ..sample(), table: Table { text: "" } })) is none
+}
