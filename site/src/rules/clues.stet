@@ -75,16 +75,19 @@ fn pairs_of(evidence: Evidence, book: Size, resisting: [Size]) -> List<Pair> {
   pairs
 }
 
-// Of the pairs that share the same passages, this tells of the one whose move saves the most. If
-// none saves any, it tells of the smallest branch, which is the least to blame on one scribe.
+// Of the pairs that share the same passages, this tells of the one whose move saves the most,
+// without a new lost book if it can. If no move saves anything, it tells of the smallest branch.
 fn best_clue(evidence: Evidence, stemma: Stemma, rivals: [Pair]) -> Clue {
-  best = rivals[..min(rivals.size, most_rivals)]
-      .map(pair => clue_for(evidence, stemma, pair))
-      .min_by(clue => min(clue.shift.difference(), 0))
-    else panic("a pair is its own rival")
+  tried = rivals[..min(rivals.size, most_rivals)].map(pair => clue_for(evidence, stemma, pair))
+  best = tried.min_by(clue => rank(clue)) else panic("a pair is its own rival")
   books = evidence.tree.books
   is_mutual = rivals.any(it => books[it.book] == best.other and books[it.other] == best.move.book)
   Clue { ..best, is_mutual }
+}
+
+fn rank(clue: Clue) -> (Int, Bool) {
+  saving = max(-clue.shift.difference(), 0)
+  (-saving, saving > 0 and clue.move.place is :beside(_))
 }
 
 fn clue_for(evidence: Evidence, stemma: Stemma, pair: Pair) -> Clue {

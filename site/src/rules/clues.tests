@@ -47,3 +47,8 @@ test "a clue rests on no gap, and its passages are all gained by its move" (trad
     }
   }
 }
+
+test "a book with all of another's errors is put under it, with no new lost book" {
+  [clue] = clues_in("yyxxx yyxxx xyxxx", "Ω>A Ω>B Ω>C Ω>D Ω>E") else panic("one clue")
+  expect clue.move == Move { book: book("B"), place: :under(book("A")) }
+}
