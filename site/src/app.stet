@@ -1,6 +1,9 @@
+import widgets/tooltips
 import ./desk
 import ./views/figures { Figures }
+import ./views/panel { Panel }
 import ./views/picture { Picture }
+import ./views/strip { Strip }
 
 view Page() {
   <div class="desk">
@@ -15,8 +18,11 @@ view Page() {
         <section class="stage" aria-label="The tree">
           <div class="stage-top"><Figures/></div>
           <div class="frame"><Picture/></div>
+          <Strip/>
         </section>
+        <Panel/>
       </div>
     </main>
+    <tooltips.Tooltips/>
   </div>
 }

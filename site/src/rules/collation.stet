@@ -82,3 +82,13 @@ pub fn letter(wording: Size) -> Text {
 
 pub data Collation { manuscripts: List<Text>, passages: List<Passage> }
   where passages.all(passage => passage.cells.size == manuscripts.size)
+
+// The manuscripts that have a wording.
+pub fn Collation.witnesses_of(self, passage: Size, wording: Size) -> List<Text> {
+  var names = List<Text>()
+  for column, cell in @passages[passage].cells {
+    if cell.reading() == wording { names.push(@manuscripts[column]) }
+  }
+
+  names
+}

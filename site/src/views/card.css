@@ -1,8 +1,16 @@
 .card-place { transition: transform var(--glide); }
 
-.leaf { fill: var(--card); stroke: var(--ink-line); stroke-width: 1.4; filter: drop-shadow(0 2px 2px #3b2a1230); }
+.leaf { fill: var(--card); stroke: var(--ink-line); stroke-width: 1.4; filter: drop-shadow(0 2px 2px #3b2a1230); transition: fill 150ms; }
 .lost .leaf { fill: var(--vellum); stroke-dasharray: 5 4; filter: none; }
+.inked .leaf { fill: color-mix(in oklab, var(--ink) 13%, var(--card)); stroke: var(--ink); }
+.gap .leaf { fill: var(--muted); stroke: var(--border); filter: none; }
 
-.name { fill: var(--foreground); font: 700 19px var(--font-heading); }
-.lost .name { font-size: 22px; font-weight: 400; }
-.note { fill: var(--muted-foreground); font-size: 11.5px; }
+.name { fill: var(--foreground); font: 700 18px var(--font-heading); }
+.lost .name { font-size: 21px; font-weight: 400; }
+.gap .name { fill: var(--muted-foreground); }
+.note { fill: var(--muted-foreground); font-size: 12.5px; }
+.inked .note { fill: var(--foreground); font: 13.5px var(--font-heading); }
+.inked.lost .note { font-style: italic; }
+
+.letter circle { fill: var(--ink); }
+.letter text { fill: var(--paper); font-size: 12px; font-weight: 700; }

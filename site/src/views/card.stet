@@ -1,16 +1,40 @@
-// One book in the drawing.
+// One book in the drawing. While a passage is traced, it shows how the book words that.
 import unicode
+import unicode/wrapping
 import ../desk
+import ../focus
+import ../rules/collation { Passage, letter }
+import ../rules/evidence { Evidence, Knowledge }
 import ../rules/layout { card_height, card_width }
+import ./wording { color_of }
+import ./words { listed }
+
+// About how many letters fit on a line of a card.
+const name_columns = 12
+const note_columns = 21
 
 pub view Card(at: Size) {
   live book = desk.evidence.tree.books[at]
   live top = desk.layout.tops[at]
   live is_lost = @book is not :surviving(_)
+  live known = focus.traced.map(passage => desk.evidence.knowledge(passage, at))
+  live wording = if @known is some(it) and it is not :damaged(..) and it.wordings() is [only] {
+    some(only)
+  } else {
+    none
+  }
+
+  live notes = if @known is some(it) {
+    wording_notes(desk.collation.passages[focus.passage], it)
+  } else {
+    [summary(desk.evidence, at)]
+  }
 
   <g
-    class="card-place"
+    class="card-place ink-{color_of(@wording else 0)}"
     class.lost={@is_lost}
+    class.inked={@wording is not none}
+    class.gap={@known is some(:damaged(..))}
     data-book={@book.name()}
     transform="translate({@top.x} {@top.y})"
   >
@@ -19,25 +43,44 @@ pub view Card(at: Size) {
       x={-card_width / 2.0}
       width={card_width}
       height={card_height}
-      rx={if @is_lost { 22 } else { 4 }}
+      rx={if @is_lost { 20 } else { 4 }}
     />
-    <text class="name" y="30">{unicode.truncate(@book.name(), 12)}</text>
-    <text class="note" y="50">{summary(at)}</text>
+    <g transform="translate(0 {if @notes.size > 1 { 0 } else { 7 }})">
+      <text class="name" y="22">{unicode.truncate(@book.name(), name_columns)}</text>
+      for line, note in @notes key line { <text class="note" y={41 + 15 * line}>{note}</text> }
+    </g>
+    if @wording is some(wording) {
+      <g class="letter" transform="translate({6.0 - card_width / 2.0} 4)">
+        <circle r="10"/>
+        <text y="4">{letter(wording)}</text>
+      </g>
+    }
   </g>
 }
 
-fn summary(at: Size) -> Text {
-  evidence = desk.evidence
-  match evidence.tree.books[at] {
-    :surviving(_) => {
-      gaps = evidence.passages_where(passage => evidence.has_gap(passage, at)).size
-      if gaps == 0 { "complete" } else { gaps.with_noun("gap", "gaps") }
-    }
-    :archetype | :lost(_) => {
-      open = evidence.passages_where(
-        passage => evidence.knowledge(passage, at).wordings().size != 1
-      ).size
-      if open == 0 { "lost" } else { "lost, {open} uncertain" }
-    }
+fn wording_notes(passage: Passage, known: Knowledge) -> List<Text> {
+  letters = unicode.truncate(listed(known.wordings().map(it => letter(it)), conjunction: "or"), 16)
+  match known {
+    :damaged(_, []) => ["gap"]
+    :damaged(..) => ["gap", "inferred: {letters}"]
+    :lost([]) => ["unknown"]
+    :survives(wording) | :lost([wording]) => two_lines(passage.wordings[wording])
+    :lost(_) => ["uncertain", letters]
   }
+}
+
+fn two_lines(text: Str) -> List<Text> {
+  lines = wrapping.at_spaces(text, F64(note_columns), word => F64(unicode.display_width(word)))
+  both: List<Text> = if lines.size > 2 { [lines[0], lines[1..].join(" ")] } else { lines }
+  both.map(line => unicode.truncate(line, note_columns))
+}
+
+fn summary(evidence: Evidence, at: Size) -> Text {
+  if evidence.tree.books[at] is :surviving(_) {
+    gaps = evidence.passages_where(passage => evidence.has_gap(passage, at)).size
+    return if gaps == 0 { "complete" } else { gaps.with_noun("gap", "gaps") }
+  }
+
+  open = evidence.passages_where(passage => evidence.knowledge(passage, at).wordings().size != 1)
+  if open.is_empty() { "lost" } else { "lost, {open.size} uncertain" }
 }

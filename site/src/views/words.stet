@@ -4,3 +4,13 @@ import ../rules/evidence { Span }
 pub fn span_text(span: Span) -> Text {
   if span.least == span.most { "{span.least}" } else { "{span.least}–{span.most}" }
 }
+
+// Gives "A", "A and B" or "A, B and C".
+pub fn listed(items: [Text], conjunction: Str = "and") -> Text {
+  last = items.last() else return ""
+  if items.size == 1 { last } else { "{items[..items.size - 1].join(", ")} {conjunction} {last}" }
+}
+
+pub fn changes_text(changes: Int) -> Text {
+  if changes == 0 { "no change" } else { changes.with_noun("change", "changes") }
+}

@@ -1,0 +1,27 @@
+// What the person is looking at. An Undo or a new table can take that away, so each choice falls
+// back on something that exists.
+import ./desk
+
+pub table Tab | label: Str {
+  clues       | "Clues"
+  passage     | "Passage"
+}
+
+pub var tab = Tab.clues
+var chosen_passage: Size = 0
+
+pub live passage: Size = if @chosen_passage < desk.collation.passages.size {
+  @chosen_passage
+} else {
+  0
+}
+
+// The passage that the tree is colored by, if any.
+pub live traced: Size? = if @tab is :passage { @passage } else { none }
+
+pub fn open(next: Tab) { @tab = next }
+
+pub fn show_passage(passage: Size) {
+  @chosen_passage = passage
+  @tab = :passage
+}

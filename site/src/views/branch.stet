@@ -1,0 +1,63 @@
+// The line from a book's source. It says how many changes the scribe made, or while a passage is
+// traced, whether that one changed here.
+import ../desk
+import ../focus
+import ../rules/collation { letter }
+import ../rules/evidence { Evidence }
+import ../rules/layout { Point, branch_path, stem_height }
+import ../rules/parsimony { Explanation }
+import ./wording { color_of }
+import ./words { span_text }
+
+pub view Branch(at: Size) {
+  live top = desk.layout.tops[at]
+  live source = desk.layout.tops[desk.evidence.tree.sources[at]]
+  live traced = focus.traced.map(passage => desk.evidence.explanations[passage])
+  live change = @traced?.change_at(at)
+  live handed_down = wording_handed_down(desk.evidence, try focus.traced, at)
+
+  <g
+    class="branch ink-{color_of(@handed_down else 0)}"
+    class.inked={@handed_down is not none}
+    class.certain={@change is some(:certain)}
+    class.possible={@change is some(:possible)}
+    data-book={desk.evidence.tree.books[at].name()}
+  >
+    <path class="line" d={branch_path(@source, @top)}/>
+    if @traced is some(traced) {
+      if traced.change_at(at) is not :absent { <Label top={@top} text={change_text(traced, at)}/> }
+    } else {
+      span = desk.evidence.changes_by(at)
+      if span.most > 0 { <Label top={@top} text={span_text(span)}/> }
+    }
+  </g>
+}
+
+// A branch takes a wording's color if that was certainly handed down it. One that leads to a gap
+// takes none, since it would look like agreement.
+fn wording_handed_down(evidence: Evidence, passage: Size, at: Size) -> Size? {
+  known = evidence.knowledge(passage, at)
+  if known is :damaged(..) or evidence.explanations[passage].change_at(at) is not :absent {
+    return none
+  }
+
+  if known.wordings() is [only] { only } else { none }
+}
+
+// Gives "a→b", with a question mark if some equally good history has no change here.
+fn change_text(explanation: Explanation, at: Size) -> Text {
+  doubt = if explanation.change_at(at) is :possible { "?" } else { "" }
+  match explanation.steps[at].filter(step => step.from != step.to) {
+    [only] => "{letter(only.from)}→{letter(only.to)}{doubt}"
+    else => "change{doubt}"
+  }
+}
+
+view Label(top: Point, text: Str) {
+  live width = 16.0 + 7.5 * F64(text.char_count())
+
+  <g class="label" transform="translate({top.x} {top.y - stem_height / 2.0 - 2.0})">
+    <rect x={-@width / 2.0} y="-11" width={@width} height="22" rx="11"/>
+    <text y="4.5">{text}</text>
+  </g>
+}

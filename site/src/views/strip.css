@@ -1,0 +1,9 @@
+.strip { padding: 0.6rem 0.9rem 0.6rem; border-top: 1px solid var(--border); }
+p { margin: 0 0.2rem 0.2rem; color: var(--muted-foreground); font-size: 0.8rem; }
+b { color: var(--loss); }
+
+.tiles { display: flex; flex-wrap: wrap; gap: 4px; max-height: 5.2rem; overflow-y: auto; padding: 4px; }
+
+.tile { width: 2rem; height: 2rem; min-height: 0; padding: 0; border: 1px solid var(--border); border-radius: 4px; background: var(--card); font-size: 0.85rem; text-align: center; transition: background-color 150ms; }
+.tile.resists { border-color: var(--loss); background: color-mix(in oklab, var(--loss) 14%, var(--card)); color: var(--loss); font-weight: 700; }
+.tile[aria-pressed="true"] { outline: 2px solid var(--foreground); outline-offset: 1px; }
