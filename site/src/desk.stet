@@ -1,11 +1,19 @@
-// The project that's open, and all that follows from it.
+// The project that's open, all that follows from it, and the ways to change it.
 import storage
-import ./rules/evidence { weigh }
+import extra/undo { History }
+import ./rules/evidence { Shift, shift, weigh }
 import ./rules/layout { arrange }
 import ./rules/project { Project, decode }
 import ./rules/sample { sample }
+import ./rules/stemma { Book, Move, Stemma }
 
-live saved = storage.slot("project", sample(), from_text: decode)
+pub data Outcome { move: Move, shift: Shift }
+
+live saved = storage.slot("project", sample(), from_text: decode, on.outside_change: forget_past())
+var history = History<Project>.new(max_steps: 200)
+
+// The move that made the present tree, if one did.
+pub var last_move: Outcome? = none
 
 pub live project: Project = @saved.value
 pub live stemma = @project.stemma
@@ -13,3 +21,51 @@ live table = @project.table
 pub live collation = @table.read() catch _ { panic("a table is read before it's saved") }
 pub live evidence = weigh(@collation, @stemma)
 pub live layout = arrange(@evidence.tree)
+pub live can_undo = @history.can_undo()
+pub live can_redo = @history.can_redo()
+
+// Every change is one step that can be undone.
+pub fn open(next: Project) {
+  if next == @project { return }
+  @history.record(@project)
+  save(next)
+}
+
+fn save(next: Project) {
+  @last_move = none
+  @saved.set(next)
+}
+
+// Another tab has saved, and an Undo here would erase its work.
+fn forget_past() {
+  @history.clear()
+  @last_move = none
+}
+
+pub fn undo() {
+  var earlier = copy @project
+  if @history.undo(edit earlier) { save(earlier) }
+}
+
+pub fn redo() {
+  var later = copy @project
+  if @history.redo(edit later) { save(later) }
+}
+
+pub fn rearrange(change: fn(edit Stemma)) {
+  var next = copy @project
+  change(edit next.stemma)
+  open(next)
+}
+
+pub fn outcome_of(move: Move) -> Outcome {
+  Outcome { move, shift: shift(@evidence, weigh(@collation, @stemma.after(move))) }
+}
+
+pub fn make(move: Move) {
+  outcome = outcome_of(move)
+  rearrange(it => it = it.after(move))
+  @last_move = outcome
+}
+
+pub fn dismiss_last_move() { @last_move = none }

@@ -1,9 +1,10 @@
-.card-place { transition: transform var(--glide); }
+.card-place { outline: none; cursor: pointer; transition: transform var(--glide); }
 
 .leaf { fill: var(--card); stroke: var(--ink-line); stroke-width: 1.4; filter: drop-shadow(0 2px 2px #3b2a1230); transition: fill 150ms; }
 .lost .leaf { fill: var(--vellum); stroke-dasharray: 5 4; filter: none; }
 .inked .leaf { fill: color-mix(in oklab, var(--ink) 13%, var(--card)); stroke: var(--ink); }
 .gap .leaf { fill: var(--muted); stroke: var(--border); filter: none; }
+.chosen .leaf, .card-place:focus-visible .leaf { stroke: var(--foreground); stroke-width: 3; }
 
 .name { fill: var(--foreground); font: 700 18px var(--font-heading); }
 .lost .name { font-size: 21px; font-weight: 400; }

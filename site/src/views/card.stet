@@ -35,6 +35,15 @@ pub view Card(at: Size) {
     class.lost={@is_lost}
     class.inked={@wording is not none}
     class.gap={@known is some(:damaged(..))}
+    class.chosen={focus.tab is :book and focus.book == @book}
+    role="button"
+    tabindex="0"
+    aria-label={@book.name()}
+    aria-description={@notes.join(" ")}
+    on.pointerdown={event.stop_propagation()}
+    on.click={focus.show_book(@book)}
+    on.keydown.enter={focus.show_book(@book)}
+    on.keydown.space.prevent={focus.show_book(@book)}
     data-book={@book.name()}
     transform="translate({@top.x} {@top.y})"
   >

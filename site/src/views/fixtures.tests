@@ -1,6 +1,6 @@
 import json
 import test_tabs { BrowserTab, css, open_tab }
-import ../rules/helpers { tree }
+import ../rules/helpers { tree, written }
 import ../rules/project { Project, Table }
 
 // Small enough to work out by hand. "tree" fits the two families, "bird" cuts across them, "fish"
@@ -35,4 +35,10 @@ pub fn notes(tab: BrowserTab, name: Str) -> List<Text> {
 // What's written on the branch above each of these books.
 pub fn labels(tab: BrowserTab, names: Str) -> List<Text> {
   names.words().list().map(name => tab.texts(css(".branch[data-book='{name}'] text")).join(""))
+}
+
+// The tree as it's saved, in the form that `tree` reads.
+pub fn saved_tree(tab: BrowserTab) -> Text {
+  project = json.try_decode<Project>(tab.stored(:local, "project") else "") else panic("it's saved")
+  written(project.stemma)
 }

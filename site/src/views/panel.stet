@@ -1,6 +1,9 @@
 // The column beside the tree.
 import widgets/tabs
+import ../desk
 import ../focus { Tab }
+import ./book_panel { BookPanel }
+import ./outcome { LastMove }
 import ./passage_panel { PassagePanel }
 
 pub view Panel() {
@@ -18,7 +21,9 @@ pub view Panel() {
       match focus.tab {
         :clues => {}
         :passage => <PassagePanel/>
+        :book => <BookPanel/>
       }
     </tabs.Panel>
+    if desk.last_move is some(outcome) { <LastMove outcome={outcome}/> }
   </aside>
 }

@@ -1,5 +1,6 @@
 // Phrases that several views share.
 import ../rules/evidence { Span }
+import ../rules/stemma { Move }
 
 pub fn span_text(span: Span) -> Text {
   if span.least == span.most { "{span.least}" } else { "{span.least}–{span.most}" }
@@ -13,4 +14,15 @@ pub fn listed(items: [Text], conjunction: Str = "and") -> Text {
 
 pub fn changes_text(changes: Int) -> Text {
   if changes == 0 { "no change" } else { changes.with_noun("change", "changes") }
+}
+
+pub fn signed(difference: Int) -> Text {
+  if difference > 0 { "+{difference}" } else if difference < 0 { "−{-difference}" } else { "±0" }
+}
+
+pub fn move_text(move: Move) -> Text {
+  match move.place {
+    :under(source) => "{move.book.name()} copied from {source.name()}"
+    :beside(sibling) => "{move.book.name()} and {sibling.name()} from one lost copy"
+  }
 }

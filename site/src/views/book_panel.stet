@@ -1,0 +1,79 @@
+// One book: where it could go instead, and its text as it survives or can be reconstructed.
+import icons { Icon }
+import widgets/menus
+import ../desk
+import ../focus
+import ../rules/forecast { prospects }
+import ../rules/stemma { Book, Move }
+import ./book_text { BookText }
+import ./outcome { Difference }
+import ./words { listed }
+
+pub view BookPanel() {
+  live book = focus.book
+
+  <header class="panel-title"><h2>{@book.name()}</h2></header>
+  <p class="kin">{kin_text(@book)}</p>
+  <div class="actions">
+    if @book is not :archetype {
+      <menus.Menu class="small" popup_class="places">
+        view label() { "Move" <Icon name={icons.chevron_down}/> }
+        <Places book={@book}/>
+      </menus.Menu>
+      <button class="small" on.click={add_above(@book)}>"Add a lost copy above"</button>
+    }
+    <button class="small" on.click={add_below(@book)}>"Add a lost copy below"</button>
+    if @book is :lost(_) {
+      <button class="small" on.click={remove(@book)}>"Remove"</button>
+    }
+  </div>
+  <BookText at={desk.evidence.tree.number_of(@book)}/>
+}
+
+// Every move that dragging could make, the best first.
+view Places(book: Book) {
+  live ranked = prospects(desk.evidence, desk.stemma, book).sorted_by(it => it.difference)
+
+  for prospect in @ranked key prospect.place {
+    <menus.MenuItem class="place" on.click={desk.make(Move { book, place: prospect.place })}>
+      match prospect.place {
+        :under(source) => "Copied from {source.name()} "
+        :beside(sibling) => "Shares a new lost source with {sibling.name()} "
+      }
+      <Difference changes={prospect.difference}/>
+    </menus.MenuItem>
+  }
+  if @ranked.is_empty() {
+    <menus.MenuItem disabled>"Everything else descends from it"</menus.MenuItem>
+  }
+}
+
+fn kin_text(book: Book) -> Text {
+  source = desk.stemma.source_of(book)?.name() else ""
+  origin = match book {
+    :archetype => "The lost archetype, from which all the others descend."
+    :lost(_) => "A lost copy of {source}."
+    :surviving(_) => "A surviving copy of {source}."
+  }
+
+  copies = desk.stemma.copies_of(book).map(it => it.name())
+  if copies.is_empty() { origin } else { "{origin} The source of {listed(copies)}." }
+}
+
+fn add_above(book: Book) {
+  added = desk.stemma.next_lost()
+  desk.rearrange(it => it.insert_above(added, book))
+  focus.show_book(added)
+}
+
+fn add_below(book: Book) {
+  added = desk.stemma.next_lost()
+  desk.rearrange(it => it.add(added, book))
+  focus.show_book(added)
+}
+
+fn remove(book: Book) {
+  source = desk.stemma.source_of(book) else return
+  desk.rearrange(it => it.remove(book))
+  focus.show_book(source)
+}
