@@ -12,6 +12,8 @@ main { padding: 0; }
 
 .stage { display: flex; flex-direction: column; min-height: 0; border: 1px solid var(--border); border-radius: var(--radius); background: var(--vellum); }
 .stage-top { display: flex; flex-wrap: wrap; justify-content: space-between; align-items: start; gap: 0.5rem 2rem; padding: 0.9rem 1.1rem 0; }
+.hint { flex: 1 1 16rem; max-width: 24rem; margin: 0; color: var(--muted-foreground); font-size: 0.85rem; line-height: 1.35; }
+.hint b { display: block; color: var(--foreground); }
 .frame { position: relative; flex: 1; min-height: 0; }
 
 @media (max-width: 60rem) {

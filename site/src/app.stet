@@ -1,23 +1,28 @@
 import widgets/shortcuts
 import widgets/tooltips
 import ./desk
+import ./drag
 import ./views/figures { Figures }
 import ./views/panel { Panel }
 import ./views/picture { Picture }
 import ./views/strip { Strip }
 import ./views/toolbar { Toolbar }
 
-type Shortcut = undo | redo
+type Shortcut = undo | redo | cancel
 
 const commands = [
   shortcuts.Command { id: Shortcut.undo, label: "Undo", keys: "mod+z" },
   shortcuts.Command { id: Shortcut.redo, label: "Redo", keys: "mod+shift+z" },
+  shortcuts.Command { id: Shortcut.cancel, label: "Put the branch back", keys: "escape" },
 ]
 
 fn run(shortcut: Shortcut) {
+  // Whatever the key does, a branch that's being carried is put back first.
+  drag.cancel()
   match shortcut {
     :undo => desk.undo()
     :redo => desk.redo()
+    :cancel => {}
   }
 }
 
@@ -35,8 +40,14 @@ view Page() {
     <main>
       <div class="bench">
         <section class="stage" aria-label="The tree">
-          <div class="stage-top"><Figures/></div>
-          <div class="frame"><Picture/></div>
+          <div class="stage-top">
+            <Figures/>
+            <p class="hint">
+              <b>"Drag a manuscript onto its supposed source."</b>
+              " Dashed copies are lost. The number on a branch is how many changes that scribe made."
+            </p>
+          </div>
+          <div id="frame" class="frame"><Picture/></div>
           <Strip/>
         </section>
         <Panel/>

@@ -1,5 +1,5 @@
 // Where each book is drawn. The archetype is at the top, and each generation is a row.
-import ./stemma { Numbered }
+import ./stemma { Numbered, Place }
 
 pub const card_width = 136.0
 pub const card_height = 66.0
@@ -9,6 +9,10 @@ pub const stem_height = 36.0
 
 const column_width = 148.0
 const row_height = 146.0
+
+// A drop may miss a card or a stem by this much.
+const reach = 16.0
+
 const margin = 24.0
 const bottom_margin = 76.0
 
@@ -58,4 +62,17 @@ fn column_spans(sources: [Size]) -> List<Int> {
 pub fn branch_path(source: Point, top: Point) -> Text {
   (start, stem) = (source.y + card_height, top.y - stem_height)
   "M {source.x} {start} C {source.x} {stem} {top.x} {start} {top.x} {stem} L {top.x} {top.y}"
+}
+
+// The place that a branch would go to if it were dropped here: under the book whose card this is,
+// or beside the one whose stem it is.
+pub fn Layout.place_at(self, tree: Numbered, point: Point) -> Place? {
+  for at, top in @tops {
+    (across, down) = ((point.x - top.x).abs(), point.y - top.y)
+    if across > column_width / 2.0 { continue }
+    if 0.0 <= down <= card_height + reach { return :under(tree.books[at]) }
+    if at > 0 and -stem_height - reach <= down < 0.0 { return :beside(tree.books[at]) }
+  }
+
+  none
 }

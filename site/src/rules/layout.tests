@@ -1,4 +1,4 @@
-import ./helpers { Tradition, tree }
+import ./helpers { Tradition, book, tree }
 
 test "a source is centered over its branch, a row above its copies" {
   tops = arrange(tree("Ω>α α>A α>B Ω>C").numbered()).tops
@@ -15,4 +15,13 @@ test "every card is inside the picture, and none touches another" (tradition: Tr
       expect (other.x - top.x).abs() > card_width or (other.y - top.y).abs() > card_height
     }
   }
+}
+
+test "a drop lands under a card's book, beside a stem's, and otherwise nowhere" {
+  numbered = tree("Ω>α α>A α>B Ω>C").numbered()
+  layout = arrange(numbered)
+  expect layout.place_at(numbered, Point { x: 250.0, y: 350.0 }) == :under(book("A"))
+  expect layout.place_at(numbered, Point { x: 380.0, y: 300.0 }) == :beside(book("B"))
+  expect layout.place_at(numbered, Point { x: 380.0, y: 10.0 }) is none
+  expect layout.place_at(numbered, Point { x: 528.0, y: 350.0 }) is none
 }

@@ -2,6 +2,7 @@
 .inked .line { stroke: var(--ink); stroke-width: 2.4; }
 .certain .line { stroke: var(--loss); stroke-width: 3; }
 .possible .line { stroke: var(--loss); stroke-width: 2; stroke-dasharray: 2 5; stroke-linecap: round; }
+.carried { opacity: 0.3; }
 
 .label { transition: transform var(--glide); }
 .label rect { fill: var(--card); stroke: var(--ink-line); }

@@ -1,6 +1,7 @@
 // The line from a book's source. It says how many changes the scribe made, or while a passage is
 // traced, whether that one changed here.
 import ../desk
+import ../drag
 import ../focus
 import ../rules/collation { letter }
 import ../rules/evidence { Evidence }
@@ -14,6 +15,7 @@ pub view Branch(at: Size) {
   live source = desk.layout.tops[desk.evidence.tree.sources[at]]
   live traced = focus.traced.map(passage => desk.evidence.explanations[passage])
   live change = @traced?.change_at(at)
+  live label = if @traced is some(it) { change_text(it, at) } else { count_text(desk.evidence, at) }
   live handed_down = wording_handed_down(desk.evidence, try focus.traced, at)
 
   <g
@@ -21,15 +23,11 @@ pub view Branch(at: Size) {
     class.inked={@handed_down is not none}
     class.certain={@change is some(:certain)}
     class.possible={@change is some(:possible)}
+    class.carried={drag.branch.has(desk.evidence.tree.books[at])}
     data-book={desk.evidence.tree.books[at].name()}
   >
     <path class="line" d={branch_path(@source, @top)}/>
-    if @traced is some(traced) {
-      if traced.change_at(at) is not :absent { <Label top={@top} text={change_text(traced, at)}/> }
-    } else {
-      span = desk.evidence.changes_by(at)
-      if span.most > 0 { <Label top={@top} text={span_text(span)}/> }
-    }
+    if drag.carried is none and @label is some(text) { <Label top={@top} text={text}/> }
   </g>
 }
 
@@ -44,10 +42,16 @@ fn wording_handed_down(evidence: Evidence, passage: Size, at: Size) -> Size? {
   if known.wordings() is [only] { only } else { none }
 }
 
+fn count_text(evidence: Evidence, at: Size) -> Text? {
+  span = evidence.changes_by(at)
+  if span.most > 0 { span_text(span) } else { none }
+}
+
 // Gives "a→b", with a question mark if some equally good history has no change here.
-fn change_text(explanation: Explanation, at: Size) -> Text {
+fn change_text(explanation: Explanation, at: Size) -> Text? {
   doubt = if explanation.change_at(at) is :possible { "?" } else { "" }
   match explanation.steps[at].filter(step => step.from != step.to) {
+    [] => none
     [only] => "{letter(only.from)}→{letter(only.to)}{doubt}"
     else => "change{doubt}"
   }

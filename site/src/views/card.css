@@ -1,4 +1,6 @@
 .card-place { outline: none; cursor: pointer; transition: transform var(--glide); }
+.movable { cursor: grab; }
+.carried { cursor: grabbing; opacity: 0.4; }
 
 .leaf { fill: var(--card); stroke: var(--ink-line); stroke-width: 1.4; filter: drop-shadow(0 2px 2px #3b2a1230); transition: fill 150ms; }
 .lost .leaf { fill: var(--vellum); stroke-dasharray: 5 4; filter: none; }

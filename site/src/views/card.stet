@@ -2,6 +2,7 @@
 import unicode
 import unicode/wrapping
 import ../desk
+import ../drag
 import ../focus
 import ../rules/collation { Passage, letter }
 import ../rules/evidence { Evidence, Knowledge }
@@ -36,12 +37,21 @@ pub view Card(at: Size) {
     class.inked={@wording is not none}
     class.gap={@known is some(:damaged(..))}
     class.chosen={focus.tab is :book and focus.book == @book}
+    class.movable={at > 0}
+    class.carried={drag.branch.has(@book)}
     role="button"
     tabindex="0"
     aria-label={@book.name()}
     aria-description={@notes.join(" ")}
-    on.pointerdown={event.stop_propagation()}
-    on.click={focus.show_book(@book)}
+    on.pointerdown={
+      // The frame would take the press as the start of a pan.
+      event.stop_propagation()
+      drag.press(@book, event)
+    }
+    on.pointermove={drag.follow(event)}
+    on.pointerup={drag.drop(event)}
+    on.pointercancel={drag.cancel()}
+    on.click={if drag.is_click() { focus.show_book(@book) }}
     on.keydown.enter={focus.show_book(@book)}
     on.keydown.space.prevent={focus.show_book(@book)}
     data-book={@book.name()}

@@ -17,7 +17,7 @@ pub view LastMove(outcome: Outcome) {
   </section>
 }
 
-view Totals(outcome: Outcome) {
+pub view Totals(outcome: Outcome) {
   <span class="totals">
     "{outcome.shift.before} → {outcome.shift.after} "
     <Difference changes={outcome.shift.difference()}/>

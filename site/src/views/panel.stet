@@ -1,10 +1,12 @@
 // The column beside the tree.
 import widgets/tabs
 import ../desk
+import ../drag
 import ../focus { Tab }
 import ./book_panel { BookPanel }
 import ./outcome { LastMove }
 import ./passage_panel { PassagePanel }
+import ./preview { Preview }
 
 pub view Panel() {
   <aside class="panel" aria-label="Evidence">
@@ -25,5 +27,6 @@ pub view Panel() {
       }
     </tabs.Panel>
     if desk.last_move is some(outcome) { <LastMove outcome={outcome}/> }
+    if drag.carried is some(book) { <Preview carried={book}/> }
   </aside>
 }

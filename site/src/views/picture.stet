@@ -1,8 +1,10 @@
 // The drawing of the tree.
 import extra/zoomable { Zoomable }
 import ../desk
+import ../drag
 import ./branch { Branch }
 import ./card { Card }
+import ./drop_marks { DropMarks }
 
 pub view Picture() {
   live books = desk.evidence.tree.books
@@ -18,6 +20,7 @@ pub view Picture() {
         if at > 0 { <Branch at={at}/> }
       }
       for at, book in @books key book { <Card at={at}/> }
+      if drag.carried is some(book) { <DropMarks carried={book}/> }
     </svg>
   </Zoomable>
 }

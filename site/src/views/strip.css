@@ -6,4 +6,6 @@ b { color: var(--loss); }
 
 .tile { width: 2rem; height: 2rem; min-height: 0; padding: 0; border: 1px solid var(--border); border-radius: 4px; background: var(--card); font-size: 0.85rem; text-align: center; transition: background-color 150ms; }
 .tile.resists { border-color: var(--loss); background: color-mix(in oklab, var(--loss) 14%, var(--card)); color: var(--loss); font-weight: 700; }
+.tile.gained { border-color: var(--gain); background: var(--gain); color: var(--paper); }
+.tile.lost { border-color: var(--loss); background: var(--loss); color: var(--paper); font-weight: 700; }
 .tile[aria-pressed="true"] { outline: 2px solid var(--foreground); outline-offset: 1px; }

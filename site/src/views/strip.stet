@@ -1,5 +1,6 @@
 // A tile for each passage, with the number of changes that it needs.
 import ../desk
+import ../drag
 import ../focus
 import ./words { changes_text }
 
@@ -10,15 +11,19 @@ pub view Strip() {
       for at, passage in desk.collation.passages key at {
         changes = desk.evidence.explanations[at].changes
         resists = desk.evidence.extra_in(at) > 0
+        is_gained = drag.preview?.shift.gained.has(at) else false
+        is_lost = drag.preview?.shift.lost.has(at) else false
         <button
           class="plain tile"
           class.resists={resists}
+          class.gained={is_gained}
+          class.lost={is_lost}
           aria-pressed={focus.traced == at}
           aria-label="{passage.label}: {changes_text(changes)}{if resists { ", resists" } else { "" }}"
           data-tip={passage.label}
           on.click={if focus.traced == at { focus.open(:clues) } else { focus.show_passage(at) }}
         >
-          "{changes}"
+          if is_gained { "−1" } else if is_lost { "+1" } else { "{changes}" }
         </button>
       }
     </div>

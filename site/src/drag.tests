@@ -1,0 +1,101 @@
+import test_tabs { BrowserTab, css, wait }
+import ./views/fixtures { card, figures, open_project, saved_tree, two_families }
+
+with test_tabs
+
+// These are points of the drawing, in which the small project's cards are 148 apart.
+const on_a = (158.0, 350.0)
+const on_b = (306.0, 350.0)
+const on_c = (454.0, 350.0)
+const above_d = (602.0, 296.0)
+const on_alpha = (232.0, 200.0)
+const nowhere = (60.0, 60.0)
+
+fn point(tab: BrowserTab, at: (F64, F64)) { tab.point_at(css("#tree"), at.0, at.1) }
+
+fn carry(tab: BrowserTab, from: (F64, F64), to: (F64, F64)) {
+  point(tab, from)
+  tab.pointer_down()
+  point(tab, to)
+}
+
+test "a carried branch shows what it would gain and lose, and the drop does just that" {
+  tab = open_project()
+  carry(tab, on_b, above_d)
+  expect tab.texts(css(".preview h2")) == ["B and D from one lost copy"]
+  expect tab.texts(css(".preview .sum")) == ["Changes needed: 4 → 4 ±0"]
+  expect tab.texts(css(".preview .gained li")) == ["bird rook"]
+  expect tab.texts(css(".preview .lost li")) == ["tree oak"]
+  expect tab.texts(css(".tile")) == ["+1", "−1", "1", "0"]
+  expect saved_tree(tab) == two_families
+
+  tab.pointer_up()
+  expect saved_tree(tab) == "Ω>α α>A Ω>β β>C β>γ γ>D γ>B"
+  expect tab.texts(css(".tile")) == ["2", "1", "1", "0"]
+  expect tab.texts(css(".last-move .chips")) == ["bird", "tree"]
+  expect tab.count(css(".preview")) == 0 and tab.count(css(".kin")) == 0
+  tab.click("Undo")
+  expect saved_tree(tab) == two_families and tab.count(css(".last-move")) == 0
+}
+
+test "every place is marked with its cost, and a drop on a card makes that the source" {
+  tab = open_project()
+  carry(tab, on_b, on_c)
+  expect tab.texts(css(".mark:not(.beside)")) == ["±0", "±0", "+1", "+1", "±0"]
+  expect tab.texts(css(".mark.beside")) == ["±0", "±0", "±0", "+1", "±0"]
+  tab.pointer_up()
+  expect saved_tree(tab) == "Ω>α α>A Ω>β β>C β>D C>B" and figures(tab)[0] == "5"
+}
+
+test "a drop in empty space, inside the branch itself or on its own source does nothing" {
+  set_time_limit(2m)
+  (from, to) = each((on_b, nowhere), (on_alpha, on_a), (on_b, on_alpha))
+  tab = open_project()
+  carry(tab, from, to)
+  expect tab.has_text(css(".preview h2"), "Moving")
+  tab.pointer_up()
+  expect saved_tree(tab) == two_families and tab.is_disabled("Undo")
+}
+
+test "Escape puts the branch back, and the next click still works" {
+  tab = open_project()
+  carry(tab, on_b, on_c)
+  tab.press("escape")
+  point(tab, above_d)
+  tab.pointer_up()
+  expect saved_tree(tab) == two_families and tab.count(css(".mark")) == 0
+  tab.click(card("A"))
+  expect tab.texts(css(".panel h2")) == ["A"]
+}
+
+test "an Undo in the middle of a drag ends it" {
+  tab = open_project()
+  carry(tab, on_b, on_c)
+  tab.pointer_up()
+  tab.hover(card("A"))
+  tab.pointer_down()
+  tab.hover(card("D"))
+  tab.press("ctrl+z")
+  tab.pointer_up()
+  expect saved_tree(tab) == two_families
+}
+
+test "a finger carries a branch, and a second finger doesn't take it over" {
+  tab = open_project()
+  tab.finger_down(css("#tree"), on_b.0, on_b.1)
+  tab.finger_move(css("#tree"), on_c.0, on_c.1)
+  tab.finger_down(css("#tree"), on_a.0, on_a.1, finger: 2)
+  tab.finger_up(finger: 2)
+  expect saved_tree(tab) == two_families
+  tab.finger_up()
+  expect saved_tree(tab) == "Ω>α α>A Ω>β β>C β>D C>B"
+}
+
+test "a drop lands where it's aimed while the tree is zoomed in" {
+  tab = open_project()
+  tab.click("Zoom in")
+  wait(1s)
+  carry(tab, (306.0, 322.0), (454.0, 322.0))
+  tab.pointer_up()
+  expect saved_tree(tab) == "Ω>α α>A Ω>β β>C β>D C>B"
+}

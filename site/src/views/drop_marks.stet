@@ -1,0 +1,53 @@
+// While a branch is carried, every place that it could go says how the count would change.
+import unicode
+import ../desk
+import ../drag
+import ../rules/layout { Point, card_height, card_width, stem_height }
+import ../rules/stemma { Book, Place }
+import ./words { signed }
+
+pub view DropMarks(carried: Book) {
+  <g class="marks">
+    for at, book in desk.evidence.tree.books key book {
+      top = desk.layout.tops[at]
+      if drag.target == Place.under(book) {
+        <rect
+          class="halo"
+          x={top.x - card_width / 2.0 - 4.0}
+          y={top.y - 4.0}
+          width={card_width + 8.0}
+          height={card_height + 8.0}
+          rx="9"
+        />
+      }
+      <Mark place={:under(book)} at={Point { x: top.x, y: top.y + card_height }}/>
+      <Mark place={:beside(book)} at={Point { x: top.x, y: top.y - stem_height / 2.0 - 2.0 }}/>
+    }
+    if drag.pointer is some(pointer) {
+      <g class="ghost-card" transform="translate({pointer.x} {pointer.y - 42.0})">
+        <rect x="-58" y="-17" width="116" height="34" rx="5"/>
+        <text y="5">{unicode.truncate(carried.name(), 12)}</text>
+      </g>
+    }
+  </g>
+}
+
+// The mark on a stem is dashed, like the lost copy that a drop there would add.
+view Mark(place: Place, at: Point) {
+  live difference = drag.difference_at(place)
+
+  if @difference is some(changes) {
+    <g
+      class="mark"
+      class.beside={place is :beside(_)}
+      class.better={changes < 0}
+      class.worse={changes > 0}
+      class.aimed={drag.target == place}
+      data-book={place.book().name()}
+      transform="translate({at.x} {at.y})"
+    >
+      <rect x="-24" y="-12" width="48" height="24" rx={if place is :beside(_) { 12 } else { 4 }}/>
+      <text y="5">{signed(changes)}</text>
+    </g>
+  }
+}
