@@ -13,6 +13,7 @@
   --ink-line: light-dark(#85745a, #9a8b73);
   --gain: light-dark(#1f7040, #6fcf97);
   --loss: light-dark(#a3321f, #f0917f);
+  --mixture: light-dark(#7a3f98, #c79be0);
   --glide: 380ms ease;
 }
 

@@ -1,6 +1,7 @@
 // The project that's open, all that follows from it, and the ways to change it.
 import storage
 import extra/undo { History }
+import ./rules/clues { find_clues }
 import ./rules/evidence { Shift, shift, weigh }
 import ./rules/layout { arrange }
 import ./rules/project { Project, decode }
@@ -20,6 +21,7 @@ pub live stemma = @project.stemma
 live table = @project.table
 pub live collation = @table.read() catch _ { panic("a table is read before it's saved") }
 pub live evidence = weigh(@collation, @stemma)
+pub live clues = find_clues(@evidence, @stemma)
 pub live layout = arrange(@evidence.tree)
 pub live can_undo = @history.can_undo()
 pub live can_redo = @history.can_redo()

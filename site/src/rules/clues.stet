@@ -4,7 +4,7 @@
 // that the tree has two scribes invent it. One is chance. When the same two books keep doing it,
 // either one of them is in the wrong place, or its scribe had both in front of them.
 import ./evidence { Evidence, Shift, shift, weigh }
-import ./forecast { parts }
+import ./forecast { Parts, parts }
 import ./stemma { Book, Move, Place, Stemma }
 
 // It takes this many passages to say that something is repeated.
@@ -28,39 +28,74 @@ pub data Clue {
   is_mutual: Bool = false,
 }
 
-data Pair { book: Size, other: Size, branch_size: Size, shared: List<Size> }
+data Pair { book: Size, other: Size, branch_size: Size, shared: List<Size>, seems_held: Bool }
 
-// The strongest clue comes first. One that mostly repeats the passages of others is left out.
-pub fn clues(evidence: Evidence, stemma: Stemma) -> List<Clue> {
-  pairs = repeated_pairs(evidence).sorted_by(pair => (-pair.shared.size, pair.branch_size))
+// A book in the wrong place is the simpler explanation, so those come first, and a scribe is only
+// suspected for what they leave unexplained. Within each kind, the strongest clue comes first.
+pub fn find_clues(evidence: Evidence, stemma: Stemma) -> List<Clue> {
+  pairs = repeated_pairs(evidence).sorted_by(pair => (pair.seems_held, pair.branch_size))
   var found = List<Clue>(), told = Set<Size>()
-  for pair in pairs {
-    fresh = pair.shared.count(passage => not told.has(passage))
-    if fresh < repeated or fresh * 2 <= pair.shared.size { continue }
-    found.push(best_clue(evidence, stemma, pairs.filter(it => it.shared == pair.shared)))
-    if found.size == most_clues { break }
-    for passage in pair.shared { told.add(passage) }
+  while found.size < most_clues {
+    next = pairs.min_by(pair => priority(pair, told)) else break
+    if news_in(next, told) == 0 { break }
+    found.push(best_clue(evidence, stemma, pairs.filter(it => it.shared == next.shared)))
+    for passage in next.shared { told.add(passage) }
   }
 
   found
+}
+
+fn priority(pair: Pair, told: Set<Size>) -> (Bool, Bool, Int) {
+  news = news_in(pair, told)
+  (news == 0, pair.seems_held, -news)
+}
+
+// How many of a pair's passages no clue has told of, or 0 if it would mostly repeat other clues.
+fn news_in(pair: Pair, told: Set<Size>) -> Int {
+  fresh = pair.shared.count(passage => not told.has(passage))
+  if fresh >= repeated and fresh * 2 > pair.shared.size { fresh } else { 0 }
 }
 
 fn repeated_pairs(evidence: Evidence) -> List<Pair> {
   resisting = evidence.resisting()
   var pairs = List<Pair>()
   for book in 1..evidence.tree.books.size {
-    pairs.append(pairs_of(evidence, book, resisting).filter(pair => pair.shared.size >= repeated))
+    two = parts(evidence, book)
+    branch_size = two.is_in_branch.count(it => it)
+    for other, shared in coincidences(evidence, two, resisting) {
+      if shared.size < repeated { continue }
+      pairs.push(Pair {
+        book,
+        other,
+        branch_size,
+        shared,
+        seems_held: seems_held(evidence, book, other),
+      })
+    }
   }
 
   pairs
 }
 
-// Each side has to have the wording for certain, on the evidence of its own part of the tree.
-fn pairs_of(evidence: Evidence, book: Size, resisting: [Size]) -> List<Pair> {
-  two = parts(evidence, book)
-  branch_size = two.is_in_branch.count(it => it)
-  var pairs =
-    List.filled_by(evidence.tree.books.size, other => Pair { book, other, branch_size, shared: [] })
+// Whether a book repeatedly inherits a wording that `other` and its source both lack. This is a
+// quick guess, which only decides the order in which pairs are weighed.
+fn seems_held(evidence: Evidence, book: Size, other: Size) -> Bool {
+  var holds = 0
+  for explanation in evidence.explanations {
+    [own] = explanation.steps[book] else continue
+    is_foreign = explanation.steps[other].all(step => step.from != own.to and step.to != own.to)
+    if own.from == own.to and is_foreign { holds += 1 }
+    if holds == repeated { return true }
+  }
+
+  false
+}
+
+// For each other book, the passages in which it coincides with the top of the branch. Each side has
+// to have the wording for certain, on the evidence of its own part of the tree.
+fn coincidences(evidence: Evidence, two: Parts, resisting: [Size]) -> List<List<Size>> {
+  book = two.top
+  var shared = List.filled(evidence.tree.books.size, List<Size>())
   for passage in resisting {
     if evidence.explanations[passage].change_at(book) is :absent { continue }
     cut = two.cut(evidence, passage)
@@ -68,11 +103,11 @@ fn pairs_of(evidence: Evidence, book: Size, resisting: [Size]) -> List<Pair> {
     if cut.fits_under(evidence.tree.sources[book]) or evidence.has_gap(passage, book) { continue }
     for other, steps in cut.rest.steps {
       is_shared = not two.is_in_branch[other] and steps.all(step => step.to == wording)
-      if is_shared and not evidence.has_gap(passage, other) { pairs[other].shared.push(passage) }
+      if is_shared and not evidence.has_gap(passage, other) { shared[other].push(passage) }
     }
   }
 
-  pairs
+  shared
 }
 
 // Of the pairs that share the same passages, this tells of the one whose move saves the most,

@@ -1,9 +1,10 @@
 import ./helpers { Tradition, book, table, tree }
+import ./sample { sample }
 
 const two_families = "Ω>α α>A α>B α>C Ω>β β>D β>E"
 
 fn clues_in(passages: Str, links: Str) -> List<Clue> {
-  clues(weigh(table(passages), tree(links)), tree(links))
+  find_clues(weigh(table(passages), tree(links)), tree(links))
 }
 
 test "one coincidence is chance" {
@@ -37,7 +38,7 @@ test "books that are damaged in the same places have nothing in common" {
 
 test "a clue rests on no gap, and its passages are all gained by its move" (tradition: Tradition) {
   (passages, stemma) = (tradition.collation(), tradition.stemma())
-  for clue in clues(weigh(passages, stemma), stemma) {
+  for clue in find_clues(weigh(passages, stemma), stemma) {
     expect stemma.places_for(clue.move.book).has(clue.move.place)
     expect clue.shared.size >= 2 and clue.shared.all(passage => clue.shift.gained.has(passage))
     expect clue.verdict is :two_sources or clue.shift.difference() < 0
@@ -51,4 +52,13 @@ test "a clue rests on no gap, and its passages are all gained by its move" (trad
 test "a book with all of another's errors is put under it, with no new lost book" {
   [clue] = clues_in("yyxxx yyxxx xyxxx", "Ω>A Ω>B Ω>C Ω>D Ω>E") else panic("one clue")
   expect clue.move == Move { book: book("B"), place: :under(book("A")) }
+}
+
+// Here γ coincides with Hereford six times, but two of those only come of Durham's wrong place.
+test "a misplaced book isn't hidden behind a suspected scribe" {
+  project = sample()
+  stemma = project.stemma.after(Move { book: book("Ghent"), place: :beside(book("Fleury")) })
+  found = find_clues(weigh(project.table.read(), stemma), stemma)
+  expect found.map(clue => (clue.verdict, clue.move.book))
+    == [(:misplaced, book("Durham")), (:two_sources, book("Hereford"))]
 }

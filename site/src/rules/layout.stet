@@ -64,6 +64,26 @@ pub fn branch_path(source: Point, top: Point) -> Text {
   "M {source.x} {start} C {source.x} {stem} {top.x} {start} {top.x} {stem} L {top.x} {top.y}"
 }
 
+// An SVG path between any two cards, which meets each near a corner, clear of its branches. If
+// they're in the same row, it hangs below them.
+pub fn crossing_path(from: Point, to: Point) -> Text {
+  inset = (card_width / 2.0 - 18.0) * if from.x < to.x { 1.0 } else { -1.0 }
+  (start_x, end_x) = (from.x + inset, if from.x == to.x { to.x + inset } else { to.x - inset })
+  (start_y, start_bend) = edge_facing(from, to)
+  (end_y, end_bend) = edge_facing(to, from)
+  "M {start_x} {start_y} C {start_x} {start_bend} {end_x} {end_bend} {end_x} {end_y}"
+}
+
+// How high the edge of a card is that faces another, and how high a line from there bends.
+fn edge_facing(top: Point, other: Point) -> (F64, F64) {
+  bend = 60.0
+  if other.y < top.y {
+    (top.y, top.y - bend)
+  } else {
+    (top.y + card_height, top.y + card_height + bend)
+  }
+}
+
 // The place that a branch would go to if it were dropped here: under the book whose card this is,
 // or beside the one whose stem it is.
 pub fn Layout.place_at(self, tree: Numbered, point: Point) -> Place? {

@@ -4,6 +4,7 @@ import ../desk
 import ../drag
 import ../focus { Tab }
 import ./book_panel { BookPanel }
+import ./clues_panel { CluesPanel }
 import ./outcome { LastMove }
 import ./passage_panel { PassagePanel }
 import ./preview { Preview }
@@ -21,7 +22,7 @@ pub view Panel() {
     </tabs.Tabs>
     <tabs.Panel id="evidence" class="body">
       match focus.tab {
-        :clues => {}
+        :clues => <CluesPanel/>
         :passage => <PassagePanel/>
         :book => <BookPanel/>
       }

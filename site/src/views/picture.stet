@@ -2,6 +2,8 @@
 import extra/zoomable { Zoomable }
 import ../desk
 import ../drag
+import ../focus
+import ./borrowing { Arrowhead, Borrowing }
 import ./branch { Branch }
 import ./card { Card }
 import ./drop_marks { DropMarks }
@@ -16,10 +18,16 @@ pub view Picture() {
       width={desk.layout.width}
       height={desk.layout.height}
     >
+      <defs><Arrowhead/></defs>
       for at, book in @books key book {
         if at > 0 { <Branch at={at}/> }
       }
       for at, book in @books key book { <Card at={at}/> }
+      if focus.tab is :clues and drag.carried is none {
+        for clue in desk.clues key (clue.move.book, clue.other) {
+          if clue.verdict is :two_sources { <Borrowing clue={clue}/> }
+        }
+      }
       if drag.carried is some(book) { <DropMarks carried={book}/> }
     </svg>
   </Zoomable>

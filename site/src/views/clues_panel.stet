@@ -1,0 +1,84 @@
+// What the coincidences in this tree suggest.
+import icons { Icon }
+import ../desk
+import ../rules/clues { Clue }
+import ./outcome { Chips, Difference }
+import ./words { listed }
+
+pub view CluesPanel() {
+  live resisting = desk.evidence.resisting()
+  live told = Set.of(desk.clues.flat_map(clue => clue.shared))
+  live others = @resisting.filter(passage => not @told.has(passage))
+
+  if @resisting.is_empty() {
+    <h2>"Every passage fits"</h2>
+    <p>"No tree can explain these readings with fewer changes, though others may do as well."</p>
+  }
+  for clue in desk.clues key (clue.move.book, clue.other) {
+    match clue.verdict {
+      :misplaced => <Misplaced clue={clue}/>
+      :two_sources => <TwoSources clue={clue}/>
+    }
+  }
+  if not @others.is_empty() {
+    <h3>
+      if desk.clues.is_empty() { "Passages that resist" } else { "Other passages that resist" }
+    </h3>
+    if desk.clues.is_empty() {
+      <p>"No two manuscripts are caught in the same coincidence twice, so these may be chance."</p>
+    }
+    <div class="others"><Chips passages={@others}/></div>
+  }
+  <IdleCopies/>
+}
+
+view Misplaced(clue: Clue) {
+  <article class="clue misplaced">
+    <h2>
+      <Icon name={icons.git_branch}/>"{clue.move.book.name()} may belong with {clue.other.name()}"
+    </h2>
+    <p>"They share {clue.shared.size} wordings that this tree puts down to coincidence."</p>
+    <Chips passages={clue.shared}/>
+    <MoveButton clue={clue}/>
+  </article>
+}
+
+view TwoSources(clue: Clue) {
+  live name = clue.move.book.name()
+  live other = clue.other.name()
+  live source = desk.stemma.source_of(clue.move.book)?.name() else ""
+
+  <article class="clue two-sources">
+    <h2><Icon name={icons.git_merge}/>"The scribe of {@name} may have used two sources"</h2>
+    <p>"It agrees with {@other} in {clue.shared.size} passages, against its own source:"</p>
+    <Chips passages={clue.shared}/>
+    <p>"But {clue.shift.lost.size} passages hold it where it is, under {@source}:"</p>
+    <Chips passages={clue.shift.lost}/>
+    if clue.is_mutual {
+      <p class="aside">"The borrowing could also have run from {@name} to {@other}."</p>
+    }
+    <MoveButton clue={clue}/>
+  </article>
+}
+
+view MoveButton(clue: Clue) {
+  <button class="small try" on.click={desk.make(clue.move)}>
+    match clue.move.place {
+      :under(source) => "Try {clue.move.book.name()} under {source.name()} "
+      :beside(sibling) => "Try {clue.move.book.name()} beside {sibling.name()} "
+    }
+    <Difference changes={clue.shift.difference()}/>
+  </button>
+}
+
+view IdleCopies() {
+  live idle = desk.evidence.tree.books.filter(book => desk.stemma.is_idle(book))
+
+  if not @idle.is_empty() {
+    <h3>"Lost copies that explain nothing"</h3>
+    <p class="idle">"The count is the same without {listed(@idle.map(book => book.name()))}."</p>
+    <button class="small try" on.click={desk.rearrange(it => it.remove_idle())}>
+      "Tidy the tree"
+    </button>
+  }
+}

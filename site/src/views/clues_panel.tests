@@ -1,0 +1,50 @@
+import test_tabs { css, open_tab }
+import ./fixtures { figures, open_project, saved_tree, small_table, two_families }
+
+with test_tabs
+
+test "following the sample's clues leaves the scribe who used two sources" {
+  tab = open_tab("/")
+  expect tab.texts(css(".clue h2")) == [
+    "Ghent may belong with Fleury",
+    "Durham may belong with Ashby",
+    "The scribe of Hereford may have used two sources",
+  ]
+
+  tab.click("Try Ghent beside Fleury −7")
+  tab.click("Try Durham under Ashby −2")
+  expect figures(tab) == ["28", "23", "5 of 22"]
+  expect tab.texts(css(".clue p")) == [
+    "It agrees with γ in 4 passages, against its own source:",
+    "But 6 passages hold it where it is, under Ely:",
+    "The borrowing could also have run from Hereford to γ.",
+  ]
+
+  // Line 16 doesn't hold it, since α could have had "golden" at no extra cost.
+  expect tab.texts(css(".clue .chips"))
+    == ["Line 2 Line 8 Line 15 Line 20", "Line 4 Line 6 Line 9 Line 12 Line 13 Line 18"]
+  expect tab.texts(css(".others button")) == ["Line 10"]
+  expect tab.texts(css(".borrowing[data-book='Hereford']")) == ["also used γ?"]
+
+  // γ is centered over columns 2 and 3 of the third row, and Hereford is in column 4 of the fourth.
+  expect tab.attribute(css(".borrowing path"), "d") == "M 370 382 C 370 442 492 402 492 462"
+}
+
+test "a lone coincidence is listed, and leads to its passage" {
+  tab = open_project()
+  expect tab.count(css(".clue")) == 0 and tab.has_text(css(".panel"), "these may be chance")
+  tab.click(css(".others button"))
+  expect tab.texts(css(".panel h2")) == ["bird"]
+}
+
+test "a tree that nothing resists says so" {
+  tab = open_project("Passage,A,B,C,D\n1,oak,oak,ash,ash")
+  expect tab.texts(css(".panel h2")) == ["Every passage fits"]
+}
+
+test "lost copies that explain nothing are tidied away" {
+  tab = open_project(small_table, "{two_families} A>γ Ω>δ")
+  expect tab.texts(css(".idle")) == ["The count is the same without γ and δ."]
+  tab.click("Tidy the tree")
+  expect saved_tree(tab) == two_families and tab.count(css(".idle")) == 0
+}
