@@ -5,6 +5,7 @@ import ./drag
 import ./views/figures { Figures }
 import ./views/panel { Panel }
 import ./views/picture { Picture }
+import ./views/readings_table { ReadingsTable }
 import ./views/strip { Strip }
 import ./views/toolbar { Toolbar }
 
@@ -38,7 +39,7 @@ view Page() {
       <Toolbar/>
     </header>
     <main>
-      <div class="bench">
+      <div id="bench" class="bench">
         <section class="stage" aria-label="The tree">
           <div class="stage-top">
             <Figures/>
@@ -52,6 +53,7 @@ view Page() {
         </section>
         <Panel/>
       </div>
+      <ReadingsTable/>
     </main>
     <tooltips.Tooltips/>
   </div>

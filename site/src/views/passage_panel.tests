@@ -1,4 +1,4 @@
-import test_tabs { BrowserTab, css }
+import test_tabs { BrowserTab, css, role }
 import ./fixtures { labels, notes, open_project }
 
 with test_tabs
@@ -43,7 +43,7 @@ test "nothing is inferred for a passage that survives nowhere" {
 
 test "the arrows go round the passages, and picking one again ends the tracing" {
   tab = open_project()
-  tab.click("Passage")
+  tab.click(role(:tab, "Passage"))
   tab.click("Previous passage")
   expect tab.texts(css(".panel h2")) == ["moth"]
   tab.click("Next passage")
