@@ -1,8 +1,14 @@
 // The buttons in the masthead.
 import icons { Icon }
+import widgets/menus
 import ../desk
+import ./table_dialog { TableDialog }
+
+type Sheet = new_table | correction
 
 pub view Toolbar() {
+  var sheet: Sheet? = none
+
   <div class="row toolbar">
     <button
       class="ghost icon"
@@ -22,5 +28,11 @@ pub view Toolbar() {
     >
       <Icon name={icons.redo_2}/>
     </button>
+    <menus.Menu class="ghost">
+      view label() { "Project" <Icon name={icons.chevron_down}/> }
+      <menus.MenuItem on.click={@sheet = :correction}>"Correct the table…"</menus.MenuItem>
+    </menus.Menu>
+    <button class="primary" on.click={@sheet = :new_table}>"Use your own table"</button>
   </div>
+  if @sheet is some(open) { <TableDialog is_new={open is :new_table} on.close={@sheet = none}/> }
 }

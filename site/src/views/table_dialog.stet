@@ -1,0 +1,112 @@
+// Where a table of readings comes in, either to start a project or to correct the one that's open.
+import icons { Icon }
+import unicode
+import uploads
+import widgets/dialog
+import ../desk
+import ../focus
+import ../rules/collation { Collation }
+import ../rules/project { Project, Table }
+import ../rules/stemma { Stemma }
+
+const example = "Passage,A,B,C\nLine 1,the long frost,the great frost,the great frost\nLine 2,of Orford,of Oxford,lac."
+
+type Reading = blank | refused(Text) | accepted(Collation)
+
+pub view TableDialog(is_new: Bool, on.close) {
+  var title: Text = if is_new { "" } else { desk.project.title }
+  var table = if is_new { Table { text: "" } } else { desk.project.table }
+  var is_file_unreadable = false
+  live reading = try_reading(@table)
+  live heading = if is_new { "Start from your own table" } else { "Correct the table" }
+
+  action load(files: List<File>) {
+    restart if running
+
+    file = files.first() else return
+    text = await Files.read_text(file)
+    @is_file_unreadable = text is none
+    @table.text = text else return
+    if @title.is_blank() { @title = Files.name(file).cut_last('.').0 }
+  }
+
+  fn finish() {
+    :accepted(collation) = @reading else return
+    tree = if is_new { Stemma() } else { desk.stemma }
+    title_given = if @title.is_blank() { "Untitled" } else { @title.trim() }
+    desk.open(Project {
+      title: title_given,
+      table: @table,
+      stemma: tree.fitted(collation.manuscripts),
+    })
+
+    focus.open(:clues)
+    on.close()
+  }
+
+  <dialog.AlertDialog class="table-dialog" aria-label={@heading} on.close={on.close()}>
+    <h2>{@heading}</h2>
+    <uploads.DropZone on.files={load(value)}>
+      <form on.submit={finish()}>
+        <label>"Title of the work" <input value={edit @title}/></label>
+        <label for="table-text">"Readings"</label>
+        <textarea
+          id="table-text"
+          wrap="off"
+          spellcheck="false"
+          placeholder={example}
+          value={edit @table.text}
+          on.input={@is_file_unreadable = false}
+        ></textarea>
+        <small>
+          "Paste cells from a spreadsheet, or CSV, with a row for each passage and a column for each manuscript. "
+          "Leave a damaged or missing passage blank, or write ? or lac. A cell with […] in it is damaged too. "
+          "Anything else is a wording, including om. for an omission."
+        </small>
+        <div class="row">
+          <uploads.FileButton accept=".csv,.tsv,.txt" multiple={false} on.files={load(value)}>
+            <Icon name={icons.file_up}/>"Choose a CSV file"
+          </uploads.FileButton>
+          <label>
+            <input type="checkbox" checked={edit @table.is_turned}/>"My rows are manuscripts"
+          </label>
+        </div>
+        <div class="check" role="status">
+          if @is_file_unreadable {
+            <p class="alert danger">
+              "That file isn't UTF-8 text. Save it as “CSV UTF-8”, or paste its cells."
+            </p>
+          }
+          match @reading {
+            :blank => {}
+            :refused(why) => <p class="alert danger">{why}</p>
+            :accepted(collation) => <p class="alert success">{summary(collation)}</p>
+          }
+        </div>
+        <small>
+          if is_new {
+            "This replaces the project that's open. Until you leave the page, Undo brings that back."
+          } else {
+            "Your tree is kept. A manuscript with a new name starts under the archetype."
+          }
+        </small>
+        <footer>
+          <button type="button" on.click={on.close()}>"Cancel"</button>
+          <button class="primary" disabled={@reading is not :accepted(_)}>"Use this table"</button>
+        </footer>
+      </form>
+    </uploads.DropZone>
+  </dialog.AlertDialog>
+}
+
+fn try_reading(table: Table) -> Reading {
+  if table.text.is_blank() { return :blank }
+  :accepted(table.read() catch problem { return :refused(problem.message()) })
+}
+
+fn summary(collation: Collation) -> Text {
+  passages = collation.passages.size.with_noun("passage", "passages")
+  gaps = collation.passages.sum(passage => passage.cells.count(cell => cell is :gap(_)))
+  names = unicode.truncate(collation.manuscripts.join(", "), 70)
+  "{collation.manuscripts.size} manuscripts ({names}), {passages} and {gaps.with_noun("gap", "gaps")}."
+}

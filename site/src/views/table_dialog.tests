@@ -1,0 +1,70 @@
+import test_tabs { BrowserTab, css }
+import ./fixtures { figures, open_project, saved_tree, small_table, two_families }
+
+with test_tabs
+
+const readings = "#table-text"
+
+fn choose(tab: BrowserTab, item: Str) {
+  tab.click("Project")
+  tab.click(item)
+}
+
+test "a pasted table starts with every manuscript under the archetype, and can be undone" {
+  tab = open_project()
+  tab.click("Use your own table")
+  expect tab.is_disabled("Use this table")
+  tab.type("Title of the work", "Trees")
+  tab.type(css(readings), "\tA\tB\tE\n1\toak\tash\tash\n2\telm\t?\tyew")
+  expect tab.texts(css(".check")) == ["3 manuscripts (A, B, E), 2 passages and 1 gap."]
+  tab.click("Use this table")
+  expect saved_tree(tab) == "Ω>A Ω>B Ω>E" and figures(tab) == ["2", "2", "0 of 2"]
+  expect tab.is_visible("Trees")
+  tab.click("Undo")
+  expect saved_tree(tab) == two_families and figures(tab) == ["4", "3", "1 of 4"]
+}
+
+test "a table that can't be read says why, and Cancel changes nothing" {
+  tab = open_project()
+  tab.click("Use your own table")
+  tab.type(css(readings), "Passage,A,A\n1,oak,ash")
+  expect tab.texts(css(".check")) == ["Two manuscripts are both called “A”."]
+  expect tab.is_disabled("Use this table")
+  tab.click("Cancel")
+  expect tab.is_disabled("Undo")
+}
+
+test "a corrected table keeps the tree" {
+  tab = open_project()
+  choose(tab, "Correct the table…")
+  expect tab.value(css(readings)) == small_table
+  tab.type(css(readings), "Passage,A,B,C,E\ntree,oak,oak,ash,ash")
+  tab.click("Use this table")
+  expect saved_tree(tab) == "Ω>α α>A α>B Ω>β β>C Ω>E" and tab.is_visible("Test")
+}
+
+test "a shorter table takes the place of one whose last passage was being traced" {
+  tab = open_project()
+  tab.click("moth: no change")
+  tab.click("Use your own table")
+  tab.type(css(readings), "Passage,X,Y\nonly,oak,ash")
+  tab.click("Use this table")
+  tab.click(css("[role=tab]", text: "Passage"))
+  expect tab.texts(css(".panel h2")) == ["only"]
+}
+
+test "a file is read, either way round, unless it isn't UTF-8" {
+  tab = open_project()
+  tab.click("Use your own table")
+  tab.add_file("old.csv", "text/csv", [0xff, 0xfe, 0x41])
+  tab.drop_files(css(readings), ["old.csv"])
+  expect tab.has_text(css(".check"), "isn't UTF-8")
+
+  tab.add_file("Trees.csv", "text/csv", "MS,1,2,3\nA,oak,elm,fir\nB,ash,elm,fir".bytes)
+  tab.drop_files(css(readings), ["Trees.csv"])
+  tab.click("My rows are manuscripts")
+  expect tab.texts(css(".check")) == ["2 manuscripts (A, B), 3 passages and 0 gaps."]
+  tab.click("Use this table")
+  tab.reload()
+  expect tab.is_visible("Trees") and figures(tab) == ["1", "1", "0 of 3"]
+}
