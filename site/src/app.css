@@ -7,6 +7,7 @@ h1::first-letter { color: var(--primary-text); font-size: 1.35em; font-weight: 7
 .masthead p { margin: 0; font: italic 1.1rem var(--font-heading); overflow-wrap: anywhere; }
 
 main { padding: 0; }
+.unreadable { margin-bottom: 0.8rem; }
 
 .bench { display: grid; grid-template-columns: minmax(0, 1fr) 25rem; gap: 1rem; height: max(34rem, 100dvh - 7.5rem); }
 

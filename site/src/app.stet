@@ -1,7 +1,9 @@
 import widgets/shortcuts
+import widgets/toasts
 import widgets/tooltips
 import ./desk
 import ./drag
+import ./project_files
 import ./views/figures { Figures }
 import ./views/panel { Panel }
 import ./views/picture { Picture }
@@ -38,7 +40,12 @@ view Page() {
       </hgroup>
       <Toolbar/>
     </header>
-    <main>
+    <main on.drop={if event.files.first() is some(file) { project_files.open_file(file) }}>
+      if desk.is_unreadable {
+        <p class="alert warning unreadable">
+          "The work saved in this browser couldn't be read, so this is the sample."
+        </p>
+      }
       <div id="bench" class="bench">
         <section class="stage" aria-label="The tree">
           <div class="stage-top">
@@ -55,6 +62,7 @@ view Page() {
       </div>
       <ReadingsTable/>
     </main>
+    <toasts.ToastList/>
     <tooltips.Tooltips/>
   </div>
 }

@@ -17,6 +17,7 @@ var history = History<Project>.new(max_steps: 200)
 pub var last_move: Outcome? = none
 
 pub live project: Project = @saved.value
+pub live is_unreadable = @saved.is_unreadable
 pub live stemma = @project.stemma
 live table = @project.table
 pub live collation = @table.read() catch _ { panic("a table is read before it's saved") }

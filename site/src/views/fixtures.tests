@@ -42,3 +42,8 @@ pub fn saved_tree(tab: BrowserTab) -> Text {
   project = json.try_decode<Project>(tab.stored(:local, "project") else "") else panic("it's saved")
   written(project.stemma)
 }
+
+pub fn choose(tab: BrowserTab, item: Str) {
+  tab.click("Project")
+  tab.click(item)
+}

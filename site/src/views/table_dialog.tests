@@ -1,14 +1,9 @@
-import test_tabs { BrowserTab, css }
-import ./fixtures { figures, open_project, saved_tree, small_table, two_families }
+import test_tabs { css }
+import ./fixtures { choose, figures, open_project, saved_tree, small_table, two_families }
 
 with test_tabs
 
 const readings = "#table-text"
-
-fn choose(tab: BrowserTab, item: Str) {
-  tab.click("Project")
-  tab.click(item)
-}
 
 test "a pasted table starts with every manuscript under the archetype, and can be undone" {
   tab = open_project()

@@ -1,0 +1,40 @@
+import test_tabs { css, open_tab }
+import ./views/fixtures { choose, figures, open_project, saved_tree, two_families }
+
+with test_tabs
+
+test "a saved project opens again, after other work" {
+  tab = open_project()
+  choose(tab, "Save the project to a file")
+  [saved] = tab.downloads() else panic("there's one download")
+  expect saved.name == "Test.stemma.json"
+  choose(tab, "Open the sample")
+  expect figures(tab)[0] == "37"
+
+  tab.add_file("saved.json", "application/json", saved.body)
+  tab.drop_files(css(".stage"), ["saved.json"])
+  expect saved_tree(tab) == two_families and figures(tab) == ["4", "3", "1 of 4"]
+}
+
+test "a file that isn't a project changes nothing" {
+  tab = open_project()
+  tab.add_file("table.csv", "text/csv", "Passage,A,B".bytes)
+  tab.drop_files(css(".stage"), ["table.csv"])
+  expect tab.has_text(css(".toast"), "That isn't a project") and tab.is_disabled("Undo")
+}
+
+test "the findings are those of the tree as it's drawn" {
+  tab = open_project()
+  choose(tab, "Take the tree apart")
+  expect saved_tree(tab) == "Ω>A Ω>B Ω>C Ω>D"
+  choose(tab, "Download the findings as CSV")
+  expect tab.downloads()[0].body.utf8_lossy().lines()[1] == `tree,2,1,yes,"[uncertain] oak | ash"`
+}
+
+test "saved work that can't be read is owned up to" {
+  tab = open_tab("/")
+  expect tab.count(css(".unreadable")) == 0
+  tab.store(:local, "project", "\{")
+  tab.reload()
+  expect tab.is_visible(css(".unreadable")) and figures(tab)[0] == "37"
+}

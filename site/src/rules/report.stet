@@ -1,0 +1,34 @@
+// The findings as a spreadsheet: each passage's changes, and what each lost book could have read.
+import csv
+import ./collation { Passage }
+import ./evidence { Evidence }
+
+pub fn report(evidence: Evidence) -> Text {
+  tree = evidence.tree
+  lost = tree.books.filter(book => book is not :surviving(_))
+  headings: List<Text> = ["Passage", "Changes", "Fewest in any tree", "Resists"]
+  var writer = csv.Writer.for_people(',')
+  writer.write_row(headings + lost.map(book => book.name()))
+  for at, passage in evidence.collation.passages {
+    writer.write_cell(passage.label)
+    writer.write_cell("{evidence.explanations[at].changes}")
+    writer.write_cell("{passage.floor()}")
+    writer.write_cell(if evidence.extra_in(at) > 0 { "yes" } else { "no" })
+    for book in lost {
+      writer.write_cell(inference(passage, evidence.knowledge(at, tree.number_of(book)).wordings()))
+    }
+
+    writer.end_row()
+  }
+
+  // Without this mark, Excel garbles the Greek letters.
+  "\u{feff}{writer.take_text()}"
+}
+
+fn inference(passage: Passage, wordings: [Size]) -> Text {
+  match wordings {
+    [] => "[unknown]"
+    [only] => passage.wordings[only]
+    else => "[uncertain] {wordings.map(it => passage.wordings[it]).join(" | ")}"
+  }
+}
