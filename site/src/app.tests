@@ -1,4 +1,6 @@
+import random
 import test_tabs { css, open_tab }
+import ./views/fixtures { card, figures, open_project }
 
 with test_tabs
 
@@ -13,4 +15,37 @@ test "the guide opens and closes" {
   expect tab.is_visible("Gaps and ties")
   tab.press("escape")
   expect not tab.is_visible("Gaps and ties")
+}
+
+// Manuscript n is a copy of manuscript n / 2 that changes one passage in twenty, and lacks a few.
+fn large_table(manuscripts: Int, passages: Int) -> Text {
+  var rng = random.new(7)
+  var lines: List<Text> = ["Passage," + List.filled_by(manuscripts, at => "M{at}").join(",")]
+  for passage in 0..passages {
+    var wordings: List<Int> = [0]
+    for at in 1..manuscripts {
+      wordings.push(if rng.below(20) == 0 { rng.below(4) } else { wordings[at / 2] })
+    }
+
+    cells = wordings.map(wording => if rng.below(30) == 0 { "" } else { "wording {wording}" })
+    lines.push("{passage + 1},{cells.join(",")}")
+  }
+
+  lines.join("\n")
+}
+
+test "a large tradition can be opened and rearranged" {
+  set_time_limit(3m)
+  links = List.filled_by(40, at => if at < 8 { "Ω>M{at}" } else { "M{at / 2}>M{at}" })
+  tab = open_project(large_table(40, 500), links.join(" "))
+  before = figures(tab)[0].to_int() else panic("it's a number")
+  tab.hover(card("M7"))
+  tab.pointer_down()
+  tab.hover(card("M2"))
+  expect tab.count(css(".preview")) == 1
+  tab.hover(card("M3"))
+  expect tab.count(css(".preview")) == 1
+  tab.pointer_up()
+  after = figures(tab)[0].to_int() else panic("it's a number")
+  expect after < before and tab.has_text(css(".last-move"), "M7 copied from M3 {before} → {after}")
 }

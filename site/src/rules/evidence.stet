@@ -1,6 +1,9 @@
 // What a whole table says about one tree, and how that differs from what it says about another.
 import ./collation { Cell, Collation, Passage }
-import ./parsimony { Change, Explanation, change_count, explain, explains, is_faithful }
+import ./parsimony {
+  Change, Explanation, change_count, explain, explains, is_faithful, is_possible,
+}
+import ./sankoff { takes }
 import ./stemma { Book, Numbered, Stemma }
 
 // There's an explanation for each passage. A book is known by its position in `tree.books`.
@@ -24,11 +27,39 @@ pub spec fn is_fewest(manuscripts: [Text], passage: Passage, tree: Numbered, cha
     }
 }
 
+// The explanation has the steps of every best history, and of no other.
+pub spec fn has_just_the_best(
+  manuscripts: [Text],
+  passage: Passage,
+  tree: Numbered,
+  found: Explanation,
+) -> Bool {
+  readings = tree.books.map(book => attested(manuscripts, passage, book))
+  wordings = max(passage.wordings.size, 1)
+  found.steps.size == tree.books.size
+    and (every at, steps in found.steps {
+      every step in steps {
+        is_possible(tree.sources, readings, wordings, found.changes, at, step)
+      }
+    })
+    and every history: List<Size> {
+      if explains(tree.sources, readings, wordings, history, found.changes) {
+        every at, steps in found.steps {
+          any step in steps { takes(tree.sources, history, at, step) }
+        }
+      }
+    }
+}
+
 pub fn weigh(collation: Collation, stemma: Stemma) -> Evidence {
   claim result.collation == collation and result.tree == stemma.numbered()
   claim result.explanations.size == collation.passages.size
   claim every at, passage in collation.passages {
     is_fewest(collation.manuscripts, passage, result.tree, result.explanations[at].changes)
+  }
+
+  claim every at, passage in collation.passages {
+    has_just_the_best(collation.manuscripts, passage, result.tree, result.explanations[at])
   }
 
   tree = stemma.numbered()
@@ -47,6 +78,7 @@ fn explain_passage(
 ) -> Explanation {
   proved require columns == columns_of(manuscripts, tree.books)
   claim is_fewest(manuscripts, passage, tree, result.changes)
+  claim has_just_the_best(manuscripts, passage, tree, result)
 
   readings = readings_in(passage, columns)
   prove readings == tree.books.map(book => attested(manuscripts, passage, book))

@@ -37,6 +37,8 @@ pub fn parts(evidence: Evidence, top: Size) -> Parts {
 }
 
 pub fn Parts.cut(self, evidence: Evidence, passage: Size) -> Cut {
+  require @branch.size == evidence.tree.books.size and @rest.size == evidence.tree.books.size
+
   here = evidence.collation.passages[passage]
   (sources, wordings) = (evidence.tree.sources, max(here.wordings.size, 1))
   Cut {
