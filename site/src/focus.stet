@@ -35,3 +35,7 @@ pub fn show_book(book: Book) {
   @chosen_book = book
   @tab = :book
 }
+
+pub fn step_passage(offset: Int) {
+  show_passage((@passage + offset).floor_mod(desk.collation.passages.size))
+}

@@ -1,32 +1,40 @@
 // Where each book is drawn. The archetype is at the top, and each generation is a row.
-import ./stemma { Numbered, Place }
+import ./stemma { Book, Numbered, Place }
 
-pub const card_width = 136.0
+const full_card_width = 136.0
 pub const card_height = 66.0
 
 // A branch ends in a straight stem above its card, which has room for a label.
 pub const stem_height = 36.0
 
-const column_width = 148.0
+const gutter = 12.0
 const row_height = 146.0
 
 // A drop may miss a card or a stem by this much.
 const reach = 16.0
 
 const margin = 24.0
-const bottom_margin = 76.0
+const bottom_margin = 60.0
 
 // A small tree is centered in this much room, so that it isn't blown up to fill the frame.
 const least_width = 760.0
 const least_height = 460.0
 
+// With more manuscripts than this, cards are only as wide as the names need.
+const most_full_cards = 12
+
 pub data Point { x: F64, y: F64 }
 
 // `tops` has the middle of the top edge of each book's card.
-pub data Layout { width: F64, height: F64, tops: List<Point> }
+pub data Layout { width: F64, height: F64, card_width: F64, tops: List<Point> }
+
+// A narrow card has no room for a wording, and shows its letter instead.
+pub fn Layout.is_narrow(self) -> Bool { @card_width < full_card_width }
 
 // Each book that has no copies takes a column, and any other is centered over its copies.
 pub fn arrange(tree: Numbered) -> Layout {
+  card_width = card_width_for(tree.books)
+  column_width = card_width + gutter
   spans = column_spans(tree.sources)
   var first_columns: List<Int> = [0], next_columns: List<Int> = [0], rows: List<Int> = [0]
   for at in 1..spans.size {
@@ -45,7 +53,18 @@ pub fn arrange(tree: Numbered) -> Layout {
   })
 
   lowest = margin + F64(rows.max() else 0) * row_height
-  Layout { width, height: max(lowest + card_height + bottom_margin, least_height), tops }
+  Layout {
+    width,
+    height: max(lowest + card_height + bottom_margin, least_height),
+    card_width,
+    tops,
+  }
+}
+
+fn card_width_for(books: [Book]) -> F64 {
+  lengths = books.filter(book => book is :surviving(_)).map(book => book.name().char_count())
+  if lengths.size <= most_full_cards { return full_card_width }
+  (20.0 + 12.0 * F64(lengths.max() else 0)).clamp(58.0, full_card_width)
 }
 
 fn column_spans(sources: [Size]) -> List<Int> {
@@ -66,8 +85,8 @@ pub fn branch_path(source: Point, top: Point) -> Text {
 
 // An SVG path between any two cards, which meets each near a corner, clear of its branches. If
 // they're in the same row, it hangs below them.
-pub fn crossing_path(from: Point, to: Point) -> Text {
-  inset = (card_width / 2.0 - 18.0) * if from.x < to.x { 1.0 } else { -1.0 }
+pub fn Layout.crossing_path(self, from: Point, to: Point) -> Text {
+  inset = (@card_width / 2.0 - 12.0) * if from.x < to.x { 1.0 } else { -1.0 }
   (start_x, end_x) = (from.x + inset, if from.x == to.x { to.x + inset } else { to.x - inset })
   (start_y, start_bend) = edge_facing(from, to)
   (end_y, end_bend) = edge_facing(to, from)
@@ -89,7 +108,7 @@ fn edge_facing(top: Point, other: Point) -> (F64, F64) {
 pub fn Layout.place_at(self, tree: Numbered, point: Point) -> Place? {
   for at, top in @tops {
     (across, down) = ((point.x - top.x).abs(), point.y - top.y)
-    if across > column_width / 2.0 { continue }
+    if across > (@card_width + gutter) / 2.0 { continue }
     if 0.0 <= down <= card_height + reach { return :under(tree.books[at]) }
     if at > 0 and -stem_height - reach <= down < 0.0 { return :beside(tree.books[at]) }
   }

@@ -9,10 +9,10 @@ test "a source is centered over its branch, a row above its copies" {
 test "every card is inside the picture, and none touches another" (tradition: Tradition) {
   layout = arrange(tradition.stemma().numbered())
   for at, top in layout.tops {
-    expect card_width / 2.0 < top.x < layout.width - card_width / 2.0
+    expect layout.card_width / 2.0 < top.x < layout.width - layout.card_width / 2.0
     expect 0.0 < top.y < layout.height - card_height
     for other in layout.tops[..at] {
-      expect (other.x - top.x).abs() > card_width or (other.y - top.y).abs() > card_height
+      expect (other.x - top.x).abs() > layout.card_width or (other.y - top.y).abs() > card_height
     }
   }
 }
@@ -24,4 +24,12 @@ test "a drop lands under a card's book, beside a stem's, and otherwise nowhere" 
   expect layout.place_at(numbered, Point { x: 380.0, y: 300.0 }) == :beside(book("B"))
   expect layout.place_at(numbered, Point { x: 380.0, y: 10.0 }) is none
   expect layout.place_at(numbered, Point { x: 528.0, y: 350.0 }) is none
+}
+
+test "a large tradition with short names gets narrow cards" {
+  for count in [12, 13] {
+    layout = arrange(tree(List.filled_by(count, at => "Ω>M{at}").join(" ")).numbered())
+    expect layout.card_width == if count == 12 { 136.0 } else { 58.0 }
+    expect layout.tops[2].x - layout.tops[1].x > layout.card_width
+  }
 }

@@ -3,14 +3,14 @@
 import unicode
 import ../desk
 import ../rules/clues { Clue }
-import ../rules/layout { card_height, crossing_path }
+import ../rules/layout { card_height }
 
 pub view Borrowing(clue: Clue) {
   live to = desk.layout.tops[desk.evidence.tree.number_of(clue.move.book)]
   live from = desk.layout.tops[desk.evidence.tree.number_of(clue.other)]
 
   <g class="borrowing" data-book={clue.move.book.name()}>
-    <path d={crossing_path(@from, @to)} marker-end="url(#arrowhead)"/>
+    <path d={desk.layout.crossing_path(@from, @to)} marker-end="url(#arrowhead)"/>
     <text x={@to.x} y={@to.y + card_height + 19.0}>
       "also used {unicode.truncate(clue.other.name(), 12)}?"
     </text>

@@ -14,6 +14,8 @@
 .note { fill: var(--muted-foreground); font-size: 12.5px; }
 .inked .note { fill: var(--foreground); font: 13.5px var(--font-heading); }
 .inked.lost .note { font-style: italic; }
+.narrow-card .note { font: 700 16px var(--font-sans); translate: 0 2px; }
+.narrow-card.inked .note { fill: var(--ink); }
 
 .letter circle { fill: var(--ink); }
 .letter text { fill: var(--paper); font-size: 12px; font-weight: 700; }

@@ -6,7 +6,7 @@ import ../drag
 import ../focus
 import ../rules/collation { Passage, letter }
 import ../rules/evidence { Evidence, Knowledge }
-import ../rules/layout { card_height, card_width }
+import ../rules/layout { card_height }
 import ./wording { color_of }
 import ./words { listed }
 
@@ -17,6 +17,7 @@ const note_columns = 21
 pub view Card(at: Size) {
   live book = desk.evidence.tree.books[at]
   live top = desk.layout.tops[at]
+  live width = desk.layout.card_width
   live is_lost = @book is not :surviving(_)
   live known = focus.traced.map(passage => desk.evidence.knowledge(passage, at))
   live wording = if @known is some(it) and it is not :damaged(..) and it.wordings() is [only] {
@@ -25,10 +26,11 @@ pub view Card(at: Size) {
     none
   }
 
-  live notes = if @known is some(it) {
-    wording_notes(desk.collation.passages[focus.passage], it)
-  } else {
-    [summary(desk.evidence, at)]
+  live notes: List<Text> = match @known {
+    some(it) if desk.layout.is_narrow() => [short_note(it)]
+    some(it) => wording_notes(desk.collation.passages[focus.passage], it)
+    none if desk.layout.is_narrow() => []
+    none => [summary(desk.evidence, at)]
   }
 
   <g
@@ -37,6 +39,7 @@ pub view Card(at: Size) {
     class.inked={@wording is not none}
     class.gap={@known is some(:damaged(..))}
     class.chosen={focus.tab is :book and focus.book == @book}
+    class.narrow-card={desk.layout.is_narrow()}
     class.movable={at > 0}
     class.carried={drag.branch.has(@book)}
     role="button"
@@ -59,17 +62,17 @@ pub view Card(at: Size) {
   >
     <rect
       class="leaf"
-      x={-card_width / 2.0}
-      width={card_width}
+      x={-@width / 2.0}
+      width={@width}
       height={card_height}
       rx={if @is_lost { 20 } else { 4 }}
     />
-    <g transform="translate(0 {if @notes.size > 1 { 0 } else { 7 }})">
+    <g transform="translate(0 {(2 - @notes.size) * 8})">
       <text class="name" y="22">{unicode.truncate(@book.name(), name_columns)}</text>
       for line, note in @notes key line { <text class="note" y={41 + 15 * line}>{note}</text> }
     </g>
-    if @wording is some(wording) {
-      <g class="letter" transform="translate({6.0 - card_width / 2.0} 4)">
+    if @wording is some(wording) and not desk.layout.is_narrow() {
+      <g class="letter" transform="translate({6.0 - @width / 2.0} 4)">
         <circle r="10"/>
         <text y="4">{letter(wording)}</text>
       </g>
@@ -85,6 +88,15 @@ fn wording_notes(passage: Passage, known: Knowledge) -> List<Text> {
     :lost([]) => ["unknown"]
     :survives(wording) | :lost([wording]) => two_lines(passage.wordings[wording])
     :lost(_) => ["uncertain", letters]
+  }
+}
+
+fn short_note(known: Knowledge) -> Text {
+  match known {
+    :damaged(..) => "gap"
+    :survives(wording) | :lost([wording]) => letter(wording)
+    :lost([first, second]) => "{letter(first)} or {letter(second)}"
+    :lost(_) => "?"
   }
 }
 

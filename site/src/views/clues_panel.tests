@@ -27,7 +27,7 @@ test "following the sample's clues leaves the scribe who used two sources" {
   expect tab.texts(css(".borrowing[data-book='Hereford']")) == ["also used γ?"]
 
   // γ is centered over columns 2 and 3 of the third row, and Hereford is in column 4 of the fourth.
-  expect tab.attribute(css(".borrowing path"), "d") == "M 370 382 C 370 442 492 402 492 462"
+  expect tab.attribute(css(".borrowing path"), "d") == "M 376 382 C 376 442 486 402 486 462"
 }
 
 test "a lone coincidence is listed, and leads to its passage" {

@@ -2,20 +2,22 @@
 import unicode
 import ../desk
 import ../drag
-import ../rules/layout { Point, card_height, card_width, stem_height }
+import ../rules/layout { Point, card_height, stem_height }
 import ../rules/stemma { Book, Place }
 import ./words { signed }
 
 pub view DropMarks(carried: Book) {
+  live card_width = desk.layout.card_width
+
   <g class="marks">
     for at, book in desk.evidence.tree.books key book {
       top = desk.layout.tops[at]
       if drag.target == Place.under(book) {
         <rect
           class="halo"
-          x={top.x - card_width / 2.0 - 4.0}
+          x={top.x - @card_width / 2.0 - 4.0}
           y={top.y - 4.0}
-          width={card_width + 8.0}
+          width={@card_width + 8.0}
           height={card_height + 8.0}
           rx="9"
         />

@@ -9,22 +9,13 @@ import ./words { changes_text, listed }
 pub view PassagePanel() {
   live at = focus.passage
   live passage = desk.collation.passages[@at]
-  live count = desk.collation.passages.size
 
   <header class="panel-title">
     <h2>{@passage.label}</h2>
-    <button
-      class="ghost icon"
-      aria-label="Previous passage"
-      on.click={focus.show_passage((@at + @count - 1) % @count)}
-    >
+    <button class="ghost icon" aria-label="Previous passage" on.click={focus.step_passage(-1)}>
       <Icon name={icons.chevron_left}/>
     </button>
-    <button
-      class="ghost icon"
-      aria-label="Next passage"
-      on.click={focus.show_passage((@at + 1) % @count)}
-    >
+    <button class="ghost icon" aria-label="Next passage" on.click={focus.step_passage(1)}>
       <Icon name={icons.chevron_right}/>
     </button>
   </header>
@@ -44,7 +35,7 @@ pub view PassagePanel() {
     </ul>
   }
 
-  <h3>"What the lost and damaged copies could have read"</h3>
+  <h3>"What lost and damaged copies could have read"</h3>
   <dl class="inferences">
     for number, book in desk.evidence.tree.books key book {
       known = desk.evidence.knowledge(@at, number)

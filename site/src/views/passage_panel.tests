@@ -51,3 +51,19 @@ test "the arrows go round the passages, and picking one again ends the tracing" 
   tab.click("tree: 1 change")
   expect notes(tab, "A") == ["1 gap"]
 }
+
+test "the arrow keys move along the strip" {
+  tab = open_project()
+  tab.click("tree: 1 change")
+  tab.press("right")
+  expect tab.is_focused("bird: 2 changes, resists") and notes(tab, "B") == ["rook"]
+}
+
+test "a narrow card shows a wording's letter" {
+  names = "A,B,C,D,E,F,G,H,I,J,K,L,M"
+  links = names.split(',').list().map(name => "{if name < "G" { "α" } else { "β" }}>{name}")
+  tab = open_project("Passage,{names}\n1,?,x,x,x,x,x,y,y,y,y,y,y,y", "Ω>α Ω>β {links.join(" ")}")
+  tab.click("1: 1 change")
+  expect ["Ω", "α", "A", "B", "M"].flat_map(name => notes(tab, name))
+    == ["a or b", "b", "gap", "b", "a"]
+}

@@ -11,7 +11,7 @@ import ./drop_marks { DropMarks }
 pub view Picture() {
   live books = desk.evidence.tree.books
 
-  <Zoomable label="Family tree" fills>
+  <Zoomable label="Family tree" most={max(desk.layout.width / 300.0, 4.0)} fills>
     <svg
       id="tree"
       viewBox="0 0 {desk.layout.width} {desk.layout.height}"
