@@ -28,6 +28,11 @@ pub data Clue {
   is_mutual: Bool = false,
 }
 
+// Chance alone gives a few coincidences, and more in a longer text. The ratio is a rule of thumb.
+pub fn Clue.is_faint(self) -> Bool {
+  @shared.size == repeated or @shared.size * 4 < @shift.lost.size
+}
+
 data Pair { book: Size, other: Size, branch_size: Size, shared: List<Size>, seems_held: Bool }
 
 // A book in the wrong place is the simpler explanation, so those come first, and a scribe is only

@@ -25,6 +25,13 @@ test "a book that sides with two families may have had two sources" {
   expect clue.shared == [3, 4] and clue.shift.lost == [0, 1, 2]
 }
 
+test "a clue is faint if it has two coincidences, or few for the length of the text" {
+  (holding, coinciding, is_faint) = each((3, 2, true), (12, 3, false), (13, 3, true))
+  [clue] = clues_in("xxxyy ".repeat(holding) + "xxyxy ".repeat(coinciding), two_families)
+    else panic("one clue")
+  expect clue.is_faint() == is_faint
+}
+
 test "two books with errors of their own need a shared source, and not two sources" {
   passages = "yyxxx yyxxx yxxxx yxxxx xyxxx xyxxx"
   [clue] = clues_in(passages, "Ω>A Ω>B Ω>C Ω>D Ω>E") else panic("one clue")

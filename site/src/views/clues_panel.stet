@@ -54,6 +54,9 @@ view TwoSources(clue: Clue) {
     <Chips passages={clue.shared}/>
     <p>"But {clue.shift.lost.size} passages hold it where it is, under {@source}:"</p>
     <Chips passages={clue.shift.lost}/>
+    if clue.is_faint() {
+      <p class="aside">"So few coincidences could well be chance."</p>
+    }
     if clue.is_mutual {
       <p class="aside">"The borrowing could also have run from {@name} to {@other}."</p>
     }

@@ -48,3 +48,10 @@ test "lost copies that explain nothing are tidied away" {
   tab.click("Tidy the tree")
   expect saved_tree(tab) == two_families and tab.count(css(".idle")) == 0
 }
+
+test "a faint suspicion is called so, and isn't drawn on the tree" {
+  rows = "1,x,x,x,y,y\n".repeat(3) + "2,x,x,y,x,y\n".repeat(2)
+  tab = open_project("Passage,A,B,C,D,E\n{rows}", "Ω>α α>A α>B α>C Ω>β β>D β>E")
+  expect tab.is_visible("So few coincidences could well be chance.")
+  expect tab.count(css(".borrowing")) == 0
+}

@@ -25,7 +25,7 @@ pub view Picture() {
       for at, book in @books key book { <Card at={at}/> }
       if focus.tab is :clues and drag.carried is none {
         for clue in desk.clues key (clue.move.book, clue.other) {
-          if clue.verdict is :two_sources { <Borrowing clue={clue}/> }
+          if clue.verdict is :two_sources and not clue.is_faint() { <Borrowing clue={clue}/> }
         }
       }
       if drag.carried is some(book) { <DropMarks carried={book}/> }
