@@ -13,8 +13,16 @@ const gap_marks: List<Text> = [
 
 // An omission, written "om.", isn't a gap: the scribe left the words out, and a copy can inherit
 // that.
-pub fn is_gap(text: Str) -> Bool {
-  gap_marks.has(text.lower_ascii()) or text.contains("[...]") or text.contains("[…]")
+pub fn is_gap(text: Str) -> Bool { gap_marks.has(text.lower_ascii()) or has_hole(text) }
+
+// Editors mark lost letters by brackets with only dots, dashes or spaces in them, as in [. . .].
+fn has_hole(text: Str) -> Bool {
+  for after_bracket in text.split('[').list()[1..] {
+    (inside, some(_)) = after_bracket.cut(']') else continue
+    if inside.replace("…", "").bytes.all(byte => byte is '.' | '-' | '?' | ' ') { return true }
+  }
+
+  false
 }
 
 // There's a cell for each manuscript. The commonest wording comes first.

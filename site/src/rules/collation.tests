@@ -6,14 +6,26 @@ test "the commonest wording comes first, and a tie goes to the earlier" {
 }
 
 test "two gaps don't agree, even if the same letters are left in both" {
-  mark = each("", "?", "—", "lac.", "LAC", "[illegible]", "the l[...] frost", "the l[…] frost")
+  mark = each(
+    "",
+    "?",
+    "—",
+    "lac.",
+    "LAC",
+    "[illegible]",
+    "the l[...] frost",
+    "the l[…] frost",
+    "[a] l[. . .]",
+    "[---]",
+    "fro[..]",
+  )
   passage = Passage("1", [mark, mark])
   expect not passage.agrees(0, 1)
   expect passage.wordings.is_empty() and passage.floor() == 0
 }
 
 test "an omission, or a word that only looks like a mark, is a reading" {
-  word = each("om.", "missing", "lace", "why?", "[and]")
+  word = each("om.", "missing", "lace", "why?", "[and]", "and so...", "[...and")
   expect Passage("1", [word, word]).agrees(0, 1)
 }
 

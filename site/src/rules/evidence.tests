@@ -56,3 +56,14 @@ test "neither an idle lost book nor a manuscript of gaps affects the count" (tra
     expect weigh(with_gaps, larger).changes() == changes
   }
 }
+
+test "a gap in a book with no copies is never shown as a change" (tradition: Tradition) {
+  stemma = tradition.stemma()
+  evidence = weigh(tradition.collation(), stemma)
+  for at, book in evidence.tree.books {
+    if not stemma.copies_of(book).is_empty() { continue }
+    for passage in evidence.passages_where(it => evidence.has_gap(it, at)) {
+      expect evidence.explanations[passage].change_at(at) is :absent
+    }
+  }
+}

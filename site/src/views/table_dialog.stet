@@ -60,8 +60,8 @@ pub view TableDialog(is_new: Bool, on.close) {
         ></textarea>
         <small>
           "Paste cells from a spreadsheet, or CSV, with a row for each passage and a column for each manuscript. "
-          "Leave a damaged or missing passage blank, or write ? or lac. A cell with […] in it is damaged too. "
-          "Anything else is a wording, including om. for an omission."
+          "Leave a damaged or missing passage blank, or write a dash, ?, lac. or [illegible]. "
+          "A cell with […] in it is damaged too. An omission (om.) is a wording, and spelling counts."
         </small>
         <div class="row">
           <uploads.FileButton accept=".csv,.tsv,.txt" multiple={false} on.files={load(value)}>
