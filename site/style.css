@@ -31,4 +31,4 @@ body { background: var(--paper); }
 .ink-4 { --ink: light-dark(#a83268, #ee8fb8); }
 .ink-5 { --ink: light-dark(#5c6b14, #b6c66a); }
 
-.floating-panel.places { width: max-content; max-width: 92vw; max-height: 22rem; }
+.floating-panel.places { width: max-content; max-width: 92vw; }

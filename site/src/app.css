@@ -9,7 +9,7 @@ h1::first-letter { color: var(--primary-text); font-size: 1.35em; font-weight: 7
 main { padding: 0; }
 .unreadable { margin-bottom: 0.8rem; }
 
-.bench { display: grid; grid-template-columns: minmax(0, 1fr) 25rem; gap: 1rem; height: max(34rem, 100dvh - 7.5rem); }
+.bench { display: grid; grid-template-columns: minmax(0, 1fr) clamp(22rem, 28vw, 26rem); gap: 1rem; height: max(34rem, 100dvh - 7rem); }
 
 .stage { display: flex; flex-direction: column; min-height: 0; border: 1px solid var(--border); border-radius: var(--radius); background: var(--vellum); }
 .stage-top { display: flex; flex-wrap: wrap; justify-content: space-between; align-items: start; gap: 0.5rem 2rem; padding: 0.9rem 1.1rem 0; }

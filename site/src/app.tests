@@ -49,3 +49,16 @@ test "a large tradition can be opened and rearranged" {
   after = figures(tab)[0].to_int() else panic("it's a number")
   expect after < before and tab.has_text(css(".last-move"), "M7 copied from M3 {before} → {after}")
 }
+
+test "the page fits a phone" {
+  tab = open_tab("/")
+  tab.resize(360, 760)
+  expect not tab.overflows_horizontally(css("html"))
+  tab.click(card("Ω"))
+  expect not tab.overflows_horizontally(css("html"))
+}
+
+test "nothing that's clicked or typed at random breaks the page" {
+  set_time_limit(3m)
+  open_project().run_random_steps(120)
+}

@@ -11,3 +11,7 @@
 .certain text { fill: var(--paper); }
 .possible rect { stroke: var(--loss); }
 .possible text { fill: var(--loss); }
+
+@media (max-width: 40rem) {
+  .label > * { scale: 1.45; }
+}

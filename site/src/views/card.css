@@ -19,3 +19,9 @@
 
 .letter circle { fill: var(--ink); }
 .letter text { fill: var(--paper); font-size: 12px; font-weight: 700; }
+
+/* A phone draws the whole tree small, so short names are enlarged. */
+@media (max-width: 40rem) {
+  .short.short .name { font-size: 26px; }
+  .short .note { translate: 0 3px; }
+}

@@ -40,6 +40,7 @@ pub view Card(at: Size) {
     class.gap={@known is some(:damaged(..))}
     class.chosen={focus.tab is :book and focus.book == @book}
     class.narrow-card={desk.layout.is_narrow()}
+    class.short={@known is none and not desk.layout.is_narrow() and @book.name().char_count() <= 8}
     class.movable={at > 0}
     class.carried={drag.branch.has(@book)}
     role="button"

@@ -50,7 +50,7 @@ view TwoSources(clue: Clue) {
 
   <article class="clue two-sources">
     <h2><Icon name={icons.git_merge}/>"The scribe of {@name} may have used two sources"</h2>
-    <p>"It agrees with {@other} in {clue.shared.size} passages, against its own source:"</p>
+    <p>"It agrees with {@other} in {clue.shared.size} passages, against its own family:"</p>
     <Chips passages={clue.shared}/>
     <p>"But {clue.shift.lost.size} passages hold it where it is, under {@source}:"</p>
     <Chips passages={clue.shift.lost}/>

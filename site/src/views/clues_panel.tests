@@ -15,7 +15,7 @@ test "following the sample's clues leaves the scribe who used two sources" {
   tab.click("Try Durham under Ashby −2")
   expect figures(tab) == ["28", "23", "5 of 22"]
   expect tab.texts(css(".clue p")) == [
-    "It agrees with γ in 4 passages, against its own source:",
+    "It agrees with γ in 4 passages, against its own family:",
     "But 6 passages hold it where it is, under Ely:",
     "The borrowing could also have run from Hereford to γ.",
   ]

@@ -14,3 +14,10 @@
 
 .ghost-card rect { fill: var(--foreground); filter: drop-shadow(0 4px 5px #0005); }
 .ghost-card text { fill: var(--paper); font: 700 16px var(--font-heading); }
+
+/* A phone draws the whole tree small, so what matters during a drag is enlarged. */
+@media (max-width: 40rem) {
+  .mark > * { scale: 1.5; }
+  .aimed > *, .ghost-card > * { scale: 2; }
+  .ghost-card > * { translate: 0 -70px; }
+}

@@ -40,7 +40,7 @@ view Passages(title: Str, passages: [Size], book: Book) {
       </li>
     }
   </ul>
-  if passages.size > most_listed { <p>"and {passages.size - most_listed} more"</p> }
+  if passages.size > most_listed { <p class="more">"and {passages.size - most_listed} more"</p> }
 }
 
 // Only a reading that survives is quoted as the book's own, since an inferred one changes with the

@@ -7,3 +7,4 @@ h2 { margin: 0; font: 700 1.5rem var(--font-heading); }
 .usual :global(.wording b) { background: none; color: var(--muted-foreground); }
 .gap { color: var(--muted-foreground); font-family: var(--font-heading); }
 .gap .badge { font-family: var(--font-sans); }
+.readings-table :global(td.wrap) { min-width: 0; padding-inline: 0.5rem; }
