@@ -38,3 +38,13 @@ test "saved work that can't be read is owned up to" {
   tab.reload()
   expect tab.is_visible(css(".unreadable")) and figures(tab)[0] == "37"
 }
+
+test "work goes on when the browser has no room to save it, and the page says so" {
+  tab = open_project()
+  tab.set_storage_full(true)
+  choose(tab, "Take the tree apart")
+  expect figures(tab)[0] == "5"
+  expect tab.screen().contains("Your changes couldn't be saved on this device.")
+  tab.click("Undo")
+  expect figures(tab)[0] == "4"
+}

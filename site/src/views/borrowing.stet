@@ -1,9 +1,9 @@
 // The dashed line by which editors show that a scribe consulted a second source. It's only a
 // suggestion, and has no part in the count.
-import unicode
 import ../desk
 import ../rules/clues { Clue }
 import ../rules/layout { card_height }
+import ./words { short_name }
 
 pub view Borrowing(clue: Clue) {
   live to = desk.layout.tops[desk.evidence.tree.number_of(clue.move.book)]
@@ -12,7 +12,7 @@ pub view Borrowing(clue: Clue) {
   <g class="borrowing" data-book={clue.move.book.name()}>
     <path d={desk.layout.crossing_path(@from, @to)} marker-end="url(#arrowhead)"/>
     <text x={@to.x} y={@to.y + card_height + 19.0}>
-      "also used {unicode.truncate(clue.other.name(), 12)}?"
+      "also used {short_name(clue.other)}?"
     </text>
   </g>
 }

@@ -8,10 +8,9 @@ import ../rules/collation { Passage, letter }
 import ../rules/evidence { Evidence, Knowledge }
 import ../rules/layout { card_height }
 import ./wording { color_of }
-import ./words { listed }
+import ./words { listed, short_name }
 
 // About how many letters fit on a line of a card.
-const name_columns = 12
 const note_columns = 21
 
 pub view Card(at: Size) {
@@ -58,6 +57,7 @@ pub view Card(at: Size) {
     on.click={if drag.is_click() { focus.show_book(@book) }}
     on.keydown.enter={focus.show_book(@book)}
     on.keydown.space.prevent={focus.show_book(@book)}
+    data-tip={if short_name(@book) == @book.name() { none } else { some(@book.name()) }}
     data-book={@book.name()}
     transform="translate({@top.x} {@top.y})"
   >
@@ -69,7 +69,7 @@ pub view Card(at: Size) {
       rx={if @is_lost { 20 } else { 4 }}
     />
     <g transform="translate(0 {(2 - @notes.size) * 8})">
-      <text class="name" y="22">{unicode.truncate(@book.name(), name_columns)}</text>
+      <text class="name" y="22">{short_name(@book)}</text>
       for line, note in @notes key line { <text class="note" y={41 + 15 * line}>{note}</text> }
     </g>
     if @wording is some(wording) and not desk.layout.is_narrow() {

@@ -1,10 +1,9 @@
 // While a branch is carried, every place that it could go says how the count would change.
-import unicode
 import ../desk
 import ../drag
 import ../rules/layout { Point, card_height, stem_height }
 import ../rules/stemma { Book, Place }
-import ./words { signed }
+import ./words { short_name, signed }
 
 pub view DropMarks(carried: Book) {
   live card_width = desk.layout.card_width
@@ -28,7 +27,7 @@ pub view DropMarks(carried: Book) {
     if drag.pointer is some(pointer) {
       <g class="ghost-card" transform="translate({pointer.x.clamp(60.0, desk.layout.width - 60.0)} {pointer.y - 42.0})">
         <rect x="-58" y="-17" width="116" height="34" rx="5"/>
-        <text y="5">{unicode.truncate(carried.name(), 12)}</text>
+        <text y="5">{short_name(carried)}</text>
       </g>
     }
   </g>

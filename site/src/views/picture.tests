@@ -18,3 +18,11 @@ test "a branch runs from the source's card to the copy's" {
   expect tab.attribute(css(".branch[data-book='A'] .line"), "d")
     == "M 306 236 C 306 280 232 236 232 280 L 232 316"
 }
+
+test "long shelfmarks can still be told apart" {
+  tab = open_project(
+    "Passage,Paris.BnF.lat.1234,Paris.BnF.lat.5678\n1,a,b",
+    "Ω>Paris.BnF.lat.1234 Ω>Paris.BnF.lat.5678",
+  )
+  expect tab.texts(css(".card-place .name")) == ["Ω", "Paris…t.1234", "Paris…t.5678"]
+}

@@ -1,6 +1,6 @@
 // Phrases that several views share.
 import ../rules/evidence { Span }
-import ../rules/stemma { Move }
+import ../rules/stemma { Book, Move }
 
 pub fn span_text(span: Span) -> Text {
   if span.least == span.most { "{span.least}" } else { "{span.least}–{span.most}" }
@@ -25,4 +25,12 @@ pub fn move_text(move: Move) -> Text {
     :under(source) => "{move.book.name()} copied from {source.name()}"
     :beside(sibling) => "{move.book.name()} and {sibling.name()} from one lost copy"
   }
+}
+
+// Shelfmarks tend to differ at the end, so a name that's too long for a card loses its middle.
+pub fn short_name(book: Book) -> Text {
+  name = book.name()
+  letters = name.chars.list().map(it => "{it}")
+  if letters.size <= 12 { return name }
+  "{letters[..5].join("")}…{letters[letters.size - 6..].join("")}"
 }
