@@ -5,7 +5,7 @@
 // either one of them is in the wrong place, or its scribe had both in front of them.
 import ./evidence { Evidence, Shift, shift, weigh }
 import ./forecast { Parts, parts }
-import ./stemma { Book, Move, Place, Stemma }
+import ./stemma { Book, Move, Stemma }
 
 // It takes this many passages to say that something is repeated.
 const repeated = 2
@@ -132,22 +132,18 @@ fn rank(clue: Clue) -> (Int, Bool) {
 
 fn clue_for(evidence: Evidence, stemma: Stemma, pair: Pair) -> Clue {
   (book, other) = (evidence.tree.books[pair.book], evidence.tree.books[pair.other])
-  places: List<Place> = if other is :archetype {
-    [:under(other)]
-  } else {
-    [:under(other), :beside(other)]
-  }
+  under = clue_if_moved(evidence, stemma, Move { book, place: :under(other) }, pair.shared)
+  if other is :archetype { return under }
 
   // A new lost book is only proposed if it does better than copying directly.
-  (move, effect) = places
-      .map(place => {
-        tried = Move { book, place }
-        (tried, shift(evidence, weigh(evidence.collation, stemma.after(tried))))
-      })
-      .min_by(((_, it)) => it.after)
-    else panic("there's a place")
+  beside = clue_if_moved(evidence, stemma, Move { book, place: :beside(other) }, pair.shared)
+  if beside.shift.after < under.shift.after { beside } else { under }
+}
+
+fn clue_if_moved(evidence: Evidence, stemma: Stemma, move: Move, shared: [Size]) -> Clue {
+  effect = shift(evidence, weigh(evidence.collation, stemma.after(move)))
 
   // If the book is repeatedly tied to where it is as well, no one place will do.
   verdict: Verdict = if effect.lost.size >= repeated { :two_sources } else { :misplaced }
-  Clue { verdict, other, shared: pair.shared, move, shift: effect }
+  Clue { verdict, other: move.place.book(), shared, move, shift: effect }
 }

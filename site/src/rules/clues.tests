@@ -1,3 +1,4 @@
+import ./forecast { prospects }
 import ./helpers { Tradition, book, table, tree }
 import ./sample { sample }
 
@@ -68,4 +69,21 @@ test "a misplaced book isn't hidden behind a suspected scribe" {
   found = find_clues(weigh(project.table.read(), stemma), stemma)
   expect found.map(clue => (clue.verdict, clue.move.book))
     == [(:misplaced, book("Durham")), (:two_sources, book("Hereford"))]
+}
+
+// Clues look one move ahead, so this tree needs 30 changes, where the sample's true tree needs 28.
+test "from no tree at all, the clues lead to one that no single move improves" {
+  passages = sample().table.read()
+  var stemma = Stemma().fitted(passages.manuscripts)
+  loop {
+    found = find_clues(weigh(passages, stemma), stemma)
+    next = found.first_where(clue => clue.verdict is :misplaced) else break
+    stemma = stemma.after(next.move)
+  }
+
+  evidence = weigh(passages, stemma)
+  expect evidence.changes() == 30
+  for link in stemma.links {
+    expect prospects(evidence, stemma, link.book).all(it => it.difference >= 0)
+  }
 }

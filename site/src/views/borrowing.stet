@@ -11,9 +11,7 @@ pub view Borrowing(clue: Clue) {
 
   <g class="borrowing" data-book={clue.move.book.name()}>
     <path d={desk.layout.crossing_path(@from, @to)} marker-end="url(#arrowhead)"/>
-    <text x={@to.x} y={@to.y + card_height + 19.0}>
-      "also used {short_name(clue.other)}?"
-    </text>
+    <text x={@to.x} y={@to.y + card_height + 19.0}>"also used {short_name(clue.other)}?"</text>
   </g>
 }
 

@@ -25,7 +25,7 @@ pub view CluesPanel() {
       if desk.clues.is_empty() { "Passages that resist" } else { "Other passages that resist" }
     </h3>
     if desk.clues.is_empty() {
-      <p>"No two manuscripts are caught in the same coincidence twice, so these may be chance."</p>
+      <p>"No coincidence was found to repeat, so these may be chance."</p>
     }
     <div class="others"><Chips passages={@others}/></div>
   }

@@ -25,7 +25,10 @@ pub view DropMarks(carried: Book) {
       <Mark place={:beside(book)} at={Point { x: top.x, y: top.y - stem_height / 2.0 - 2.0 }}/>
     }
     if drag.pointer is some(pointer) {
-      <g class="ghost-card" transform="translate({pointer.x.clamp(60.0, desk.layout.width - 60.0)} {pointer.y - 42.0})">
+      <g
+        class="ghost-card"
+        transform="translate({pointer.x.clamp(60.0, desk.layout.width - 60.0)} {pointer.y - 42.0})"
+      >
         <rect x="-58" y="-17" width="116" height="34" rx="5"/>
         <text y="5">{short_name(carried)}</text>
       </g>

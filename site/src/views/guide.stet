@@ -27,7 +27,8 @@ pub view Guide(on.close) {
     <h3>"What the count can't tell you"</h3>
     <p>
       "It can't tell which wording is the error, so it can't tell which end of the tree is the top. "
-      "And a clue is only a reason to look again: easy slips do happen twice."
+      "And a clue is only a reason to look again: easy slips do happen twice, and the clues look just "
+      "one move ahead, so a quite different tree may do better."
     </p>
     <p class="muted">
       "The sample tale and its manuscripts are invented. Your work stays in this browser."
