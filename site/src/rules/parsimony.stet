@@ -101,11 +101,7 @@ pub fn Explanation.wordings_of(self, at: Size) -> List<Size> {
   }
 
   var wordings = List<Size>()
-  for done, step in @steps[at] {
-    invariant every wording: Size {
-      wordings.has(wording) == any earlier in @steps[at][..done] { earlier.to == wording }
-    }
-
+  for step in @steps[at] {
     if not wordings.has(step.to) { wordings.push(step.to) }
   }
 

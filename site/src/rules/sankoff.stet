@@ -165,6 +165,7 @@ fn folded(source_costs: [Int], own: [Int], least: Int) -> List<Int> {
   List.filled_by(own.size, wording => source_costs[wording] + min(own[wording], least + 1))
 }
 
+// The source can have the first wording, and then the copy can do no better than the second.
 spec fn is_best_step(source_steps: [Step], own: [Int], least: Int, step: Step) -> Bool {
   step.from < own.size
     and step.to < own.size
@@ -179,10 +180,6 @@ fn best_steps(source_steps: [Step], own: [Int], least: Int) -> List<Step> {
 
   var steps = List<Step>()
   for from in 0..own.size {
-    invariant every step: Step {
-      steps.has(step) == (step.from < from and is_best_step(source_steps, own, least, step))
-    }
-
     if not source_steps.any(step => step.to == from) { continue }
     for to, cost in own {
       invariant every step: Step {

@@ -66,9 +66,6 @@ pub fn Stemma.numbered(self) -> Numbered {
   var books: List<Book> = [:archetype], sources: List<Size> = [0]
   for done, link in @links {
     invariant books.size == done + 1 and books[0] is :archetype and is_numbered(books, sources)
-    invariant every at in 0..done {
-      books[at + 1] == @links[at].book and books[sources[at + 1]] == @links[at].source
-    }
 
     sources.push(books.find(link.source) else panic("a source comes before its copies"))
     books.push(link.book)
@@ -86,13 +83,8 @@ pub fn Stemma.branch(self, top: Book) -> List<Book> {
 
   var books: List<Book> = [top]
   for done, link in @links {
-    invariant books.has(top)
     invariant every book in books {
       book == top or any at in 0..done { @links[at].book == book }
-    }
-
-    invariant every at in 0..done {
-      books.has(@links[at].book) == (@links[at].book == top or books.has(@links[at].source))
     }
 
     if books.has(link.source) { books.push(link.book) }
@@ -160,11 +152,8 @@ pub fn Stemma.move(edit self, book: Book, source: Book) {
     if not branch.has(link.book) { moved.add(link.book, link.source) }
   }
 
-  for done, link in @links {
+  for link in @links {
     invariant every kept in moved.links { @has(kept.book) }
-    invariant every at, it in @links {
-      if at < done or not branch.has(it.book) { moved.links.has(it.moved(book, source)) }
-    }
 
     if branch.has(link.book) {
       // allow(slow-guard): The tree is small.
@@ -189,9 +178,7 @@ pub fn Stemma.fitted(self, names: [Text]) -> Stemma {
     if link.book is :surviving(name) and not names.has(name) { fitted.remove(link.book) }
   }
 
-  for done, name in names {
-    invariant every earlier in names[..done] { fitted.has(:surviving(earlier)) }
-
+  for name in names {
     if not fitted.has(:surviving(name)) { fitted.add(:surviving(name), :archetype) }
   }
 

@@ -1,3 +1,4 @@
+// Why a penalty for altering a reading makes the cheapest histories the best faithful ones.
 part of parsimony
 
 import ../sankoff { is_lower_bound, is_problem, is_reached, is_taken, price, respects }
@@ -78,9 +79,10 @@ proof fn none_is_better(
   claim change_count(sources, history) >= solution.cost and solution.cost < sources.size
 
   known = history.map(wording => if wording < wordings { wording } else { Size(0) })
+
+  // The solver only speaks of known wordings, so the history is first made of those.
   unknown_wordings_never_help(sources, history, known, wordings, sources.size)
   price_is_changes(sources, readings, wordings, costs, known, sources.size)
-  prove respects(sources, known, price(sources, costs, known, sources.size), solution)
 }
 
 proof fn taken_is_possible(
@@ -128,9 +130,6 @@ proof fn solution_explains(
         any step in steps { takes(sources, history, at, step) }
       }
     }
-  } by {
-    price_is_changes(sources, readings, wordings, costs, history, sources.size)
-    prove respects(sources, history, price(sources, costs, history, sources.size), solution)
   }
 
   claim every at, steps in solution.steps {

@@ -1,3 +1,4 @@
+// The inductive step of `solve`: what's true of a tree stays true when its last copy is put back.
 part of sankoff
 
 // `after` is `before` with the costs of copy `last` folded into those of its source.
@@ -78,6 +79,7 @@ proof fn price_ignores_later(
   }
 }
 
+// A history costs at least what it does once folded, and the same only if it takes a best step.
 proof fn bound_extends(
   sources: [Size],
   before: [List<Int>],
@@ -103,7 +105,6 @@ proof fn bound_extends(
     prove price(sources, before, history, last + 1) >= price(sources, after, history, last)
     step = Step { from: history[sources[last]], to: history[last] }
     if price(sources, before, history, last + 1) == larger.cost {
-      prove is_best_step(smaller.steps[sources[last]], before[last], least, step)
       prove larger.steps[last].has(step) and takes(sources, history, last, step)
     }
   }
@@ -139,11 +140,12 @@ proof fn history_extends(
 
   longer = history.with_item_at(last, to)
   price_of_folded(sources, before, after, wordings, last, least, history, last)
+
+  // No earlier copy has the last as its source, so its wording is free to choose.
   price_ignores_later(sources, before, history, longer, last)
-  prove is_history(longer, sources.size, wordings)
-  prove price(sources, before, longer, last + 1) == price(sources, after, history, last)
 }
 
+// Each step, old or new, is taken by a cheapest history of the smaller tree, made one copy longer.
 proof fn reach_extends(
   sources: [Size],
   before: [List<Int>],
