@@ -42,6 +42,8 @@ test "every place is marked with its cost, and a drop on a card makes that the s
   tab = open_project()
   carry(tab, on_b, on_c)
   expect tab.texts(css(".mark:not(.beside)")) == ["±0", "±0", "+1", "+1", "±0"]
+  expect tab.count(css(".mark.worse")) == 3 and tab.count(css(".mark.better")) == 0
+  expect tab.count(css(".mark.aimed[data-book='C']:not(.beside)")) == 1
   expect tab.texts(css(".mark.beside")) == ["±0", "±0", "±0", "+1", "±0"]
   tab.pointer_up()
   expect saved_tree(tab) == "Ω>α α>A Ω>β β>C β>D C>B" and figures(tab)[0] == "5"

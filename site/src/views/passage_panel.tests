@@ -67,3 +67,15 @@ test "a narrow card shows a wording's letter" {
   expect ["Ω", "α", "A", "B", "M"].flat_map(name => notes(tab, name))
     == ["a or b", "b", "gap", "b", "a"]
 }
+
+test "colors mark what resists, what each book reads, and how sure a change is" {
+  tab = open_project()
+  expect tab.texts(css(".tile.resists")) == ["2"]
+  tab.click("fish: 1 change")
+  expect tab.texts(css(".card-place.inked.ink-0 .name")) == ["Ω", "α", "A", "β", "C"]
+  expect tab.texts(css(".card-place.inked.ink-1 .name")) == ["B"]
+  expect tab.texts(css(".branch.certain")) == ["a→b"] and tab.count(css(".branch.possible")) == 0
+  tab.click("tree: 1 change")
+  expect tab.count(css(".branch.certain")) == 0 and tab.count(css(".branch.possible")) == 2
+  expect tab.count(css(".branch.inked.ink-1")) == 2
+}
