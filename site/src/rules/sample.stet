@@ -19,5 +19,9 @@ pub fn sample() -> Project {
   stemma.add(:surviving("Ely"), beta)
   stemma.add(:surviving("Hereford"), :surviving("Ely"))
   stemma.add(:surviving("Fleury"), beta)
-  Project { title: "The Bell Beneath the Ice", table: Table { text: readings }, stemma }
+  Project {
+    title: "The Bell Beneath the Ice (an invented sample)",
+    table: Table { text: readings },
+    stemma,
+  }
 }
