@@ -48,3 +48,15 @@ test "work goes on when the browser has no room to save it, and the page says so
   tab.click("Undo")
   expect figures(tab)[0] == "4"
 }
+
+test "a project that has damage in its table keeps its tree, and its findings count no damage" {
+  table = "Passage,A,B,C,D\n1,oak,ash,oak,ash\n2,[– – –],[– – –],elm,elm"
+  links = "Ω>α α>A α>C Ω>β β>B β>D"
+  tab = open_project(table, links)
+  expect saved_tree(tab) == links and tab.count(css(".unreadable")) == 0
+  expect tab.texts(css(".card-place .name")) == ["Ω", "α", "A", "C", "β", "B", "D"]
+  expect figures(tab) == ["1", "1", "0 of 2"]
+  choose(tab, "Download the findings as CSV")
+  lines = tab.downloads()[0].body.utf8_lossy().lines()
+  expect lines[0].ends_with("Resists,Ω,α,β") and lines[2] == "2,0,0,no,elm,elm,elm"
+}

@@ -1,5 +1,5 @@
-import test_tabs { css }
-import ./fixtures { choose, figures, open_project, saved_tree, small_table, two_families }
+import test_tabs { BrowserTab, css }
+import ./fixtures { card, choose, figures, open_project, saved_tree, small_table, two_families }
 
 with test_tabs
 
@@ -62,4 +62,57 @@ test "a file is read, either way round, unless it isn't UTF-8" {
   tab.click("Use this table")
   tab.reload()
   expect tab.is_visible("Trees") and figures(tab) == ["1", "1", "0 of 3"]
+}
+
+// Starts a project from this table, and returns what the dialog said of it.
+fn paste_table(tab: BrowserTab, table: Str) -> List<Text> {
+  tab.click("Use your own table")
+  tab.type(css(readings), table)
+  said = tab.texts(css(".check"))
+  tab.click("Use this table")
+  said
+}
+
+test "manuscripts that are damaged in the same places aren't made into a family" {
+  table = """
+    Passage,A,B,C,D
+    1,oak,oak,[– – –],[– – –]
+    2,the long frost,the [illegible] frost,the long frost,the [illegible] frost
+    3,ash,[lac.],ash,[lac.]
+    4,elm,…,elm,…
+    """
+  tab = open_project()
+  expect paste_table(tab, table) == ["4 manuscripts (A, B, C, D), 4 passages and 8 gaps."]
+  expect figures(tab) == ["0", "0", "0 of 4"]
+  expect tab.is_visible("Every passage fits") and tab.count(css(".clue")) == 0
+  tab.click(card("Ω"))
+  expect tab.texts(css(".text li")) == ["1 oak", "2 the long frost", "3 ash", "4 elm"]
+  tab.click(card("B"))
+  expect tab.texts(css(".text li"))
+    == ["1 oak", "2 the [illegible] frost gap", "3 [lac.] gap", "4 … gap"]
+  expect tab.texts(css(".readings-table tbody tr"))[1]
+    == "2 0 fits a the long frost gap the [illegible] frost a the long frost gap the [illegible] frost"
+  tab.click("Move")
+  expect tab.texts(css(".place")).map(place => place.cut_last(' ').1 else "") == ["±0"; 6]
+}
+
+test "a mark of damage is never offered as what a lost copy read" {
+  table = "Passage,A,B,C,D,E,F\n1,oak,ash,the l[—]g,[ Lacuna ],...,[two words missing]"
+  tab = open_project()
+  expect paste_table(tab, table) == ["6 manuscripts (A, B, C, D, E, F), 1 passage and 4 gaps."]
+  expect figures(tab) == ["1", "1", "0 of 1"]
+  tab.click(card("Ω"))
+  expect tab.texts(css(".text li")) == ["1 Uncertain: equally good a oak b ash"]
+}
+
+test "words that only look like damage are compared" {
+  table = """
+    Passage,A,B,C
+    1,lacuna,lacuna,the missing [ring]
+    2,[lace],[lace],om.
+    3,and so...,and so...,[and] so
+    """
+  tab = open_project()
+  expect paste_table(tab, table) == ["3 manuscripts (A, B, C), 3 passages and 0 gaps."]
+  expect figures(tab) == ["3", "3", "0 of 3"]
 }
