@@ -1,0 +1,115 @@
+// Cells are made from pieces here, so what's damaged is known without reading their text.
+import unicode
+import ./clues { find_clues }
+import ./collation { Collation, is_gap }
+import ./evidence { weigh }
+import ./forecast { prospects }
+import ./helpers { Tradition }
+import ./report { report }
+import ./table_text
+
+table Word  | spelling: Str | tells_of_damage: Bool {
+  lac       | "lac"         | true
+  lacuna    | "lacuna"      | true
+  damaged   | "damaged"     | true
+  missing   | "missing"     | true
+  illegible | "illegible"   | true
+  ring      | "ring"        | false
+  lace      | "lace"        | false
+  lilac     | "lilac"       | false
+  lacunae   | "lacunae"     | false
+  undamaged | "undamaged"   | false
+  accented  | "lacé"        | false
+  number    | "3"           | false
+}
+
+table Sign   | spelling: Str | fills_a_hole: Bool {
+  dot        | "."           | true
+  ellipsis   | "…"           | true
+  hyphen     | "-"           | true
+  en_dash    | "–"           | true
+  em_dash    | "—"           | true
+  question   | "?"           | true
+  space      | " "           | true
+  thin_space | "\u{2009}"    | true
+  colon      | ":"           | false
+  star       | "*"           | false
+  quote      | "“"           | false
+}
+
+type Capitals = lower | upper | first
+type Piece = word(Word, Capitals) | sign(Sign) | brackets(List<Piece>)
+
+fn spelled(pieces: [Piece]) -> Text {
+  var text = ""
+  for at, piece in pieces {
+    if at > 0 and piece is :word(..) and pieces[at - 1] is :word(..) { text.add(" ") }
+    text.add(match piece {
+      :word(word, :lower) => word.spelling
+      :word(word, :upper) => word.spelling.upper_ascii()
+      :word(word, :first) => word.spelling[..1].upper_ascii() + word.spelling[1..]
+      :sign(sign) => sign.spelling
+      :brackets(inside) => "[{spelled(inside)}]"
+    })
+  }
+
+  text
+}
+
+fn shows_damage(piece: Piece, is_bracketed: Bool) -> Bool {
+  match piece {
+    :word(word, _) => is_bracketed and word.tells_of_damage
+    :sign(_) => false
+    :brackets(inside) => inside.all(it => it is :sign(sign) and sign.fills_a_hole)
+      or inside.any(it => shows_damage(it, true))
+  }
+}
+
+// Every such cell has brackets, so it's never one of the marks that stand alone, such as "?".
+data Transcription { before: List<Piece>, bracketed: List<Piece>, after: List<Piece> }
+
+fn Transcription.pieces(self) -> List<Piece> { @before + [Piece.brackets(@bracketed)] + @after }
+
+fn Transcription.is_damaged(self) -> Bool { @pieces().any(piece => shows_damage(piece, false)) }
+
+test "a cell is a gap just when its brackets show damage" (cells: [Transcription; 8]) {
+  for cell in cells { expect is_gap(spelled(cell.pieces())) == cell.is_damaged() }
+}
+
+test "any sign between two others in brackets leaves a hole, or else a wording" {
+  sign = each(Sign.all)
+  expect is_gap("the l[.{sign.spelling}.]g frost") == sign.fills_a_hole
+}
+
+// The same mark goes in every gap, which is when damage looks most like agreement.
+fn table_with(tradition: Tradition, damage: Str) -> Collation {
+  rows = tradition.passages.map(
+    row => row.map(mark => if mark is :gap { damage } else { mark.name }).join(",")
+  )
+  table_text.read("Passage,A,B,C,D,E\n{rows.map(row => "line,{row}").join("\n")}")
+}
+
+test "however damage is marked, it says no more than a blank does" (
+  tradition: Tradition,
+  cells: [Transcription; 4],
+) {
+  stemma = tradition.stemma()
+  blank = weigh(table_with(tradition, ""), stemma)
+  marks = cells.filter(cell => cell.is_damaged()).map(cell => spelled(cell.pieces()))
+  for damage in marks + ["…", "..."] {
+    marked = weigh(table_with(tradition, damage), stemma)
+    expect marked.explanations == blank.explanations and marked.floor() == blank.floor()
+    expect find_clues(marked, stemma) == find_clues(blank, stemma)
+    expect report(marked) == report(blank)
+    for link in stemma.links {
+      expect prospects(marked, stemma, link.book) == prospects(blank, stemma, link.book)
+    }
+
+    // What's left is kept as it was written, but for runs of spaces.
+    for passage in marked.collation.passages {
+      for cell in passage.cells {
+        if cell is :gap(left) { expect unicode.words(left) == unicode.words(damage) }
+      }
+    }
+  }
+}
