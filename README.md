@@ -21,12 +21,24 @@ The page opens on an invented tale, in which two manuscripts are misplaced and o
 
 Work is kept in the browser, and every change can be undone until you leave the page. **Project** saves it to a file, or downloads the findings as CSV.
 
+## Which cells are gaps
+
+A damaged or missing passage is a gap. What's left of it is shown as it was written, but never compared. A cell is a gap if:
+
+- it's blank, or is only `?`, a dash (`-`, `–` or `—`), `…`, `...`, `lac` or `lac.`, in any capitals;
+- square brackets anywhere in it hold only dots, ellipses, dashes (`-`, `–` or `—`), question marks and spaces, as in `the l[—]g` or `[– – –]`; or
+- square brackets anywhere in it hold the whole word lac, lacuna, damaged, missing or illegible, in any capitals, alone or among other words, as in `[ Lacuna ]` or `[two words missing]`.
+
+**Any other mark is read as a wording.** That includes a bare `lacuna` or `missing`, since a text may have those words, and `[lace]`, `[and] so` and `and so...`. Brackets count in pairs, which may be nested, and a word is a run of letters and digits.
+
+A saved project keeps its table as it was given, so it's counted by this rule whenever it's opened.
+
 ## The rules that it keeps
 
 | Rule | What's proved | What's only tested |
 |-|-|-|
 | The count is the true minimum for the tree as drawn. | For every passage and every tree, some choice of wordings needs just that many changes, and none needs fewer, even with wordings that no manuscript has. | Adding up the passages, and the number that no tree can go below. |
-| A damaged or missing passage never counts as agreement or as a change. | A gap never becomes a wording, and the minimum leaves it as free as a lost copy. If all that survives of a passage agrees, there's no change. | Which cells are gaps, and that no clue's coincidences rest on one. |
+| A damaged or missing passage never counts as agreement or as a change. | A gap never becomes a wording, and the minimum leaves it as free as a lost copy. If all that survives of a passage agrees, there's no change. | Which cells are gaps, that each mark of damage gives the same count, drag costs, clues and findings as a blank, and that no clue's coincidences rest on one. |
 | Surviving readings are never altered. | Each cell keeps the text that was read for it, two cells have the same wording just when they have the same text, and every reconstruction keeps each surviving wording. | Splitting the table into cells. |
 | Equally good reconstructions are shown as uncertain. | Of the wordings in the table, a copy is given all those that it has in some best reconstruction, and no others. The same goes for whether a branch has a change. | That the page shows them all, and calls them uncertain. |
 | The tree is always a tree. | Every copy has one source, none is there twice, and there's no loop. Giving a copy a new source changes no other link. A tree that's fitted to a table has all its manuscripts. | That a drop makes the move that was meant. A saved tree is checked each time that it's read. |
@@ -35,7 +47,7 @@ The proofs are about calls that return, and none is about what's drawn. The cost
 
 ## Choices that the brief left open
 
-- **A gap** is a blank cell, `?`, a dash, `lac.`, `[lacuna]`, `[damaged]`, `[missing]` or `[illegible]`, or any cell with a hole such as `[…]` in it. What's left of a partly damaged passage is shown, but never compared. An omission, `om.`, is a wording.
+- **An omission, `om.`, is a wording,** since a copy can inherit it.
 - **Spelling, capitals and punctuation make a variant.** Spacing and the encoding of an accent don't. Regularize the table first if you want less.
 - **Every change counts as one,** so the count can't tell which end of the tree is the top. The top is always a lost archetype, Ω. To make a survivor the original, let it be Ω's only copy.
 - **A damaged manuscript that has copies** doesn't hide a change between its source and them. That change is counted, and may be placed at the damaged one.

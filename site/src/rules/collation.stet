@@ -1,4 +1,5 @@
 // The table of readings. Nothing can change one once it's made, since it has no method that edits.
+import unicode
 
 // A gap keeps what the table said, such as "the l[…] frost", to show but never to compare.
 pub type Cell = wording(Size) | gap(Text)
@@ -7,22 +8,38 @@ pub fn Cell.reading(self) -> Size? {
   if self is :wording(number) { number } else { none }
 }
 
-const gap_marks: List<Text> = [
-  "", "?", "-", "–", "—", "lac", "lac.", "[lacuna]", "[damaged]", "[missing]", "[illegible]",
-]
+// These are gaps only as a whole cell.
+const gap_marks: List<Text> = ["", "?", "-", "–", "—", "…", "...", "lac", "lac."]
+
+// These are gaps only in brackets, since a text may have such words of its own.
+const damage_words: List<Text> = ["lac", "lacuna", "damaged", "missing", "illegible"]
 
 // An omission, written "om.", isn't a gap: the scribe left the words out, and a copy can inherit
 // that.
-pub fn is_gap(text: Str) -> Bool { gap_marks.has(text.lower_ascii()) or has_hole(text) }
+pub fn is_gap(text: Str) -> Bool {
+  lower = text.lower_ascii()
+  gap_marks.has(lower) or bracketed(lower).any(inside => is_hole(inside) or names_damage(inside))
+}
 
-// Editors mark lost letters by brackets with only dots, dashes or spaces in them, as in [. . .].
-fn has_hole(text: Str) -> Bool {
-  for after_bracket in text.split('[').list()[1..] {
-    (inside, some(_)) = after_bracket.cut(']') else continue
-    if inside.replace("…", "").bytes.all(byte => byte is '.' | '-' | '?' | ' ') { return true }
+// What each pair of square brackets holds, along with any pairs inside it.
+fn bracketed(text: Str) -> List<Str> {
+  var starts = List<Size>(), insides = List<Str>()
+  for at, byte in text.bytes {
+    if byte == '[' { starts.push(at + 1) }
+    if byte == ']' and starts.pop() is some(start) { insides.push(text[start..at]) }
   }
 
-  false
+  insides
+}
+
+// Editors mark lost letters by brackets with no letters in them, as in [. . .] or [– – –].
+fn is_hole(inside: Str) -> Bool {
+  inside.chars.all(char => char is '.' | '…' | '-' | '–' | '—' | '?' or char.is_space())
+}
+
+fn names_damage(inside: Str) -> Bool {
+  words = unicode.split_where(inside, char => not unicode.is_word_char(char))
+  words.any(word => damage_words.has(word))
 }
 
 // There's a cell for each manuscript. The commonest wording comes first.

@@ -18,6 +18,18 @@ test "two gaps don't agree, even if the same letters are left in both" {
     "[a] l[. . .]",
     "[---]",
     "fro[..]",
+    "-",
+    "–",
+    "…",
+    "...",
+    "[]",
+    "[lacuna]",
+    "[Damaged]",
+    "[MISSING]",
+    "[missing]-",
+    "[\u{2009}]",
+    "[the [ring] is missing]",
+    "a] l[ong [?] frost",
   )
   passage = Passage("1", [mark, mark])
   expect not passage.agrees(0, 1)
@@ -26,6 +38,11 @@ test "two gaps don't agree, even if the same letters are left in both" {
 
 test "an omission, or a word that only looks like a mark, is a reading" {
   word = each("om.", "missing", "lace", "why?", "[and]", "and so...", "[...and")
+  expect Passage("1", [word, word]).agrees(0, 1)
+}
+
+test "a mark that the rule doesn't give is a reading" {
+  word = each("lacuna", "....", ". . .", "[lacunae]", "(illegible)", "[a] missing [b]", "[missing")
   expect Passage("1", [word, word]).agrees(0, 1)
 }
 

@@ -59,9 +59,15 @@ pub view TableDialog(is_new: Bool, on.close) {
           on.input={@is_file_unreadable = false}
         ></textarea>
         <small>
-          "Paste cells from a spreadsheet, or CSV, with a row for each passage and a column for each manuscript. "
-          "Leave a damaged or missing passage blank, or write a dash, ?, lac. or [illegible]. "
-          "A cell with […] in it is damaged too. An omission (om.) is a wording, and spelling counts."
+          "Paste cells from a spreadsheet, or CSV, with a row for each passage and a column for each manuscript."
+        </small>
+        <small class="gap-rule">
+          "A damaged or missing passage is a gap. Leave its cell blank, or write only ?, a dash, lac, lac., … or three dots. "
+          "Square brackets anywhere in a cell make it a gap too, if they hold only dots, ellipses, dashes (-, – or —), "
+          "question marks and spaces, or if they hold the whole word lac, lacuna, damaged, missing or illegible, "
+          "in any capitals, alone or among other words. "
+          <b>"Any other mark is read as a wording."</b>
+          " So is an omission (om.), or “lacuna” or “missing” with no brackets, and spelling counts."
         </small>
         <div class="row">
           <uploads.FileButton accept=".csv,.tsv,.txt" multiple={false} on.files={load(value)}>

@@ -116,3 +116,15 @@ test "words that only look like damage are compared" {
   expect paste_table(tab, table) == ["3 manuscripts (A, B, C), 3 passages and 0 gaps."]
   expect figures(tab) == ["3", "3", "0 of 3"]
 }
+
+test "the dialog gives the rule for gaps, and says what becomes of any other mark" {
+  tab = open_project()
+  tab.click("Use your own table")
+  for words in [
+    "only dots, ellipses, dashes (-, – or —), question marks and spaces",
+    "the whole word lac, lacuna, damaged, missing or illegible",
+    "Any other mark is read as a wording.",
+  ] {
+    expect tab.has_text(css(".gap-rule"), words)
+  }
+}
