@@ -1,5 +1,5 @@
-import test_tabs { BrowserTab, css, wait }
-import ./views/fixtures { card, figures, open_project, saved_tree, two_families }
+import test_tabs { BrowserTab, css, open_tab, wait }
+import ./views/fixtures { card, figures, notes, open_project, saved_tree, two_families }
 
 with test_tabs
 
@@ -100,4 +100,26 @@ test "a drop lands where it's aimed while the tree is zoomed in" {
   carry(tab, (306.0, 322.0), (454.0, 322.0))
   tab.pointer_up()
   expect saved_tree(tab) == "Ω>α α>A Ω>β β>C β>D C>B"
+}
+
+// Carries one book over another, and waits for the marks to finish growing.
+fn hold(tab: BrowserTab, book: Str, over: Str) {
+  tab.hover(card(book))
+  tab.pointer_down()
+  tab.hover(card(over))
+  wait(1s)
+}
+
+test "a traced wording and its card's cost can both be read" {
+  tab = open_tab("/")
+  tab.click("Line 16: 3 changes, resists")
+  hold(tab, "Ghent", "Fleury")
+  expect notes(tab, "Ashby") == ["He passed up a sliver", "key"]
+  expect tab.texts(css(".preview .sum")) == ["Changes needed: 37 → 32 −5"]
+  cost = css(".mark[data-book='Ashby']:not(.beside)")
+  expect tab.texts(cost) == ["+2"]
+  for line in notes(tab, "Ashby") {
+    words = tab.bounding_box(css(".card-place[data-book='Ashby'] .note", text: line))
+    expect not tab.bounding_box(cost).overlaps(words)
+  }
 }
