@@ -1,4 +1,5 @@
-import test_tabs { BrowserTab, css, open_tab, wait }
+import test_tabs { BoundingBox, BrowserTab, css, open_tab, wait }
+import ./rules/layout { card_height }
 import ./views/fixtures { card, figures, notes, open_project, saved_tree, two_families }
 
 with test_tabs
@@ -122,4 +123,55 @@ test "a traced wording and its card's cost can both be read" {
     words = tab.bounding_box(css(".card-place[data-book='Ashby'] .note", text: line))
     expect not tab.bounding_box(cost).overlaps(words)
   }
+}
+
+// Where each part of the drawing is that `selector` finds, for each of these books.
+fn boxes(tab: BrowserTab, books: [Text], selector: fn(Str) -> Text) -> List<BoundingBox> {
+  found = books.map(book => css(selector(book))).filter(target => tab.count(target) > 0)
+  found.map(target => tab.bounding_box(target))
+}
+
+// The cards have two lines of wording, a gap, a tie, a summary or, if they're narrow, a letter.
+test "no cost covers a card's text or another cost, even enlarged or on a phone" {
+  set_time_limit(3m)
+  (width, is_traced, is_narrow) = (each(1280, 390), each(true, false), each(false, true))
+  others = if is_narrow { "E F G H I J K L M".words().list() } else { [] }
+  (long, short) = ("in the year of the long gray fog", "in the year of the dry spring")
+  tab = open_project(
+    "Passage,A,B,C,D,{others.join(",")}\n1,{long},{long},{short},[…]",
+    "Ω>α α>A A>B Ω>C Ω>D {others.map(name => "D>{name}").join(" ")}",
+  )
+  tab.resize(width, 800)
+  if is_traced { tab.click("1: 1 change") }
+  hold(tab, "C", "A")
+
+  books: List<Text> = ["Ω", "α", "A", "B", "C", "D", "E"]
+  lines = [1, 2, 3].flat_map(
+    line => boxes(
+      tab,
+      books,
+      book => ".card-place[data-book='{book}'] text:nth-child({line}):is(.name, .note)",
+    )
+  )
+  kinds = [".beside", ":not(.beside)"]
+  marks = kinds.flat_map(kind => boxes(tab, books, book => ".mark[data-book='{book}']{kind} rect"))
+  costs = kinds.flat_map(kind => boxes(tab, books, book => ".mark[data-book='{book}']{kind} text"))
+  expect tab.count(css(".mark.aimed")) == 1 and marks.size >= 8 and lines.size >= 7
+  for at, mark in marks {
+    expect not lines.any(line => mark.overlaps(line))
+    for other, cost in costs { expect mark.overlaps(cost) == (other == at) }
+  }
+}
+
+test "a drop on the cost at a card's foot makes that book the source" {
+  tab = open_project()
+  hold(tab, "B", "D")
+  (cost, leaf) =
+    (tab.bounding_box(css(".mark[data-book='C']:not(.beside)")), tab.bounding_box(card("C")))
+
+  // This is just inside the cost's lower edge. C's card begins 316 down the drawing.
+  down = (cost.y + cost.height - 2.0 - leaf.y) / leaf.height * card_height
+  point(tab, (on_c.0, 316.0 + down))
+  tab.pointer_up()
+  expect saved_tree(tab) == "Ω>α α>A Ω>β β>C β>D C>B"
 }
