@@ -43,7 +43,7 @@ A saved project keeps its table as it was given, so it's counted by this rule wh
 | Equally good reconstructions are shown as uncertain. | Of the wordings in the table, a copy is given all those that it has in some best reconstruction, and no others. The same goes for whether a branch has a change. | That the page shows them all, and calls them uncertain. |
 | The tree is always a tree. | Every copy has one source, none is there twice, and there's no loop. Giving a copy a new source changes no other link. A tree that's fitted to a table has all its manuscripts. | That a drop makes the move that was meant. A saved tree is checked each time that it's read. |
 
-The proofs are about calls that return, and none is about what's drawn. The costs shown during a drag come from a shortcut, which is tested against the proved count on generated trees. The clues, the layout and the files are tested too, and page tests read back the figures, lists and lines.
+The proofs are about calls that return, and none is about what's drawn. The costs shown during a drag come from a shortcut, which is tested against the proved count on generated trees. The clues, the layout and the files are tested too, and page tests read back the figures, lists and lines, and check that no cost covers a card's text.
 
 ## Choices that the brief left open
 

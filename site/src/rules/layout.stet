@@ -7,10 +7,15 @@ pub const card_height = 66.0
 // A branch ends in a straight stem above its card, which has room for a label.
 pub const stem_height = 36.0
 
+// During a drag, a card's cost hangs from its foot. This is how far down the card it begins, which
+// is below the last line of text.
+pub const mark_top = 62.0
+pub const mark_height = 24.0
+
 const gutter = 12.0
 const row_height = 146.0
 
-// A drop may miss a card or a stem by this much.
+// A drop may miss a stem by this much.
 const reach = 16.0
 
 const margin = 24.0
@@ -103,13 +108,13 @@ fn edge_facing(top: Point, other: Point) -> (F64, F64) {
   }
 }
 
-// The place that a branch would go to if it were dropped here: under the book whose card this is,
-// or beside the one whose stem it is.
+// The place that a branch would go to if it were dropped here: under the book whose card or cost
+// this is, or beside the one whose stem it is.
 pub fn Layout.place_at(self, tree: Numbered, point: Point) -> Place? {
   for at, top in @tops {
     (across, down) = ((point.x - top.x).abs(), point.y - top.y)
     if across > (@card_width + gutter) / 2.0 { continue }
-    if 0.0 <= down <= card_height + reach { return :under(tree.books[at]) }
+    if 0.0 <= down <= mark_top + mark_height { return :under(tree.books[at]) }
     if at > 0 and -stem_height - reach <= down < 0.0 { return :beside(tree.books[at]) }
   }
 

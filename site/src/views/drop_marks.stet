@@ -1,7 +1,7 @@
 // While a branch is carried, every place that it could go says how the count would change.
 import ../desk
 import ../drag
-import ../rules/layout { Point, card_height, stem_height }
+import ../rules/layout { Point, card_height, mark_height, mark_top, stem_height }
 import ../rules/stemma { Book, Place }
 import ./words { short_name, signed }
 
@@ -21,7 +21,7 @@ pub view DropMarks(carried: Book) {
           rx="9"
         />
       }
-      <Mark place={:under(book)} at={Point { x: top.x, y: top.y + card_height }}/>
+      <Mark place={:under(book)} at={Point { x: top.x, y: top.y + mark_top }}/>
       <Mark place={:beside(book)} at={Point { x: top.x, y: top.y - stem_height / 2.0 - 2.0 }}/>
     }
     if drag.pointer is some(pointer) {
@@ -40,6 +40,9 @@ pub view DropMarks(carried: Book) {
 view Mark(place: Place, at: Point) {
   live difference = drag.difference_at(place)
 
+  // An enlarged mark grows away from `at`. A card's mark hangs from there, to stay off its text.
+  live top = if place is :beside(_) { -mark_height / 2.0 } else { 0.0 }
+
   if @difference is some(changes) {
     <g
       class="mark"
@@ -50,8 +53,8 @@ view Mark(place: Place, at: Point) {
       data-book={place.book().name()}
       transform="translate({at.x} {at.y})"
     >
-      <rect x="-24" y="-12" width="48" height="24" rx={if place is :beside(_) { 12 } else { 4 }}/>
-      <text y="5">{signed(changes)}</text>
+      <rect x="-24" y={@top} width="48" height={mark_height} rx={if place is :beside(_) { 12 } else { 4 }}/>
+      <text y={@top + 17.0}>{signed(changes)}</text>
     </g>
   }
 }
