@@ -62,7 +62,7 @@ pub view TableDialog(is_new: Bool, on.close) {
           "Paste cells from a spreadsheet, or CSV, with a row for each passage and a column for each manuscript."
         </small>
         <small class="gap-rule">
-          "A damaged or missing passage is a gap. Leave its cell blank, or write only ?, a dash, lac, lac., … or three dots. "
+          "A damaged or missing passage is a gap. Leave its cell blank, or write only ?, a dash, an ellipsis (… or ...), “lac” or “lac.”. "
           "Square brackets anywhere in a cell make it a gap too, if they hold only dots, ellipses, dashes (-, – or —), "
           "question marks and spaces, or if they hold the whole word lac, lacuna, damaged, missing or illegible, "
           "in any capitals, alone or among other words. "
