@@ -53,7 +53,13 @@ view Mark(place: Place, at: Point) {
       data-book={place.book().name()}
       transform="translate({at.x} {at.y})"
     >
-      <rect x="-24" y={@top} width="48" height={mark_height} rx={if place is :beside(_) { 12 } else { 4 }}/>
+      <rect
+        x="-24"
+        y={@top}
+        width="48"
+        height={mark_height}
+        rx={if place is :beside(_) { 12 } else { 4 }}
+      />
       <text y={@top + 17.0}>{signed(changes)}</text>
     </g>
   }
