@@ -54,7 +54,7 @@ pub fn read(text: Str, is_turned: Bool = false) -> Collation {
 
 // Every row comes back as long as the first. One that stops early ends in gaps.
 fn read_rows(text: Str) -> List<List<Text>> {
-  separator = csv.guess_separator(text)
+  separator = separator_of(text)
   repaired = csv.repair(text, separator, csv.Leniency { quotes: :allow_bare })
   raw = csv.rows(repaired, separator) catch e { fail Problem.unreadable(e.line) }
   var rows = raw.map(row => row.map(cell => tidied(cell))).filter(row => not is_blank(row))
@@ -66,6 +66,43 @@ fn read_rows(text: Str) -> List<List<Text>> {
   }
 
   rows
+}
+
+// Readings and shelfmarks are full of punctuation, which misleads a guess from the whole text. So
+// that's only made if the headings leave the separator open.
+fn separator_of(text: Str) -> csv.Separator {
+  marks = marks_between_headings(text)
+  if marks.has('\t') { return '\t' }
+  if marks is [only] { only } else { csv.guess_separator(text) }
+}
+
+const separators: List<csv.Separator> = ['\t', ',', ';', '|']
+
+// The separators in the first line that has any text, outside quotation marks. One that a space
+// follows is taken for punctuation, as in "Paris, BnF".
+fn marks_between_headings(text: Str) -> List<csv.Separator> {
+  bytes = (text.strip_prefix("\u{feff}") else text).bytes
+  var marks = List<csv.Separator>(), is_quoted = false, may_open = true, has_text = false
+  for at, byte in bytes {
+    if byte == '"' and (is_quoted or may_open) {
+      // A doubled quotation mark closes the cell and opens it again.
+      is_quoted = not is_quoted
+      has_text = true
+    } else if is_quoted {
+      continue
+    } else if separators.first_where(it => it == byte) is some(mark) {
+      is_tight = bytes.get(at + 1) is some(next) and not next.is_space()
+      if is_tight and not marks.has(mark) { marks.push(mark) }
+      may_open = true
+    } else if byte is '\n' | '\r' {
+      if has_text { break }
+    } else {
+      may_open = false
+      has_text = true
+    }
+  }
+
+  marks
 }
 
 // Spacing, and the way that an accent is encoded, can't be seen, so they don't make a variant.

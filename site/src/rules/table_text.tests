@@ -5,6 +5,35 @@ test "commas, semicolons and tabs all separate cells" {
   expect table.passages == [Passage("1", ["oak", "ash"]), Passage("2", ["elm", ""])]
 }
 
+test "commas in the shelfmarks and the readings aren't taken for the separator" {
+  separator = each("\t", ";")
+  text = "Passage/Paris, BnF, lat. 1/London, BL, Add. 2\n1/oak, elm/ash, elm\n2/yes, sir/no, sir"
+  table = read(text.replace("/", separator))
+  expect table.manuscripts == ["Paris, BnF, lat. 1", "London, BL, Add. 2"]
+  expect table.passages[1] == Passage("2", ["yes, sir", "no, sir"])
+}
+
+test "a row that stops at its label, or a cell of several lines, doesn't change the separator" {
+  expect read("Passage,A,B\n1\n2,yes; sir,no; sir\n3,a; b,c; d\n4,a; b,c").passages[1]
+    == Passage("2", ["yes; sir", "no; sir"])
+  expect read("\tA\tB\tC\n1\t;=\t\"\r\n;\"\t\"\n;=\"").passages == [Passage("1", [";=", ";", ";="])]
+}
+
+test "a tab separates the headings, whatever else is in them" {
+  table = read("Passage\tParis,BnF,lat.1\tLondon,BL,Add.2\n1\toak,elm\tash,elm")
+  expect table.manuscripts == ["Paris,BnF,lat.1", "London,BL,Add.2"]
+}
+
+test "if the headings leave the separator open, the rows settle it" {
+  expect read("Passage;Paris,BnF,lat.1;B\n1;oak;ash").manuscripts == ["Paris,BnF,lat.1", "B"]
+  expect read("Passage, A, B\n1, oak;elm, ash").passages == [Passage("1", ["oak;elm", "ash"])]
+}
+
+test "a stray tab, or one in quotation marks, doesn't separate the headings" {
+  expect read("Passage,A,B\t\n1,oak,ash").manuscripts == ["A", "B"]
+  expect read("Passage,\"A\t1\",B\n1,oak,ash").manuscripts == ["A 1", "B"]
+}
+
 test "a table can have its manuscripts in the rows" {
   expect read(",1,2\nA,oak,elm\nB,ash", is_turned: true) == read(",A,B\n1,oak,ash\n2,elm,")
 }
