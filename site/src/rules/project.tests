@@ -13,3 +13,9 @@ test "a project whose tree doesn't match its table is refused" {
 test "a project whose table can't be read is refused" {
   expect decode(json.encode(Project { ..sample(), table: Table { text: "" } })) is none
 }
+
+test "a saved tree still matches a table that has a narrow space in a manuscript's name" {
+  table = Table { text: "Passage,A,B\u{202f}12\n1,oak,ash" }
+  project = Project { title: "", table, stemma: tree("Ω>A A>B\u{202f}12") }
+  expect decode(json.encode(project)) == project
+}

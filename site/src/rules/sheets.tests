@@ -25,6 +25,9 @@ table Space | written: Str {
   plain     | " "
   double    | "  "
   no_break  | "\u{a0}"
+  thin      | "\u{2009}"
+  narrow    | "\u{202f}"
+  wide      | "\u{3000}"
   line_feed | "\n"
   line_end  | "\r\n"
 }
@@ -47,9 +50,14 @@ fn Drawn.entry(self) -> Entry {
   Entry { written, shown: @words.map(word => word.glyphs.map(it => it.shown).join("")).join(" ") }
 }
 
-// A number keeps a label from being blank.
+// A number keeps a label from being blank. Only a reading has its rarer spaces evened out, so a
+// label, which is a name once the table is turned, is drawn without them.
 fn Drawn.label(self, number: Int) -> Entry {
-  entry = @entry()
+  var entry = @entry()
+  for rare in [Space.thin, :narrow, :wide] {
+    entry.written = entry.written.replace(rare.written, " ")
+  }
+
   Entry { written: "{number} {entry.written}", shown: "{number} {entry.shown}".trim() }
 }
 

@@ -44,7 +44,7 @@ pub fn read(text: Str, is_turned: Bool = false) -> Collation {
   for line in lines[1..] {
     if is_blank(line) { continue }
     label = if line[0].is_empty() { "#{passages.size + 1}" } else { line[0] }
-    passages.push(Passage(label, columns.map(column => line[column])))
+    passages.push(Passage(label, columns.map(column => evenly_spaced(line[column]))))
   }
 
   if manuscripts.size < 2 { fail Problem.too_few_manuscripts }
@@ -108,6 +108,11 @@ fn marks_between_headings(text: Str) -> List<csv.Separator> {
 // Spacing, and the way that an accent is encoded, can't be seen, so they don't make a variant.
 fn tidied(cell: Str) -> Text {
   unicode.nfc(unicode.trim(cell)).replace("\u{a0}", " ").words().list().join(" ")
+}
+
+// A reading's thin and wide spaces go too. A name's stay, since a saved tree knows a book by them.
+fn evenly_spaced(reading: Str) -> Text {
+  unicode.split_where(reading, char => char.is_space()).filter(word => word != "").join(" ")
 }
 
 fn is_blank(cells: [Text]) -> Bool { cells.all(cell => cell.is_empty()) }

@@ -49,6 +49,11 @@ test "spelling and capitals make a variant, but spacing and the encoding of an a
   expect table.passages[0].wordings == ["un café", "un cafe", "Un café"]
 }
 
+test "no kind of space makes a variant" {
+  space = each("\u{2009}", "\u{202f}", "\u{3000}", " \u{2003} ", "\u{2028}", "\u{b}", "\t")
+  expect read("Passage,A,B\n1,qui ?,qui{space}?").passages[0].wordings == ["qui ?"]
+}
+
 test "a table that can't be trusted is refused" {
   expect read("") fails Problem.too_few_manuscripts
   expect read("Passage,A\n1,oak") fails Problem.too_few_manuscripts
