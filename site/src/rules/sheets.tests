@@ -176,3 +176,52 @@ test "a table with its manuscripts in the rows comes back turned" (sheet: Sheet,
   turned = List.filled_by(grid[0].size, column => grid.map(row => row[column]))
   expect shown(table_text.read(text, is_turned: true)) == expected(turned)
 }
+
+// On the clipboard, a spreadsheet only puts quotation marks around a cell of several lines.
+fn pasted(grid: [List<Entry>], line_end: LineEnd) -> Text {
+  rows = grid.map(row => row.map(it => if it.written.has('\n') {
+    quoted(it.written)
+  } else {
+    it.written
+  }))
+
+  rows.map(row => row.join("\t")).join(line_end.written)
+}
+
+fn starts_speech(entry: Entry) -> Bool {
+  not entry.written.has('\n') and entry.written.trim().starts_with(`"`)
+}
+
+// A cell that's all in quotation marks can't be told from one that a spreadsheet has quoted, so
+// each of those gets a full stop.
+fn with_stop(entry: Entry) -> Entry {
+  if not (starts_speech(entry) and entry.written.ends_with(`"`)) { return entry }
+  Entry { written: "{entry.written}.", shown: "{entry.shown}." }
+}
+
+test "pasted cells keep their own quotation marks, and never run together" (
+  sheet: Sheet,
+  line_end: LineEnd,
+  allows_line_breaks: Bool,
+) {
+  var grid = sheet.grid()
+  for edit row in grid {
+    for edit entry in row {
+      if not allows_line_breaks {
+        entry.written = entry.written.replace("\r", " ").replace("\n", " ")
+      }
+
+      entry = with_stop(entry)
+    }
+  }
+
+  collation = table_text.read(pasted(grid, line_end)) catch problem {
+    // It may only be refused if some quotation marks are the spreadsheet's and others the scribe's.
+    entries = grid.flat_map(row => row)
+    expect problem is :unreadable(_)
+    expect entries.any(it => starts_speech(it)) and entries.any(it => it.written.has('\n'))
+    return
+  }
+
+  expect shown(collation) == expected(grid)
+}

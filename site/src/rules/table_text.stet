@@ -54,10 +54,7 @@ pub fn read(text: Str, is_turned: Bool = false) -> Collation {
 
 // Every row comes back as long as the first. One that stops early ends in gaps.
 fn read_rows(text: Str) -> List<List<Text>> {
-  separator = separator_of(text)
-  repaired = csv.repair(text, separator, csv.Leniency { quotes: :allow_bare })
-  raw = csv.rows(repaired, separator) catch e { fail Problem.unreadable(e.line) }
-  var rows = raw.map(row => row.map(cell => tidied(cell))).filter(row => not is_blank(row))
+  var rows = split(text).map(row => row.map(cell => tidied(cell))).filter(row => not is_blank(row))
   width = (rows.first() else return []).size
   for edit row in rows {
     if row.size > width and not is_blank(row[width..]) { fail Problem.too_many_cells(row[0]) }
@@ -66,6 +63,42 @@ fn read_rows(text: Str) -> List<List<Text>> {
   }
 
   rows
+}
+
+// A spreadsheet pastes a cell's own quotation marks just as they are, in rows of one length. So if
+// such rows make no sense as CSV, their quotation marks are part of the readings.
+fn split(text: Str) -> List<List<Text>> {
+  separator = separator_of(text)
+  rows_in(text, separator, :allow_bare) catch problem {
+    if separator != '\t' { fail problem }
+    rows = rows_in(text, separator, :off)
+    if rows.any(row => row.size != rows[0].size) { fail problem }
+    rows
+  }
+}
+
+fn rows_in(text: Str, separator: csv.Separator, quotes: csv.QuoteMode) -> List<List<Text>> {
+  repaired = csv.repair(text, separator, csv.Leniency { quotes })
+  var reader = csv.reader(repaired, separator), rows = List<List<Text>>()
+  while (reader.next() catch e { fail Problem.unreadable(e.line) }) {
+    width = (rows.first() else reader.row).size
+    if separator == '\t' and runs_together(reader.row, width) {
+      fail Problem.unreadable(reader.line)
+    }
+
+    rows.push(reader.row)
+  }
+
+  rows
+}
+
+// A speech that opens in one pasted cell and closes in another takes in what separates them. That
+// leaves its row too short or too long, unless it takes in both a tab and a line's end.
+fn runs_together(row: [Text], width: Size) -> Bool {
+  row.any(cell => {
+    (has_tab, has_line_end) = (cell.has('\t'), cell.has('\n') or cell.has('\r'))
+    if has_tab { has_line_end or row.size < width } else { has_line_end and row.size > width }
+  })
 }
 
 // Readings and shelfmarks are full of punctuation, which misleads a guess from the whole text. So

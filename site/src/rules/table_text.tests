@@ -44,6 +44,28 @@ test "what a spreadsheet adds is passed over" {
     == [Passage("1", ["yes, sir", `said "no"`]), Passage("#2", ["oak", ""])]
 }
 
+test "a speech that runs over two pasted passages stays two passages" {
+  expect read("Passage\tA\tB\n1\t\"Come\tCome\n2\there\"\there").passages
+    == [Passage("1", [`"Come`, "Come"]), Passage("2", [`here"`, "here"])]
+  expect read("Passage\tA\tB\n1\t\"Come\" he said\tCome").passages
+    == [Passage("1", [`"Come" he said`, "Come"])]
+}
+
+test "a speech that closes in the next cell, or in the next label, takes nothing in" {
+  expect read("Passage\tA\tB\n1\t\"Come\tCome\"").passages == [Passage("1", [`"Come`, `Come"`])]
+  expect read("Passage\tA\tB\nCome\tGo\t\"Come\nhere\"\there\t").passages
+    == [Passage("Come", ["Go", `"Come`]), Passage(`here"`, ["here", ""])]
+}
+
+test "cells that have run together are refused, if the rows don't show where they end" {
+  expect read("Passage\tA\tB\n1\t\"Come\tCome\n2\there\"") fails Problem.unreadable(2)
+}
+
+test "a file with tabs can have quoted cells, as CSV does" {
+  expect read("Passage\tA\tB\n1\t\"yes, sir\"\t\"no,\tsir\"").passages
+    == [Passage("1", ["yes, sir", "no, sir"])]
+}
+
 test "spelling and capitals make a variant, but spacing and the encoding of an accent don't" {
   table = read("Passage,A,B,C,D\n1,un caf\u{e9}, un\u{a0} cafe\u{301} ,un cafe,Un caf\u{e9}")
   expect table.passages[0].wordings == ["un café", "un cafe", "Un café"]
