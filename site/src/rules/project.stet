@@ -13,7 +13,13 @@ pub data Project is Json { title: Text, table: Table, stemma: Stemma }
 
 // Returns none unless the table can be read, and the tree has just its manuscripts.
 pub fn decode(text: Str) -> Project? {
+  claim if result is some(project) {
+    json.try_decode<Project>(text) == project
+      and project.table.read() returns collation
+      and project.stemma.fits(collation.manuscripts)
+  }
+
   project = try json.try_decode<Project>(text)
   collation = project.table.read() catch _ { return none }
-  if project.stemma.fitted(collation.manuscripts) == project.stemma { project } else { none }
+  if project.stemma.fits(collation.manuscripts) { project } else { none }
 }

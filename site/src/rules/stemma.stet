@@ -2,6 +2,8 @@
 // touch a reading.
 import json { Json }
 
+part proofs/stemma
+
 // The archetype is the lost book at the top, from which all the others descend.
 pub type Book = archetype | lost(Text) | surviving(Text)
 pub Book is Json
@@ -35,7 +37,21 @@ pub fn Stemma.has(self, book: Book) -> Bool {
   book is :archetype or @links.any(link => link.book == book)
 }
 
+// Whether its surviving books are just these manuscripts.
+pub fn Stemma.fits(self, names: [Text]) -> Bool {
+  claim result == every name: Text { @has(:surviving(name)) == names.has(name) }
+
+  names.all(name => @has(:surviving(name)))
+    and @links.all(link => link.book is not :surviving(_) or names.has(link.book.name()))
+}
+
+pub spec fn Stemma.has_survivors_of(self, other: Stemma) -> Bool {
+  every name: Text { @has(:surviving(name)) == other.has(:surviving(name)) }
+}
+
 pub fn Stemma.source_of(self, book: Book) -> Book? {
+  claim every source: Book { (result == source) == @links.has(Link { book, source }) }
+
   (try @links.first_where(link => link.book == book)).source
 }
 
@@ -104,6 +120,7 @@ pub fn Stemma.add(edit self, book: Book, source: Book) {
 pub fn Stemma.insert_above(edit self, added: Book, book: Book) {
   require @has(book) and book is not :archetype and not @has(added)
   claim @links.size == old @links.size + 1
+  claim every link in @links { link.book == added or (old self).has(link.book) }
   claim every link in old @links {
     if link.book == book {
       @links.has(Link { book, source: added })
@@ -123,8 +140,17 @@ pub fn Stemma.insert_above(edit self, added: Book, book: Book) {
 pub fn Stemma.remove(edit self, book: Book) {
   require @has(book) and book is not :archetype
   claim @links.size == old @links.size - 1 and not @has(book)
+  claim every link in @links { (old self).has(link.book) }
   claim every link in old @links {
     if link.book != book and link.source != book { @links.has(link) }
+  }
+
+  claim every own in old @links {
+    every link in old @links {
+      if own.book == book and link.source == book {
+        @links.has(Link { book: link.book, source: own.source })
+      }
+    }
   }
 
   at = @links.find_where(link => link.book == book) else panic("the book is in the tree")
@@ -140,9 +166,11 @@ pub fn Stemma.move(edit self, book: Book, source: Book) {
   require @has(book) and @has(source) and not @branch(book).has(source)
   claim every link in @links { (old self).has(link.book) }
   claim every link in old @links { @links.has(link.moved(book, source)) }
+  claim @is_rehung(old self, book, source)
 
   // The branch goes last, so that it comes after its new source.
   branch = @branch(book)
+  prove book is not :archetype by { all_descend_from_archetype(self, @links.size) }
   var moved = Stemma()
   for done, link in @links {
     invariant every kept in moved.links { @has(kept.book) }
@@ -172,17 +200,85 @@ pub spec fn Link.moved(self, book: Book, source: Book) -> Link {
 // that has gone leaves its copies to its source.
 pub fn Stemma.fitted(self, names: [Text]) -> Stemma {
   claim every name in names { result.has(:surviving(name)) }
+  claim result.fits(names)
+
+  // The scholar's links are kept, wherever both of their books are.
+  claim every link in @links {
+    if stays(link.book, names) and stays(link.source, names) { result.links.has(link) }
+  }
+
+  // The copies of a manuscript that has gone pass to the nearest book above it that stays.
+  claim every link in @links {
+    if stays(link.book, names) {
+      result.links.has(Link { book: link.book, source: heir_of(link.source, @links, names) })
+    }
+  }
+
+  // Nothing is added but the new manuscripts, which hang from the archetype.
+  claim every link in result.links {
+    @has(link.book) or (link.book is :surviving(_) and link.source is :archetype)
+  }
 
   var fitted = copy self
-  for link in @links {
+  for done, link in @links {
+    invariant every kept in fitted.links {
+      any at in 0..@links.size {
+        @links[at].book == kept.book and (at >= done or stays(kept.book, names))
+      }
+    }
+
+    invariant every at, each in @links {
+      if at >= done or stays(each.book, names) {
+        fitted.links.has(Link {
+          book: each.book,
+          source: heir_of(each.source, @links[..done], names),
+        })
+      }
+    }
+
+    prove every each in @links {
+      heir_of(each.source, @links[..done + 1], names) == heir_of(
+        if each.source == link.book and not stays(link.book, names) {
+          link.source
+        } else {
+          each.source
+        },
+        @links[..done],
+        names,
+      )
+    }
+
+    prove every each in @links {
+      (heir_of(each.source, @links[..done], names) == link.book) == (each.source == link.book)
+    }
+
     if link.book is :surviving(name) and not names.has(name) { fitted.remove(link.book) }
   }
 
+  spec pruned = fitted
   for name in names {
+    invariant every link in pruned.links { fitted.links.has(link) }
+    invariant every link in fitted.links { stays(link.book, names) }
+
     if not fitted.has(:surviving(name)) { fitted.add(:surviving(name), :archetype) }
   }
 
   fitted
+}
+
+pub spec fn stays(book: Book, names: [Text]) -> Bool {
+  :surviving(name) = book else return true
+  names.has(name)
+}
+
+// The book itself if it stays, and otherwise the nearest above it that does.
+pub spec fn heir_of(book: Book, links: [Link], names: [Text]) -> Book {
+  claim result == book or any link in links { link.source == result }
+  claim if stays(book, names) or every link in links { link.book != book } { result == book }
+
+  last = links.last() else return book
+  is_gone = last.book == book and not stays(book, names)
+  heir_of(if is_gone { last.source } else { book }, links[..links.size - 1], names)
 }
 
 const greek_letters = "α β γ δ ε ζ η θ ι κ λ μ ν ξ π ρ σ τ υ φ χ ψ"
@@ -206,6 +302,8 @@ pub fn Stemma.next_lost(self) -> Book {
 pub fn Stemma.is_idle(self, book: Book) -> Bool { book is :lost(_) and @copies_of(book).size < 2 }
 
 pub fn Stemma.remove_idle(edit self) {
+  claim @has_survivors_of(old self)
+
   // Removing one can leave its source idle, so copies are tried before their sources.
   for link in reverse copy @links {
     // allow(slow-guard): The tree is small.
@@ -224,16 +322,53 @@ pub fn Place.book(self) -> Book {
 
 pub data Move { book: Book, place: Place }
 
+// A branch can go anywhere outside itself, except beside the archetype.
+pub spec fn Stemma.allows(self, move: Move) -> Bool {
+  @has(move.book)
+    and move.book is not :archetype
+    and @has(move.place.book())
+    and not @branch(move.book).has(move.place.book())
+    and move.place is not :beside(:archetype)
+}
+
 // All the places that would make a different tree.
 pub fn Stemma.places_for(self, book: Book) -> List<Place> {
+  claim every place: Place {
+    result.has(place)
+      == (@allows(Move { book, place })
+        and not (place is :under(source) and @links.has(Link { book, source })))
+  }
+
   source = @source_of(book) else return []
   branch = @branch(book)
   others = @numbered().books.filter(other => not branch.has(other))
-  others.filter(other => other != source).map(other => Place.under(other))
-    + others.filter(other => other is not :archetype).map(other => Place.beside(other))
+  prove every other: Book { others.has(other) == (@has(other) and not branch.has(other)) }
+  under = others.filter(other => other != source).map(other => Place.under(other))
+  beside = others.filter(other => other is not :archetype).map(other => Place.beside(other))
+  prove every other: Book {
+    under.has(:under(other)) == (others.has(other) and other != source)
+  }
+
+  prove every other: Book {
+    beside.has(:beside(other)) == (others.has(other) and other is not :archetype)
+  }
+
+  prove every other: Book {
+    not under.has(:beside(other)) and not beside.has(:under(other))
+  }
+
+  under + beside
 }
 
 pub fn Stemma.after(self, move: Move) -> Stemma {
+  claim match move.place {
+    :under(source) => result.is_rehung(self, move.book, source)
+    :beside(sibling) => result.is_joined(self, move.book, sibling, @next_lost())
+  }
+
+  // No move loses a manuscript, or makes one up.
+  claim result.has_survivors_of(self)
+
   var next = copy self
   match move.place {
     :under(source) => next.move(move.book, source)
@@ -247,4 +382,33 @@ pub fn Stemma.after(self, move: Move) -> Stemma {
   }
 
   next
+}
+
+// The book has this source. No book has come or gone, and no other link has changed.
+pub spec fn Stemma.is_rehung(self, before: Stemma, book: Book, source: Book) -> Bool {
+  @links.has(Link { book, source })
+    and (every link in before.links { link.book == book or @links.has(link) })
+    and every link in @links { before.has(link.book) }
+}
+
+// The two are copies of a new lost book, which has the sibling's old source. Nothing else is new.
+pub spec fn Stemma.is_joined(
+  self,
+  before: Stemma,
+  book: Book,
+  sibling: Book,
+  shared: Book,
+) -> Bool {
+  shared is :lost(_)
+    and not before.has(shared)
+    and @links.has(Link { book, source: shared })
+    and @links.has(Link { book: sibling, source: shared })
+    and (every link in before.links {
+      if link.book == sibling {
+        @links.has(Link { book: shared, source: link.source })
+      } else {
+        link.book == book or @links.has(link)
+      }
+    })
+    and every link in @links { link.book == shared or before.has(link.book) }
 }

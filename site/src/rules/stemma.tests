@@ -33,6 +33,10 @@ test "a tree is fitted to a table with other manuscripts" {
   expect written(tree("Ω>α α>A A>B α>C").fitted(["B", "C", "D"])) == "Ω>α α>B α>C Ω>D"
 }
 
+test "when a manuscript and its source both go, its copies pass to the book above them" {
+  expect written(tree("Ω>α α>A A>B B>β β>C B>D").fitted(["C", "D"])) == "Ω>α α>β β>C α>D"
+}
+
 test "a lost book never takes a name that's in use" {
   var stemma = Stemma()
   stemma.add(:surviving("α"), :archetype)
