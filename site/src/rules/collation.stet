@@ -51,9 +51,12 @@ pub type Passage {
   claim every cell in @cells {
     cell is not :wording(_) or (cell.reading() else 0) < @wordings.size
   }
+  // The wordings are just those that survive, once each.
+  claim every number in 0..@wordings.size { @cells.has(:wording(number)) }
+  claim @wordings.all_distinct(text => text)
 
 pub fn Passage.new(label: Str, texts: [Text]) -> Passage {
-  claim result.cells.size == texts.size
+  claim result.label == label and result.cells.size == texts.size
   claim every at, text in texts {
     match result.cells[at] {
       :wording(number) => result.wordings[number] == text and not is_gap(text)
@@ -81,6 +84,7 @@ pub fn Passage.new(label: Str, texts: [Text]) -> Passage {
 fn commonest_first(texts: [Text]) -> List<Text> {
   claim every text in texts { result.has(text) }
   claim every text in result { texts.has(text) }
+  claim result.all_distinct(text => text)
 
   var distinct = List<Text>()
   for text in texts {
@@ -107,9 +111,28 @@ pub fn letter(wording: Size) -> Text {
 
 pub data Collation { manuscripts: List<Text>, passages: List<Passage> }
   where passages.all(passage => passage.cells.size == manuscripts.size)
+    and are_all_different(manuscripts)
+
+// A book finds its readings by its name, so no two manuscripts may share one.
+fn are_all_different(names: [Text]) -> Bool {
+  claim result == names.all_distinct(name => name)
+
+  for at, name in names {
+    if names[..at].has(name) { return false }
+  }
+
+  true
+}
 
 // The manuscripts that have a wording.
 pub fn Collation.witnesses_of(self, passage: Size, wording: Size) -> List<Text> {
+  require passage < @passages.size
+  claim every column, name in @manuscripts {
+    result.has(name) == (@passages[passage].cells[column] == :wording(wording))
+  }
+
+  claim every name in result { @manuscripts.has(name) }
+
   var names = List<Text>()
   for column, cell in @passages[passage].cells {
     if cell.reading() == wording { names.push(@manuscripts[column]) }
