@@ -6,8 +6,21 @@ import ./parsimony {
 import ./sankoff { takes }
 import ./stemma { Book, Numbered, Stemma }
 
+part proofs/evidence
+
 // There's an explanation for each passage. A book is known by its position in `tree.books`.
-pub data Evidence { collation: Collation, tree: Numbered, explanations: List<Explanation> }
+pub type Evidence {
+  pub readonly collation: Collation,
+  pub readonly tree: Numbered,
+  pub readonly explanations: List<Explanation>,
+}
+  claim @explanations.size == @collation.passages.size
+  claim every at, passage in @collation.passages {
+    is_fewest(@collation.manuscripts, passage, @tree, @explanations[at].changes)
+  }
+  claim every at, passage in @collation.passages {
+    has_just_the_best(@collation.manuscripts, passage, @tree, @explanations[at])
+  }
 
 // What the table says that a book reads. That's nothing if it's lost, or if it has a gap here.
 pub spec fn attested(manuscripts: [Text], passage: Passage, book: Book) -> Size? {
@@ -93,7 +106,45 @@ pub fn readings_in(passage: Passage, columns: [Size?]) -> List<Size?> {
   columns.map(column => (try passage.cells.get(try column)).reading())
 }
 
-pub fn Evidence.changes(self) -> Int { @explanations.sum(it => it.changes) }
+// The history keeps every reading of this passage that survives in these books.
+pub spec fn keeps(collation: Collation, books: [Book], passage: Int, history: [Size]) -> Bool {
+  0 <= passage < collation.passages.size
+    and is_faithful(
+      books.map(book => attested(collation.manuscripts, collation.passages[passage], book)),
+      history,
+    )
+}
+
+// A reconstruction gives every book a whole text, by a history for each passage.
+pub spec fn is_reconstruction(
+  collation: Collation,
+  tree: Numbered,
+  histories: [List<Size>],
+) -> Bool {
+  histories.size == collation.passages.size
+    and every passage, history in histories { keeps(collation, tree.books, passage, history) }
+}
+
+pub spec fn total_changes(tree: Numbered, histories: [List<Size>]) -> Int {
+  histories.sum(history => change_count(tree.sources, history))
+}
+
+pub fn Evidence.changes(self) -> Int {
+  // It's the true minimum: some reconstruction has this many changes, and none has fewer.
+  claim any histories: List<List<Size>> {
+    is_reconstruction(@collation, @tree, histories) and total_changes(@tree, histories) == result
+  } by {
+    total_is_reached(self, @explanations.size)
+  }
+
+  claim every histories: List<List<Size>> {
+    if is_reconstruction(@collation, @tree, histories) { total_changes(@tree, histories) >= result }
+  } by {
+    total_is_least(self, histories, @explanations.size)
+  }
+
+  @explanations.sum(it => it.changes)
+}
 
 // No tree needs fewer changes than this, though there may be none that needs so few.
 pub fn Evidence.floor(self) -> Int { @collation.passages.sum(passage => passage.floor()) }
