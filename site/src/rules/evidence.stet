@@ -14,6 +14,7 @@ pub type Evidence {
   pub readonly tree: Numbered,
   pub readonly explanations: List<Explanation>,
 }
+  claim has_all(@tree, @collation.manuscripts)
   claim @explanations.size == @collation.passages.size
   claim every at, passage in @collation.passages {
     is_fewest(@collation.manuscripts, passage, @tree, @explanations[at].changes)
@@ -21,6 +22,10 @@ pub type Evidence {
   claim every at, passage in @collation.passages {
     has_just_the_best(@collation.manuscripts, passage, @tree, @explanations[at])
   }
+
+pub spec fn has_all(tree: Numbered, manuscripts: [Text]) -> Bool {
+  every name in manuscripts { tree.books.has(:surviving(name)) }
+}
 
 // What the table says that a book reads. That's nothing if it's lost, or if it has a gap here.
 pub spec fn attested(manuscripts: [Text], passage: Passage, book: Book) -> Size? {
@@ -65,6 +70,8 @@ pub spec fn has_just_the_best(
 }
 
 pub fn weigh(collation: Collation, stemma: Stemma) -> Evidence {
+  // Otherwise a manuscript's readings would be left out of the count, and nothing would show it.
+  require stemma.fits(collation.manuscripts)
   claim result.collation == collation and result.tree == stemma.numbered()
   claim result.explanations.size == collation.passages.size
   claim every at, passage in collation.passages {
@@ -147,18 +154,54 @@ pub fn Evidence.changes(self) -> Int {
 }
 
 // No tree needs fewer changes than this, though there may be none that needs so few.
-pub fn Evidence.floor(self) -> Int { @collation.passages.sum(passage => passage.floor()) }
+pub fn Evidence.floor(self) -> Int {
+  claim result == @collation.passages.sum(passage => max(passage.wordings.size - 1, 0))
+  claim every tree: Numbered {
+    every histories: List<List<Size>> {
+      if has_all(tree, @collation.manuscripts) and is_reconstruction(@collation, tree, histories) {
+        total_changes(tree, histories) >= result
+      }
+    }
+  } by {
+    floor_is_least(@collation, tree, histories, histories.size)
+  }
+
+  @collation.passages.sum(passage => passage.floor())
+}
 
 // How many times a wording has to arise again, by coincidence. A passage with any resists the tree.
 pub fn Evidence.extra_in(self, passage: Size) -> Int {
+  require passage < @explanations.size
+  claim result >= 0 by { none_is_below_floor(self, passage) }
+  claim result
+    == @explanations[passage].changes - max(@collation.passages[passage].wordings.size - 1, 0)
+
   @explanations[passage].changes - @collation.passages[passage].floor()
+}
+
+// Each passage is there once at most, in the table's order.
+pub spec fn is_in_order(numbers: [Size]) -> Bool {
+  every later in 0..numbers.size {
+    every earlier in 0..later { numbers[earlier] < numbers[later] }
+  }
 }
 
 pub fn Evidence.passages_where(self, test: fn(Size) -> Bool) -> List<Size> {
   List.filled_by(@explanations.size, passage => Size(passage)).filter(passage => test(passage))
 }
 
-pub fn Evidence.resisting(self) -> List<Size> { @passages_where(passage => @extra_in(passage) > 0) }
+pub fn Evidence.resisting(self) -> List<Size> {
+  claim is_in_order(result)
+  claim every at: Size {
+    result.has(at)
+      == (at < @explanations.size and @explanations[at].changes > @collation.passages[at].floor())
+  }
+
+  // The page then says that no tree can do better.
+  claim result.is_empty() == (@changes() == @floor()) by { floor_is_met(self, @explanations.size) }
+
+  @passages_where(passage => @extra_in(passage) > 0)
+}
 
 // The changes that a book's scribe made are between `least` and `most`, among the best histories.
 pub data Span { least: Int, most: Int }
