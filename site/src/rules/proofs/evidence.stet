@@ -140,3 +140,14 @@ proof fn floor_is_met(evidence: Evidence, count: Int) {
     none_is_below_floor(evidence, count - 1)
   }
 }
+
+proof fn rise_has_a_passage(lower: Evidence, higher: Evidence, count: Int) {
+  require 0 <= count <= lower.explanations.size and count <= higher.explanations.size
+  claim if higher.changes_before(count) > lower.changes_before(count) {
+    any at in 0..count {
+      higher.explanations[at].changes > lower.explanations[at].changes
+    }
+  }
+
+  if count > 0 { rise_has_a_passage(lower, higher, count - 1) }
+}
