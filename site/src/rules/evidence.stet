@@ -1,7 +1,7 @@
 // What a whole table says about one tree, and how that differs from what it says about another.
 import ./collation { Cell, Collation, Passage }
 import ./parsimony {
-  Change, Explanation, change_count, explain, explains, is_faithful, is_possible,
+  Change, Explanation, change_count, explain, explains, is_faithful, is_in_order, is_possible,
 }
 import ./sankoff { takes }
 import ./stemma { Book, Numbered, Stemma }
@@ -179,13 +179,6 @@ pub fn Evidence.extra_in(self, passage: Size) -> Int {
   @explanations[passage].changes - @collation.passages[passage].floor()
 }
 
-// Each passage is there once at most, in the table's order.
-pub spec fn is_in_order(numbers: [Size]) -> Bool {
-  every later in 0..numbers.size {
-    every earlier in 0..later { numbers[earlier] < numbers[later] }
-  }
-}
-
 pub fn Evidence.passages_where(self, test: fn(Size) -> Bool) -> List<Size> {
   List.filled_by(@explanations.size, passage => Size(passage)).filter(passage => test(passage))
 }
@@ -211,6 +204,22 @@ pub fn Evidence.changes_by(self, book: Size) -> Span {
   Span { least: changes.count(it => it is :certain), most: changes.count(it => it is not :absent) }
 }
 
+// The history has as few changes as the passage can have in this tree.
+pub spec fn Evidence.is_best(self, passage: Int, history: [Size]) -> Bool {
+  keeps(@collation, @tree.books, passage, history)
+    and change_count(@tree.sources, history) == @explanations[passage].changes
+}
+
+pub spec fn Evidence.could_read(self, passage: Int, book: Int, wording: Size) -> Bool {
+  any history: List<Size> { @is_best(passage, history) and history.get(book) == wording }
+}
+
+// What the table has for a book, which is nothing if the book is lost.
+pub spec fn Evidence.cell_of(self, passage: Size, book: Size) -> Cell? {
+  :surviving(name) = try @tree.books.get(book) else return none
+  (try @collation.passages.get(passage)).cells.get(try @collation.manuscripts.find(name))
+}
+
 // What's known of one book's text in one passage. An inference may have several wordings, or none
 // if the passage survives nowhere.
 pub type Knowledge =
@@ -226,6 +235,26 @@ pub fn Knowledge.wordings(self) -> List<Size> {
 }
 
 pub fn Evidence.knowledge(self, passage: Size, book: Size) -> Knowledge {
+  require passage < @explanations.size and book < @tree.books.size
+
+  // What survives is given as it is, and an inference is never passed off as a reading.
+  claim match result {
+    :survives(wording) => @cell_of(passage, book) == Cell.wording(wording)
+    :damaged(left, _) => @cell_of(passage, book) == Cell.gap(left)
+    :lost(_) => @tree.books[book] is not :surviving(_)
+  }
+
+  // The wordings are those of all the best histories, once each. So one alone is certain.
+  claim is_in_order(result.wordings())
+  claim if @collation.passages[passage].wordings.is_empty() {
+    result.wordings().is_empty()
+  } else {
+    every wording: Size {
+      result.wordings().has(wording) == @could_read(passage, book, wording)
+    }
+  }
+
+  proof all_steps_are_the_best(self, passage, book)
   here = @collation.passages[passage]
   inferred: List<Size> = if here.wordings.is_empty() {
     []
@@ -242,6 +271,8 @@ pub fn Evidence.knowledge(self, passage: Size, book: Size) -> Knowledge {
 }
 
 pub fn Evidence.has_gap(self, passage: Size, book: Size) -> Bool {
+  claim result == (@cell_of(passage, book) is some(:gap(_)))
+
   @knowledge(passage, book) is :damaged(..)
 }
 

@@ -93,15 +93,25 @@ pub fn explain(sources: [Size], readings: [Size?], wordings: Size) -> Explanatio
   Explanation { changes: solution.cost, steps: solution.steps }
 }
 
+// The numbers rise, so none is there twice.
+pub spec fn is_in_order(numbers: [Size]) -> Bool {
+  every later in 0..numbers.size {
+    every earlier in 0..later { numbers[earlier] < numbers[later] }
+  }
+}
+
 // The wordings that a copy has in the best histories, in order. More than one means uncertainty.
 pub fn Explanation.wordings_of(self, at: Size) -> List<Size> {
   require at < @steps.size
+  claim is_in_order(result)
   claim every wording: Size {
     result.has(wording) == any step in @steps[at] { step.to == wording }
   }
 
   var wordings = List<Size>()
   for step in @steps[at] {
+    invariant wordings.all_distinct(wording => wording)
+
     if not wordings.has(step.to) { wordings.push(step.to) }
   }
 

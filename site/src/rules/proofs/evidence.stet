@@ -2,7 +2,7 @@
 part of evidence
 
 import ../parsimony { differs }
-import ../sankoff { is_tree }
+import ../sankoff { is_history, is_tree }
 
 spec fn Evidence.changes_before(self, count: Int) -> Int {
   require 0 <= count <= @explanations.size
@@ -52,11 +52,6 @@ proof fn total_is_reached(evidence: Evidence, count: Int) {
   }
 }
 
-spec fn Evidence.is_best(self, passage: Int, history: [Size]) -> Bool {
-  keeps(@collation, @tree.books, passage, history)
-    and change_count(@tree.sources, history) == @explanations[passage].changes
-}
-
 // The top's wording, and each one that a change brings in among the first `count` copies.
 spec fn arisen(sources: [Size], history: [Size], count: Int) -> List<Int> {
   require history.size == sources.size and 0 < count <= sources.size
@@ -75,7 +70,28 @@ proof fn every_wording_arises(sources: [Size], history: [Size], count: Int) {
   if count > 1 { every_wording_arises(sources, history, count - 1) }
 }
 
-// Every wording has a witness in the tree, so all but one of them take a change.
+// Every wording has a witness in the tree.
+proof fn wording_is_kept(
+  collation: Collation,
+  tree: Numbered,
+  passage: Int,
+  history: [Size],
+  number: Size,
+) {
+  require has_all(tree, collation.manuscripts) and keeps(collation, tree.books, passage, history)
+  require number < collation.passages[passage].wordings.size
+  claim history.has(number)
+
+  here = collation.passages[passage]
+  if here.cells.find(:wording(number)) is some(column) {
+    name = collation.manuscripts[column]
+    prove collation.manuscripts.find(name) == column
+    prove attested(collation.manuscripts, here, :surviving(name)) == number
+    if tree.books.find(:surviving(name)) is some(at) { prove history[at] == number }
+  }
+}
+
+// All the wordings but one take a change to bring in.
 proof fn passage_floor_is_least(
   collation: Collation,
   tree: Numbered,
@@ -89,12 +105,7 @@ proof fn passage_floor_is_least(
   every_wording_arises(tree.sources, history, history.size)
   found = arisen(tree.sources, history, history.size)
   prove every number in 0..here.wordings.size { found.has(number) } by {
-    if here.cells.find(:wording(number)) is some(column) {
-      name = collation.manuscripts[column]
-      prove collation.manuscripts.find(name) == column
-      prove attested(collation.manuscripts, here, :surviving(name)) == number
-      if tree.books.find(:surviving(name)) is some(at) { prove history[at] == number }
-    }
+    wording_is_kept(collation, tree, passage, history, number)
   }
 
   pigeonhole(range_list(0, here.wordings.size), number => number, found)
@@ -150,4 +161,108 @@ proof fn rise_has_a_passage(lower: Evidence, higher: Evidence, count: Int) {
   }
 
   if count > 0 { rise_has_a_passage(lower, higher, count - 1) }
+}
+
+spec fn filled(history: [Size], wordings: Int, filler: Size) -> List<Size> {
+  history.map(wording => if wording < wordings { wording } else { filler })
+}
+
+// Putting one wording in place of all the unknown ones adds no change. So if it saves none either,
+// the changes are where they were.
+proof fn filling_adds_no_change(
+  sources: [Size],
+  history: [Size],
+  wordings: Int,
+  filler: Size,
+  count: Int,
+) {
+  require is_tree(sources) and history.size == sources.size and 0 <= count <= sources.size
+
+  spec known = filled(history, wordings, filler)
+  spec before = range_list(0, count).count(at => differs(sources, history, at))
+  spec after = range_list(0, count).count(at => differs(sources, known, at))
+  claim after <= before
+  claim if after == before {
+    every at in 0..count { differs(sources, known, at) == differs(sources, history, at) }
+  }
+
+  if count > 0 {
+    filling_adds_no_change(sources, history, wordings, filler, count - 1)
+  }
+}
+
+proof fn filled_is_best(evidence: Evidence, passage: Int, history: [Size], filler: Size) {
+  require evidence.is_best(passage, history)
+
+  spec wordings = max(evidence.collation.passages[passage].wordings.size, 1)
+  spec known = filled(history, wordings, filler)
+  spec sources = evidence.tree.sources
+  claim evidence.is_best(passage, known)
+  claim every at in 0..sources.size { differs(sources, known, at) == differs(sources, history, at) }
+
+  filling_adds_no_change(sources, history, wordings, filler, sources.size)
+  prove keeps(evidence.collation, evidence.tree.books, passage, known)
+  prove change_count(sources, known) >= evidence.explanations[passage].changes
+}
+
+// Where an unknown wording meets a known one, a change could be saved. So a best history has known
+// wordings everywhere or nowhere.
+proof fn all_known_or_none(evidence: Evidence, passage: Int, history: [Size], count: Int) {
+  require evidence.is_best(passage, history) and 0 < count <= history.size
+
+  spec wordings = max(evidence.collation.passages[passage].wordings.size, 1)
+  claim every at in 0..count { (history[at] < wordings) == (history[0] < wordings) }
+
+  if count > 1 {
+    all_known_or_none(evidence, passage, history, count - 1)
+    (own, source) = (history[count - 1], history[evidence.tree.sources[count - 1]])
+    filler = if own < source { own } else { source }
+    filled_is_best(evidence, passage, history, filler)
+    prove differs(evidence.tree.sources, filled(history, wordings, filler), count - 1)
+      == differs(evidence.tree.sources, history, count - 1)
+  }
+}
+
+// If anything survives of a passage, no best history has a wording from outside the table.
+proof fn best_is_known(evidence: Evidence, passage: Int, history: [Size]) {
+  require evidence.is_best(passage, history)
+
+  spec here = evidence.collation.passages[passage]
+  claim here.wordings.is_empty() or is_history(history, history.size, here.wordings.size)
+
+  all_known_or_none(evidence, passage, history, history.size)
+  if not here.wordings.is_empty() {
+    wording_is_kept(evidence.collation, evidence.tree, passage, history, 0)
+  }
+}
+
+proof fn steps_are_the_best(evidence: Evidence, passage: Int, book: Int, wording: Size) {
+  require 0 <= passage < evidence.explanations.size and 0 <= book < evidence.tree.books.size
+  require not evidence.collation.passages[passage].wordings.is_empty()
+
+  spec is_offered = any step in evidence.explanations[passage].steps[book] { step.to == wording }
+  claim is_offered == evidence.could_read(passage, book, wording)
+
+  prove every history: List<Size> {
+    if evidence.is_best(passage, history) and history[book] == wording { is_offered }
+  } by {
+    best_is_known(evidence, passage, history)
+  }
+
+  prove every step in evidence.explanations[passage].steps[book] {
+    evidence.could_read(passage, book, step.to)
+  }
+}
+
+proof fn all_steps_are_the_best(evidence: Evidence, passage: Int, book: Int) {
+  require 0 <= passage < evidence.explanations.size and 0 <= book < evidence.tree.books.size
+
+  spec steps = evidence.explanations[passage].steps[book]
+  claim every wording: Size {
+    if not evidence.collation.passages[passage].wordings.is_empty() {
+      (any step in steps { step.to == wording }) == evidence.could_read(passage, book, wording)
+    }
+  } by {
+    steps_are_the_best(evidence, passage, book, wording)
+  }
 }
