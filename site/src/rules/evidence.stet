@@ -1,7 +1,8 @@
 // What a whole table says about one tree, and how that differs from what it says about another.
 import ./collation { Cell, Collation, Passage }
 import ./parsimony {
-  Change, Explanation, change_count, explain, explains, is_faithful, is_in_order, is_possible,
+  Change, Explanation, change_count, differs, explain, explains, is_faithful, is_in_order,
+  is_possible,
 }
 import ./sankoff { takes }
 import ./stemma { Book, Numbered, Stemma }
@@ -199,7 +200,27 @@ pub fn Evidence.resisting(self) -> List<Size> {
 // The changes that a book's scribe made are between `least` and `most`, among the best histories.
 pub data Span { least: Int, most: Int }
 
+// In some reconstruction that has the fewest changes of all, this book's scribe made this many.
+pub spec fn Evidence.could_have_made(self, book: Int, changes: Int) -> Bool {
+  any histories: List<List<Size>> {
+    is_reconstruction(@collation, @tree, histories)
+      and total_changes(@tree, histories) == @explanations.sum(it => it.changes)
+      and changes_at(@tree, histories, book) == changes
+  }
+}
+
+pub spec fn changes_at(tree: Numbered, histories: [List<Size>], book: Int) -> Int {
+  histories.count(history => differs(tree.sources, history, book))
+}
+
 pub fn Evidence.changes_by(self, book: Size) -> Span {
+  require book < @tree.books.size
+  claim every changes: Int {
+    @could_have_made(book, changes) == (result.least <= changes <= result.most)
+  } by {
+    range_is_exact(self, book, changes)
+  }
+
   changes = @explanations.map(it => it.change_at(book))
   Span { least: changes.count(it => it is :certain), most: changes.count(it => it is not :absent) }
 }

@@ -1,7 +1,6 @@
 // Why what's true of each passage's explanation is true of the figures that are read from them.
 part of evidence
 
-import ../parsimony { differs }
 import ../sankoff { is_history, is_tree }
 
 spec fn Evidence.changes_before(self, count: Int) -> Int {
@@ -14,6 +13,9 @@ proof fn total_is_least(evidence: Evidence, histories: [List<Size>], count: Int)
   require is_reconstruction(evidence.collation, evidence.tree, histories)
   require 0 <= count <= histories.size
   claim total_changes(evidence.tree, histories[..count]) >= evidence.changes_before(count)
+  claim if total_changes(evidence.tree, histories[..count]) == evidence.changes_before(count) {
+    every passage in 0..count { evidence.is_best(passage, histories[passage]) }
+  }
 
   if count > 0 {
     total_is_least(evidence, histories, count - 1)
@@ -264,5 +266,119 @@ proof fn all_steps_are_the_best(evidence: Evidence, passage: Int, book: Int) {
     }
   } by {
     steps_are_the_best(evidence, passage, book, wording)
+  }
+}
+
+// Some best history has a change on the branch above this book, or some has none.
+spec fn Evidence.can_have(self, passage: Int, book: Int, is_changed: Bool) -> Bool {
+  any history: List<Size> {
+    @is_best(passage, history) and differs(@tree.sources, history, book) == is_changed
+  }
+}
+
+proof fn change_is_as_shown(evidence: Evidence, passage: Int, book: Size) {
+  require 0 <= passage < evidence.explanations.size and book < evidence.tree.books.size
+
+  spec steps = evidence.explanations[passage].steps[book]
+  spec change = evidence.explanations[passage].change_at(book)
+  claim evidence.can_have(passage, book, true) == (change is not :absent)
+  claim evidence.can_have(passage, book, false) == (change is not :certain)
+
+  prove any history: List<Size> { evidence.is_best(passage, history) }
+  prove every history: List<Size> {
+    if evidence.is_best(passage, history) {
+      any step in steps {
+        (step.from != step.to) == differs(evidence.tree.sources, history, book)
+      }
+    }
+  } by {
+    filled_is_best(evidence, passage, history, 0)
+    wordings = max(evidence.collation.passages[passage].wordings.size, 1)
+    known = filled(history, wordings, 0)
+    prove is_history(known, known.size, wordings)
+    prove any step in steps { takes(evidence.tree.sources, known, book, step) }
+  }
+
+  prove every step in steps { evidence.can_have(passage, book, step.from != step.to) }
+}
+
+// The range of a scribe's changes in the first `count` passages.
+spec fn Evidence.is_in_span(self, book: Size, count: Int, changes: Int) -> Bool {
+  require book < @tree.books.size and 0 <= count <= @explanations.size
+
+  @explanations[..count].count(it => it.change_at(book) is :certain) <= changes
+    and changes <= @explanations[..count].count(it => it.change_at(book) is not :absent)
+}
+
+proof fn span_holds(evidence: Evidence, histories: [List<Size>], book: Size, count: Int) {
+  require book < evidence.tree.books.size and 0 <= count <= histories.size
+  require histories.size == evidence.explanations.size
+  require every passage, history in histories { evidence.is_best(passage, history) }
+  claim evidence.is_in_span(book, count, changes_at(evidence.tree, histories[..count], book))
+
+  if count > 0 {
+    span_holds(evidence, histories, book, count - 1)
+    change_is_as_shown(evidence, count - 1, book)
+    prove evidence.can_have(
+      count - 1,
+      book,
+      differs(evidence.tree.sources, histories[count - 1], book),
+    )
+  }
+}
+
+spec fn Evidence.can_start_with(self, book: Size, count: Int, changes: Int) -> Bool {
+  any histories: List<List<Size>> {
+    @is_best_start(histories, count) and changes_at(@tree, histories, book) == changes
+  }
+}
+
+// The passages don't constrain each other, so each can take or leave its change as it's needed.
+proof fn span_is_reached(evidence: Evidence, book: Size, count: Int, changes: Int) {
+  require book < evidence.tree.books.size and 0 <= count <= evidence.explanations.size
+  require evidence.is_in_span(book, count, changes)
+  claim evidence.can_start_with(book, count, changes)
+
+  if count == 0 {
+    prove evidence.is_best_start(List<List<Size>>(), 0)
+  } else {
+    last = count - 1
+    change_is_as_shown(evidence, last, book)
+    is_changed =
+      not (evidence.can_have(last, book, false) and evidence.is_in_span(book, last, changes))
+    earlier = if is_changed { changes - 1 } else { changes }
+    prove evidence.can_have(last, book, is_changed)
+    span_is_reached(evidence, book, last, earlier)
+    prove every start: List<List<Size>> {
+      every history: List<Size> {
+        if evidence.is_best_start(start, last)
+            and changes_at(evidence.tree, start, book) == earlier
+            and evidence.is_best(last, history)
+            and differs(evidence.tree.sources, history, book) == is_changed {
+          evidence.can_start_with(book, count, changes)
+        }
+      }
+    } by {
+      prove evidence.is_best_start(start + [history], count)
+      prove changes_at(evidence.tree, start + [history], book) == changes
+    }
+  }
+}
+
+proof fn range_is_exact(evidence: Evidence, book: Size, changes: Int) {
+  require book < evidence.tree.books.size
+
+  spec count = evidence.explanations.size
+  claim evidence.could_have_made(book, changes) == evidence.is_in_span(book, count, changes)
+
+  if evidence.is_in_span(book, count, changes) { span_is_reached(evidence, book, count, changes) }
+  prove every histories: List<List<Size>> {
+    if is_reconstruction(evidence.collation, evidence.tree, histories)
+        and total_changes(evidence.tree, histories) == evidence.changes_before(count) {
+      evidence.is_in_span(book, count, changes_at(evidence.tree, histories, book))
+    }
+  } by {
+    total_is_least(evidence, histories, count)
+    span_holds(evidence, histories, book, count)
   }
 }
