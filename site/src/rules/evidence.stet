@@ -297,18 +297,29 @@ pub fn Evidence.has_gap(self, passage: Size, book: Size) -> Bool {
   @knowledge(passage, book) is :damaged(..)
 }
 
+// No scribe is charged with a change for damage, unless the book has copies that need one.
+pub proof fn gap_is_no_change(evidence: Evidence, passage: Size, book: Size) {
+  require evidence.cell_of(passage, book) is some(:gap(_))
+  require not evidence.tree.sources.has(book)
+  claim evidence.explanations[passage].change_at(book) is :absent
+
+  change_is_as_shown(evidence, passage, book)
+  prove every history: List<Size> {
+    if evidence.is_best(passage, history) { not differs(evidence.tree.sources, history, book) }
+  } by {
+    free_book_follows_source(evidence, passage, book, history)
+  }
+}
+
 // The passages that need fewer changes after a move, those that need more, and the sum of it all.
 pub data Shift { gained: List<Size>, lost: List<Size>, before: Int, after: Int }
 
-pub fn Shift.difference(self) -> Int {
-  claim @before + result == @after
-
-  @after - @before
-}
+pub fn Shift.difference(self) -> Int { @after - @before }
 
 pub fn shift(before: Evidence, after: Evidence) -> Shift {
   require before.explanations.size == after.explanations.size
   claim result.before == before.changes() and result.after == after.changes()
+  claim result.difference() == after.changes() - before.changes()
   claim is_in_order(result.gained) and is_in_order(result.lost)
   claim every at: Size {
     if at < before.explanations.size {

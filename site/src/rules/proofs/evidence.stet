@@ -382,3 +382,26 @@ proof fn range_is_exact(evidence: Evidence, book: Size, changes: Int) {
     span_holds(evidence, histories, book, count)
   }
 }
+
+// A book with no reading and no copies could take its source's wording, and save a change.
+proof fn free_book_follows_source(
+  evidence: Evidence,
+  passage: Size,
+  book: Size,
+  history: List<Size>,
+) {
+  require evidence.cell_of(passage, book) is some(:gap(_)) and evidence.is_best(passage, history)
+  require not evidence.tree.sources.has(book)
+  claim not differs(evidence.tree.sources, history, book)
+
+  sources = evidence.tree.sources
+  mended = history.with_item_at(book, history[sources[book]])
+  prove keeps(evidence.collation, evidence.tree.books, passage, mended)
+  count_differs_at(
+    range_list(0, sources.size),
+    book,
+    at => differs(sources, history, at),
+    at => differs(sources, mended, at),
+  )
+  prove change_count(sources, mended) >= evidence.explanations[passage].changes
+}
