@@ -26,6 +26,22 @@ test "a book that sides with two families may have had two sources" {
   expect clue.shared == [3, 4] and clue.shift.lost == [0, 1, 2]
 }
 
+test "it takes two passages that hold a book to suspect two sources" {
+  (holding, verdict) = each((1, Verdict.misplaced), (2, Verdict.two_sources))
+  [clue] =
+    clues_in("xxxyy ".repeat(holding) + "xxyxy ".repeat(3), two_families) else panic("one clue")
+  expect clue.verdict == verdict and clue.shift.lost.size == holding
+}
+
+// Each of six pairs of neighbors shares wordings of its own, and the later pairs share more.
+test "only the five strongest clues are given" {
+  passages =
+    List.filled_by(6, pair => "{"xx".repeat(pair)}yy{"xx".repeat(5 - pair)} ".repeat(pair + 2))
+  links = "A B C D E F G H I J K L".words().list().map(name => "Ω>{name}")
+  expect clues_in(passages.join(""), links.join(" ")).map(clue => clue.shared.size)
+    == [7, 6, 5, 4, 3]
+}
+
 test "a clue is faint if it has two coincidences, or few for the length of the text" {
   (holding, coinciding, is_faint) = each((3, 2, true), (12, 3, false), (13, 3, true))
   [clue] = clues_in("xxxyy ".repeat(holding) + "xxyxy ".repeat(coinciding), two_families)
@@ -54,6 +70,11 @@ test "a clue rests on no gap, and its passages are all gained by its move" (trad
       column = passages.manuscripts.find(side.name()) else continue
       expect clue.shared.all(passage => passages.passages[passage].cells[column] is :wording(_))
     }
+
+    // The page says that the two agree in these passages.
+    one = passages.manuscripts.find(clue.move.book.name()) else continue
+    other = passages.manuscripts.find(clue.other.name()) else continue
+    expect clue.shared.all(passage => passages.passages[passage].agrees(one, other))
   }
 }
 

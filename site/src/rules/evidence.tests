@@ -48,6 +48,7 @@ test "neither an idle lost book nor a manuscript of gaps affects the count" (tra
   var tidy = copy stemma
   tidy.remove_idle()
   expect weigh(passages, tidy).changes() == changes
+  expect not tidy.links.any(link => tidy.is_idle(link.book))
 
   with_gaps = table(passages.passages.map(it => "{it.label}?").join(" "))
   for link in stemma.links {

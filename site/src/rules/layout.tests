@@ -26,6 +26,22 @@ test "a drop lands under a card's book, beside a stem's, and otherwise nowhere" 
   expect layout.place_at(numbered, Point { x: 528.0, y: 350.0 }) is none
 }
 
+test "in any tree, a drop on a card or its stem lands at that book" (tradition: Tradition) {
+  numbered = tradition.stemma().numbered()
+  layout = arrange(numbered)
+  edge = layout.card_width / 2.0
+  for at, top in layout.tops {
+    for x in [top.x - edge, top.x, top.x + edge] {
+      for y in [top.y, top.y + card_height] {
+        expect layout.place_at(numbered, Point { x, y }) == :under(numbered.books[at])
+      }
+    }
+
+    above = layout.place_at(numbered, Point { x: top.x, y: top.y - stem_height / 2.0 })
+    expect above == if at == 0 { none } else { some(Place.beside(numbered.books[at])) }
+  }
+}
+
 test "a large tradition with short names gets narrow cards" {
   for count in [12, 13] {
     layout = arrange(tree(List.filled_by(count, at => "Ω>M{at}").join(" ")).numbered())

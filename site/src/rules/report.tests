@@ -1,4 +1,5 @@
 import ./evidence { weigh }
+import ./table_text
 import ./helpers { table, tree }
 
 test "the report has each passage's count, and marks every tie as uncertain" {
@@ -11,4 +12,10 @@ test "the report has each passage's count, and marks every tie as uncertain" {
     ["zzz?", "0", "0", "no", "z", "z"],
     ["????", "0", "0", "no", "[unknown]", "[unknown]"],
   ]
+}
+
+test "the report gives every wording of a tie, with its own commas and quotation marks" {
+  passages = table_text.read("Passage\tA\tB\tC\n1, end\tyes, sir\tsaid \"no\"\tom.")
+  expect csv.rows(report(weigh(passages, tree("Ω>A Ω>B Ω>C"))), ',')[1]
+    == ["1, end", "2", "2", "no", `[uncertain] yes, sir | said "no" | om.`]
 }
