@@ -303,7 +303,6 @@ pub proof fn gap_is_no_change(evidence: Evidence, passage: Size, book: Size) {
   require not evidence.tree.sources.has(book)
   claim evidence.explanations[passage].change_at(book) is :absent
 
-  change_is_as_shown(evidence, passage, book)
   prove every history: List<Size> {
     if evidence.is_best(passage, history) { not differs(evidence.tree.sources, history, book) }
   } by {

@@ -173,7 +173,6 @@ pub fn Stemma.move(edit self, book: Book, source: Book) {
   prove book is not :archetype by { all_descend_from_archetype(self, @links.size) }
   var moved = Stemma()
   for done, link in @links {
-    invariant every kept in moved.links { @has(kept.book) }
     invariant every at in 0..done { branch.has(@links[at].book) or moved.links.has(@links[at]) }
 
     // allow(slow-guard): The tree is small.
@@ -181,8 +180,6 @@ pub fn Stemma.move(edit self, book: Book, source: Book) {
   }
 
   for link in @links {
-    invariant every kept in moved.links { @has(kept.book) }
-
     if branch.has(link.book) {
       // allow(slow-guard): The tree is small.
       moved.add(link.book, if link.book == book { source } else { link.source })
@@ -236,6 +233,7 @@ pub fn Stemma.fitted(self, names: [Text]) -> Stemma {
       }
     }
 
+    // Taking out one more book only changes the heir of its own copies.
     prove every each in @links {
       heir_of(each.source, @links[..done + 1], names) == heir_of(
         if each.source == link.book and not stays(link.book, names) {
@@ -255,11 +253,7 @@ pub fn Stemma.fitted(self, names: [Text]) -> Stemma {
     if link.book is :surviving(name) and not names.has(name) { fitted.remove(link.book) }
   }
 
-  spec pruned = fitted
   for name in names {
-    invariant every link in pruned.links { fitted.links.has(link) }
-    invariant every link in fitted.links { stays(link.book, names) }
-
     if not fitted.has(:surviving(name)) { fitted.add(:surviving(name), :archetype) }
   }
 

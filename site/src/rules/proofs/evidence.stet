@@ -17,12 +17,7 @@ proof fn total_is_least(evidence: Evidence, histories: [List<Size>], count: Int)
     every passage in 0..count { evidence.is_best(passage, histories[passage]) }
   }
 
-  if count > 0 {
-    total_is_least(evidence, histories, count - 1)
-    prove keeps(evidence.collation, evidence.tree.books, count - 1, histories[count - 1])
-    prove change_count(evidence.tree.sources, histories[count - 1])
-      >= evidence.explanations[count - 1].changes
-  }
+  if count > 0 { total_is_least(evidence, histories, count - 1) }
 }
 
 // These are histories of the first `count` passages, with as few changes as there can be.
@@ -41,7 +36,6 @@ proof fn total_is_reached(evidence: Evidence, count: Int) {
     prove evidence.is_best_start(List<List<Size>>(), 0)
   } else {
     total_is_reached(evidence, count - 1)
-    prove any history: List<Size> { evidence.is_best(count - 1, history) }
     prove every start: List<List<Size>> {
       every history: List<Size> {
         if evidence.is_best_start(start, count - 1) and evidence.is_best(count - 1, history) {
@@ -83,14 +77,6 @@ proof fn wording_is_kept(
   require has_all(tree, collation.manuscripts) and keeps(collation, tree.books, passage, history)
   require number < collation.passages[passage].wordings.size
   claim history.has(number)
-
-  here = collation.passages[passage]
-  if here.cells.find(:wording(number)) is some(column) {
-    name = collation.manuscripts[column]
-    prove collation.manuscripts.find(name) == column
-    prove attested(collation.manuscripts, here, :surviving(name)) == number
-    if tree.books.find(:surviving(name)) is some(at) { prove history[at] == number }
-  }
 }
 
 // All the wordings but one take a change to bring in.
@@ -129,7 +115,6 @@ proof fn none_is_below_floor(evidence: Evidence, passage: Int) {
   require 0 <= passage < evidence.explanations.size
   claim evidence.explanations[passage].changes >= evidence.collation.passages[passage].floor()
 
-  prove any history: List<Size> { evidence.is_best(passage, history) }
   prove every history: List<Size> {
     if evidence.is_best(passage, history) {
       evidence.explanations[passage].changes >= evidence.collation.passages[passage].floor()
@@ -218,10 +203,10 @@ proof fn all_known_or_none(evidence: Evidence, passage: Int, history: [Size], co
   if count > 1 {
     all_known_or_none(evidence, passage, history, count - 1)
     (own, source) = (history[count - 1], history[evidence.tree.sources[count - 1]])
+
+    // If just one of the two is known, it's the smaller.
     filler = if own < source { own } else { source }
     filled_is_best(evidence, passage, history, filler)
-    prove differs(evidence.tree.sources, filled(history, wordings, filler), count - 1)
-      == differs(evidence.tree.sources, history, count - 1)
   }
 }
 
@@ -319,11 +304,6 @@ proof fn span_holds(evidence: Evidence, histories: [List<Size>], book: Size, cou
   if count > 0 {
     span_holds(evidence, histories, book, count - 1)
     change_is_as_shown(evidence, count - 1, book)
-    prove evidence.can_have(
-      count - 1,
-      book,
-      differs(evidence.tree.sources, histories[count - 1], book),
-    )
   }
 }
 
@@ -347,7 +327,6 @@ proof fn span_is_reached(evidence: Evidence, book: Size, count: Int, changes: In
     is_changed =
       not (evidence.can_have(last, book, false) and evidence.is_in_span(book, last, changes))
     earlier = if is_changed { changes - 1 } else { changes }
-    prove evidence.can_have(last, book, is_changed)
     span_is_reached(evidence, book, last, earlier)
     prove every start: List<List<Size>> {
       every history: List<Size> {
@@ -378,6 +357,7 @@ proof fn range_is_exact(evidence: Evidence, book: Size, changes: Int) {
       evidence.is_in_span(book, count, changes_at(evidence.tree, histories, book))
     }
   } by {
+    // A reconstruction can only be best as a whole by being best in each passage.
     total_is_least(evidence, histories, count)
     span_holds(evidence, histories, book, count)
   }
@@ -396,12 +376,10 @@ proof fn free_book_follows_source(
 
   sources = evidence.tree.sources
   mended = history.with_item_at(book, history[sources[book]])
-  prove keeps(evidence.collation, evidence.tree.books, passage, mended)
   count_differs_at(
     range_list(0, sources.size),
     book,
     at => differs(sources, history, at),
     at => differs(sources, mended, at),
   )
-  prove change_count(sources, mended) >= evidence.explanations[passage].changes
 }

@@ -172,7 +172,6 @@ proof fn reach_extends(
   prove every step in larger.steps[last] {
     is_taken(sources, before, wordings, last + 1, larger.cost, last, step)
   } by {
-    prove is_best_step(smaller.steps[sources[last]], before[last], least, step)
     if smaller.steps[sources[last]].first_where(it => it.to == step.from) is some(earlier) {
       last_step_is_taken(sources, before, after, wordings, last, least, larger.cost, earlier, step)
     }
