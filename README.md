@@ -19,7 +19,13 @@ The page opens on an invented tale, in which two manuscripts are misplaced and o
 - **Clues** lists repeated coincidences. Each points to a misplaced manuscript, or to a scribe who may have used two sources.
 - **Use your own table** takes CSV, or cells pasted from a spreadsheet: a column of passage labels, and then a column for each manuscript.
 
-Work is kept in the browser, and every change can be undone until you leave the page. **Project** saves it to a file, or downloads the findings as CSV.
+Work is kept in the browser. The last 200 changes can be undone, until you leave the page or change the project in another tab. **Project** saves it to a file, or downloads the findings as CSV.
+
+## How a table is split
+
+- **The headings give the separator:** a tab if they have one, and otherwise the comma, semicolon or bar between them. One that's in quotation marks or has a space after it, as in `Paris, BnF`, is punctuation. If that leaves several or none, it's guessed from the rows, so check the names that the dialog lists.
+- **Straight quotation marks around a whole cell are CSV's,** and are dropped. A pasted `"Come"` looks just the same, so write “Come” if the marks matter.
+- **Other quotation marks in pasted cells are kept,** as in `"Come" he said`, or a speech that closes in a later passage. If such a mark opens a cell, the table isn't CSV, so every cell keeps its marks. It's then refused if its rows differ in length, or if it has a cell of several lines.
 
 ## Which cells are gaps
 
@@ -37,18 +43,23 @@ A saved project keeps its table as it was given, so it's counted by this rule wh
 
 | Rule | What's proved | What's only tested |
 |-|-|-|
-| The count is the true minimum for the tree as drawn. | For every passage and every tree, some choice of wordings needs just that many changes, and none needs fewer, even with wordings that no manuscript has. | Adding up the passages, and the number that no tree can go below. |
-| A damaged or missing passage never counts as agreement or as a change. | A gap never becomes a wording, and the minimum leaves it as free as a lost copy. If all that survives of a passage agrees, there's no change. | Which cells are gaps, that each mark of damage gives the same count, drag costs, clues and findings as a blank, and that no clue's coincidences rest on one. |
-| Surviving readings are never altered. | Each cell keeps the text that was read for it, two cells have the same wording just when they have the same text, and every reconstruction keeps each surviving wording. | Splitting the table into cells. |
-| Equally good reconstructions are shown as uncertain. | Of the wordings in the table, a copy is given all those that it has in some best reconstruction, and no others. The same goes for whether a branch has a change. | That the page shows them all, and calls them uncertain. |
-| The tree is always a tree. | Every copy has one source, none is there twice, and there's no loop. Giving a copy a new source changes no other link. A tree that's fitted to a table has all its manuscripts. | That a drop makes the move that was meant. A saved tree is checked each time that it's read. |
+| The count is the true minimum for the tree as drawn. | For each passage, and for the total, some choice of wordings needs just that many changes, and none needs fewer, even with wordings that no manuscript has. | The cost shown at each place during a drag and in **Move**. It comes from a shortcut, which is compared with the proved count on generated trees. |
+| No tree can go below the floor. | The floor is one change for each surviving wording of a passage after its first, and no tree that has all the manuscripts needs fewer. The passages that resist are just those above their floor, and there's none just when the total equals the floor. | |
+| A damaged or missing passage never counts as agreement or as a change. | A gap never becomes a wording or a wording's witness, and the minimum leaves it as free as a lost copy. If all that survives of a passage agrees, there's no change. A gap in a book with no copies is never a change. | Which cells are gaps, that each mark of damage gives the same count, drag costs, clues and findings as a blank, and that no clue's coincidences rest on one. |
+| Surviving readings are never altered. | Each cell keeps the text that was read for it, two cells have the same wording just when they have the same text, and every reconstruction keeps each surviving wording. A book is said to read what the table has for it, and an inference is never given as a surviving reading. | Splitting the table and evening out its spaces and accents: drawn tables are written with each separator, line end and way of quoting, and must come back cell for cell. That no edit to the tree touches the saved table. |
+| Equally good reconstructions are shown as uncertain. | A book is given all the wordings that it has in some best reconstruction, once each, and no others. It's given none if the passage survives nowhere. The same goes for whether a branch has a change. A number is in a branch's range just when that scribe made so many changes in some best reconstruction. | That the page and the findings show them all, and call them uncertain. A card has little room, and may cut a long tie short or show only “?”. |
+| A move shows the evidence gained and lost. | The passages gained and lost are just those that need fewer changes and more, and the figures are the two trees' totals. | That the page compares the right two trees, and that no passage moves by more than the strip's ±1. |
+| The tree is always a tree, and changes only as it's told to. | Every copy has one source, none is there twice, and there's no loop. The places offered are just those outside the branch, other than under its own source or beside Ω. A move, or adding a lost copy, changes only the links that it names. A removed book's copies go to its source. Neither a move nor tidying loses or adds a manuscript. | That a drop or a button makes the change that was meant, that tidying keeps the count, and Undo. |
+| The tree has just the table's manuscripts. | A project is only opened if that's so. When the table is corrected, every link between books that stay is kept, the copies of one that has gone pass to the nearest book above it that stays, and nothing is added but the new manuscripts, under Ω. | That a saved project reads back as it was. |
 
-The proofs are about calls that return, and none is about what's drawn. The costs shown during a drag come from a shortcut, which is tested against the proved count on generated trees. The clues, the layout and the files are tested too, and page tests read back the figures, lists and lines, and check that no cost covers a card's text.
+The proofs are about calls that return. They start from the table's cells, once those are split and the gaps are known, and end at the numbers and lists that the views are given. None is about what's drawn, so page tests read back the figures, ranges and ties of drawn traditions, and the lists and lines of hand-worked ones, and check that no cost covers a card's text. The clues, the layout and the files are only tested.
+
+Some things are checked at run time: that a saved tree is a tree, each time that it's read; that a tree has just its table's manuscripts, each time that it's counted; and that a change to the tree names books that are in it, and puts no branch inside itself.
 
 ## Choices that the brief left open
 
 - **An omission, `om.`, is a wording,** since a copy can inherit it.
-- **Spelling, capitals and punctuation make a variant.** Spacing and the encoding of an accent don't. Regularize the table first if you want less.
+- **Spelling, capitals and punctuation make a variant.** The kind or number of spaces between words doesn't, and nor does the encoding of an accent. Regularize the table first if you want less.
 - **Every change counts as one,** so the count can't tell which end of the tree is the top. The top is always a lost archetype, Ω. To make a survivor the original, let it be Ω's only copy.
 - **A damaged manuscript that has copies** doesn't hide a change between its source and them. That change is counted, and may be placed at the damaged one.
 - **A clue takes two coincidences** between the same two copies. It's called two sources if moving the copy would lose two other passages, and it's marked as possible chance if the coincidences are few. At most five are shown, with misplacements tried first. They look one move ahead, and don't search for the best tree.
@@ -58,7 +69,7 @@ With 40 manuscripts and 500 passages, a drag stays responsive and a drop took ab
 
 ## The code
 
-- site/src/rules has no vars or views. sankoff.stet and parsimony.stet explain one passage, with their lemmas in proofs/. stemma.stet is the tree, collation.stet is the table, and evidence.stet weighs one against the other. forecast.stet and clues.stet build on that.
+- site/src/rules has no vars or views. sankoff.stet and parsimony.stet explain one passage. stemma.stet is the tree, collation.stet is the table, and evidence.stet weighs one against the other. forecast.stet and clues.stet build on that, and the lemmas are in proofs/.
 - desk.stet, focus.stet and drag.stet hold the state, and site/src/views draws it.
 
 It uses Stet's look, data table, zoomable, undo, uploads, icons, dialogs, toasts, tabs, menus, tooltips and shortcuts. It leaves out extra/tree_view and its `movable`, which draw an indented outline, because a stemma needs branches that carry labels, a cost at every place during a drag, and drops that add a lost copy. It leaves out extra/panes because the panel has to go under the tree on a phone, and the data table's grid because readings aren't edited in place.
