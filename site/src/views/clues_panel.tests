@@ -55,3 +55,14 @@ test "a faint suspicion is called so, and isn't drawn on the tree" {
   expect tab.is_visible("So few coincidences could well be chance.")
   expect tab.count(css(".borrowing")) == 0
 }
+
+test "a sister that's drawn as a daughter is misplaced, and her scribe isn't suspected" {
+  rows = "both,y,y,x,x\n".repeat(3) + "only A,y,x,x,x\n".repeat(3)
+  tab = open_project("Passage,A,B,C,D\n{rows}", "Ω>α α>A A>B Ω>C Ω>D")
+  expect tab.texts(css(".clue h2")) == ["B may be in the wrong place"]
+  expect tab.texts(css(".clue p"))
+    == ["It shares 3 wordings with Ω that this tree puts down to coincidence."]
+  expect tab.count(css(".borrowing")) == 0
+  tab.click("Try B under α −3")
+  expect tab.texts(css(".panel h2")) == ["Every passage fits"]
+}
