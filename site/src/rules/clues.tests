@@ -78,6 +78,44 @@ test "a clue rests on no gap, and its passages are all gained by its move" (trad
   }
 }
 
+// Every scribe copies one source, and makes up to four errors that nobody else makes.
+fn copied_cleanly(truth: Stemma, errors: [u8]) -> Text {
+  var passages = "xxxxx "
+  for at, link in truth.links {
+    heirs = truth.branch(link.book)
+    row = ["A", "B", "C", "D", "E"].map(name => if heirs.has(book(name)) { "y" } else { "x" })
+    passages.add("{row.join("")} ".repeat(errors[at] % 5))
+  }
+
+  passages
+}
+
+test "if no scribe used two sources, putting a branch in any wrong place suspects none" (
+  tradition: Tradition,
+  errors: [u8; 10],
+  which: u8,
+) {
+  truth = tradition.stemma()
+  passages = table(copied_cleanly(truth, errors))
+  moved = truth.links[Int(which) % truth.links.size].book
+  for place in truth.places_for(moved) {
+    stemma = truth.after(Move { book: moved, place })
+    expect find_clues(weigh(passages, stemma), stemma).all(clue => clue.verdict is :misplaced)
+  }
+}
+
+test "a scribe is only suspected if no one place would do for their book" (tradition: Tradition) {
+  (passages, stemma) = (tradition.collation(), tradition.stemma())
+  now = weigh(passages, stemma)
+  for clue in find_clues(now, stemma) {
+    if clue.verdict is :misplaced { continue }
+    for place in stemma.places_for(clue.move.book) {
+      effect = shift(now, weigh(passages, stemma.after(Move { book: clue.move.book, place })))
+      expect effect.lost.size >= 2 or clue.shared.any(passage => not effect.gained.has(passage))
+    }
+  }
+}
+
 test "a book with all of another's errors is put under it, with no new lost book" {
   [clue] = clues_in("yyxxx yyxxx xyxxx", "Ω>A Ω>B Ω>C Ω>D Ω>E") else panic("one clue")
   expect clue.move == Move { book: book("B"), place: :under(book("A")) }
