@@ -40,7 +40,7 @@ pub live preview: Outcome? = desk.outcome_of(Move { book: try @carried, place: t
 
 // How the count would change, or none if the branch can't go there.
 pub fn difference_at(place: Place) -> Int? {
-  (try @choices.first_where(it => it.place == place)).difference
+  (try @choices.first_where(it => it.place == place)).difference()
 }
 
 pub fn press(book: Book, event: PointerEvent) {

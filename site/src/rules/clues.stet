@@ -4,8 +4,8 @@
 // that the tree has two scribes invent it. One is chance. When the same two books keep doing it,
 // either one of them is in the wrong place, or its scribe had both in front of them.
 import ./evidence { Evidence, Shift, shift, weigh }
-import ./forecast { Parts, parts }
-import ./stemma { Book, Move, Stemma }
+import ./forecast { Parts, parts, prospects }
+import ./stemma { Book, Move, Place, Stemma }
 
 // It takes this many passages to say that something is repeated.
 const repeated = 2
@@ -17,8 +17,8 @@ const most_rivals = 6
 pub type Verdict = misplaced | two_sources
 
 // `shared` has the coincidences between `move.book` and `other`. `move` is the best way to put the
-// two together, and `shift` is what that would do. `is_mutual` says that the same passages could
-// as well have gone from the book to `other`.
+// two together, unless only some other place would do, and `shift` is what that move would do.
+// `is_mutual` says that the same passages could as well have gone from the book to `other`.
 pub data Clue {
   verdict: Verdict,
   other: Book,
@@ -120,9 +120,30 @@ fn coincidences(evidence: Evidence, two: Parts, resisting: [Size]) -> List<List<
 fn best_clue(evidence: Evidence, stemma: Stemma, rivals: [Pair]) -> Clue {
   tried = rivals[..min(rivals.size, most_rivals)].map(pair => clue_for(evidence, stemma, pair))
   best = tried.min_by(clue => rank(clue)) else panic("a pair is its own rival")
+  if best.verdict is :two_sources and settled_elsewhere(evidence, stemma, rivals) is some(clue) {
+    return clue
+  }
+
   books = evidence.tree.books
   is_mutual = rivals.any(it => books[it.book] == best.other and books[it.other] == best.move.book)
   Clue { ..best, is_mutual }
+}
+
+// A book's right place may lie between the two that pull at it, as when a sister is drawn as a
+// daughter. So every place is tried before a scribe is suspected.
+fn settled_elsewhere(evidence: Evidence, stemma: Stemma, rivals: [Pair]) -> Clue? {
+  var tried = Set<Size>()
+  for pair in rivals {
+    if tried.has(pair.book) or tried.size == most_rivals { continue }
+    tried.add(pair.book)
+    book = evidence.tree.books[pair.book]
+    settling = prospects(evidence, stemma, book)
+      .filter(it => it.lost.size < repeated and pair.shared.all(passage => it.gained.has(passage)))
+    best = settling.min_by(it => (it.difference(), it.place is :beside(_))) else continue
+    return clue_if_moved(evidence, stemma, pair, best.place)
+  }
+
+  none
 }
 
 fn rank(clue: Clue) -> (Int, Bool) {
@@ -131,19 +152,20 @@ fn rank(clue: Clue) -> (Int, Bool) {
 }
 
 fn clue_for(evidence: Evidence, stemma: Stemma, pair: Pair) -> Clue {
-  (book, other) = (evidence.tree.books[pair.book], evidence.tree.books[pair.other])
-  under = clue_if_moved(evidence, stemma, Move { book, place: :under(other) }, pair.shared)
+  other = evidence.tree.books[pair.other]
+  under = clue_if_moved(evidence, stemma, pair, :under(other))
   if other is :archetype { return under }
 
   // A new lost book is only proposed if it does better than copying directly.
-  beside = clue_if_moved(evidence, stemma, Move { book, place: :beside(other) }, pair.shared)
+  beside = clue_if_moved(evidence, stemma, pair, :beside(other))
   if beside.shift.after < under.shift.after { beside } else { under }
 }
 
-fn clue_if_moved(evidence: Evidence, stemma: Stemma, move: Move, shared: [Size]) -> Clue {
+fn clue_if_moved(evidence: Evidence, stemma: Stemma, pair: Pair, place: Place) -> Clue {
+  move = Move { book: evidence.tree.books[pair.book], place }
   effect = shift(evidence, weigh(evidence.collation, stemma.after(move)))
 
-  // If the book is repeatedly tied to where it is as well, no one place will do.
+  // If the book is repeatedly tied to where it is as well, this place won't do.
   verdict: Verdict = if effect.lost.size >= repeated { :two_sources } else { :misplaced }
-  Clue { verdict, other: move.place.book(), shared, move, shift: effect }
+  Clue { verdict, other: evidence.tree.books[pair.other], shared: pair.shared, move, shift: effect }
 }

@@ -143,6 +143,6 @@ test "from no tree at all, the clues lead to one that no single move improves" {
   evidence = weigh(passages, stemma)
   expect evidence.changes() == 30
   for link in stemma.links {
-    expect prospects(evidence, stemma, link.book).all(it => it.difference >= 0)
+    expect prospects(evidence, stemma, link.book).all(it => it.difference() >= 0)
   }
 }

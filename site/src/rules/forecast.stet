@@ -47,21 +47,28 @@ pub fn Parts.cut(self, evidence: Evidence, passage: Size) -> Cut {
   }
 }
 
-// `difference` is the count after the move, less the count now.
-pub data Prospect { place: Place, difference: Int }
+// The passages that would need one change fewer with the branch at this place, and one more.
+pub data Prospect { place: Place, gained: List<Size>, lost: List<Size> }
+
+// The count after the move, less the count now.
+pub fn Prospect.difference(self) -> Int { @lost.size - @gained.size }
 
 pub fn prospects(evidence: Evidence, stemma: Stemma, book: Book) -> List<Prospect> {
   tree = evidence.tree
   top = tree.number_of(book)
   two = parts(evidence, top)
-  cuts = evidence
-    .passages_where(at => evidence.explanations[at].changes > 0)
-    .map(passage => two.cut(evidence, passage))
-  fitting_now = cuts.count(cut => cut.fits_under(tree.sources[top]))
+  varying = evidence.passages_where(at => evidence.explanations[at].changes > 0)
+  cuts = varying.map(passage => two.cut(evidence, passage))
+  fits_now = cuts.map(cut => cut.fits_under(tree.sources[top]))
   stemma.places_for(book).map(place => {
     at = tree.number_of(place.book())
-    fitting =
-      cuts.count(cut => if place is :under(_) { cut.fits_under(at) } else { cut.fits_beside(at) })
-    Prospect { place, difference: fitting_now - fitting }
+    var gained = List<Size>(), lost = List<Size>()
+    for number, cut in cuts {
+      fits = if place is :under(_) { cut.fits_under(at) } else { cut.fits_beside(at) }
+      if fits and not fits_now[number] { gained.push(varying[number]) }
+      if fits_now[number] and not fits { lost.push(varying[number]) }
+    }
+
+    Prospect { place, gained, lost }
   })
 }

@@ -1,4 +1,4 @@
-import ./evidence { weigh }
+import ./evidence { shift, weigh }
 import ./helpers { Tradition }
 import ./stemma { Move }
 
@@ -10,7 +10,9 @@ test "every forecast is what weighing the moved tree gives" (tradition: Traditio
     expect found.map(it => it.place) == stemma.places_for(link.book)
     for prospect in found {
       moved = stemma.after(Move { book: link.book, place: prospect.place })
-      expect now.changes() + prospect.difference == weigh(passages, moved).changes()
+      effect = shift(now, weigh(passages, moved))
+      expect now.changes() + prospect.difference() == effect.after
+      expect prospect.gained == effect.gained and prospect.lost == effect.lost
     }
   }
 }

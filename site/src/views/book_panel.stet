@@ -32,7 +32,7 @@ pub view BookPanel() {
 
 // Every move that dragging could make, the best first.
 view Places(book: Book) {
-  live ranked = prospects(desk.evidence, desk.stemma, book).sorted_by(it => it.difference)
+  live ranked = prospects(desk.evidence, desk.stemma, book).sorted_by(it => it.difference())
 
   for prospect in @ranked key prospect.place {
     <menus.MenuItem class="place" on.click={desk.make(Move { book, place: prospect.place })}>
@@ -40,7 +40,7 @@ view Places(book: Book) {
         :under(source) => "Copied from {source.name()} "
         :beside(sibling) => "Shares a new lost source with {sibling.name()} "
       }
-      <Difference changes={prospect.difference}/>
+      <Difference changes={prospect.difference()}/>
     </menus.MenuItem>
   }
   if @ranked.is_empty() {

@@ -33,11 +33,18 @@ pub view CluesPanel() {
 }
 
 view Misplaced(clue: Clue) {
+  live name = clue.move.book.name()
+  live other = clue.other.name()
+  live count = clue.shared.size
+
   <article class="clue misplaced">
-    <h2>
-      <Icon name={icons.git_branch}/>"{clue.move.book.name()} may belong with {clue.other.name()}"
-    </h2>
-    <p>"They share {clue.shared.size} wordings that this tree puts down to coincidence."</p>
+    if clue.move.place.book() == clue.other {
+      <h2><Icon name={icons.git_branch}/>"{@name} may belong with {@other}"</h2>
+      <p>"They share {@count} wordings that this tree puts down to coincidence."</p>
+    } else {
+      <h2><Icon name={icons.git_branch}/>"{@name} may be in the wrong place"</h2>
+      <p>"It shares {@count} wordings with {@other} that this tree puts down to coincidence."</p>
+    }
     <Chips passages={clue.shared}/>
     <MoveButton clue={clue}/>
   </article>
