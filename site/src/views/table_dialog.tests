@@ -128,3 +128,15 @@ test "the dialog gives the rule for gaps, and says what becomes of any other mar
     expect tab.has_text(css(".gap-rule"), words)
   }
 }
+
+test "a character that can't be seen makes neither a variant nor a wording out of a gap" {
+  table = """
+    Passage,A,B,C,D
+    1,oak,oak,\u{200b},\u{200b}
+    2,אלון,אלון,[\u{200f}...],[\u{200f}...]
+    3,lantern,lantern\u{200e},lan\u{ad}tern,lantern
+    """
+  tab = open_project()
+  expect paste_table(tab, table) == ["4 manuscripts (A, B, C, D), 3 passages and 4 gaps."]
+  expect figures(tab) == ["0", "0", "0 of 3"]
+}
