@@ -1,7 +1,7 @@
 // Cells are made from pieces here, so what's damaged is known without reading their text.
 import unicode
 import ./clues { find_clues }
-import ./collation { Collation, is_gap }
+import ./collation { Collation, Passage, is_gap }
 import ./evidence { weigh }
 import ./forecast { prospects }
 import ./helpers { Tradition }
@@ -112,4 +112,57 @@ test "however damage is marked, it says no more than a blank does" (
       }
     }
   }
+}
+
+// None of these is drawn, or changes the shape of a letter.
+table Unseen       | written: Str {
+  soft_hyphen      | "\u{ad}"
+  arabic_mark      | "\u{61c}"
+  zero_width_space | "\u{200b}"
+  left_to_right    | "\u{200e}"
+  right_to_left    | "\u{200f}"
+  embedding        | "\u{202b}"
+  embedding_end    | "\u{202c}"
+  word_joiner      | "\u{2060}"
+  isolate          | "\u{2067}"
+  isolate_end      | "\u{2069}"
+  byte_order_mark  | "\u{feff}"
+}
+
+fn with_inserted(text: Str, added: Str, at: Int) -> Text {
+  var chars = text.chars.list().map(char => "{char}")
+  chars.insert(at % (chars.size + 1), added)
+  chars.join("")
+}
+
+fn passage_of(a: Str, b: Str) -> Passage { table_text.read("Passage,A,B\n1,{a},{b}").passages[0] }
+
+test "a cell reads the same with unseen characters anywhere in it" (
+  pieces: List<Piece>,
+  marks: List<(Unseen, u8)>,
+) {
+  for plain in [spelled(pieces), unicode.nfd(spelled(pieces))] {
+    var marked = copy plain
+    for (mark, at) in marks { marked = with_inserted(marked, mark.written, at) }
+    expect passage_of(plain, marked) == passage_of(plain, plain)
+  }
+}
+
+test "nothing that Unicode calls invisible makes a gap into a wording" {
+  gap = each("", "?", "lac.", "[. .]", "[missing]")
+  ranges = unicode.property_ranges("Default_Ignorable_Code_Point") else panic("it's a property")
+  for range in ranges.chunks(2) {
+    // The last range has thousands, most of them unassigned.
+    for code in range[0]..=min(range[1], range[0] + 16) {
+      unseen = Char.of(u32(code)) else panic("it's a character")
+      for at in 0..=gap.size {
+        expect passage_of(with_inserted(gap, "{unseen}", at), "{unseen} {gap}").wordings.is_empty()
+      }
+    }
+  }
+}
+
+test "a character that shapes the letters around it still makes a variant" {
+  (plain, shaped) = each(("میرود", "می\u{200c}رود"), ("क्ष", "क्\u{200d}ष"), ("葛", "葛\u{e0100}"))
+  expect passage_of(plain, shaped).wordings == [plain, shaped]
 }
