@@ -35,7 +35,7 @@ A damaged or missing passage is a gap. What's left of it is shown as it was writ
 - square brackets anywhere in it hold only dots, ellipses, dashes (`-`, `–` or `—`), question marks and spaces, as in `the l[—]g` or `[– – –]`; or
 - square brackets anywhere in it hold the whole word lac, lacuna, damaged, missing or illegible, in any capitals, alone or among other words, as in `[ Lacuna ]` or `[two words missing]`.
 
-**Any other mark is read as a wording.** That includes a bare `lacuna` or `missing`, since a text may have those words, and `[lace]`, `[and] so` and `and so...`. Brackets count in pairs, which may be nested, and a word is a run of letters and digits.
+**Any other mark is read as a wording.** That includes a bare `lacuna` or `missing`, since a text may have those words, and `[lace]`, `[and] so` and `and so...`. Brackets count in pairs, which may be nested, and a word is a run of letters and digits. Characters that can't be seen are passed over.
 
 A saved project keeps its table as it was given, so it's counted by this rule whenever it's opened.
 
@@ -59,7 +59,7 @@ Some things are checked at run time: that a saved tree is a tree, each time that
 ## Choices that the brief left open
 
 - **An omission, `om.`, is a wording,** since a copy can inherit it.
-- **Spelling, capitals and punctuation make a variant.** The kind or number of spaces between words doesn't, and nor does the encoding of an accent. Regularize the table first if you want less.
+- **Spelling, capitals and punctuation make a variant.** The kind or number of spaces between words doesn't, and nor does the encoding of an accent, a zero-width space, a soft hyphen or a mark of direction. A joiner or a variation selector does, since it shapes a letter. Regularize the table first if you want less.
 - **Every change counts as one,** so the count can't tell which end of the tree is the top. The top is always a lost archetype, Ω. To make a survivor the original, let it be Ω's only copy.
 - **A damaged manuscript that has copies** doesn't hide a change between its source and them. That change is counted, and may be placed at the damaged one.
 - **A clue takes two coincidences** between the same two copies. It's called two sources if every place that would explain them loses two other passages, and it's marked as possible chance if the coincidences are few. At most five are shown, with misplacements tried first. They look one move ahead, and don't search for the best tree.

@@ -15,9 +15,9 @@ const gap_marks: List<Text> = ["", "?", "-", "–", "—", "…", "...", "lac", 
 const damage_words: List<Text> = ["lac", "lacuna", "damaged", "missing", "illegible"]
 
 // An omission, written "om.", isn't a gap: the scribe left the words out, and a copy can inherit
-// that.
+// that. Characters that can't be seen play no part.
 pub fn is_gap(text: Str) -> Bool {
-  lower = text.lower_ascii()
+  lower = unicode.split_where(text, unicode.is_default_ignorable).join("").trim().lower_ascii()
   gap_marks.has(lower) or bracketed(lower).any(inside => is_hole(inside) or names_damage(inside))
 }
 

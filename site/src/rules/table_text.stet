@@ -44,7 +44,7 @@ pub fn read(text: Str, is_turned: Bool = false) -> Collation {
   for line in lines[1..] {
     if is_blank(line) { continue }
     label = if line[0].is_empty() { "#{passages.size + 1}" } else { line[0] }
-    passages.push(Passage(label, columns.map(column => evenly_spaced(line[column]))))
+    passages.push(Passage(label, columns.map(column => as_seen(line[column]))))
   }
 
   if manuscripts.size < 2 { fail Problem.too_few_manuscripts }
@@ -143,9 +143,20 @@ fn tidied(cell: Str) -> Text {
   unicode.nfc(unicode.trim(cell)).replace("\u{a0}", " ").words().list().join(" ")
 }
 
-// A reading's thin and wide spaces go too. A name's stay, since a saved tree knows a book by them.
-fn evenly_spaced(reading: Str) -> Text {
-  unicode.split_where(reading, char => char.is_space()).filter(word => word != "").join(" ")
+// A reading also loses its thin and wide spaces, and what can't be seen at all. A name keeps them,
+// since a saved tree knows a book by it.
+fn as_seen(reading: Str) -> Text {
+  seen = unicode.nfc(unicode.split_where(reading, is_unseen).join(""))
+  unicode.split_where(seen, char => char.is_space()).filter(word => word != "").join(" ")
+}
+
+// These only say where a line may break, or which way it runs. Joiners and variation selectors
+// aren't among them, since they change the shapes of letters.
+fn is_unseen(char: Char) -> Bool {
+  is_about_breaks = char is '\u{ad}' | '\u{200b}' | '\u{2060}' | '\u{feff}'
+  is_about_direction =
+    char is '\u{61c}' | '\u{200e}' | '\u{200f}' | '\u{202a}'..='\u{202e}' | '\u{2066}'..='\u{2069}'
+  is_about_breaks or is_about_direction
 }
 
 fn is_blank(cells: [Text]) -> Bool { cells.all(cell => cell.is_empty()) }
