@@ -1,3 +1,4 @@
+import ./collation { Collation }
 import ./forecast { prospects }
 import ./helpers { Tradition, book, table, tree }
 import ./sample { sample }
@@ -105,7 +106,9 @@ test "if no scribe used two sources, putting a branch in any wrong place suspect
 }
 
 test "a scribe is only suspected if no one place would do for their book" (tradition: Tradition) {
-  (passages, stemma) = (tradition.collation(), tradition.stemma())
+  // With each passage there twice, suspicions are common.
+  (once, stemma) = (tradition.collation(), tradition.stemma())
+  passages = Collation { ..once, passages: once.passages + once.passages }
   now = weigh(passages, stemma)
   for clue in find_clues(now, stemma) {
     if clue.verdict is :misplaced { continue }
