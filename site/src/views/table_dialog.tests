@@ -1,4 +1,4 @@
-import test_tabs { BrowserTab, css }
+import test_tabs { BrowserTab, css, open_tab }
 import ./fixtures { card, choose, figures, open_project, saved_tree, small_table, two_families }
 
 with test_tabs
@@ -139,4 +139,24 @@ test "a character that can't be seen makes neither a variant nor a wording out o
   tab = open_project()
   expect paste_table(tab, table) == ["4 manuscripts (A, B, C, D), 3 passages and 4 gaps."]
   expect figures(tab) == ["0", "0", "0 of 3"]
+}
+
+test "a correction that was left open doesn't erase one made in another tab" {
+  tab = open_project()
+  choose(tab, "Correct the table…")
+  other = open_tab("/")
+  choose(other, "Correct the table…")
+  other.type(css(readings), "{small_table}\nstar,sun,sun,moon,moon")
+  other.click("Use this table")
+
+  tab.type("Title of the work", "Birds")
+  tab.press("enter")
+  expect figures(other) == ["5", "4", "1 of 5"]
+  expect tab.has_text(css(".check"), "changed in another tab") and tab.is_disabled("Use this table")
+
+  tab.click("Cancel")
+  choose(tab, "Correct the table…")
+  tab.type("Title of the work", "Birds")
+  tab.click("Use this table")
+  expect other.is_visible("Birds") and figures(other) == ["5", "4", "1 of 5"]
 }
