@@ -19,7 +19,7 @@ The page opens on an invented tale, in which two manuscripts are misplaced and o
 - **Clues** lists repeated coincidences. Each points to a misplaced manuscript, or to a scribe who may have used two sources.
 - **Use your own table** takes CSV, or cells pasted from a spreadsheet: a column of passage labels, and then a column for each manuscript.
 
-Work is kept in the browser. The last 200 changes can be undone, until you leave the page or change the project in another tab. **Project** saves it to a file, or downloads the findings as CSV.
+Work is kept in the browser. The last 200 changes can be undone, until you leave the page or change the project in another tab. A correction is refused if another tab has changed the table since it began. **Project** saves it to a file, or downloads the findings as CSV.
 
 ## How a table is split
 

@@ -17,7 +17,12 @@ pub view TableDialog(is_new: Bool, on.close) {
   var title: Text = if is_new { "" } else { desk.project.title }
   var table = if is_new { Table { text: "" } } else { desk.project.table }
   var is_file_unreadable = false
+  var began_with = desk.project
   live reading = try_reading(@table)
+
+  // Only another tab can change the project while this is open. Its changes to the tree are kept.
+  live is_stale = not is_new
+    and (desk.project.table != @began_with.table or desk.project.title != @began_with.title)
   live heading = if is_new { "Start from your own table" } else { "Correct the table" }
 
   action load(files: List<File>) {
@@ -32,6 +37,7 @@ pub view TableDialog(is_new: Bool, on.close) {
 
   fn finish() {
     :accepted(collation) = @reading else return
+    if @is_stale { return }
     tree = if is_new { Stemma() } else { desk.stemma }
     title_given = if @title.is_blank() { "Untitled" } else { @title.trim() }
     desk.open(Project {
@@ -83,6 +89,12 @@ pub view TableDialog(is_new: Bool, on.close) {
               "That file isn't UTF-8 text. Save it as “CSV UTF-8”, or paste its cells."
             </p>
           }
+          if @is_stale {
+            <p class="alert danger">
+              "The table or its title has been changed in another tab, and this would erase that. "
+              "Copy any corrections that you need, cancel, and correct it again."
+            </p>
+          }
           match @reading {
             :blank => {}
             :refused(why) => <p class="alert danger">{why}</p>
@@ -98,7 +110,9 @@ pub view TableDialog(is_new: Bool, on.close) {
         </small>
         <footer>
           <button type="button" on.click={on.close()}>"Cancel"</button>
-          <button class="primary" disabled={@reading is not :accepted(_)}>"Use this table"</button>
+          <button class="primary" disabled={@is_stale or @reading is not :accepted(_)}>
+            "Use this table"
+          </button>
         </footer>
       </form>
     </uploads.DropZone>
