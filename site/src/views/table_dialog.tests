@@ -160,3 +160,17 @@ test "a correction that was left open doesn't erase one made in another tab" {
   tab.click("Use this table")
   expect other.is_visible("Birds") and figures(other) == ["5", "4", "1 of 5"]
 }
+
+test "Escape doesn't throw away corrections without asking" {
+  tab = open_project()
+  choose(tab, "Correct the table…")
+  corrected = "{small_table}\nstar,sun,sun,moon,moon"
+  tab.type(css(readings), corrected)
+  tab.press("escape")
+  expect tab.is_visible("Discard what you've entered?")
+  tab.click("Keep editing")
+  expect tab.value(css(readings)) == corrected
+  tab.press("escape")
+  tab.click("Discard")
+  expect tab.count(css(readings)) == 0 and tab.is_disabled("Undo")
+}
