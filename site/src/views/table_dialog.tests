@@ -174,3 +174,32 @@ test "Escape doesn't throw away corrections without asking" {
   tab.click("Discard")
   expect tab.count(css(readings)) == 0 and tab.is_disabled("Undo")
 }
+
+type Entered = nothing | title | cells | turning
+type Leaving = escape | reload
+
+test "leaving the dialog by a slip asks first, just when something would be lost" {
+  set_time_limit(2m)
+  (is_new, entered, leaving) = (each(false, true), each(Entered.all), each(Leaving.all))
+  tab = open_project()
+  if is_new { tab.click("Use your own table") } else { choose(tab, "Correct the table…") }
+  match entered {
+    :nothing => {}
+    :title => tab.type("Title of the work", "Birds")
+    :cells => tab.type(css(readings), "Passage,A")
+    :turning => tab.click("My rows are manuscripts")
+  }
+
+  has_work = entered is not :nothing
+  match leaving {
+    :escape => {
+      // A browser lets a page hold back only so many in a row.
+      for _ in 0..4 { tab.press("escape") }
+      expect tab.is_visible(css(readings)) == has_work
+    }
+    :reload => {
+      tab.reload()
+      expect tab.browser_messages().has("Leave site?") == has_work
+    }
+  }
+}
