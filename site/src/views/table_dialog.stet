@@ -1,5 +1,6 @@
 // Where a table of readings comes in, either to start a project or to correct the one that's open.
 import icons { Icon }
+import router
 import unicode
 import uploads
 import widgets/dialog
@@ -10,19 +11,26 @@ import ../rules/project { Project, Table }
 import ../rules/stemma { Stemma }
 
 const example = "Passage,A,B,C\nLine 1,the long frost,the great frost,the great frost\nLine 2,of Orford,of Oxford,lac."
+const discard_question = "Discard what you've entered?"
+
+// What the dialog's fields hold.
+data Draft { title: Text, table: Table }
+
+const blank_draft = Draft { title: "", table: Table { text: "" } }
+
+fn draft_of(project: Project) -> Draft { Draft { title: project.title, table: project.table } }
 
 type Reading = blank | refused(Text) | accepted(Collation)
 
 pub view TableDialog(is_new: Bool, on.close) {
-  var title: Text = if is_new { "" } else { desk.project.title }
-  var table = if is_new { Table { text: "" } } else { desk.project.table }
+  var began_with = if is_new { blank_draft } else { draft_of(desk.project) }
+  var draft = @began_with
   var is_file_unreadable = false
-  var began_with = desk.project
-  live reading = try_reading(@table)
+  live reading = try_reading(@draft.table)
+  live is_edited = @draft != @began_with
 
   // Only another tab can change the project while this is open. Its changes to the tree are kept.
-  live is_stale = not is_new
-    and (desk.project.table != @began_with.table or desk.project.title != @began_with.title)
+  live is_stale = not is_new and draft_of(desk.project) != @began_with
   live heading = if is_new { "Start from your own table" } else { "Correct the table" }
 
   action load(files: List<File>) {
@@ -31,18 +39,31 @@ pub view TableDialog(is_new: Bool, on.close) {
     file = files.first() else return
     text = await Files.read_text(file)
     @is_file_unreadable = text is none
-    @table.text = text else return
-    if @title.is_blank() { @title = Files.name(file).cut_last('.').0 }
+    @draft.table.text = text else return
+    if @draft.title.is_blank() { @draft.title = Files.name(file).cut_last('.').0 }
+  }
+
+  // Nothing is saved until the table is used, so neither Escape nor a reload may lose it unasked.
+  task guard_against_leaving {
+    run while @is_edited
+
+    await router.ask_before_leaving(discard_question)
+  }
+
+  action escape() {
+    skip if running
+
+    if not @is_edited or await may_discard() { await on.close() }
   }
 
   fn finish() {
     :accepted(collation) = @reading else return
     if @is_stale { return }
     tree = if is_new { Stemma() } else { desk.stemma }
-    title_given = if @title.is_blank() { "Untitled" } else { @title.trim() }
+    title_given = if @draft.title.is_blank() { "Untitled" } else { @draft.title.trim() }
     desk.open(Project {
       title: title_given,
-      table: @table,
+      table: @draft.table,
       stemma: tree.fitted(collation.manuscripts),
     })
 
@@ -50,18 +71,18 @@ pub view TableDialog(is_new: Bool, on.close) {
     on.close()
   }
 
-  <dialog.AlertDialog class="table-dialog" aria-label={@heading} on.close={on.close()}>
+  <dialog.AlertDialog class="table-dialog" aria-label={@heading} on.close={escape()}>
     <h2>{@heading}</h2>
     <uploads.DropZone on.files={load(value)}>
       <form on.submit={finish()}>
-        <label>"Title of the work" <input value={edit @title}/></label>
+        <label>"Title of the work" <input value={edit @draft.title}/></label>
         <label for="table-text">"Readings"</label>
         <textarea
           id="table-text"
           wrap="off"
           spellcheck="false"
           placeholder={example}
-          value={edit @table.text}
+          value={edit @draft.table.text}
           on.input={@is_file_unreadable = false}
         ></textarea>
         <small>
@@ -80,7 +101,7 @@ pub view TableDialog(is_new: Bool, on.close) {
             <Icon name={icons.file_up}/>"Choose a CSV file"
           </uploads.FileButton>
           <label>
-            <input type="checkbox" checked={edit @table.is_turned}/>"My rows are manuscripts"
+            <input type="checkbox" checked={edit @draft.table.is_turned}/>"My rows are manuscripts"
           </label>
         </div>
         <div class="check" role="status">
@@ -117,6 +138,15 @@ pub view TableDialog(is_new: Bool, on.close) {
       </form>
     </uploads.DropZone>
   </dialog.AlertDialog>
+}
+
+fn may_discard() -> Bool {
+  await dialog.confirm(
+    discard_question,
+    accept: "Discard",
+    decline: "Keep editing",
+    is_destructive: true,
+  )
 }
 
 fn try_reading(table: Table) -> Reading {
