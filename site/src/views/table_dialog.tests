@@ -203,3 +203,13 @@ test "leaving the dialog by a slip asks first, just when something would be lost
     }
   }
 }
+
+test "a comma that pushes a wording into the last manuscript's gap is pointed out" {
+  tab = open_project()
+  tab.click("Use your own table")
+  tab.type(css(readings), "Passage,A,B,C\n1,oak,oak,oak\n2,yes, sir,yes,")
+  expect tab.texts(css(".check .warning")) == [
+    "“2” has more cells than the headings do, though the last is blank. "
+      + "If one of its wordings has a comma in it, that needs quotation marks.",
+  ]
+}
