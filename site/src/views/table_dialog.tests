@@ -213,3 +213,24 @@ test "a comma that pushes a wording into the last manuscript's gap is pointed ou
       + "If one of its wordings has a comma in it, that needs quotation marks.",
   ]
 }
+
+test "a separator inside any wording is pointed out, whichever cells are blank" {
+  set_time_limit(2m)
+  separator = each(",", ";", "|")
+  tab = open_project()
+  tab.click("Use your own table")
+  for column in 0..3 {
+    for others in [["oak", "oak"], ["oak", ""], ["", "oak"], ["", ""]] {
+      for wording in ["yes sir", "yes{separator} sir", "yes{separator}"] {
+        var cells = others.map(cell => "{cell}")
+        cells.insert(column, wording)
+        tab.type(
+          css(readings),
+          "{"Passage,A,B,C\n1,".replace(",", separator)}{cells.join(separator)}",
+        )
+        expect tab.count(css(".check .warning, .check .danger"))
+          == wording.bytes.count(it => it == separator[0])
+      }
+    }
+  }
+}
