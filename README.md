@@ -24,6 +24,7 @@ Work is kept in the browser. The last 200 changes can be undone, until you leave
 ## How a table is split
 
 - **The headings give the separator:** a tab if they have one, and otherwise the comma, semicolon or bar between them. One that's in quotation marks or has a space after it, as in `Paris, BnF`, is punctuation. If that leaves several or none, it's guessed from the rows, so check the names that the dialog lists.
+- **A row may stop early,** and then ends in gaps. One that's longer than the headings is refused, or if its extra cells are blank, the dialog warns of it.
 - **Straight quotation marks around a whole cell are CSV's,** and are dropped. A pasted `"Come"` looks just the same, so write “Come” if the marks matter.
 - **Other quotation marks in pasted cells are kept,** as in `"Come" he said`, or a speech that closes in a later passage. If such a mark opens a cell, the table isn't CSV, so every cell keeps its marks. It's then refused if its rows differ in length, or if it has a cell of several lines.
 

@@ -52,9 +52,20 @@ pub fn read(text: Str, is_turned: Bool = false) -> Collation {
   Collation { manuscripts, passages }
 }
 
+// The first cell of the first row that's longer than the headings. If its extra cells are blank,
+// `read` accepts it, though a stray separator may have pushed a wording into a gap.
+pub fn first_overlong_row(text: Str) -> Text? {
+  rows = filled_rows(text)
+  (try rows.first_where(row => row.size > rows[0].size))[0]
+}
+
+fn filled_rows(text: Str) -> List<List<Text>> {
+  split(text).map(row => row.map(cell => tidied(cell))).filter(row => not is_blank(row))
+}
+
 // Every row comes back as long as the first. One that stops early ends in gaps.
 fn read_rows(text: Str) -> List<List<Text>> {
-  var rows = split(text).map(row => row.map(cell => tidied(cell))).filter(row => not is_blank(row))
+  var rows = filled_rows(text)
   width = (rows.first() else return []).size
   for edit row in rows {
     if row.size > width and not is_blank(row[width..]) { fail Problem.too_many_cells(row[0]) }

@@ -9,6 +9,7 @@ import ../focus
 import ../rules/collation { Collation }
 import ../rules/project { Project, Table }
 import ../rules/stemma { Stemma }
+import ../rules/table_text { first_overlong_row }
 
 const example = "Passage,A,B,C\nLine 1,the long frost,the great frost,the great frost\nLine 2,of Orford,of Oxford,lac."
 const discard_question = "Discard what you've entered?"
@@ -20,7 +21,7 @@ const blank_draft = Draft { title: "", table: Table { text: "" } }
 
 fn draft_of(project: Project) -> Draft { Draft { title: project.title, table: project.table } }
 
-type Reading = blank | refused(Text) | accepted(Collation)
+type Reading = blank | refused(Text) | accepted(Collation, overlong_row: Text?)
 
 pub view TableDialog(is_new: Bool, on.close) {
   var began_with = if is_new { blank_draft } else { draft_of(desk.project) }
@@ -57,7 +58,7 @@ pub view TableDialog(is_new: Bool, on.close) {
   }
 
   fn finish() {
-    :accepted(collation) = @reading else return
+    :accepted(collation, _) = @reading else return
     if @is_stale { return }
     tree = if is_new { Stemma() } else { desk.stemma }
     title_given = if @draft.title.is_blank() { "Untitled" } else { @draft.title.trim() }
@@ -119,7 +120,15 @@ pub view TableDialog(is_new: Bool, on.close) {
           match @reading {
             :blank => {}
             :refused(why) => <p class="alert danger">{why}</p>
-            :accepted(collation) => <p class="alert success">{summary(collation)}</p>
+            :accepted(collation, overlong_row) => {
+              <p class="alert success">{summary(collation)}</p>
+              if overlong_row is some(label) {
+                <p class="alert warning">
+                  "“{label}” has more cells than the headings do, though the last is blank. "
+                  "If one of its wordings has a comma in it, that needs quotation marks."
+                </p>
+              }
+            }
           }
         </div>
         <small>
@@ -131,7 +140,7 @@ pub view TableDialog(is_new: Bool, on.close) {
         </small>
         <footer>
           <button type="button" on.click={on.close()}>"Cancel"</button>
-          <button class="primary" disabled={@is_stale or @reading is not :accepted(_)}>
+          <button class="primary" disabled={@is_stale or @reading is not :accepted(..)}>
             "Use this table"
           </button>
         </footer>
@@ -151,7 +160,9 @@ fn may_discard() -> Bool {
 
 fn try_reading(table: Table) -> Reading {
   if table.text.is_blank() { return :blank }
-  :accepted(table.read() catch problem { return :refused(problem.message()) })
+  Reading.accepted(table.read(), first_overlong_row(table.text)) catch problem {
+    :refused(problem.message())
+  }
 }
 
 fn summary(collation: Collation) -> Text {
