@@ -1,5 +1,5 @@
 import test_tabs { css, role }
-import ./fixtures { card, figures, open_project, saved_tree, small_table, two_families }
+import ./fixtures { card, choose, figures, open_project, saved_tree, small_table, two_families }
 
 with test_tabs
 
@@ -68,4 +68,22 @@ test "Undo can't erase what another tab has done" {
   tab.click("Add a lost copy below")
   other = open_project(small_table, "Ω>A A>B B>C C>D")
   expect tab.is_disabled("Undo") and figures(tab) == figures(other) and figures(tab)[0] == "6"
+}
+
+test "a lost book is told apart from a manuscript that has its name" {
+  tab = open_project("Passage,A,B\n1,oak,oak", "Ω>α α>A α>B")
+  choose(tab, "Correct the table…")
+  tab.type(css("#table-text"), "Passage,A,B,Ω,α\n1,oak,oak,elm,oak")
+  tab.click("Use this table")
+  tab.click(card("A"))
+  expect tab.texts(css(".kin")) == ["A surviving copy of α (lost)."]
+  tab.click("Move")
+  expect tab.texts(role(:menuitem)).filter(item => item.starts_with("Copied from Ω"))
+    == ["Copied from Ω (lost) ±0", "Copied from Ω +1"]
+  tab.click("Copied from Ω (lost) ±0")
+  expect tab.texts(css(".last-move p")) == ["A copied from Ω (lost) 1 → 1 ±0"]
+  tab.click("1: 1 change")
+  expect tab.texts(css(".inferences > div")) == ["Ω (lost) a oak", "α (lost) a oak"]
+  choose(tab, "Download the findings as CSV")
+  expect tab.downloads()[0].body.utf8_lossy().lines()[0].ends_with("Resists,Ω (lost),α (lost)")
 }
