@@ -27,6 +27,8 @@ pub live layout = arrange(@evidence.tree)
 pub live can_undo = @history.can_undo()
 pub live can_redo = @history.can_redo()
 
+pub fn name_of(book: Book) -> Text { @evidence.tree.name_of(book) }
+
 // Every change is one step that can be undone.
 pub fn open(next: Project) {
   if next == @project { return }

@@ -8,7 +8,7 @@ pub fn report(evidence: Evidence) -> Text {
   lost = tree.books.filter(book => book is not :surviving(_))
   headings: List<Text> = ["Passage", "Changes", "Fewest in any tree", "Resists"]
   var writer = csv.Writer.for_people(',')
-  writer.write_row(headings + lost.map(book => book.name()))
+  writer.write_row(headings + lost.map(book => tree.name_of(book)))
   for at, passage in evidence.collation.passages {
     writer.write_cell(passage.label)
     writer.write_cell("{evidence.explanations[at].changes}")

@@ -8,6 +8,7 @@ part proofs/stemma
 pub type Book = archetype | lost(Text) | surviving(Text)
 pub Book is Json
 
+// A lost book may share this with a manuscript, so what people read comes from `Numbered.name_of`.
 pub fn Book.name(self) -> Text {
   match self {
     :archetype => "Ω"
@@ -71,6 +72,16 @@ fn is_numbered(books: [Book], sources: [Size]) -> Bool {
 
 pub fn Numbered.number_of(self, book: Book) -> Size {
   @books.find(book) else panic("the book is in the tree")
+}
+
+// What the page and the findings call a book.
+pub fn Numbered.name_of(self, book: Book) -> Text {
+  claim if not @books.has(:surviving(book.name())) { result == book.name() }
+
+  // A manuscript goes by its own name, and no lost book can be mistaken for one.
+  claim if book is :surviving(name) { result == name } else { not @books.has(:surviving(result)) }
+
+  book.name()
 }
 
 pub fn Stemma.numbered(self) -> Numbered {

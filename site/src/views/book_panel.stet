@@ -12,7 +12,7 @@ import ./words { listed }
 pub view BookPanel() {
   live book = focus.book
 
-  <header class="panel-title"><h2>{@book.name()}</h2></header>
+  <header class="panel-title"><h2>{desk.name_of(@book)}</h2></header>
   <p class="kin">{kin_text(@book)}</p>
   <div class="actions">
     if @book is not :archetype {
@@ -37,8 +37,8 @@ view Places(book: Book) {
   for prospect in @ranked key prospect.place {
     <menus.MenuItem class="place" on.click={desk.make(Move { book, place: prospect.place })}>
       match prospect.place {
-        :under(source) => "Copied from {source.name()} "
-        :beside(sibling) => "Shares a new lost source with {sibling.name()} "
+        :under(source) => "Copied from {desk.name_of(source)} "
+        :beside(sibling) => "Shares a new lost source with {desk.name_of(sibling)} "
       }
       <Difference changes={prospect.difference()}/>
     </menus.MenuItem>
@@ -49,14 +49,14 @@ view Places(book: Book) {
 }
 
 fn kin_text(book: Book) -> Text {
-  source = desk.stemma.source_of(book)?.name() else ""
+  source = desk.stemma.source_of(book).map(it => desk.name_of(it)) else ""
   origin = match book {
     :archetype => "The lost archetype, from which all the others descend."
     :lost(_) => "A lost copy of {source}."
     :surviving(_) => "A surviving copy of {source}."
   }
 
-  copies = desk.stemma.copies_of(book).map(it => it.name())
+  copies = desk.stemma.copies_of(book).map(it => desk.name_of(it))
   if copies.is_empty() { origin } else { "{origin} The source of {listed(copies)}." }
 }
 

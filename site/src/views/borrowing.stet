@@ -3,15 +3,17 @@
 import ../desk
 import ../rules/clues { Clue }
 import ../rules/layout { card_height }
-import ./words { short_name }
+import ./words { shortened }
 
 pub view Borrowing(clue: Clue) {
   live to = desk.layout.tops[desk.evidence.tree.number_of(clue.move.book)]
   live from = desk.layout.tops[desk.evidence.tree.number_of(clue.other)]
 
-  <g class="borrowing" data-book={clue.move.book.name()}>
+  <g class="borrowing" data-book={desk.name_of(clue.move.book)}>
     <path d={desk.layout.crossing_path(@from, @to)} marker-end="url(#arrowhead)"/>
-    <text x={@to.x} y={@to.y + card_height + 19.0}>"also used {short_name(clue.other)}?"</text>
+    <text x={@to.x} y={@to.y + card_height + 19.0}>
+      "also used {shortened(desk.name_of(clue.other))}?"
+    </text>
   </g>
 }
 

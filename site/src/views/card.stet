@@ -8,13 +8,17 @@ import ../rules/collation { Passage, letter }
 import ../rules/evidence { Evidence, Knowledge }
 import ../rules/layout { card_height }
 import ./wording { color_of }
-import ./words { listed, short_name }
+import ./words { listed, shortened }
 
 // About how many letters fit on a line of a card.
 const note_columns = 21
 
 pub view Card(at: Size) {
   live book = desk.evidence.tree.books[at]
+  live name = desk.name_of(@book)
+
+  // A card's dashed edge already says that it's lost.
+  live caption = shortened(@book.name())
   live top = desk.layout.tops[at]
   live width = desk.layout.card_width
   live is_lost = @book is not :surviving(_)
@@ -44,7 +48,7 @@ pub view Card(at: Size) {
     class.carried={drag.branch.has(@book)}
     role="button"
     tabindex="0"
-    aria-label={@book.name()}
+    aria-label={@name}
     aria-description={@notes.join(" ")}
     on.pointerdown={
       // The frame would take the press as the start of a pan.
@@ -57,8 +61,8 @@ pub view Card(at: Size) {
     on.click={if drag.is_click() { focus.show_book(@book) }}
     on.keydown.enter={focus.show_book(@book)}
     on.keydown.space.prevent={focus.show_book(@book)}
-    data-tip={if short_name(@book) == @book.name() { none } else { some(@book.name()) }}
-    data-book={@book.name()}
+    data-tip={if @caption == @name { none } else { some(@name) }}
+    data-book={@name}
     transform="translate({@top.x} {@top.y})"
   >
     <rect
@@ -69,7 +73,7 @@ pub view Card(at: Size) {
       rx={if @is_lost { 20 } else { 4 }}
     />
     <g transform="translate(0 {(2 - @notes.size) * 8})">
-      <text class="name" y="22">{short_name(@book)}</text>
+      <text class="name" y="22">{@caption}</text>
       for line, note in @notes key line { <text class="note" y={41 + 15 * line}>{note}</text> }
     </g>
     if @wording is some(wording) and not desk.layout.is_narrow() {

@@ -33,8 +33,8 @@ pub view CluesPanel() {
 }
 
 view Misplaced(clue: Clue) {
-  live name = clue.move.book.name()
-  live other = clue.other.name()
+  live name = desk.name_of(clue.move.book)
+  live other = desk.name_of(clue.other)
   live count = clue.shared.size
 
   <article class="clue misplaced">
@@ -51,9 +51,9 @@ view Misplaced(clue: Clue) {
 }
 
 view TwoSources(clue: Clue) {
-  live name = clue.move.book.name()
-  live other = clue.other.name()
-  live source = desk.stemma.source_of(clue.move.book)?.name() else ""
+  live name = desk.name_of(clue.move.book)
+  live other = desk.name_of(clue.other)
+  live source = desk.stemma.source_of(clue.move.book).map(it => desk.name_of(it)) else ""
 
   <article class="clue two-sources">
     <h2><Icon name={icons.git_merge}/>"The scribe of {@name} may have used two sources"</h2>
@@ -74,8 +74,8 @@ view TwoSources(clue: Clue) {
 view MoveButton(clue: Clue) {
   <button class="small try" on.click={desk.make(clue.move)}>
     match clue.move.place {
-      :under(source) => "Try {clue.move.book.name()} under {source.name()} "
-      :beside(sibling) => "Try {clue.move.book.name()} beside {sibling.name()} "
+      :under(source) => "Try {desk.name_of(clue.move.book)} under {desk.name_of(source)} "
+      :beside(sibling) => "Try {desk.name_of(clue.move.book)} beside {desk.name_of(sibling)} "
     }
     <Difference changes={clue.shift.difference()}/>
   </button>
@@ -86,7 +86,9 @@ view IdleCopies() {
 
   if not @idle.is_empty() {
     <h3>"Lost copies that explain nothing"</h3>
-    <p class="idle">"The count is the same without {listed(@idle.map(book => book.name()))}."</p>
+    <p class="idle">
+      "The count is the same without {listed(@idle.map(book => desk.name_of(book)))}."
+    </p>
     <button class="small try" on.click={desk.rearrange(it => it.remove_idle())}>
       "Tidy the tree"
     </button>

@@ -3,7 +3,7 @@ import ../desk
 import ../drag
 import ../rules/layout { Point, card_height, mark_height, mark_top, stem_height }
 import ../rules/stemma { Book, Place }
-import ./words { short_name, signed }
+import ./words { shortened, signed }
 
 pub view DropMarks(carried: Book) {
   live card_width = desk.layout.card_width
@@ -30,7 +30,7 @@ pub view DropMarks(carried: Book) {
         transform="translate({pointer.x.clamp(60.0, desk.layout.width - 60.0)} {pointer.y - 42.0})"
       >
         <rect x="-58" y="-17" width="116" height="34" rx="5"/>
-        <text y="5">{short_name(carried)}</text>
+        <text y="5">{shortened(desk.name_of(carried))}</text>
       </g>
     }
   </g>
@@ -50,7 +50,7 @@ view Mark(place: Place, at: Point) {
       class.better={changes < 0}
       class.worse={changes > 0}
       class.aimed={drag.target == place}
-      data-book={place.book().name()}
+      data-book={desk.name_of(place.book())}
       transform="translate({at.x} {at.y})"
     >
       <rect

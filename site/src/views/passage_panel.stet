@@ -42,7 +42,7 @@ pub view PassagePanel() {
       if known is :survives(_) { continue }
       <div>
         <dt>
-          {book.name()} if known is :damaged(..) { <small>" (gap)"</small> }
+          {desk.name_of(book)} if known is :damaged(..) { <small>" (gap)"</small> }
         </dt>
         <dd><Inference passage={@passage} wordings={known.wordings()}/></dd>
       </div>

@@ -1,6 +1,7 @@
 // Phrases that several views share.
+import ../desk
 import ../rules/evidence { Span }
-import ../rules/stemma { Book, Move }
+import ../rules/stemma { Move }
 
 pub fn span_text(span: Span) -> Text {
   if span.least == span.most { "{span.least}" } else { "{span.least}–{span.most}" }
@@ -22,14 +23,13 @@ pub fn signed(difference: Int) -> Text {
 
 pub fn move_text(move: Move) -> Text {
   match move.place {
-    :under(source) => "{move.book.name()} copied from {source.name()}"
-    :beside(sibling) => "{move.book.name()} and {sibling.name()} from one lost copy"
+    :under(source) => "{desk.name_of(move.book)} copied from {desk.name_of(source)}"
+    :beside(sibling) => "{desk.name_of(move.book)} and {desk.name_of(sibling)} from one lost copy"
   }
 }
 
 // Shelfmarks tend to differ at the end, so a name that's too long for a card loses its middle.
-pub fn short_name(book: Book) -> Text {
-  name = book.name()
+pub fn shortened(name: Str) -> Text {
   letters = name.chars.list().map(it => "{it}")
   if letters.size <= 12 { return name }
   "{letters[..5].join("")}…{letters[letters.size - 6..].join("")}"
