@@ -62,6 +62,7 @@ Some things are checked at run time: that a saved tree is a tree, each time that
 - **An omission, `om.`, is a wording,** since a copy can inherit it.
 - **Spelling, capitals and punctuation make a variant.** The kind or number of spaces between words doesn't, and nor does the encoding of an accent, a zero-width space, a soft hyphen or a mark of direction. A joiner or a variation selector does, since it shapes a letter. Regularize the table first if you want less.
 - **Every change counts as one,** so the count can't tell which end of the tree is the top. The top is always a lost archetype, Ω. To make a survivor the original, let it be Ω's only copy.
+- **A lost book that has a manuscript's name** is called, say, “Ω (lost)”. Its card just has its dashed edge.
 - **A damaged manuscript that has copies** doesn't hide a change between its source and them. That change is counted, and may be placed at the damaged one.
 - **A clue takes two coincidences** between the same two copies. It's called two sources if every place that would explain them loses two other passages, and it's marked as possible chance if the coincidences are few. At most five are shown, with misplacements tried first. They look one move ahead, and don't search for the best tree.
 - **A second source is only suggested.** It's never part of the count.

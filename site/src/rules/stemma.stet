@@ -79,9 +79,11 @@ pub fn Numbered.name_of(self, book: Book) -> Text {
   claim if not @books.has(:surviving(book.name())) { result == book.name() }
 
   // A manuscript goes by its own name, and no lost book can be mistaken for one.
-  claim if book is :surviving(name) { result == name } else { not @books.has(:surviving(result)) }
+  claim if book is :surviving(own) { result == own } else { not @books.has(:surviving(result)) }
 
-  book.name()
+  var name = book.name()
+  while book is not :surviving(_) and @books.has(:surviving(name)) { name.add(" (lost)") }
+  name
 }
 
 pub fn Stemma.numbered(self) -> Numbered {
