@@ -66,3 +66,14 @@ test "a sister that's drawn as a daughter is misplaced, and her scribe isn't sus
   tab.click("Try B under α −3")
   expect tab.texts(css(".panel h2")) == ["Every passage fits"]
 }
+
+test "a scribe who may have used two other books has a note for each" {
+  rows = "1,y,y,x,x,x,x\n".repeat(6)
+    + "2,y,x,y,x,x,x\n".repeat(4)
+    + "3,y,x,x,x,y,x\n".repeat(4)
+    + "4,x,x,y,y,x,x\n5,x,x,x,x,y,y\n".repeat(6)
+  tab = open_project("Passage,A,B,C,D,E,F\n{rows}", "Ω>α α>A α>B Ω>β β>C β>D Ω>γ γ>E γ>F")
+  (first, second) =
+    (css(".borrowing text", text: "also used C?"), css(".borrowing text", text: "also used E?"))
+  expect not tab.bounding_box(first).overlaps(tab.bounding_box(second))
+}
