@@ -77,3 +77,27 @@ test "a scribe who may have used two other books has a note for each" {
     (css(".borrowing text", text: "also used C?"), css(".borrowing text", text: "also used E?"))
   expect not tab.bounding_box(first).overlaps(tab.bounding_box(second))
 }
+
+// Each of seven lost books has two copies, so the cards are narrow, and all in one row.
+test "no note on a second source covers another, whichever scribes are suspected" {
+  set_time_limit(2m)
+  borrowings: List<(Int, Int)> =
+    each([(0, 4), (0, 8), (0, 12)], [(0, 6), (1, 8), (2, 10)], [(2, 8), (4, 10), (4, 12), (5, 6)])
+  names = List.filled_by(14, at => "M{at}")
+  var table = "Passage,{names.join(",")}"
+  for (one, other) in List.filled_by(7, family => (2 * family, 2 * family + 1)) {
+    table.add("\nfamily,{shared_by(one, other)}".repeat(4))
+  }
+
+  for (one, other) in borrowings { table.add("\nborrowed,{shared_by(one, other)}".repeat(3)) }
+  links = List.filled_by(7, at => "Ω>f{at} f{at}>M{2 * at} f{at}>M{2 * at + 1}")
+  tab = open_project(table, links.join(" "))
+  notes = tab.texts(css(".borrowing text"))
+  expect notes.size == borrowings.size
+  boxes = notes.map(note => tab.bounding_box(css(".borrowing text", text: note)))
+  for at, box in boxes { expect not boxes[..at].any(earlier => box.overlaps(earlier)) }
+}
+
+fn shared_by(one: Int, other: Int) -> Text {
+  List.filled_by(14, at => if at == one or at == other { "y" } else { "x" }).join(",")
+}
