@@ -2,16 +2,31 @@
 // suggestion, and has no part in the count.
 import ../desk
 import ../rules/clues { Clue }
-import ../rules/layout { card_height }
+import ../rules/layout { Point, card_height }
+import ../rules/stemma { Book }
 import ./words { shortened }
 
-pub view Borrowing(clue: Clue) {
-  live to = desk.layout.tops[desk.evidence.tree.number_of(clue.move.book)]
-  live from = desk.layout.tops[desk.evidence.tree.number_of(clue.other)]
+const line_height = 18.0
+
+pub view Borrowings() {
+  live drawn = desk.clues.filter(clue => clue.verdict is :two_sources and not clue.is_faint())
+
+  for at, clue in @drawn key (clue.move.book, clue.other) {
+    // The notes under one row of cards each take a line, so that none covers another.
+    row = top_of(clue.move.book).y
+    <Borrowing clue={clue} line={@drawn[..at].count(it => top_of(it.move.book).y == row)}/>
+  }
+}
+
+fn top_of(book: Book) -> Point { desk.layout.tops[desk.evidence.tree.number_of(book)] }
+
+view Borrowing(clue: Clue, line: Int) {
+  live to = top_of(clue.move.book)
+  live from = top_of(clue.other)
 
   <g class="borrowing" data-book={desk.name_of(clue.move.book)}>
     <path d={desk.layout.crossing_path(@from, @to)} marker-end="url(#arrowhead)"/>
-    <text x={@to.x} y={@to.y + card_height + 19.0}>
+    <text x={@to.x} y={@to.y + card_height + 19.0 + line_height * F64(line)}>
       "also used {shortened(desk.name_of(clue.other))}?"
     </text>
   </g>

@@ -3,7 +3,7 @@ import extra/zoomable { Zoomable }
 import ../desk
 import ../drag
 import ../focus
-import ./borrowing { Arrowhead, Borrowing }
+import ./borrowing { Arrowhead, Borrowings }
 import ./branch { Branch }
 import ./card { Card }
 import ./drop_marks { DropMarks }
@@ -23,11 +23,7 @@ pub view Picture() {
         if at > 0 { <Branch at={at}/> }
       }
       for at, book in @books key book { <Card at={at}/> }
-      if focus.tab is :clues and drag.carried is none {
-        for clue in desk.clues key (clue.move.book, clue.other) {
-          if clue.verdict is :two_sources and not clue.is_faint() { <Borrowing clue={clue}/> }
-        }
-      }
+      if focus.tab is :clues and drag.carried is none { <Borrowings/> }
       if drag.carried is some(book) { <DropMarks carried={book}/> }
     </svg>
   </Zoomable>
