@@ -9,6 +9,17 @@ It's a web page with no server, written in Stet. Stet's pages are experimental, 
     stet prove
     stet release        # writes the site to site/dist
 
+## Questions for the owner
+
+- **Should restored letters make a gap?** `the l[on]g frost` is a wording by the rule below, so it counts as a change from `the long frost`. So do `]ng frost`, `. . .` and `??`.
+- **Should pasted cells keep all their quotation marks?** A pasted `"Come"` loses them, and so agrees with `Come`. Keeping them would misread a tab-separated file that quotes its cells.
+- **Should the dialog ask for the separator, and show the cells?** Headings such as `Passage;A,1;B,2` leave it to a guess. And in typed CSV, a stray comma in a row that stops early, or an unquoted speech that runs over two rows, makes a valid table with other readings.
+- **Should the page offer back saved work that it can't read?** It shows the sample and says so. After the next change, that work is only in the browser's storage, under `project.unread`.
+- **Should a family be given a clue where its source is damaged?** If a damaged manuscript's copies all side with its source's source, the passages resist, but the page says that no coincidence repeats.
+- **Should the findings be marked as text?** Labels such as `1.10` and `3-4` are written plainly, and a spreadsheet may take them for numbers or dates. Marking them shows an apostrophe, as a wording such as `+ et` already does.
+- **Should Unicode's compatibility ideographs make a variant?** Evening out accents also turns U+FA19 into U+795E, though fonts draw them differently.
+- **Should a manuscript have a short siglum for its card?** `Paris, BnF, lat. 1234` and `Paris, BnF, gr. 1234` are shortened alike there. The tooltip and the panel have the whole name.
+
 ## Using it
 
 The page opens on an invented tale, in which two manuscripts are misplaced and one scribe used two sources.
@@ -19,7 +30,7 @@ The page opens on an invented tale, in which two manuscripts are misplaced and o
 - **Clues** lists repeated coincidences. Each points to a misplaced manuscript, or to a scribe who may have used two sources.
 - **Use your own table** takes CSV, or cells pasted from a spreadsheet: a column of passage labels, and then a column for each manuscript.
 
-Work is kept in the browser. The last 200 changes can be undone, until you leave the page or change the project in another tab. A correction is refused if another tab has changed the table since it began. **Project** saves it to a file, or downloads the findings as CSV.
+Work is kept in the browser. The last 200 changes can be undone, until you leave the page or change the project in another tab. Escape or a reload asks before it discards what's in the table's dialog, and a correction is refused if another tab has changed the table since it began. **Project** saves it to a file, or downloads the findings as CSV.
 
 ## How a table is split
 
@@ -47,13 +58,13 @@ A saved project keeps its table as it was given, so it's counted by this rule wh
 | The count is the true minimum for the tree as drawn. | For each passage, and for the total, some choice of wordings needs just that many changes, and none needs fewer, even with wordings that no manuscript has. | The cost shown at each place during a drag and in **Move**. It comes from a shortcut, which is compared with the proved count on generated trees. |
 | No tree can go below the floor. | The floor is one change for each surviving wording of a passage after its first, and no tree that has all the manuscripts needs fewer. The passages that resist are just those above their floor, and there's none just when the total equals the floor. | |
 | A damaged or missing passage never counts as agreement or as a change. | A gap never becomes a wording or a wording's witness, and the minimum leaves it as free as a lost copy. If all that survives of a passage agrees, there's no change. A gap in a book with no copies is never a change. | Which cells are gaps, that each mark of damage gives the same count, drag costs, clues and findings as a blank, and that no clue's coincidences rest on one. |
-| Surviving readings are never altered. | Each cell keeps the text that was read for it, two cells have the same wording just when they have the same text, and every reconstruction keeps each surviving wording. A book is said to read what the table has for it, and an inference is never given as a surviving reading. | Splitting the table and evening out its spaces and accents: drawn tables are written with each separator, line end and way of quoting, and must come back cell for cell. That no edit to the tree touches the saved table. |
+| Surviving readings are never altered. | Each cell keeps the text that was read for it, two cells have the same wording just when they have the same text, and every reconstruction keeps each surviving wording. A book is said to read what the table has for it, an inference is never given as a surviving reading, and no lost book goes by a manuscript's name. | Splitting the table, and evening out its spaces, accents and unseen characters: drawn tables are written with each separator, line end and way of quoting, and must come back cell for cell. That no edit to the tree touches the saved table. |
 | Equally good reconstructions are shown as uncertain. | A book is given all the wordings that it has in some best reconstruction, once each, and no others. It's given none if the passage survives nowhere. The same goes for whether a branch has a change. A number is in a branch's range just when that scribe made so many changes in some best reconstruction. | That the page and the findings show them all, and call them uncertain. A card has little room, and may cut a long tie short or show only “?”. |
 | A move shows the evidence gained and lost. | The passages gained and lost are just those that need fewer changes and more, and the figures are the two trees' totals. | That the page compares the right two trees, and that no passage moves by more than the strip's ±1. |
 | The tree is always a tree, and changes only as it's told to. | Every copy has one source, none is there twice, and there's no loop. The places offered are just those outside the branch, other than under its own source or beside Ω. A move, or adding a lost copy, changes only the links that it names. A removed book's copies go to its source. Neither a move nor tidying loses or adds a manuscript. | That a drop or a button makes the change that was meant, that tidying keeps the count, and Undo. |
-| The tree has just the table's manuscripts. | A project is only opened if that's so. When the table is corrected, every link between books that stay is kept, the copies of one that has gone pass to the nearest book above it that stays, and nothing is added but the new manuscripts, under Ω. | That a saved project reads back as it was. |
+| The tree has just the table's manuscripts. | A project is only opened if that's so. When the table is corrected, every link between books that stay is kept, the copies of one that has gone pass to the nearest book above it that stays, and nothing is added but the new manuscripts, under Ω. | That a saved project reads back as it was, and that nothing begun in one tab takes back what another has saved. |
 
-The proofs are about calls that return. They start from the table's cells, once those are split and the gaps are known, and end at the numbers and lists that the views are given. None is about what's drawn, so page tests read back the figures, ranges and ties of drawn traditions, and the lists and lines of hand-worked ones, and check that no cost covers a card's text. The clues, the layout and the files are only tested.
+The proofs are about calls that return. They start from the table's cells, once those are split and the gaps are known, and end at the numbers and lists that the views are given. None is about what's drawn, so page tests read back the figures, ranges and ties of drawn traditions, and the lists and lines of hand-worked ones, and check that no cost covers a card's text. The clues, the layout and the files are only tested. For the clues, a text is copied down drawn trees with no second source, a branch is put in each wrong place, and no scribe may be suspected.
 
 Some things are checked at run time: that a saved tree is a tree, each time that it's read; that a tree has just its table's manuscripts, each time that it's counted; and that a change to the tree names books that are in it, and puts no branch inside itself.
 
@@ -67,7 +78,7 @@ Some things are checked at run time: that a saved tree is a tree, each time that
 - **A clue takes two coincidences** between the same two copies. It's called two sources if every place that would explain them loses two other passages, and it's marked as possible chance if the coincidences are few. At most five are shown, with misplacements tried first. They look one move ahead, and don't search for the best tree.
 - **A second source is only suggested.** It's never part of the count.
 
-With 40 manuscripts and 500 passages, a drag stays responsive and a drop took about half a second.
+With 40 manuscripts and 500 passages, a drag stays responsive and a drop took about half a second. With 160 and 1,000 it took about six seconds, as did opening the page.
 
 ## The code
 
