@@ -9,17 +9,6 @@ It's a web page with no server, written in Stet. Stet's pages are experimental, 
     stet prove
     stet release        # writes the site to site/dist
 
-## Questions for the owner
-
-- **Should restored letters make a gap?** `the l[on]g frost` is a wording by the rule below, so it counts as a change from `the long frost`. So do `]ng frost`, `. . .` and `??`.
-- **Should pasted cells keep all their quotation marks?** A pasted `"Come"` loses them, and so agrees with `Come`. Keeping them would misread a tab-separated file that quotes its cells.
-- **Should the dialog ask for the separator, and show the cells?** Headings such as `Passage;A,1;B,2` leave it to a guess. And in typed CSV, a stray comma in a row that stops early, or an unquoted speech that runs over two rows, makes a valid table with other readings.
-- **Should the page offer back saved work that it can't read?** It shows the sample and says so. After the next change, that work is only in the browser's storage, under `project.unread`.
-- **Should a family be given a clue where its source is damaged?** If a damaged manuscript's copies all side with its source's source, the passages resist, but the page says that no coincidence repeats.
-- **Should the findings be marked as text?** Labels such as `1.10` and `3-4` are written plainly, and a spreadsheet may take them for numbers or dates. Marking them shows an apostrophe, as a wording such as `+ et` already does.
-- **Should Unicode's compatibility ideographs make a variant?** Evening out accents also turns U+FA19 into U+795E, though fonts draw them differently.
-- **Should a manuscript have a short siglum for its card?** `Paris, BnF, lat. 1234` and `Paris, BnF, gr. 1234` are shortened alike there. The tooltip and the panel have the whole name.
-
 ## Using it
 
 The page opens on an invented tale, in which two manuscripts are misplaced and one scribe used two sources.
@@ -28,9 +17,21 @@ The page opens on an invented tale, in which two manuscripts are misplaced and o
 - **Pick a passage** in the strip or the table, to see its wordings run down the tree.
 - **Select a manuscript** to read its text, surviving or reconstructed, and to add or remove lost copies.
 - **Clues** lists repeated coincidences. Each points to a misplaced manuscript, or to a scribe who may have used two sources.
+- **Draw a second source** from a book's panel, or by a clue's button.
 - **Use your own table** takes CSV, or cells pasted from a spreadsheet: a column of passage labels, and then a column for each manuscript.
 
 Work is kept in the browser. The last 200 changes can be undone, until you leave the page or change the project in another tab. Escape or a reload asks before it discards what's in the table's dialog, and a correction is refused if another tab has changed the table since it began. **Project** saves it to a file, or downloads the findings as CSV.
+
+## Second sources
+
+- **Any book but Ω may have one, and a tree may have four.** It can be any book but the first source, or one that would make a loop. It's drawn as a solid arrow, where a suggestion is dashed. A file that breaks these rules is refused.
+- **A change is a wording that matches neither source.** The floor is the same, a gap is as free as a lost copy, and being a second source counts as having a copy.
+- **A passage is borrowed** if the book reads as its second source and not as its first. The panel, a traced line and the findings say yes if that's so in every best reconstruction, and uncertain if it's so in only some. But in place of uncertain they say no where the book or its second source has a gap.
+- **What a link saves** is measured against the same tree without just that link.
+- **A move, or adding a lost copy, changes only first sources.** No place is offered that would make a loop, or give a book the same source twice. A book may still go beside one that borrows from it, since that does neither.
+- **A book that's removed, or corrected out of the table,** loses its second source, and its borrowers pass to the book that takes its copies. If a book's two sources become one, the second is dropped.
+- **Tidying spares any book that has or is a second source** when the button is pressed. It can still drop a link that saves nothing, by removing the only book between a borrower and its second source.
+- **A clue never suggests a link that's drawn.** If its book has another second source, its button replaces that one, and says so. Clues of two sources that could well be chance go last, under “Could be chance”.
 
 ## How a table is split
 
@@ -76,9 +77,19 @@ Some things are checked at run time: that a saved tree is a tree, each time that
 - **A lost book that has a manuscript's name** is called, say, “Ω (lost)”. Its card just has its dashed edge.
 - **A damaged manuscript that has copies** doesn't hide a change between its source and them. That change is counted, and may be placed at the damaged one.
 - **A clue takes two coincidences** between the same two copies. It's called two sources if every place that would explain them loses two other passages, and it's marked as possible chance if the coincidences are few. At most five are shown, with misplacements tried first. They look one move ahead, and don't search for the best tree.
-- **A second source is only suggested.** It's never part of the count.
 
 With 40 manuscripts and 500 passages, a drag stays responsive and a drop took about half a second. With 160 and 1,000 it took about six seconds, as did opening the page.
+
+## Limits
+
+- **Restored letters don't make a gap.** `the l[on]g frost` is a wording, so it counts as a change from `the long frost`. So do `]ng frost`, `. . .` and `??`.
+- **A pasted `"Come"` loses its quotation marks,** and so agrees with `Come`. Keeping them would misread a tab-separated file that quotes its cells.
+- **The dialog doesn't ask for the separator, or show the cells.** Headings such as `Passage;A,1;B,2` leave it to a guess. And in typed CSV, a stray comma in a row that stops early, or an unquoted speech that runs over two rows, makes a valid table with other readings.
+- **Saved work that can't be read isn't offered back.** The page shows the sample and says so. After the next change, that work is only in the browser's storage, under `project.unread`.
+- **A family gets no clue where its source is damaged.** If a damaged manuscript's copies all side with its source's source, the passages resist, but the page says that no coincidence repeats.
+- **The findings' labels aren't marked as text,** so a spreadsheet may take `1.10` or `3-4` for a number or a date.
+- **Unicode's compatibility ideographs make no variant.** Evening out accents also turns U+FA19 into U+795E, though fonts draw them differently.
+- **A manuscript has no short siglum for its card.** `Paris, BnF, lat. 1234` and `Paris, BnF, gr. 1234` are shortened alike there. The tooltip and the panel have the whole name.
 
 ## The code
 
