@@ -7,10 +7,16 @@ pub fn book(name: Str) -> Book {
   if name[0] is 'A'..='Z' { :surviving(name) } else { :lost(name) }
 }
 
-// Reads links such as "Ω>α α>A", where each source comes before its copy.
+// Reads links such as "Ω>α α>A", where each source comes before its copy. "B~A" makes B the second
+// source of A.
 pub fn tree(links: Str) -> Stemma {
   var stemma = Stemma()
   for link in links.words() {
+    if link.cut('~') is (second, some(borrower)) {
+      stemma.set_second_source(book(borrower), book(second))
+      continue
+    }
+
     (source, some(name)) = link.cut('>') else panic("a link has a >")
     stemma.add(book(name), book(source))
   }
@@ -19,7 +25,9 @@ pub fn tree(links: Str) -> Stemma {
 }
 
 pub fn written(stemma: Stemma) -> Text {
-  stemma.links.map(link => "{link.source.name()}>{link.book.name()}").join(" ")
+  firsts = stemma.links.map(link => "{link.source.name()}>{link.book.name()}")
+  seconds = stemma.second_links.map(link => "{link.source.name()}~{link.book.name()}")
+  (firsts + seconds).join(" ")
 }
 
 // Each passage is a word with a letter for each manuscript, from A on. A ? is a gap.
@@ -52,3 +60,21 @@ pub fn Tradition.collation(self) -> Collation {
   rows = @passages.map(row => row.map(mark => if mark is :gap { "?" } else { mark.name }).join(""))
   table(rows.join(" "))
 }
+
+// A tradition in which up to four books have a second source.
+pub data MixedTradition { plain: Tradition, seconds: [(u8, u8); 4] }
+
+pub fn MixedTradition.stemma(self) -> Stemma {
+  var stemma = @plain.stemma()
+  for at, (which, to) in @seconds {
+    // Generated numbers are often equal, so `at` spreads them over the books.
+    borrower = copy stemma.links[(Int(which) + at) % stemma.links.size].book
+    choices = stemma.second_sources_for(borrower)
+    if choices.is_empty() { continue }
+    stemma.set_second_source(borrower, choices[Int(to) % choices.size])
+  }
+
+  stemma
+}
+
+pub fn MixedTradition.collation(self) -> Collation { @plain.collation() }

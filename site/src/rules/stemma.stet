@@ -1,6 +1,7 @@
 // The family tree: which book was copied from which. It holds names only, so no change to it can
 // touch a reading.
 import json { Json }
+import ./descent { descendants, has_loop }
 
 part proofs/stemma
 
@@ -19,8 +20,10 @@ pub fn Book.name(self) -> Text {
 pub data Link { book: Book, source: Book }
 pub Link is Json
 
-// Each book has one source, and comes after it. So there's no loop, and nothing hangs loose.
-pub type Stemma { pub readonly links: List<Link> = [] }
+pub const most_second_links = 4
+
+// In `links`, each book has its first source, and comes after it. So nothing hangs loose.
+pub type Stemma { pub readonly links: List<Link> = [], pub readonly second_links: List<Link> = [] }
   // allow(slow-guard): A tradition has tens of books, or at most hundreds.
   claim every at, link in @links {
     link.book is not :archetype and every earlier in 0..at { @links[earlier].book != link.book }
@@ -29,6 +32,18 @@ pub type Stemma { pub readonly links: List<Link> = [] }
   claim every at, link in @links {
     link.source is :archetype or any earlier in 0..at { @links[earlier].book == link.source }
   }
+  claim @second_links.size <= most_second_links
+  // allow(slow-guard): The same.
+  claim every at, second in @second_links {
+    (any link in @links { link.book == second.book })
+      and (second.source is :archetype or any link in @links { link.book == second.source })
+      and not @links.has(second)
+      and every earlier in 0..at { @second_links[earlier].book != second.book }
+  }
+  // No book descends from itself, through any mix of first and second sources. For first sources
+  // alone, their order already shows that.
+  // allow(slow-guard): The same.
+  claim @second_links.is_empty() or not has_loop(@links + @second_links)
 
 pub Stemma is Json
 
@@ -54,6 +69,21 @@ pub fn Stemma.source_of(self, book: Book) -> Book? {
   claim every source: Book { (result == source) == @links.has(Link { book, source }) }
 
   (try @links.first_where(link => link.book == book)).source
+}
+
+pub fn Stemma.second_source_of(self, book: Book) -> Book? {
+  claim every source: Book {
+    (result == source) == @second_links.has(Link { book, source })
+  }
+
+  (try @second_links.first_where(link => link.book == book)).source
+}
+
+// The archetype, and then the others in the order of their links.
+pub fn Stemma.books(self) -> List<Book> {
+  claim every book: Book { result.has(book) == @has(book) }
+
+  [Book.archetype] + @links.map(link => link.book)
 }
 
 pub fn Stemma.copies_of(self, source: Book) -> List<Book> {
@@ -103,7 +133,12 @@ pub fn Stemma.numbered(self) -> Numbered {
   Numbered { books, sources }
 }
 
-// A book, and all that descends from it.
+// A book, and all that descends from it through any mix of first and second sources.
+pub fn Stemma.descendants(self, top: Book) -> List<Book> {
+  descendants(@links + @second_links, top)
+}
+
+// A book, and all that descends from it through first sources alone.
 pub fn Stemma.branch(self, top: Book) -> List<Book> {
   claim result.has(top) and result.has(:archetype) == (top is :archetype)
   claim every link in @links {
@@ -125,14 +160,58 @@ pub fn Stemma.branch(self, top: Book) -> List<Book> {
 pub fn Stemma.add(edit self, book: Book, source: Book) {
   require @has(source) and not @has(book)
   claim @links == old @links + [Link { book, source }]
+  claim @second_links == old @second_links
 
   @links.push(Link { book, source })
+}
+
+// Whether a second source for this book would keep the tree within its limit.
+pub fn Stemma.has_room_for(self, book: Book) -> Bool {
+  @second_links.size < most_second_links or @second_links.any(link => link.book == book)
+}
+
+// All the books that could become this one's second source, in place of any that it has.
+pub fn Stemma.second_sources_for(self, book: Book) -> List<Book> {
+  claim every source: Book {
+    result.has(source)
+      == (@has(book)
+        and book is not :archetype
+        and @has_room_for(book)
+        and @has(source)
+        and not @descendants(book).has(source)
+        and not @links.has(Link { book, source })
+        and not @second_links.has(Link { book, source }))
+  }
+
+  first = @source_of(book) else return []
+  if not @has_room_for(book) { return [] }
+  (second, below) = (@second_source_of(book), @descendants(book))
+  @books().filter(other => other != first and other != second and not below.has(other))
+}
+
+pub fn Stemma.set_second_source(edit self, book: Book, source: Book) {
+  require @second_sources_for(book).has(source)
+  claim @links == old @links
+  claim every link: Link {
+    @second_links.has(link)
+      == if link.book == book { link.source == source } else { (old @second_links).has(link) }
+  }
+
+  @drop_second_source(book)
+  @second_links.push(Link { book, source })
+}
+
+pub fn Stemma.drop_second_source(edit self, book: Book) {
+  claim @links == old @links
+  claim @second_links == (old @second_links).filter(link => link.book != book)
+
+  @second_links.retain(link => link.book != book)
 }
 
 // Puts a new book between an old one and its source.
 pub fn Stemma.insert_above(edit self, added: Book, book: Book) {
   require @has(book) and book is not :archetype and not @has(added)
-  claim @links.size == old @links.size + 1
+  claim @links.size == old @links.size + 1 and @second_links == old @second_links
   claim every link in @links { link.book == added or (old self).has(link.book) }
   claim every link in old @links {
     if link.book == book {
@@ -149,7 +228,7 @@ pub fn Stemma.insert_above(edit self, added: Book, book: Book) {
   @links.insert(at, Link { book: added, source })
 }
 
-// Takes a book out. Its copies become copies of its source.
+// Takes a book out. Its source takes over its copies, and any book that borrowed from it.
 pub fn Stemma.remove(edit self, book: Book) {
   require @has(book) and book is not :archetype
   claim @links.size == old @links.size - 1 and not @has(book)
@@ -166,17 +245,40 @@ pub fn Stemma.remove(edit self, book: Book) {
     }
   }
 
-  at = @links.find_where(link => link.book == book) else panic("the book is in the tree")
-  source = @links[at].source
-  _ = @links.remove(at)
-  for edit link in @links {
-    if link.source == book { link.source = source }
+  // Its own second source goes, and so does any that has become a first source too.
+  claim every own in old @links {
+    every link: Link {
+      if own.book == book {
+        @second_links.has(link)
+          == (link.book != book
+            and not @links.has(link)
+            and any second in old @second_links { second.passed_up(own) == link })
+      }
+    }
   }
+
+  at = @links.find_where(link => link.book == book) else panic("the book is in the tree")
+  own = @links.remove(at)
+  for edit link in @links {
+    if link.source == book { link.source = own.source }
+  }
+
+  passed = @second_links.map(link => link.passed_up(own))
+  @second_links = passed.filter(link => link.book != book and not @links.has(link))
 }
 
-// Gives a book another source. Its own copies go with it.
+// What a link becomes when the book of another is removed.
+pub fn Link.passed_up(self, removed: Link) -> Link {
+  claim result.book == @book
+  claim result.source == if @source == removed.book { removed.source } else { @source }
+
+  if @source == removed.book { Link { book: @book, source: removed.source } } else { self }
+}
+
+// Gives a book another first source. Its own copies go with it.
 pub fn Stemma.move(edit self, book: Book, source: Book) {
-  require @has(book) and @has(source) and not @branch(book).has(source)
+  require @has(book) and @has(source) and not @descendants(book).has(source)
+  require not @second_links.has(Link { book, source })
   claim every link in @links { (old self).has(link.book) }
   claim every link in old @links { @links.has(link.moved(book, source)) }
   claim @is_rehung(old self, book, source)
@@ -207,7 +309,7 @@ pub spec fn Link.moved(self, book: Book, source: Book) -> Link {
 }
 
 // The tree for a table that has these manuscripts. One that's new hangs from the archetype, and one
-// that has gone leaves its copies to its source.
+// that has gone leaves its copies and its borrowers to its source.
 pub fn Stemma.fitted(self, names: [Text]) -> Stemma {
   claim every name in names { result.has(:surviving(name)) }
   claim result.fits(names)
@@ -305,16 +407,27 @@ pub fn Stemma.next_lost(self) -> Book {
   }
 }
 
-// A lost book with fewer than two copies explains nothing, so the count is the same without it.
-pub fn Stemma.is_idle(self, book: Book) -> Bool { book is :lost(_) and @copies_of(book).size < 2 }
+// Whether a book has a second source, or is one.
+pub fn Stemma.is_mixed(self, book: Book) -> Bool {
+  @second_links.any(link => link.book == book or link.source == book)
+}
+
+// A lost book with fewer than two copies and no part in a second link explains nothing, so the
+// count is the same without it.
+pub fn Stemma.is_idle(self, book: Book) -> Bool {
+  book is :lost(_) and @copies_of(book).size < 2 and not @is_mixed(book)
+}
 
 pub fn Stemma.remove_idle(edit self) {
   claim @has_survivors_of(old self)
+  claim every link in old @second_links { @has(link.book) and @has(link.source) }
 
-  // Removing one can leave its source idle, so copies are tried before their sources.
-  for link in reverse copy @links {
+  // Removing one can leave its source idle, so copies are tried before their sources. It can also
+  // drop a second link, whose books are still spared.
+  before = copy self
+  for link in reverse before.links {
     // allow(slow-guard): The tree is small.
-    if @is_idle(link.book) { @remove(link.book) }
+    if @is_idle(link.book) and not before.is_mixed(link.book) { @remove(link.book) }
   }
 }
 
@@ -329,13 +442,18 @@ pub fn Place.book(self) -> Book {
 
 pub data Move { book: Book, place: Place }
 
-// A branch can go anywhere outside itself, except beside the archetype.
+// A book can go anywhere that makes no loop, except under its second source or beside the
+// archetype. A new lost book hangs from the sibling's source, so the sibling itself may be one that
+// borrows from the book.
 pub spec fn Stemma.allows(self, move: Move) -> Bool {
-  @has(move.book)
-    and move.book is not :archetype
-    and @has(move.place.book())
-    and not @branch(move.book).has(move.place.book())
-    and move.place is not :beside(:archetype)
+  below = @descendants(move.book)
+  @has(move.book) and move.book is not :archetype and match move.place {
+    :under(source) => @has(source)
+      and not below.has(source)
+      and not @second_links.has(Link { book: move.book, source })
+    :beside(sibling) => sibling != move.book
+      and any link in @links { link.book == sibling and not below.has(link.source) }
+  }
 }
 
 // All the places that would make a different tree.
@@ -347,17 +465,14 @@ pub fn Stemma.places_for(self, book: Book) -> List<Place> {
   }
 
   source = @source_of(book) else return []
-  branch = @branch(book)
-  others = @numbered().books.filter(other => not branch.has(other))
-  prove every other: Book { others.has(other) == (@has(other) and not branch.has(other)) }
-  under = others.filter(other => other != source).map(other => Place.under(other))
-  beside = others.filter(other => other is not :archetype).map(other => Place.beside(other))
+  (second, below) = (@second_source_of(book), @descendants(book))
+  sources = @books().filter(other => other != source and other != second and not below.has(other))
+  siblings = @links.filter(link => link.book != book and not below.has(link.source))
+  under = sources.map(other => Place.under(other))
+  beside = siblings.map(link => Place.beside(link.book))
+  prove every other: Book { under.has(:under(other)) == sources.has(other) }
   prove every other: Book {
-    under.has(:under(other)) == (others.has(other) and other != source)
-  }
-
-  prove every other: Book {
-    beside.has(:beside(other)) == (others.has(other) and other is not :archetype)
+    beside.has(:beside(other)) == any link in siblings { link.book == other }
   }
 
   prove every other: Book {
@@ -394,6 +509,7 @@ pub fn Stemma.after(self, move: Move) -> Stemma {
 // The book has this source. No book has come or gone, and no other link has changed.
 pub spec fn Stemma.is_rehung(self, before: Stemma, book: Book, source: Book) -> Bool {
   @links.has(Link { book, source })
+    and @second_links == before.second_links
     and (every link in before.links { link.book == book or @links.has(link) })
     and every link in @links { before.has(link.book) }
 }
@@ -408,6 +524,7 @@ pub spec fn Stemma.is_joined(
 ) -> Bool {
   shared is :lost(_)
     and not before.has(shared)
+    and @second_links == before.second_links
     and @links.has(Link { book, source: shared })
     and @links.has(Link { book: sibling, source: shared })
     and (every link in before.links {
