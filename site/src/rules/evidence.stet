@@ -1,10 +1,7 @@
 // What a whole table says about one tree, and how that differs from what it says about another.
 import ./collation { Cell, Collation, Passage }
-import ./parsimony {
-  Change, Explanation, change_count, differs, explain, explains, is_faithful, is_in_order,
-  is_possible,
-}
-import ./sankoff { takes }
+import ./mixture { change_count, differs, explain, explains, is_possible, takes }
+import ./parsimony { Change, Explanation, is_faithful, is_in_order }
 import ./stemma { Book, Numbered, Stemma }
 
 part proofs/evidence
@@ -39,10 +36,12 @@ pub spec fn attested(manuscripts: [Text], passage: Passage, book: Book) -> Size?
 pub spec fn is_fewest(manuscripts: [Text], passage: Passage, tree: Numbered, changes: Int) -> Bool {
   readings = tree.books.map(book => attested(manuscripts, passage, book))
   (any history: List<Size> {
-    is_faithful(readings, history) and change_count(tree.sources, history) == changes
+    is_faithful(readings, history) and change_count(tree.sources, tree.seconds, history) == changes
   })
     and every history: List<Size> {
-      if is_faithful(readings, history) { change_count(tree.sources, history) >= changes }
+      if is_faithful(readings, history) {
+        change_count(tree.sources, tree.seconds, history) >= changes
+      }
     }
 }
 
@@ -58,13 +57,13 @@ pub spec fn has_just_the_best(
   found.steps.size == tree.books.size
     and (every at, steps in found.steps {
       every step in steps {
-        is_possible(tree.sources, readings, wordings, found.changes, at, step)
+        is_possible(tree.sources, tree.seconds, readings, wordings, found.changes, at, step)
       }
     })
     and every history: List<Size> {
-      if explains(tree.sources, readings, wordings, history, found.changes) {
+      if explains(tree.sources, tree.seconds, readings, wordings, history, found.changes) {
         every at, steps in found.steps {
-          any step in steps { takes(tree.sources, history, at, step) }
+          any step in steps { takes(tree.sources, tree.seconds, history, at, step) }
         }
       }
     }
@@ -103,7 +102,7 @@ fn explain_passage(
 
   readings = readings_in(passage, columns)
   prove readings == tree.books.map(book => attested(manuscripts, passage, book))
-  explain(tree.sources, readings, max(passage.wordings.size, 1))
+  explain(tree.sources, tree.seconds, readings, max(passage.wordings.size, 1))
 }
 
 pub fn columns_of(manuscripts: [Text], books: [Book]) -> List<Size?> {
@@ -134,7 +133,7 @@ pub spec fn is_reconstruction(
 }
 
 pub spec fn total_changes(tree: Numbered, histories: [List<Size>]) -> Int {
-  histories.sum(history => change_count(tree.sources, history))
+  histories.sum(history => change_count(tree.sources, tree.seconds, history))
 }
 
 pub fn Evidence.changes(self) -> Int {
@@ -210,7 +209,7 @@ pub spec fn Evidence.could_have_made(self, book: Int, changes: Int) -> Bool {
 }
 
 pub spec fn changes_at(tree: Numbered, histories: [List<Size>], book: Int) -> Int {
-  histories.count(history => differs(tree.sources, history, book))
+  histories.count(history => differs(tree.sources, tree.seconds, history, book))
 }
 
 pub fn Evidence.changes_by(self, book: Size) -> Span {
@@ -228,7 +227,7 @@ pub fn Evidence.changes_by(self, book: Size) -> Span {
 // The history has as few changes as the passage can have in this tree.
 pub spec fn Evidence.is_best(self, passage: Int, history: [Size]) -> Bool {
   keeps(@collation, @tree.books, passage, history)
-    and change_count(@tree.sources, history) == @explanations[passage].changes
+    and change_count(@tree.sources, @tree.seconds, history) == @explanations[passage].changes
 }
 
 pub spec fn Evidence.could_read(self, passage: Int, book: Int, wording: Size) -> Bool {
@@ -297,14 +296,17 @@ pub fn Evidence.has_gap(self, passage: Size, book: Size) -> Bool {
   @knowledge(passage, book) is :damaged(..)
 }
 
-// No scribe is charged with a change for damage, unless the book has copies that need one.
+// No scribe is charged with a change for damage, unless the book has copies that need one. A book
+// that borrows from it counts as a copy.
 pub proof fn gap_is_no_change(evidence: Evidence, passage: Size, book: Size) {
   require evidence.cell_of(passage, book) is some(:gap(_))
-  require not evidence.tree.sources.has(book)
+  require not evidence.tree.sources.has(book) and not evidence.tree.seconds.has(book)
   claim evidence.explanations[passage].change_at(book) is :absent
 
   prove every history: List<Size> {
-    if evidence.is_best(passage, history) { not differs(evidence.tree.sources, history, book) }
+    if evidence.is_best(passage, history) {
+      not differs(evidence.tree.sources, evidence.tree.seconds, history, book)
+    }
   } by {
     free_book_follows_source(evidence, passage, book, history)
   }

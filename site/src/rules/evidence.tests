@@ -1,4 +1,4 @@
-import ./helpers { Tradition, table, tree }
+import ./helpers { MixedTradition, Tradition, table, tree }
 
 const two_families = "Ω>α α>A α>B Ω>β β>C β>D"
 
@@ -67,4 +67,12 @@ test "a gap in a book with no copies is never shown as a change" (tradition: Tra
       expect evidence.explanations[passage].change_at(at) is :absent
     }
   }
+}
+
+test "tidying a tree that has second sources keeps the count" (mixed: MixedTradition) {
+  (passages, stemma) = (mixed.collation(), mixed.stemma())
+  var tidy = copy stemma
+  tidy.remove_idle()
+  expect weigh(passages, tidy).changes() == weigh(passages, stemma).changes()
+  expect stemma.second_links.all(link => tidy.has(link.book) and tidy.has(link.source))
 }

@@ -41,13 +41,14 @@ pub fn arrange(tree: Numbered) -> Layout {
   card_width = card_width_for(tree.books)
   column_width = card_width + gutter
   spans = column_spans(tree.sources)
-  var first_columns: List<Int> = [0], next_columns: List<Int> = [0], rows: List<Int> = [0]
-  for at in 1..spans.size {
+  zeros = List.filled(spans.size, 0)
+  var first_columns = copy zeros, next_columns = copy zeros, rows = copy zeros
+  for at in tree.as_drawn[1..] {
     source = tree.sources[at]
-    first_columns.push(next_columns[source])
-    next_columns.push(next_columns[source])
+    first_columns[at] = next_columns[source]
+    next_columns[at] = next_columns[source]
     next_columns[source] += spans[at]
-    rows.push(rows[source] + 1)
+    rows[at] = rows[source] + 1
   }
 
   tree_width = F64(spans[0]) * column_width

@@ -1,4 +1,4 @@
-import ./helpers { Tradition, book, tree }
+import ./helpers { MixedTradition, Tradition, book, tree }
 
 test "a source is centered over its branch, a row above its copies" {
   tops = arrange(tree("Ω>α α>A α>B Ω>C").numbered()).tops
@@ -48,4 +48,10 @@ test "a large tradition with short names gets narrow cards" {
     expect layout.card_width == if count == 12 { 136.0 } else { 58.0 }
     expect layout.tops[2].x - layout.tops[1].x > layout.card_width
   }
+}
+
+test "drawing second sources moves no card" (mixed: MixedTradition) {
+  (plain, numbered) = (mixed.plain.stemma().numbered(), mixed.stemma().numbered())
+  tops = arrange(numbered).tops
+  expect plain.books.map(book => tops[numbered.number_of(book)]) == arrange(plain).tops
 }

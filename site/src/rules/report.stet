@@ -5,7 +5,7 @@ import ./evidence { Evidence }
 
 pub fn report(evidence: Evidence) -> Text {
   tree = evidence.tree
-  lost = tree.books.filter(book => book is not :surviving(_))
+  lost = tree.as_drawn.map(at => tree.books[at]).filter(book => book is not :surviving(_))
   headings: List<Text> = ["Passage", "Changes", "Fewest in any tree", "Resists"]
   var writer = csv.Writer.for_people(',')
   writer.write_row(headings + lost.map(book => tree.name_of(book)))

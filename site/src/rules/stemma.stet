@@ -90,14 +90,23 @@ pub fn Stemma.copies_of(self, source: Book) -> List<Book> {
   @links.filter(link => link.source == source).map(link => link.book)
 }
 
-// The tree in the form that parsimony.stet takes, where a book is known by its position in `books`.
-pub type Numbered { pub readonly books: List<Book>, pub readonly sources: List<Size> }
-  claim is_numbered(@books, @sources)
+// The tree in the form that mixture.stet takes, where a book is known by its position in `books`.
+// A book comes after both its sources, so drawing a second one may renumber them. `as_drawn` has
+// the numbers in the order of the links, which it leaves alone.
+pub type Numbered {
+  pub readonly books: List<Book>,
+  pub readonly sources: List<Size>,
+  pub readonly seconds: List<Size?>,
+  pub readonly as_drawn: List<Size>,
+}
+  claim is_numbered(@books, @sources, @seconds)
 
-fn is_numbered(books: [Book], sources: [Size]) -> Bool {
+fn is_numbered(books: [Book], sources: [Size], seconds: [Size?]) -> Bool {
   books.size == sources.size
+    and seconds.size == sources.size
     and sources.first() == 0
-    and every at in 1..sources.size { sources[at] < at }
+    and (every at in 1..sources.size { sources[at] < at })
+    and every at, second in seconds { second is none or (second else 0) < at }
 }
 
 pub fn Numbered.number_of(self, book: Book) -> Size {
@@ -118,19 +127,31 @@ pub fn Numbered.name_of(self, book: Book) -> Text {
 
 pub fn Stemma.numbered(self) -> Numbered {
   claim result.books.size == @links.size + 1 and result.books[0] is :archetype
-  claim every at, link in @links {
-    result.books[at + 1] == link.book and result.books[result.sources[at + 1]] == link.source
+  claim every link in @links { result.books.has(link.book) }
+  claim every at in 1..result.books.size {
+    book = result.books[at]
+    @links.has(Link { book, source: result.books[result.sources[at]] })
+      and @second_source_of(book) == result.seconds[at].map(second => result.books[second])
   }
 
-  var books: List<Book> = [:archetype], sources: List<Size> = [0]
-  for done, link in @links {
-    invariant books.size == done + 1 and books[0] is :archetype and is_numbered(books, sources)
-
-    sources.push(books.find(link.source) else panic("a source comes before its copies"))
+  var books: List<Book> = [:archetype], sources: List<Size> = [0], seconds: List<Size?> = [none]
+  var waiting = copy @links
+  while not waiting.is_empty() {
+    next = waiting.find_where(link => @has_sources_in(link, books)) else panic("there's no loop")
+    link = waiting.remove(next)
+    sources.push(books.find(link.source) else panic("its sources are numbered"))
+    seconds.push(
+      if @second_source_of(link.book) is some(second) { books.find(second) } else { none }
+    )
     books.push(link.book)
   }
 
-  Numbered { books, sources }
+  as_drawn = @books().map(book => Size(books.find(book) else panic("every book is numbered")))
+  Numbered { books, sources, seconds, as_drawn }
+}
+
+fn Stemma.has_sources_in(self, link: Link, books: [Book]) -> Bool {
+  books.has(link.source) and books.has(@second_source_of(link.book) else link.source)
 }
 
 // A book, and all that descends from it through any mix of first and second sources.

@@ -37,7 +37,8 @@ pub view PassagePanel() {
 
   <h3>"What lost and damaged copies could have read"</h3>
   <dl class="inferences">
-    for number, book in desk.evidence.tree.books key book {
+    for number in desk.evidence.tree.as_drawn {
+      book = desk.evidence.tree.books[number]
       known = desk.evidence.knowledge(@at, number)
       if known is :survives(_) { continue }
       <div>

@@ -1,7 +1,8 @@
 // Why what's true of each passage's explanation is true of the figures that are read from them.
 part of evidence
 
-import ../sankoff { is_history, is_tree }
+import ../mixture { is_mixture }
+import ../sankoff { is_history }
 
 spec fn Evidence.changes_before(self, count: Int) -> Int {
   require 0 <= count <= @explanations.size
@@ -49,21 +50,29 @@ proof fn total_is_reached(evidence: Evidence, count: Int) {
 }
 
 // The top's wording, and each one that a change brings in among the first `count` copies.
-spec fn arisen(sources: [Size], history: [Size], count: Int) -> List<Int> {
+spec fn arisen(sources: [Size], seconds: [Size?], history: [Size], count: Int) -> List<Int> {
   require history.size == sources.size and 0 < count <= sources.size
 
   if count == 1 { return [Int(history[0])] }
-  earlier = arisen(sources, history, count - 1)
-  if differs(sources, history, count - 1) { earlier + [Int(history[count - 1])] } else { earlier }
+  earlier = arisen(sources, seconds, history, count - 1)
+  if differs(sources, seconds, history, count - 1) {
+    earlier + [Int(history[count - 1])]
+  } else {
+    earlier
+  }
 }
 
-proof fn every_wording_arises(sources: [Size], history: [Size], count: Int) {
-  require is_tree(sources) and history.size == sources.size and 0 < count <= sources.size
-  claim arisen(sources, history, count).size
-    == 1 + range_list(0, count).count(at => differs(sources, history, at))
-  claim every at in 0..count { arisen(sources, history, count).has(Int(history[at])) }
+proof fn every_wording_arises(sources: [Size], seconds: [Size?], history: [Size], count: Int) {
+  require is_mixture(sources, seconds)
+    and history.size == sources.size
+    and 0 < count <= sources.size
+  claim arisen(sources, seconds, history, count).size
+    == 1 + range_list(0, count).count(at => differs(sources, seconds, history, at))
+  claim every at in 0..count {
+    arisen(sources, seconds, history, count).has(Int(history[at]))
+  }
 
-  if count > 1 { every_wording_arises(sources, history, count - 1) }
+  if count > 1 { every_wording_arises(sources, seconds, history, count - 1) }
 }
 
 // Every wording has a witness in the tree.
@@ -87,11 +96,11 @@ proof fn passage_floor_is_least(
   history: [Size],
 ) {
   require has_all(tree, collation.manuscripts) and keeps(collation, tree.books, passage, history)
-  claim change_count(tree.sources, history) >= collation.passages[passage].floor()
+  claim change_count(tree.sources, tree.seconds, history) >= collation.passages[passage].floor()
 
   here = collation.passages[passage]
-  every_wording_arises(tree.sources, history, history.size)
-  found = arisen(tree.sources, history, history.size)
+  every_wording_arises(tree.sources, tree.seconds, history, history.size)
+  found = arisen(tree.sources, tree.seconds, history, history.size)
   prove every number in 0..here.wordings.size { found.has(number) } by {
     wording_is_kept(collation, tree, passage, history, number)
   }
@@ -158,23 +167,28 @@ spec fn filled(history: [Size], wordings: Int, filler: Size) -> List<Size> {
 // the changes are where they were.
 proof fn filling_adds_no_change(
   sources: [Size],
+  seconds: [Size?],
   history: [Size],
   wordings: Int,
   filler: Size,
   count: Int,
 ) {
-  require is_tree(sources) and history.size == sources.size and 0 <= count <= sources.size
+  require is_mixture(sources, seconds)
+    and history.size == sources.size
+    and 0 <= count <= sources.size
 
   spec known = filled(history, wordings, filler)
-  spec before = range_list(0, count).count(at => differs(sources, history, at))
-  spec after = range_list(0, count).count(at => differs(sources, known, at))
+  spec before = range_list(0, count).count(at => differs(sources, seconds, history, at))
+  spec after = range_list(0, count).count(at => differs(sources, seconds, known, at))
   claim after <= before
   claim if after == before {
-    every at in 0..count { differs(sources, known, at) == differs(sources, history, at) }
+    every at in 0..count {
+      differs(sources, seconds, known, at) == differs(sources, seconds, history, at)
+    }
   }
 
   if count > 0 {
-    filling_adds_no_change(sources, history, wordings, filler, count - 1)
+    filling_adds_no_change(sources, seconds, history, wordings, filler, count - 1)
   }
 }
 
@@ -184,12 +198,15 @@ proof fn filled_is_best(evidence: Evidence, passage: Int, history: [Size], fille
   spec wordings = max(evidence.collation.passages[passage].wordings.size, 1)
   spec known = filled(history, wordings, filler)
   spec sources = evidence.tree.sources
+  spec seconds = evidence.tree.seconds
   claim evidence.is_best(passage, known)
-  claim every at in 0..sources.size { differs(sources, known, at) == differs(sources, history, at) }
+  claim every at in 0..sources.size {
+    differs(sources, seconds, known, at) == differs(sources, seconds, history, at)
+  }
 
-  filling_adds_no_change(sources, history, wordings, filler, sources.size)
+  filling_adds_no_change(sources, seconds, history, wordings, filler, sources.size)
   prove keeps(evidence.collation, evidence.tree.books, passage, known)
-  prove change_count(sources, known) >= evidence.explanations[passage].changes
+  prove change_count(sources, seconds, known) >= evidence.explanations[passage].changes
 }
 
 // Where an unknown wording meets a known one, a change could be saved. So a best history has known
@@ -257,7 +274,8 @@ proof fn all_steps_are_the_best(evidence: Evidence, passage: Int, book: Int) {
 // Some best history has a change on the branch above this book, or some has none.
 spec fn Evidence.can_have(self, passage: Int, book: Int, is_changed: Bool) -> Bool {
   any history: List<Size> {
-    @is_best(passage, history) and differs(@tree.sources, history, book) == is_changed
+    @is_best(passage, history)
+      and differs(@tree.sources, @tree.seconds, history, book) == is_changed
   }
 }
 
@@ -273,7 +291,8 @@ proof fn change_is_as_shown(evidence: Evidence, passage: Int, book: Size) {
   prove every history: List<Size> {
     if evidence.is_best(passage, history) {
       any step in steps {
-        (step.from != step.to) == differs(evidence.tree.sources, history, book)
+        (step.from != step.to)
+          == differs(evidence.tree.sources, evidence.tree.seconds, history, book)
       }
     }
   } by {
@@ -281,7 +300,9 @@ proof fn change_is_as_shown(evidence: Evidence, passage: Int, book: Size) {
     wordings = max(evidence.collation.passages[passage].wordings.size, 1)
     known = filled(history, wordings, 0)
     prove is_history(known, known.size, wordings)
-    prove any step in steps { takes(evidence.tree.sources, known, book, step) }
+    prove any step in steps {
+      takes(evidence.tree.sources, evidence.tree.seconds, known, book, step)
+    }
   }
 
   prove every step in steps { evidence.can_have(passage, book, step.from != step.to) }
@@ -333,7 +354,7 @@ proof fn span_is_reached(evidence: Evidence, book: Size, count: Int, changes: In
         if evidence.is_best_start(start, last)
             and changes_at(evidence.tree, start, book) == earlier
             and evidence.is_best(last, history)
-            and differs(evidence.tree.sources, history, book) == is_changed {
+            and differs(evidence.tree.sources, evidence.tree.seconds, history, book) == is_changed {
           evidence.can_start_with(book, count, changes)
         }
       }
@@ -371,15 +392,15 @@ proof fn free_book_follows_source(
   history: List<Size>,
 ) {
   require evidence.cell_of(passage, book) is some(:gap(_)) and evidence.is_best(passage, history)
-  require not evidence.tree.sources.has(book)
-  claim not differs(evidence.tree.sources, history, book)
+  require not evidence.tree.sources.has(book) and not evidence.tree.seconds.has(book)
+  claim not differs(evidence.tree.sources, evidence.tree.seconds, history, book)
 
-  sources = evidence.tree.sources
+  (sources, seconds) = (evidence.tree.sources, evidence.tree.seconds)
   mended = history.with_item_at(book, history[sources[book]])
   count_differs_at(
     range_list(0, sources.size),
     book,
-    at => differs(sources, history, at),
-    at => differs(sources, mended, at),
+    at => differs(sources, seconds, history, at),
+    at => differs(sources, seconds, mended, at),
   )
 }
