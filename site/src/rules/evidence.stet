@@ -1,6 +1,6 @@
 // What a whole table says about one tree, and how that differs from what it says about another.
 import ./collation { Cell, Collation, Passage }
-import ./mixture { change_count, differs, explain, explains, is_possible, takes }
+import ./mixture { Borrowed, borrows, change_count, differs, explain, explains, is_possible, takes }
 import ./parsimony { Change, Explanation, is_faithful, is_in_order }
 import ./stemma { Book, Numbered, Stemma }
 
@@ -310,6 +310,42 @@ pub proof fn gap_is_no_change(evidence: Evidence, passage: Size, book: Size) {
   } by {
     free_book_follows_source(evidence, passage, book, history)
   }
+}
+
+// Some best history has the book borrow this passage, or some has it not do so.
+pub spec fn Evidence.could_borrow(self, passage: Int, book: Int, is_borrowed: Bool) -> Bool {
+  any history: List<Size> {
+    @is_best(passage, history)
+      and borrows(@tree.sources, @tree.seconds, history, book) == is_borrowed
+  }
+}
+
+// What the page and the findings say of a borrowing. A gap could always have held something else,
+// so one that's only possible isn't mentioned where the book or its second source has a gap.
+pub fn Evidence.borrowed(self, passage: Size, book: Size) -> Borrowed {
+  require passage < @explanations.size and book < @tree.books.size
+  claim (result is :yes) == not @could_borrow(passage, book, false)
+  claim (result is :uncertain)
+    == (@could_borrow(passage, book, true)
+      and @could_borrow(passage, book, false)
+      and @cell_of(passage, book) is not some(:gap(_))
+      and @cell_of(passage, @tree.seconds[book] else book) is not some(:gap(_)))
+
+  second = @tree.seconds[book] else return :no
+  found = @explanations[passage]
+  if found.changes == 0 { return :no }
+  here = @collation.passages[passage]
+  readings = readings_in(here, columns_of(@collation.manuscripts, @tree.books))
+  answer = mixture.borrowed(
+    @tree.sources,
+    @tree.seconds,
+    readings,
+    max(here.wordings.size, 1),
+    found,
+    book,
+  )
+  is_damaged = @has_gap(passage, book) or @has_gap(passage, second)
+  if answer is :uncertain and is_damaged { :no } else { answer }
 }
 
 // The passages that need fewer changes after a move, those that need more, and the sum of it all.

@@ -76,3 +76,10 @@ test "tidying a tree that has second sources keeps the count" (mixed: MixedTradi
   expect weigh(passages, tidy).changes() == weigh(passages, stemma).changes()
   expect stemma.second_links.all(link => tidy.has(link.book) and tidy.has(link.source))
 }
+
+test "where there's a gap, a borrowing is mentioned only if it's certain" {
+  // In the last two passages B's gap is filled by its copies, and C's by its own.
+  evidence =
+    weigh(table("xy?x???? x?yx???? x?yxyy?? xy?x??yy"), tree("Ω>A Ω>B A>C Ω>D B>E B>F C>G C>H B~C"))
+  expect [0, 1, 2, 3].map(passage => evidence.borrowed(passage, 3)) == [:no, :no, :yes, :yes]
+}

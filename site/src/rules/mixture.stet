@@ -132,3 +132,33 @@ fn better_of(take one: Explanation, take other: Explanation) -> Explanation {
 
   one
 }
+
+// The copy reads as its second source, and not as its first.
+pub spec fn borrows(sources: [Size], seconds: [Size?], history: [Size], at: Int) -> Bool {
+  parsimony.differs(sources, history, at) and follows_second(seconds, history, at)
+}
+
+// Whether a copy borrows in all of the best histories, in some or in none.
+pub type Borrowed = yes | uncertain | no
+
+// A step doesn't say which source was followed. So the first source is held to each of its best
+// wordings in turn, and the copy borrows if it then has another without a change.
+pub fn borrowed(
+  sources: [Size],
+  seconds: [Size?],
+  readings: [Size?],
+  wordings: Size,
+  found: Explanation,
+  at: Size,
+) -> Borrowed {
+  var can_borrow = false, can_refrain = false
+  for first in found.wordings_of(sources[at]) {
+    var held: List<Size?> = copy readings
+    held[sources[at]] = first
+    steps = explain(sources, seconds, held, wordings).steps[at]
+    if steps.any(step => step.from == step.to and step.to != first) { can_borrow = true }
+    if steps.any(step => step.from != step.to or step.to == first) { can_refrain = true }
+  }
+
+  if not can_borrow { :no } else if can_refrain { :uncertain } else { :yes }
+}

@@ -65,3 +65,34 @@ test "counts, ties and ranges agree with trying every history" (mixed: MixedTrad
     }
   }
 }
+
+fn has_gap(collation: Collation, passage: Size, book: Book) -> Bool {
+  book is :surviving(name)
+    and collation.manuscripts.find(name) is some(column)
+    and collation.passages[passage].cells[column] is :gap(_)
+}
+
+test "borrowings agree with trying every history" (mixed: MixedTradition) {
+  set_time_limit(3m)
+  (stemma, collation) = (mixed.stemma(), mixed.collation())
+  evidence = weigh(collation, stemma)
+  for passage in 0..2 {
+    best = best_histories(collation, stemma, passage)
+    for link in stemma.second_links {
+      times = best.count(
+        it => reads_as(it, link.book, link.source)
+          and not reads_as(it, link.book, stemma.source_of(link.book))
+      )
+      is_damaged =
+        has_gap(collation, passage, link.book) or has_gap(collation, passage, link.source)
+      expect evidence.borrowed(passage, evidence.tree.number_of(link.book))
+        == if times == best.size {
+          :yes
+        } else if times == 0 or is_damaged {
+          :no
+        } else {
+          :uncertain
+        }
+    }
+  }
+}

@@ -1,4 +1,5 @@
-// The findings as a spreadsheet: each passage's changes, and what each lost book could have read.
+// The findings as a spreadsheet: each passage's changes, what each lost book could have read, and
+// what was borrowed from each second source.
 import csv
 import ./collation { Passage }
 import ./evidence { Evidence }
@@ -8,7 +9,9 @@ pub fn report(evidence: Evidence) -> Text {
   lost = tree.as_drawn.map(at => tree.books[at]).filter(book => book is not :surviving(_))
   headings: List<Text> = ["Passage", "Changes", "Fewest in any tree", "Resists"]
   var writer = csv.Writer.for_people(',')
-  writer.write_row(headings + lost.map(book => tree.name_of(book)))
+  borrowers = tree.borrowers()
+  links = borrowers.map(book => tree.second_link_name(book))
+  writer.write_row(headings + lost.map(book => tree.name_of(book)) + links)
   for at, passage in evidence.collation.passages {
     writer.write_cell(passage.label)
     writer.write_cell("{evidence.explanations[at].changes}")
@@ -18,6 +21,7 @@ pub fn report(evidence: Evidence) -> Text {
       writer.write_cell(inference(passage, evidence.knowledge(at, tree.number_of(book)).wordings()))
     }
 
+    for book in borrowers { writer.write_cell(evidence.borrowed(at, book).name) }
     writer.end_row()
   }
 

@@ -19,3 +19,13 @@ test "the report gives every wording of a tie, with its own commas and quotation
   expect csv.rows(report(weigh(passages, tree("Ω>A Ω>B Ω>C"))), ',')[1]
     == ["1, end", "2", "2", "no", `[uncertain] yes, sir | said "no" | om.`]
 }
+
+test "the report ends with a column for each second source" {
+  text = report(weigh(table("xxyyy xyyxx"), tree("Ω>A Ω>B Ω>C Ω>D Ω>E C~D C~E")))
+  expect csv.rows(text, ',')[0][4..] == ["Ω", "D from C", "E from C"]
+  expect csv.rows(text, ',')[1] == ["xxyyy", "1", "1", "no", "x", "yes", "yes"]
+  expect csv.rows(text, ',')[2] == ["xyyxx", "2", "1", "yes", "x", "no", "no"]
+
+  alone = report(weigh(table("xxyyy"), tree("Ω>A Ω>B Ω>C Ω>D Ω>E C~D")))
+  expect csv.rows(alone, ',')[1] == ["xxyyy", "2", "1", "yes", "[uncertain] y | x", "uncertain"]
+}

@@ -125,6 +125,15 @@ pub fn Numbered.name_of(self, book: Book) -> Text {
   name
 }
 
+// The books that have a second source, as they're drawn.
+pub fn Numbered.borrowers(self) -> List<Size> { @as_drawn.filter(at => @seconds[at] is not none) }
+
+// Gives "Hereford from γ".
+pub fn Numbered.second_link_name(self, borrower: Size) -> Text {
+  second = @seconds[borrower] else panic("it has a second source")
+  "{@name_of(@books[borrower])} from {@name_of(@books[second])}"
+}
+
 pub fn Stemma.numbered(self) -> Numbered {
   claim result.books.size == @links.size + 1 and result.books[0] is :archetype
   claim every link in @links { result.books.has(link.book) }
