@@ -4,7 +4,7 @@
 // that the tree has two scribes invent it. One is chance. When the same two books keep doing it,
 // either one of them is in the wrong place, or its scribe had both in front of them.
 import ./evidence { Evidence, Shift, shift, weigh }
-import ./forecast { Parts, parts, prospects }
+import ./forecast { parts, prospects }
 import ./stemma { Book, Move, Place, Stemma }
 
 // It takes this many passages to say that something is repeated.
@@ -38,7 +38,7 @@ data Pair { book: Size, other: Size, branch_size: Size, shared: List<Size>, seem
 // A book in the wrong place is the simpler explanation, so those come first, and a scribe is only
 // suspected for what they leave unexplained. Within each kind, the strongest clue comes first.
 pub fn find_clues(evidence: Evidence, stemma: Stemma) -> List<Clue> {
-  pairs = repeated_pairs(evidence).sorted_by(pair => (pair.seems_held, pair.branch_size))
+  pairs = repeated_pairs(evidence, stemma).sorted_by(pair => (pair.seems_held, pair.branch_size))
   var found = List<Clue>(), told = Set<Size>()
   while found.size < most_clues {
     next = pairs.min_by(pair => priority(pair, told)) else break
@@ -61,18 +61,17 @@ fn news_in(pair: Pair, told: Set<Size>) -> Int {
   if fresh >= repeated and fresh * 2 > pair.shared.size { fresh } else { 0 }
 }
 
-fn repeated_pairs(evidence: Evidence) -> List<Pair> {
+fn repeated_pairs(evidence: Evidence, stemma: Stemma) -> List<Pair> {
   resisting = evidence.resisting()
   var pairs = List<Pair>()
   for book in 1..evidence.tree.books.size {
-    two = parts(evidence, book)
-    branch_size = two.is_in_branch.count(it => it)
-    for other, shared in coincidences(evidence, two, resisting) {
-      if shared.size < repeated { continue }
+    below = stemma.descendants(evidence.tree.books[book])
+    for other, shared in coincidences(evidence, book, resisting) {
+      if shared.size < repeated or below.has(evidence.tree.books[other]) { continue }
       pairs.push(Pair {
         book,
         other,
-        branch_size,
+        branch_size: below.size,
         shared,
         seems_held: seems_held(evidence, book, other),
       })
@@ -97,17 +96,18 @@ fn seems_held(evidence: Evidence, book: Size, other: Size) -> Bool {
 }
 
 // For each other book, the passages in which it coincides with the top of the branch. Each side has
-// to have the wording for certain, on the evidence of its own part of the tree.
-fn coincidences(evidence: Evidence, two: Parts, resisting: [Size]) -> List<List<Size>> {
-  book = two.top
+// to have the wording for certain, on the evidence of its own part of the tree. A wording that
+// either of the book's sources could have given it is no change, and so no coincidence.
+fn coincidences(evidence: Evidence, book: Size, resisting: [Size]) -> List<List<Size>> {
+  two = parts(evidence, book)
   var shared = List.filled(evidence.tree.books.size, List<Size>())
   for passage in resisting {
     if evidence.explanations[passage].change_at(book) is :absent { continue }
-    cut = two.cut(evidence, passage)
-    [wording] = cut.top else continue
-    if cut.fits_under(evidence.tree.sources[book]) or evidence.has_gap(passage, book) { continue }
-    for other, steps in cut.rest.steps {
-      is_shared = not two.is_in_branch[other] and steps.all(step => step.to == wording)
+    cuts = two.best_cuts(evidence, passage)
+    [wording] = cuts[0].top else continue
+    if cuts.any(cut => cut.top != [wording]) or evidence.has_gap(passage, book) { continue }
+    for other in 0..shared.size {
+      is_shared = cuts.all(cut => cut.rest.steps[other].all(step => step.to == wording))
       if is_shared and not evidence.has_gap(passage, other) { shared[other].push(passage) }
     }
   }
@@ -156,9 +156,11 @@ fn clue_for(evidence: Evidence, stemma: Stemma, pair: Pair) -> Clue {
   under = clue_if_moved(evidence, stemma, pair, :under(other))
   if other is :archetype { return under }
 
-  // A new lost book is only proposed if it does better than copying directly.
+  // A new lost book is only proposed if it does better than copying directly. It can't pass on
+  // what the other book has from a second source.
   beside = clue_if_moved(evidence, stemma, pair, :beside(other))
-  if beside.shift.after < under.shift.after { beside } else { under }
+  is_settled = pair.shared.all(passage => beside.shift.gained.has(passage))
+  if is_settled and beside.shift.after < under.shift.after { beside } else { under }
 }
 
 fn clue_if_moved(evidence: Evidence, stemma: Stemma, pair: Pair, place: Place) -> Clue {

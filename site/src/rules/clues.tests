@@ -1,6 +1,6 @@
 import ./collation { Collation }
 import ./forecast { prospects }
-import ./helpers { Tradition, book, table, tree }
+import ./helpers { MixedTradition, Tradition, book, table, tree }
 import ./sample { sample }
 
 const two_families = "Ω>α α>A α>B α>C Ω>β β>D β>E"
@@ -62,8 +62,30 @@ test "books that are damaged in the same places have nothing in common" {
 }
 
 test "a clue rests on no gap, and its passages are all gained by its move" (tradition: Tradition) {
-  (passages, stemma) = (tradition.collation(), tradition.stemma())
-  for clue in find_clues(weigh(passages, stemma), stemma) {
+  expect_sound_clues(tradition.collation(), tradition.stemma())
+}
+
+test "with second sources too, clues are sound and suggest none that's drawn" (
+  mixed: MixedTradition,
+) {
+  set_time_limit(3m)
+  var stemma = mixed.stemma()
+
+  // Each passage is there twice, since it takes two to make a clue.
+  once = mixed.collation()
+  passages = Collation { ..once, passages: once.passages + once.passages }
+  for link in copy stemma.second_links {
+    expect_sound_clues(passages, stemma)
+    stemma.drop_second_source(link.book)
+  }
+}
+
+fn expect_sound_clues(passages: Collation, stemma: Stemma) {
+  evidence = weigh(passages, stemma)
+  for clue in find_clues(evidence, stemma) {
+    expect stemma.second_source_of(clue.move.book) != clue.other
+    expect stemma.second_source_of(clue.other) != clue.move.book
+    expect clue.shared.all(passage => evidence.resisting().has(passage))
     expect stemma.places_for(clue.move.book).has(clue.move.place)
     expect clue.shared.size >= 2 and clue.shared.all(passage => clue.shift.gained.has(passage))
     expect clue.verdict is :two_sources or clue.shift.difference() < 0
@@ -148,4 +170,13 @@ test "from no tree at all, the clues lead to one that no single move improves" {
   for link in stemma.links {
     expect prospects(evidence, stemma, link.book).all(it => it.difference() >= 0)
   }
+}
+
+test "a second source settles its own clue, and leaves the others" {
+  project = sample()
+  var stemma = copy project.stemma
+  stemma.set_second_source(book("Hereford"), book("γ"))
+  found = find_clues(weigh(project.table.read(), stemma), stemma)
+  expect found.map(clue => (clue.verdict, clue.move.book, clue.shift.difference()))
+    == [(:misplaced, book("Ghent"), -7), (:misplaced, book("Durham"), -3)]
 }

@@ -1,9 +1,18 @@
+import ./collation { Collation }
 import ./evidence { shift, weigh }
-import ./helpers { Tradition }
-import ./stemma { Move }
+import ./helpers { MixedTradition, Tradition }
+import ./stemma { Move, Stemma }
 
 test "every forecast is what weighing the moved tree gives" (tradition: Tradition) {
-  (passages, stemma) = (tradition.collation(), tradition.stemma())
+  expect_true_forecasts(tradition.collation(), tradition.stemma())
+}
+
+test "a forecast allows for every second source" (mixed: MixedTradition) {
+  set_time_limit(3m)
+  expect_true_forecasts(mixed.collation(), mixed.stemma())
+}
+
+fn expect_true_forecasts(passages: Collation, stemma: Stemma) {
   now = weigh(passages, stemma)
   for link in stemma.links {
     found = prospects(now, stemma, link.book)
@@ -26,6 +35,24 @@ test "a move changes no passage's count by more than one" (tradition: Tradition)
       moved = weigh(passages, stemma.after(Move { book: link.book, place }))
       for at, explanation in moved.explanations {
         expect (explanation.changes - now.explanations[at].changes).abs() <= 1
+      }
+    }
+  }
+}
+
+test "every second source is offered at its true cost, the best first" (mixed: MixedTradition) {
+  set_time_limit(3m)
+  passages = mixed.collation()
+  for stemma in [mixed.plain.stemma(), mixed.stemma()] {
+    now = weigh(passages, stemma)
+    for book in stemma.books() {
+      found = offers(now, stemma, book)
+      expect Set.of(found.map(it => it.source)) == Set.of(stemma.second_sources_for(book))
+      expect found == found.sorted_by(it => it.difference)
+      for offer in found {
+        var drawn = copy stemma
+        drawn.set_second_source(book, offer.source)
+        expect now.changes() + offer.difference == weigh(passages, drawn).changes()
       }
     }
   }
