@@ -99,6 +99,58 @@ pub fn Layout.crossing_path(self, from: Point, to: Point) -> Text {
   "M {start_x} {start_y} C {start_x} {start_bend} {end_x} {end_bend} {end_x} {end_y}"
 }
 
+// A line that leaves one point, and arrives at another, straight up or down. It bends at two
+// heights.
+pub data Curve { from: Point, to: Point, first_bend: F64, last_bend: F64 }
+
+// The line from a second source has a curve in each space between rows, and crosses any row on its
+// way between two cards. Each of the four lines has a lane of its own there.
+pub fn Layout.course(self, from: Point, to: Point, lane: Int) -> List<Curve> {
+  inset = min(@card_width / 2.0 - 12.0, 40.0) * if from.x < to.x { 1.0 } else { -1.0 }
+  (start_x, end_x) =
+    (from.x + inset / 2.0, if from.x == to.x { to.x + inset } else { to.x - inset })
+  var curves = List<Curve>(), last = Point { x: start_x, y: from.y }
+  step = if from.y < to.y { row_height } else { -row_height }
+  while (to.y - last.y).abs() > row_height {
+    y = last.y + step
+    x = @clear_of_cards(Point {
+      x: start_x + (end_x - start_x) * (y - from.y) / (to.y - from.y),
+      y,
+    })
+
+    next = Point { x: x + (F64(lane) - 1.5) * gutter / 4.0, y }
+    curves.push(curve_between(last, next))
+    last = next
+  }
+
+  curves + [curve_between(last, Point { x: end_x, y: to.y })]
+}
+
+// The nearest place along a point's row that's at least half a gutter from every card.
+fn Layout.clear_of_cards(self, point: Point) -> F64 {
+  half = (@card_width + gutter) / 2.0
+  card = @tops.first_where(top => top.y == point.y and (top.x - point.x).abs() < half)
+    else return point.x
+  if point.x < card.x { card.x - half } else { card.x + half }
+}
+
+// The points are at the top of the same row, or of neighboring ones.
+fn curve_between(from: Point, to: Point) -> Curve {
+  (start_y, first_bend) = edge_facing(from, to)
+  (end_y, last_bend) = edge_facing(to, from)
+  Curve { from: Point { ..from, y: start_y }, to: Point { ..to, y: end_y }, first_bend, last_bend }
+}
+
+// An SVG path that joins the curves by straight lines.
+pub fn course_path(curves: [Curve]) -> Text {
+  parts = curves.map(it => {
+    (from, to) = (it.from, it.to)
+    "{from.x} {from.y} C {from.x} {it.first_bend} {to.x} {it.last_bend} {to.x} {to.y}"
+  })
+
+  "M {parts.join(" L ")}"
+}
+
 // How high the edge of a card is that faces another, and how high a line from there bends.
 fn edge_facing(top: Point, other: Point) -> (F64, F64) {
   bend = 60.0

@@ -55,3 +55,39 @@ test "drawing second sources moves no card" (mixed: MixedTradition) {
   tops = arrange(numbered).tops
   expect plain.books.map(book => tops[numbered.number_of(book)]) == arrange(plain).tops
 }
+
+// A curve stays within the box of its ends and bends, and a straight line joins it to the next.
+fn expect_clear_courses(numbered: Numbered) {
+  layout = arrange(numbered)
+  half = layout.card_width / 2.0
+  for from in layout.tops {
+    for to in layout.tops.filter(top => top != from) {
+      for lane in [0, 3] {
+        curves = layout.course(from, to, lane)
+        (start, end) = (curves[0].from, curves[curves.size - 1].to)
+        expect (start.x - from.x).abs() < half and [0.0, card_height].has(start.y - from.y)
+        expect (end.x - to.x).abs() < half and [0.0, card_height].has(end.y - to.y)
+        for at, curve in curves {
+          heights = [curve.from.y, curve.first_bend, curve.last_bend, curve.to.y]
+          expect heights.all(y => 0.0 <= y <= layout.height) and 0.0 < curve.to.x < layout.width
+          expect layout.tops.all(
+            top => heights.all(y => y <= top.y) or heights.all(y => y >= top.y + card_height)
+          )
+          next = curves.get(at + 1) else continue
+          row = min(curve.to.y, next.from.y)
+          expect next.from.x == curve.to.x and (next.from.y - curve.to.y).abs() == card_height
+          expect layout.tops.all(top => top.y != row or (top.x - curve.to.x).abs() > half)
+        }
+      }
+    }
+  }
+}
+
+test "a second source's line joins its two cards, and crosses none" (tradition: Tradition) {
+  expect_clear_courses(tradition.stemma().numbered())
+}
+
+test "a second source's line finds its way between narrow cards" {
+  links = List.filled_by(24, at => if at < 3 { "Ω>M{at}" } else { "M{at / 2 - 1}>M{at}" })
+  expect_clear_courses(tree(links.join(" ")).numbered())
+}

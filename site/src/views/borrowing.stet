@@ -1,5 +1,5 @@
-// The dashed line by which editors show that a scribe consulted a second source. It's only a
-// suggestion, and has no part in the count.
+// The dashed line that suggests a second source. It has no part in the count, unlike one that's
+// drawn, which is in second_link.stet.
 import ../desk
 import ../rules/clues { Clue }
 import ../rules/layout { Point, card_height }

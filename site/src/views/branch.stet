@@ -32,19 +32,21 @@ pub view Branch(at: Size) {
 }
 
 // A branch takes a wording's color if that was certainly handed down it. One that leads to a gap
-// takes none, since it would look like agreement.
+// takes none, since it would look like agreement, and nor does one whose book may have borrowed.
 fn wording_handed_down(evidence: Evidence, passage: Size, at: Size) -> Size? {
   known = evidence.knowledge(passage, at)
   if known is :damaged(..) or evidence.explanations[passage].change_at(at) is not :absent {
     return none
   }
 
-  if known.wordings() is [only] { only } else { none }
+  above = evidence.knowledge(passage, evidence.tree.sources[at])
+  if known.wordings() is [only] and above.wordings() == [only] { only } else { none }
 }
 
+// A 0 is only worth showing where a second source may have cleared the scribe.
 fn count_text(evidence: Evidence, at: Size) -> Text? {
   span = evidence.changes_by(at)
-  if span.most > 0 { span_text(span) } else { none }
+  if span.most > 0 or evidence.tree.seconds[at] is not none { span_text(span) } else { none }
 }
 
 // Gives "a→b", with a question mark if some equally good history has no change here.

@@ -7,9 +7,11 @@ import ./borrowing { Arrowhead, Borrowings }
 import ./branch { Branch }
 import ./card { Card }
 import ./drop_marks { DropMarks }
+import ./second_link { BorrowedNotes, SecondArrowhead, SecondLinks }
 
 pub view Picture() {
   live books = desk.evidence.tree.books
+  live as_drawn = desk.evidence.tree.as_drawn
 
   <Zoomable label="Family tree" most={max(desk.layout.width / 300.0, 4.0)} fills>
     <svg
@@ -18,12 +20,16 @@ pub view Picture() {
       width={desk.layout.width}
       height={desk.layout.height}
     >
-      <defs><Arrowhead/></defs>
-      for at, book in @books key book {
+      <defs><Arrowhead/><SecondArrowhead/></defs>
+      <SecondLinks/>
+      for at in @as_drawn key @books[at] {
         if at > 0 { <Branch at={at}/> }
       }
-      for at, book in @books key book { <Card at={at}/> }
+      for at in @as_drawn key @books[at] { <Card at={at}/> }
       if focus.tab is :clues and drag.carried is none { <Borrowings/> }
+      if focus.traced is some(passage) and drag.carried is none {
+        <BorrowedNotes passage={passage}/>
+      }
       if drag.carried is some(book) { <DropMarks carried={book}/> }
     </svg>
   </Zoomable>
