@@ -7,6 +7,7 @@ import ../rules/forecast { prospects }
 import ../rules/stemma { Book, Move }
 import ./book_text { BookText }
 import ./outcome { Difference }
+import ./second_source { SecondSource }
 import ./words { listed }
 
 pub view BookPanel() {
@@ -27,6 +28,7 @@ pub view BookPanel() {
       <button class="small" on.click={remove(@book)}>"Remove"</button>
     }
   </div>
+  if @book is not :archetype { <SecondSource book={@book}/> }
   <BookText at={desk.evidence.tree.number_of(@book)}/>
 }
 
@@ -50,14 +52,18 @@ view Places(book: Book) {
 
 fn kin_text(book: Book) -> Text {
   source = desk.stemma.source_of(book).map(it => desk.name_of(it)) else ""
-  origin = match book {
+  var text = match book {
     :archetype => "The lost archetype, from which all the others descend."
     :lost(_) => "A lost copy of {source}."
     :surviving(_) => "A surviving copy of {source}."
   }
 
   copies = desk.stemma.copies_of(book).map(it => desk.name_of(it))
-  if copies.is_empty() { origin } else { "{origin} The source of {listed(copies)}." }
+  if not copies.is_empty() { text.add(" The source of {listed(copies)}.") }
+  lent = desk.stemma.second_links.filter(link => link.source == book)
+  borrowers = lent.map(link => desk.name_of(link.book))
+  if not borrowers.is_empty() { text.add(" The second source of {listed(borrowers)}.") }
+  text
 }
 
 fn add_above(book: Book) {

@@ -1,0 +1,77 @@
+// The part of a book's panel that draws, changes and removes its second source.
+import icons { Icon }
+import widgets/menus
+import ../desk
+import ../rules/evidence { weigh }
+import ../rules/forecast { offers }
+import ../rules/stemma { Book, most_second_links }
+import ./outcome { Chips, Difference }
+
+pub view SecondSource(book: Book) {
+  <h3>"Second source"</h3>
+  if desk.stemma.second_source_of(book) is some(source) {
+    <Drawn book={book} source={source}/>
+  } else if desk.stemma.has_room_for(book) {
+    <div class="actions"><OfferMenu book={book} title="Add a second source"/></div>
+  } else {
+    <NoRoom/>
+  }
+}
+
+pub view NoRoom() {
+  <p class="no-room">
+    "A tree may have {most_second_links} second sources, and this one has them all. Remove one to draw another."
+  </p>
+}
+
+view Drawn(book: Book, source: Book) {
+  live saving = changes_without_link(book) - desk.evidence.changes()
+  live at = desk.evidence.tree.number_of(book)
+  live answers =
+    List.filled_by(desk.collation.passages.size, passage => desk.evidence.borrowed(passage, @at))
+  live borrowed = desk.evidence.passages_where(passage => @answers[passage] is :yes)
+  live uncertain = desk.evidence.passages_where(passage => @answers[passage] is :uncertain)
+
+  <p class="saving">
+    "Its second source is {desk.name_of(source)}. The link saves {@saving.with_noun("change", "changes")}."
+  </p>
+  <div class="passages certain"><span>"Borrowed"</span> <Chips passages={@borrowed}/></div>
+  if not @uncertain.is_empty() {
+    <div class="passages uncertain"><span>"Uncertain"</span> <Chips passages={@uncertain}/></div>
+  }
+  <div class="actions">
+    <OfferMenu book={book} title="Change the second source"/>
+    <button class="small" on.click={desk.rearrange(it => it.drop_second_source(book))}>
+      "Remove the link"
+    </button>
+  </div>
+}
+
+fn changes_without_link(book: Book) -> Int {
+  var without = copy desk.stemma
+  without.drop_second_source(book)
+  weigh(desk.collation, without).changes()
+}
+
+view OfferMenu(book: Book, title: Str) {
+  <menus.Menu class="small" popup_class="places">
+    view label() { {title} <Icon name={icons.chevron_down}/> }
+    <Offers book={book}/>
+  </menus.Menu>
+}
+
+view Offers(book: Book) {
+  live ranked = offers(desk.evidence, desk.stemma, book)
+
+  for offer in @ranked key offer.source {
+    <menus.MenuItem
+      class="offer"
+      on.click={desk.rearrange(it => it.set_second_source(book, offer.source))}
+    >
+      "{desk.name_of(offer.source)} " <Difference changes={offer.difference}/>
+    </menus.MenuItem>
+  }
+  if @ranked.is_empty() {
+    <menus.MenuItem disabled>"Every other book is its source, or descends from it"</menus.MenuItem>
+  }
+}
