@@ -63,6 +63,13 @@ pub fn rearrange(change: fn(edit Stemma)) {
   open(next)
 }
 
+// The count that a change to the tree would give, less the count now.
+pub fn cost_of(change: fn(edit Stemma)) -> Int {
+  var next = copy @stemma
+  change(edit next)
+  weigh(@collation, next).changes() - @evidence.changes()
+}
+
 pub fn outcome_of(move: Move) -> Outcome {
   Outcome { move, shift: shift(@evidence, weigh(@collation, @stemma.after(move))) }
 }

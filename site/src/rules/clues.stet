@@ -33,6 +33,9 @@ pub fn Clue.is_faint(self) -> Bool {
   @shared.size == repeated or @shared.size * 4 < @shift.lost.size
 }
 
+// Even chance coincidences make a second source look good, so these clues accuse no scribe.
+pub fn Clue.could_be_chance(self) -> Bool { @verdict is :two_sources and @is_faint() }
+
 data Pair { book: Size, other: Size, branch_size: Size, shared: List<Size>, seems_held: Bool }
 
 // A book in the wrong place is the simpler explanation, so those come first, and a scribe is only
@@ -64,9 +67,13 @@ fn news_in(pair: Pair, told: Set<Size>) -> Int {
 fn repeated_pairs(evidence: Evidence, stemma: Stemma) -> List<Pair> {
   resisting = evidence.resisting()
   var pairs = List<Pair>()
-  for book in 1..evidence.tree.books.size {
+
+  // Ties go by the order in which books are drawn, so that an unrelated link turns no clue round.
+  for book in evidence.tree.as_drawn[1..] {
     below = stemma.descendants(evidence.tree.books[book])
-    for other, shared in coincidences(evidence, book, resisting) {
+    found = coincidences(evidence, book, resisting)
+    for other in evidence.tree.as_drawn {
+      shared = found[other]
       if shared.size < repeated or below.has(evidence.tree.books[other]) { continue }
       pairs.push(Pair {
         book,

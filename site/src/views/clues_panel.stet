@@ -2,24 +2,30 @@
 import icons { Icon }
 import ../desk
 import ../rules/clues { Clue }
+import ../rules/stemma { Book }
 import ./outcome { Chips, Difference }
+import ./second_source { NoRoom }
 import ./words { listed }
 
 pub view CluesPanel() {
   live resisting = desk.evidence.resisting()
   live told = Set.of(desk.clues.flat_map(clue => clue.shared))
   live others = @resisting.filter(passage => not @told.has(passage))
+  live faint = desk.clues.filter(clue => clue.could_be_chance())
 
   if @resisting.is_empty() {
     <h2>"Every passage fits"</h2>
     <p>"No tree can explain these readings with fewer changes, though others may do as well."</p>
   }
   for clue in desk.clues key (clue.move.book, clue.other) {
+    if clue.could_be_chance() { continue }
     match clue.verdict {
       :misplaced => <Misplaced clue={clue}/>
       :two_sources => <TwoSources clue={clue}/>
     }
   }
+  if not @faint.is_empty() { <h3>"Could be chance"</h3> }
+  for clue in @faint key (clue.move.book, clue.other) { <TwoSources clue={clue}/> }
   if not @others.is_empty() {
     <h3>
       if desk.clues.is_empty() { "Passages that resist" } else { "Other passages that resist" }
@@ -56,19 +62,39 @@ view TwoSources(clue: Clue) {
   live source = desk.stemma.source_of(clue.move.book).map(it => desk.name_of(it)) else ""
 
   <article class="clue two-sources">
-    <h2><Icon name={icons.git_merge}/>"The scribe of {@name} may have used two sources"</h2>
+    if clue.could_be_chance() {
+      <h2><Icon name={icons.dices}/>"{@name} shares a few wordings with {@other}"</h2>
+    } else if desk.stemma.second_source_of(clue.move.book) is none {
+      <h2><Icon name={icons.git_merge}/>"The scribe of {@name} may have used two sources"</h2>
+    } else {
+      <h2><Icon name={icons.git_merge}/>"The scribe of {@name} may have used another source"</h2>
+    }
     <p>"It agrees with {@other} in {clue.shared.size} passages, against its own family:"</p>
     <Chips passages={clue.shared}/>
     <p>"But {clue.shift.lost.size} passages hold it where it is, under {@source}:"</p>
     <Chips passages={clue.shift.lost}/>
-    if clue.is_faint() {
+    if clue.could_be_chance() {
       <p class="aside">"So few coincidences could well be chance."</p>
     }
     if clue.is_mutual {
       <p class="aside">"The borrowing could also have run from {@name} to {@other}."</p>
     }
+    <DrawButton book={clue.move.book} source={clue.other}/>
     <MoveButton clue={clue}/>
   </article>
+}
+
+view DrawButton(book: Book, source: Book) {
+  if desk.stemma.second_sources_for(book).has(source) {
+    <button class="small try" on.click={desk.rearrange(it => it.set_second_source(book, source))}>
+      "Draw {desk.name_of(source)} as {desk.name_of(book)}’s second source"
+      if desk.stemma.second_source_of(book) is some(drawn) { ", in place of {desk.name_of(drawn)}" }
+      " "
+      <Difference changes={desk.cost_of(it => it.set_second_source(book, source))}/>
+    </button>
+  } else if not desk.stemma.has_room_for(book) {
+    <NoRoom/>
+  }
 }
 
 view MoveButton(clue: Clue) {

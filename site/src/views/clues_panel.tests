@@ -1,4 +1,4 @@
-import test_tabs { css, open_tab }
+import test_tabs { BrowserTab, css, open_tab }
 import ./fixtures { figures, open_project, saved_tree, small_table, two_families }
 
 with test_tabs
@@ -100,4 +100,69 @@ test "no note on a second source covers another, whichever scribes are suspected
 
 fn shared_by(one: Int, other: Int) -> Text {
   List.filled_by(14, at => if at == one or at == other { "y" } else { "x" }).join(",")
+}
+
+test "a clue's button draws its second source, which then isn't suggested" {
+  tab = open_tab("/")
+  expect tab.count(css(".borrowing")) == 1 and not tab.is_visible("Could be chance")
+  tab.click("Draw γ as Hereford’s second source −4")
+  expect figures(tab) == ["33", "23", "10 of 22"]
+  expect tab.texts(css(".clue h2"))
+    == ["Ghent may belong with Fleury", "Durham may belong with Ashby"]
+  expect tab.count(css(".borrowing")) == 0 and tab.count(css(".second-link")) == 1
+  tab.click("Undo")
+  expect figures(tab)[0] == "37" and tab.is_disabled("Undo")
+}
+
+test "a clue that could be chance accuses no scribe, and can still be drawn" {
+  rows = "1,ash,ash,oak,oak,oak\n".repeat(3)
+    + "4,oak,oak,ash,ash,oak\n".repeat(3)
+    + "7,oak,elm,elm,oak,oak\n".repeat(2)
+  tab = open_project("Passage,A,B,C,D,E\n{rows}", "{two_families} Ω>E")
+  expect tab.texts(css(".panel h3, .clue h2"))
+    == ["Could be chance", "B shares a few wordings with C"]
+  expect figures(tab)[0] == "10"
+  tab.click("Draw C as B’s second source −2")
+  expect figures(tab)[0] == "8" and tab.texts(css(".panel h2")) == ["Every passage fits"]
+}
+
+// Seven families of two, each with wordings of its own.
+fn open_families(rows: Str, own_wordings: Int, second_links: Str = "") -> BrowserTab {
+  var table = "Passage,{List.filled_by(14, at => "M{at}").join(",")}"
+  for family in 0..7 {
+    table.add("\nfamily,{shared_by(2 * family, 2 * family + 1)}".repeat(own_wordings))
+  }
+
+  links = List.filled_by(7, at => "Ω>f{at} f{at}>M{2 * at} f{at}>M{2 * at + 1}")
+  open_project(table + rows, "{links.join(" ")} {second_links}")
+}
+
+fn coinciding(one: Int, other: Int, times: Int) -> Text {
+  "\nshared,{shared_by(one, other)}".repeat(times)
+}
+
+test "a clue that could be chance goes last, even if it has more coincidences" {
+  // Two families have so many wordings of their own that four coincidences are few.
+  held = coinciding(0, 1, 14) + coinciding(2, 3, 14)
+  tab = open_families(held + coinciding(0, 2, 4) + coinciding(4, 6, 3), 4)
+  expect tab.texts(css(".panel h3, .clue h2")) == [
+    "The scribe of M4 may have used two sources",
+    "Could be chance",
+    "M0 shares a few wordings with M2",
+  ]
+}
+
+test "a clue's button says if it replaces a second source, and there's none for a fifth" {
+  rows = coinciding(0, 2, 4) + coinciding(4, 6, 3)
+  tab = open_families(rows, 4, "M8~M0 M8~M10 M8~M11 M8~M12")
+  expect tab.texts(css(".clue h2")) == [
+    "The scribe of M0 may have used another source",
+    "The scribe of M4 may have used two sources",
+  ]
+
+  expect tab.texts(css(".clue .try")).filter(it => it.starts_with("Draw"))
+    == ["Draw M2 as M0’s second source, in place of M8 −4"]
+  expect tab.count(css(".clue .no-room")) == 1
+  tab.click("Draw M2 as M0’s second source, in place of M8 −4")
+  expect saved_tree(tab).ends_with("f6>M13 M8~M10 M8~M11 M8~M12 M2~M0")
 }

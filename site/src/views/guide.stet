@@ -24,6 +24,12 @@ pub view Guide(on.close) {
       "Drop a manuscript on another to make that its source, or just above another to give the two a new "
       "lost source. Or select it and use Move, which also works from the keyboard."
     </p>
+    <h3>"Second sources"</h3>
+    <p>
+      "Select a manuscript to give it a second source, which is drawn as a solid arrow. A dashed one is only a "
+      "suggestion. In each passage the scribe may then follow either source, so a change is a wording that "
+      "matches neither. A link never raises the count, and even chance coincidences can make one look good."
+    </p>
     <h3>"What the count can't tell you"</h3>
     <p>
       "It can't tell which wording is the error, so it can't tell which end of the tree is the top. "

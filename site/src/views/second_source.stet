@@ -2,7 +2,6 @@
 import icons { Icon }
 import widgets/menus
 import ../desk
-import ../rules/evidence { weigh }
 import ../rules/forecast { offers }
 import ../rules/stemma { Book, most_second_links }
 import ./outcome { Chips, Difference }
@@ -25,7 +24,7 @@ pub view NoRoom() {
 }
 
 view Drawn(book: Book, source: Book) {
-  live saving = changes_without_link(book) - desk.evidence.changes()
+  live saving = desk.cost_of(it => it.drop_second_source(book))
   live at = desk.evidence.tree.number_of(book)
   live answers =
     List.filled_by(desk.collation.passages.size, passage => desk.evidence.borrowed(passage, @at))
@@ -45,12 +44,6 @@ view Drawn(book: Book, source: Book) {
       "Remove the link"
     </button>
   </div>
-}
-
-fn changes_without_link(book: Book) -> Int {
-  var without = copy desk.stemma
-  without.drop_second_source(book)
-  weigh(desk.collation, without).changes()
 }
 
 view OfferMenu(book: Book, title: Str) {
