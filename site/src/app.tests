@@ -1,6 +1,6 @@
 import random
 import test_tabs { css, open_tab }
-import ./views/fixtures { card, figures, open_project }
+import ./views/fixtures { card, figures, open_project, small_table, two_families }
 
 with test_tabs
 
@@ -50,6 +50,22 @@ test "a large tradition can be opened and rearranged" {
   expect after < before and tab.has_text(css(".last-move"), "M7 copied from M3 {before} → {after}")
 }
 
+test "a tradition with all four second sources can be rearranged" {
+  set_time_limit(3m)
+  links = List.filled_by(20, at => if at < 4 { "Ω>M{at}" } else { "M{at / 2}>M{at}" })
+  tab = open_project(large_table(20, 200), "{links.join(" ")} M10~M4 M1~M9 M0~M3 M16~M12")
+  before = figures(tab)[0]
+  tab.hover(card("M7"))
+  tab.pointer_down()
+  tab.hover(card("M2"))
+  cost = tab.texts(css(".mark.aimed"))
+  expect cost.size == 1 and tab.texts(css(".preview .difference")) == cost
+  tab.pointer_up()
+  expect tab.texts(css(".last-move p"))
+    == ["M7 copied from M2 {before} → {figures(tab)[0]} {cost[0]}"]
+  expect tab.count(css(".second-link")) == 4
+}
+
 test "the page fits a phone" {
   tab = open_tab("/")
   tab.resize(360, 760)
@@ -61,4 +77,9 @@ test "the page fits a phone" {
 test "nothing that's clicked or typed at random breaks the page" {
   set_time_limit(3m)
   open_project().run_random_steps(120)
+}
+
+test "nor does it break a page that has second sources" {
+  set_time_limit(3m)
+  open_project(small_table, "{two_families} D~B β~A Ω~C").run_random_steps(120)
 }

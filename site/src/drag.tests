@@ -50,6 +50,19 @@ test "every place is marked with its cost, and a drop on a card makes that the s
   expect saved_tree(tab) == "Ω>α α>A Ω>β β>C β>D C>B" and figures(tab)[0] == "5"
 }
 
+test "no place is marked that would make a loop, or give a book the same source twice" {
+  tab = open_project(links: "{two_families} C~B")
+  hold(tab, "B", "C")
+  expect tab.count(css(".mark[data-book='C']:not(.beside)")) == 0
+  expect tab.count(css(".mark[data-book='D']:not(.beside)")) == 1
+  tab.pointer_up()
+  hold(tab, "C", "B")
+  expect tab.count(css(".mark[data-book='B']:not(.beside)")) == 0
+  expect tab.count(css(".mark.beside[data-book='B']")) == 1
+  tab.pointer_up()
+  expect saved_tree(tab) == "{two_families} C~B" and tab.is_disabled("Undo")
+}
+
 test "a drop in empty space, inside the branch itself or on its own source does nothing" {
   set_time_limit(2m)
   (from, to) = each((on_b, nowhere), (on_alpha, on_a), (on_b, on_alpha))

@@ -1,6 +1,7 @@
 // One tab begins something, another saves a change, and then the first carries on.
 import json
 import test_tabs { BrowserTab, css, open_tab }
+import ./rules/helpers { written }
 import ./rules/project { Project }
 import ./views/fixtures { card, choose, open_project, small_table }
 
@@ -44,6 +45,20 @@ fn carry_on(tab: BrowserTab, begun: Begun) {
     :move => tab.click(tab.texts(css(".place"))[0])
     :undo => tab.press("ctrl+z")
   }
+}
+
+test "an open menu of second sources follows another tab, and so can't close a loop" {
+  tab = open_project()
+  tab.press_in(card("A"), "enter")
+  tab.click("Add a second source")
+  expect tab.texts(css(".offer")).any(it => it.starts_with("C "))
+  other = open_tab("/")
+  other.press_in(card("C"), "enter")
+  other.click("Add a second source")
+  other.click("A −1")
+  expect not tab.texts(css(".offer")).any(it => it.starts_with("C "))
+  tab.click("D ±0")
+  expect written(saved(other).stemma).ends_with(" A~C D~A")
 }
 
 test "nothing that was begun in one tab takes back what another has saved since" {

@@ -5,7 +5,7 @@ import random
 import test_tabs { BrowserTab, css }
 import ../rules/collation { letter }
 import ../rules/evidence { Evidence, weigh }
-import ../rules/helpers { Mark, Tradition, tree, written }
+import ../rules/helpers { Mark, MixedTradition, Tradition, tree, written }
 import ../rules/project { Project }
 import ../rules/stemma { Move, Stemma }
 import ./fixtures { card, choose, figures, labels, notes, open_project, saved_tree }
@@ -45,7 +45,8 @@ fn expect_ranges(tab: BrowserTab, evidence: Evidence) {
   for at in 1..evidence.tree.books.size {
     span = evidence.changes_by(at)
     range = if span.least < span.most { "{span.least}–{span.most}" } else { "{span.most}" }
-    expect labels(tab, evidence.tree.books[at].name()) == [if range == "0" { "" } else { range }]
+    is_blank = range == "0" and evidence.tree.seconds[at] is none
+    expect labels(tab, evidence.tree.books[at].name()) == [if is_blank { "" } else { range }]
   }
 }
 
@@ -61,7 +62,8 @@ fn inference(evidence: Evidence, passage: Size, book: Size) -> Text {
 
 fn expect_traced(tab: BrowserTab, evidence: Evidence, passage: Size) {
   var inferences = List<Text>()
-  for at, book in evidence.tree.books {
+  for at in evidence.tree.as_drawn {
+    book = evidence.tree.books[at]
     (name, known) = (book.name(), evidence.knowledge(passage, at))
     headline = match known {
       :survives(only) | :lost([only]) => evidence.collation.passages[passage].wordings[only]
@@ -81,13 +83,34 @@ fn expect_traced(tab: BrowserTab, evidence: Evidence, passage: Size) {
   }
 
   expect tab.texts(css(".inferences > div")) == inferences
+  for at in evidence.tree.borrowers() {
+    line = ".second-link[data-book='{evidence.tree.books[at].name()}']"
+    mark = match evidence.borrowed(passage, at) {
+      :yes => "borrowed"
+      :uncertain => "uncertain"
+      :no => "unused"
+    }
+
+    expect tab.count(css("{line}.{mark}")) == 1
+  }
 }
 
 test "the page shows the figures, ranges and ties that the rules give" {
   set_time_limit(2m)
   tradition = drawn(each(0..10))
-  evidence = weigh(tradition.collation(), tradition.stemma())
-  tab = open_project(table_of(tradition), written(tradition.stemma()))
+  expect_shown(tradition, tradition.stemma())
+}
+
+test "it shows them with second sources too, along with what's borrowed" {
+  set_time_limit(2m)
+  seed = each(0..6)
+  mixed = MixedTradition { plain: drawn(seed), seconds: [(u8(seed), u8(seed + 2)); 4] }
+  expect_shown(mixed.plain, mixed.stemma())
+}
+
+fn expect_shown(tradition: Tradition, stemma: Stemma) {
+  evidence = weigh(tradition.collation(), stemma)
+  tab = open_project(table_of(tradition), written(stemma))
   expect_totals(tab, evidence)
   expect_ranges(tab, evidence)
   for passage in 0..6 {
