@@ -331,11 +331,13 @@ pub fn Evidence.borrowed(self, passage: Size, book: Size) -> Borrowed {
       and @cell_of(passage, book) is not some(:gap(_))
       and @cell_of(passage, @tree.seconds[book] else book) is not some(:gap(_)))
 
+  proof borrowing_is_known(self, passage, book)
   second = @tree.seconds[book] else return :no
   found = @explanations[passage]
   if found.changes == 0 { return :no }
   here = @collation.passages[passage]
   readings = readings_in(here, columns_of(@collation.manuscripts, @tree.books))
+  prove readings == @tree.books.map(it => attested(@collation.manuscripts, here, it))
   answer = mixture.borrowed(
     @tree.sources,
     @tree.seconds,

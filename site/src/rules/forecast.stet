@@ -8,6 +8,7 @@
 // follow. Only the ways that need the fewest changes matter, since a join costs at most one.
 import ./evidence { Evidence, columns_of, readings_in }
 import ./parsimony { Explanation, explain }
+import ./sankoff { is_tree }
 import ./stemma { Book, Numbered, Place, Stemma }
 
 // One passage of a plain tree, with a branch cut off. `top` has the wordings that suit the top of
@@ -25,9 +26,12 @@ fn Cut.fits_beside(self, book: Size, first_source: Size) -> Bool {
 
 // Each book's column of the table, for the branch alone and for the rest alone. Leaving out a
 // book's readings has the same effect as leaving out the book.
-data Halves { sources: List<Size>, branch: List<Size?>, rest: List<Size?> }
+type Halves { sources: List<Size>, branch: List<Size?>, rest: List<Size?> }
+  claim is_tree(@sources) and @branch.size == @sources.size and @rest.size == @sources.size
 
 fn halves(take sources: List<Size>, columns: [Size?], top: Size) -> Halves {
+  proved require is_tree(sources) and columns.size == sources.size
+
   var is_in_branch = List<Bool>()
   var branch: List<Size?> = copy columns, rest: List<Size?> = copy columns
   for at, source in sources {
@@ -45,13 +49,15 @@ pub fn parts(evidence: Evidence, top: Size) -> Parts {
   tree = evidence.tree
   var trees: List<List<Size>> = [tree.sources]
   for at, second in tree.seconds {
+    invariant every sources in trees { is_tree(sources) and sources.size == tree.sources.size }
+
     if at == top { continue }
     followed = second else continue
-    for sources in copy trees {
+    trees += trees.map(sources => {
       var switched = copy sources
       switched[at] = followed
-      trees.push(switched)
-    }
+      switched
+    })
   }
 
   columns = columns_of(evidence.collation.manuscripts, tree.books)

@@ -1,7 +1,7 @@
 // The family tree: which book was copied from which. It holds names only, so no change to it can
 // touch a reading.
 import json { Json }
-import ./descent { descendants, has_loop }
+import ./descent { descendants, has_loop, is_loop_free }
 
 part proofs/stemma
 
@@ -33,19 +33,31 @@ pub type Stemma { pub readonly links: List<Link> = [], pub readonly second_links
     link.source is :archetype or any earlier in 0..at { @links[earlier].book == link.source }
   }
   claim @second_links.size <= most_second_links
-  // allow(slow-guard): The same.
+  // allow(slow-guard): There are at most four.
   claim every at, second in @second_links {
+    every earlier in 0..at { @second_links[earlier].book != second.book }
+  }
+  // allow(slow-guard): The same.
+  claim every second in @second_links {
     (any link in @links { link.book == second.book })
       and (second.source is :archetype or any link in @links { link.book == second.source })
       and not @links.has(second)
-      and every earlier in 0..at { @second_links[earlier].book != second.book }
   }
-  // No book descends from itself, through any mix of first and second sources. For first sources
-  // alone, their order already shows that.
+  // Second sources make no loop. First sources alone can't, because of their order.
+  claim @second_links.is_empty() or is_loop_free(@links + @second_links)
+  // This says the same, in a way that a saved tree can be tested for.
   // allow(slow-guard): The same.
-  claim @second_links.is_empty() or not has_loop(@links + @second_links)
+  claim @second_links.is_empty() or not has_loop(@links, @second_links)
 
 pub Stemma is Json
+
+// No book descends from itself, through any mix of first and second sources.
+pub proof fn never_loops(stemma: Stemma) {
+  claim is_loop_free(stemma.links + stemma.second_links)
+
+  descent.order_makes_no_loop(stemma.links)
+  if stemma.second_links.is_empty() { prove stemma.links + stemma.second_links == stemma.links }
+}
 
 pub fn Stemma.new() -> Stemma { Stemma {} }
 
@@ -146,6 +158,15 @@ pub fn Stemma.numbered(self) -> Numbered {
   var books: List<Book> = [:archetype], sources: List<Size> = [0], seconds: List<Size?> = [none]
   var waiting = copy @links
   while not waiting.is_empty() {
+    invariant books.size + waiting.size == @links.size + 1
+    invariant is_numbered(books, sources, seconds) and books[0] is :archetype
+    invariant every link in waiting { @links.has(link) }
+    invariant every link in @links { waiting.has(link) or books.has(link.book) }
+    invariant every at in 1..books.size {
+      @links.has(Link { book: books[at], source: books[sources[at]] })
+        and @second_source_of(books[at]) == seconds[at].map(second => books[second])
+    }
+
     next = waiting.find_where(link => @has_sources_in(link, books)) else panic("there's no loop")
     link = waiting.remove(next)
     sources.push(books.find(link.source) else panic("its sources are numbered"))
@@ -192,7 +213,12 @@ pub fn Stemma.add(edit self, book: Book, source: Book) {
   claim @links == old @links + [Link { book, source }]
   claim @second_links == old @second_links
 
+  proof never_loops(self)
+  spec before = @links + @second_links
   @links.push(Link { book, source })
+  proof descent.new_link_makes_no_loop(before, @links + @second_links, Link { book, source }, [
+    book,
+  ])
 }
 
 // Whether a second source for this book would keep the tree within its limit.
@@ -227,15 +253,22 @@ pub fn Stemma.set_second_source(edit self, book: Book, source: Book) {
       == if link.book == book { link.source == source } else { (old @second_links).has(link) }
   }
 
+  proof never_loops(self)
+  spec before = @links + @second_links
+  spec below = @descendants(book)
   @drop_second_source(book)
   @second_links.push(Link { book, source })
+  proof descent.new_link_makes_no_loop(before, @links + @second_links, Link { book, source }, below)
 }
 
 pub fn Stemma.drop_second_source(edit self, book: Book) {
   claim @links == old @links
   claim @second_links == (old @second_links).filter(link => link.book != book)
 
+  proof never_loops(self)
+  spec before = @links + @second_links
   @second_links.retain(link => link.book != book)
+  proof descent.fewer_links_make_no_loop(before, @links + @second_links)
 }
 
 // Puts a new book between an old one and its source.
@@ -254,8 +287,12 @@ pub fn Stemma.insert_above(edit self, added: Book, book: Book) {
 
   at = @links.find_where(link => link.book == book) else panic("the book is in the tree")
   source = @links[at].source
+  proof never_loops(self)
+  spec before = @links + @second_links
+  spec split = @links[at]
   @links[at].source = added
   @links.insert(at, Link { book: added, source })
+  proof descent.splitting_makes_no_loop(before, @links + @second_links, split, added)
 }
 
 // Takes a book out. Its source takes over its copies, and any book that borrowed from it.
@@ -288,13 +325,19 @@ pub fn Stemma.remove(edit self, book: Book) {
   }
 
   at = @links.find_where(link => link.book == book) else panic("the book is in the tree")
+  proof never_loops(self)
+  spec before = @links + @second_links
   own = @links.remove(at)
   for edit link in @links {
     if link.source == book { link.source = own.source }
   }
 
+  prove every link in old @links { link.book == book or @links.has(link.passed_up(own)) }
   passed = @second_links.map(link => link.passed_up(own))
+  prove passed.all_distinct(link => link.book)
   @second_links = passed.filter(link => link.book != book and not @links.has(link))
+  prove @second_links.all_distinct(link => link.book)
+  proof descent.skipping_makes_no_loop(before, @links + @second_links, own)
 }
 
 // What a link becomes when the book of another is removed.
@@ -319,19 +362,26 @@ pub fn Stemma.move(edit self, book: Book, source: Book) {
   var moved = Stemma()
   for done, link in @links {
     invariant every at in 0..done { branch.has(@links[at].book) or moved.links.has(@links[at]) }
+    invariant every kept in moved.links { @links.has(kept) and kept.book != book }
 
     // allow(slow-guard): The tree is small.
     if not branch.has(link.book) { moved.add(link.book, link.source) }
   }
 
   for link in @links {
+    invariant every kept in moved.links { kept == Link { book, source } or @links.has(kept) }
+
     if branch.has(link.book) {
       // allow(slow-guard): The tree is small.
       moved.add(link.book, if link.book == book { source } else { link.source })
     }
   }
 
+  proof never_loops(self)
+  spec before = @links + @second_links
+  spec below = @descendants(book)
   @links = moved.links
+  proof descent.new_link_makes_no_loop(before, @links + @second_links, Link { book, source }, below)
 }
 
 pub spec fn Link.moved(self, book: Book, source: Book) -> Link {

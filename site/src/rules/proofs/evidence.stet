@@ -1,7 +1,7 @@
 // Why what's true of each passage's explanation is true of the figures that are read from them.
 part of evidence
 
-import ../mixture { is_mixture }
+import ../mixture { can_borrow, is_exact, is_mixture }
 import ../sankoff { is_history }
 
 spec fn Evidence.changes_before(self, count: Int) -> Int {
@@ -403,4 +403,62 @@ proof fn free_book_follows_source(
     at => differs(sources, seconds, history, at),
     at => differs(sources, seconds, mended, at),
   )
+}
+
+// Nothing is borrowed without a change somewhere. With one, something survives, so the best
+// histories are just those that mixture.stet speaks of.
+proof fn borrowing_is_known(evidence: Evidence, passage: Size, book: Size) {
+  require passage < evidence.explanations.size and book < evidence.tree.books.size
+
+  spec here = evidence.collation.passages[passage]
+  spec readings = evidence.tree.books.map(it => attested(evidence.collation.manuscripts, here, it))
+  spec wordings = max(here.wordings.size, 1)
+  spec found = evidence.explanations[passage]
+  spec sources = evidence.tree.sources
+  spec seconds = evidence.tree.seconds
+  claim is_exact(sources, seconds, readings, wordings, found)
+  claim if found.changes == 0 or seconds[book] is none {
+    evidence.could_borrow(passage, book, false) and not evidence.could_borrow(passage, book, true)
+  } else {
+    every is_borrowed: Bool {
+      evidence.could_borrow(passage, book, is_borrowed)
+        == can_borrow(sources, seconds, readings, wordings, found.changes, book, is_borrowed)
+    }
+  }
+
+  prove any history: List<Size> { evidence.is_best(passage, history) }
+  prove every history: List<Size> {
+    if evidence.is_best(passage, history) {
+      any known: List<Size> {
+        explains(sources, seconds, readings, wordings, known, found.changes)
+      }
+    }
+  } by {
+    filled_is_best(evidence, passage, history, 0)
+    prove explains(
+      sources,
+      seconds,
+      readings,
+      wordings,
+      filled(history, wordings, 0),
+      found.changes,
+    )
+  }
+
+  if found.changes == 0 {
+    prove every history: List<Size> {
+      if evidence.is_best(passage, history) { not borrows(sources, seconds, history, book) }
+    } by {
+      mixture.no_change_is_agreement(sources, seconds, history, sources.size)
+    }
+  } else {
+    mixture.agreement_is_free(sources, seconds, readings, 0)
+    prove not here.wordings.is_empty()
+    prove every history: List<Size> {
+      evidence.is_best(passage, history)
+        == explains(sources, seconds, readings, wordings, history, found.changes)
+    } by {
+      if evidence.is_best(passage, history) { best_is_known(evidence, passage, history) }
+    }
+  }
 }

@@ -1,0 +1,413 @@
+// Why the best histories are those of the best plain trees, and why holding a source to each of its
+// wordings finds every borrowing.
+part of mixture
+
+proof fn plain_counts_alike(sources: [Size], seconds: [Size?], history: [Size]) {
+  require is_mixture(sources, seconds) and every second in seconds { second is none }
+  claim change_count(sources, seconds, history) == parsimony.change_count(sources, history)
+
+  count_same(
+    range_list(0, sources.size),
+    at => differs(sources, seconds, history, at),
+    at => parsimony.differs(sources, history, at),
+  )
+}
+
+// With no second source, what parsimony.stet finds is all there is.
+proof fn plain_is_exact(
+  sources: [Size],
+  seconds: [Size?],
+  readings: [Size?],
+  wordings: Int,
+  found: Explanation,
+) {
+  require is_mixture(sources, seconds) and every second in seconds { second is none }
+  require found.steps.size == sources.size
+  require any history: List<Size> {
+    parsimony.explains(sources, readings, wordings, history, found.changes)
+  }
+
+  require every history: List<Size> {
+    if is_faithful(readings, history) { parsimony.change_count(sources, history) >= found.changes }
+  }
+
+  require every history: List<Size> {
+    if parsimony.explains(sources, readings, wordings, history, found.changes) {
+      every at, steps in found.steps {
+        any step in steps { sankoff.takes(sources, history, at, step) }
+      }
+    }
+  }
+
+  require every at, steps in found.steps {
+    every step in steps {
+      parsimony.is_possible(sources, readings, wordings, found.changes, at, step)
+    }
+  }
+
+  claim is_exact(sources, seconds, readings, wordings, found)
+
+  prove every history: List<Size> {
+    change_count(sources, seconds, history) == parsimony.change_count(sources, history)
+  } by {
+    plain_counts_alike(sources, seconds, history)
+  }
+
+  prove every history: List<Size> {
+    explains(sources, seconds, readings, wordings, history, found.changes)
+      == parsimony.explains(sources, readings, wordings, history, found.changes)
+  }
+
+  prove every history: List<Size> {
+    every at in 0..sources.size {
+      every step: Step {
+        if history.size == sources.size {
+          takes(sources, seconds, history, at, step) == sankoff.takes(sources, history, at, step)
+        }
+      }
+    }
+  }
+}
+
+// `chosen` and `others` are `sources` and `seconds`, but the borrower has just this one source.
+spec fn is_settled(
+  sources: [Size],
+  seconds: [Size?],
+  borrower: Int,
+  source: Size,
+  chosen: [Size],
+  others: [Size?],
+) -> Bool {
+  is_mixture(sources, seconds)
+    and is_mixture(chosen, others)
+    and chosen.size == sources.size
+    and 0 <= borrower < sources.size
+    and (source == sources[borrower] or seconds[borrower] == source)
+    and chosen[borrower] == source
+    and others[borrower] is none
+    and every at in 0..sources.size {
+      at == borrower or (chosen[at] == sources[at] and others[at] == seconds[at])
+    }
+}
+
+// Settling a scribe's source costs a change if they followed only the other, and otherwise nothing.
+proof fn settling_counts(
+  sources: [Size],
+  seconds: [Size?],
+  borrower: Int,
+  source: Size,
+  chosen: [Size],
+  others: [Size?],
+  history: [Size],
+) {
+  require is_settled(sources, seconds, borrower, source, chosen, others)
+  require history.size == sources.size
+
+  spec is_free =
+    differs(sources, seconds, history, borrower) or history[borrower] == history[source]
+  claim change_count(chosen, others, history)
+    == change_count(sources, seconds, history) + if is_free { 0 } else { 1 }
+  claim every at in 0..sources.size {
+    every step: Step {
+      if is_free and takes(chosen, others, history, at, step) {
+        takes(sources, seconds, history, at, step)
+      }
+    }
+  }
+
+  count_differs_at(
+    range_list(0, sources.size),
+    borrower,
+    at => differs(sources, seconds, history, at),
+    at => differs(chosen, others, history, at),
+  )
+}
+
+// Every history needs at least this many changes.
+spec fn needs(sources: [Size], seconds: [Size?], readings: [Size?], changes: Int) -> Bool {
+  every history: List<Size> {
+    if is_faithful(readings, history) { change_count(sources, seconds, history) >= changes }
+  }
+}
+
+// If settling a source costs nothing, then what's best in the settled tree is best in the whole.
+proof fn settled_best_is_best(
+  sources: [Size],
+  seconds: [Size?],
+  borrower: Int,
+  source: Size,
+  chosen: [Size],
+  others: [Size?],
+  readings: [Size?],
+  wordings: Int,
+  found: Explanation,
+) {
+  require is_settled(sources, seconds, borrower, source, chosen, others)
+  require is_exact(chosen, others, readings, wordings, found)
+  require needs(sources, seconds, readings, found.changes)
+  claim any history: List<Size> {
+    explains(sources, seconds, readings, wordings, history, found.changes)
+  }
+
+  claim every at, steps in found.steps {
+    every step in steps {
+      is_possible(sources, seconds, readings, wordings, found.changes, at, step)
+    }
+  }
+
+  prove every history: List<Size> {
+    if explains(chosen, others, readings, wordings, history, found.changes) {
+      explains(sources, seconds, readings, wordings, history, found.changes)
+        and every at in 0..sources.size {
+          every step: Step {
+            if takes(chosen, others, history, at, step) {
+              takes(sources, seconds, history, at, step)
+            }
+          }
+        }
+    }
+  } by {
+    settling_counts(sources, seconds, borrower, source, chosen, others, history)
+  }
+
+  prove every at, steps in found.steps {
+    every step in steps {
+      is_possible(sources, seconds, readings, wordings, found.changes, at, step)
+    }
+  } by {
+    prove is_possible(chosen, others, readings, wordings, found.changes, at, step)
+  }
+}
+
+// A history that loses nothing by the settling is among the settled tree's best, if it's as good.
+proof fn best_is_settled_best(
+  sources: [Size],
+  seconds: [Size?],
+  borrower: Int,
+  source: Size,
+  chosen: [Size],
+  others: [Size?],
+  readings: [Size?],
+  wordings: Int,
+  found: Explanation,
+  history: List<Size>,
+) {
+  require is_settled(sources, seconds, borrower, source, chosen, others)
+  require is_exact(chosen, others, readings, wordings, found)
+  require is_faithful(readings, history) and history.size == sources.size
+  require differs(sources, seconds, history, borrower) or history[borrower] == history[source]
+  claim change_count(sources, seconds, history) >= found.changes
+  claim if explains(sources, seconds, readings, wordings, history, found.changes) {
+    every at, steps in found.steps {
+      any step in steps { takes(sources, seconds, history, at, step) }
+    }
+  }
+
+  settling_counts(sources, seconds, borrower, source, chosen, others, history)
+  if explains(sources, seconds, readings, wordings, history, found.changes) {
+    prove explains(chosen, others, readings, wordings, history, found.changes)
+  }
+}
+
+proof fn better_is_exact(
+  sources: [Size],
+  seconds: [Size?],
+  borrower: Int,
+  second: Size,
+  switched: [Size],
+  others: [Size?],
+  readings: [Size?],
+  wordings: Int,
+  one: Explanation,
+  other: Explanation,
+  both: Explanation,
+) {
+  require is_settled(sources, seconds, borrower, second, switched, others)
+  require is_settled(sources, seconds, borrower, sources[borrower], sources, others)
+  require seconds[borrower] == second and readings.size == sources.size
+  require is_exact(sources, others, readings, wordings, one)
+  require is_exact(switched, others, readings, wordings, other)
+  require is_better_of(one, other, both)
+  claim is_exact(sources, seconds, readings, wordings, both)
+
+  first = sources[borrower]
+  prove every history: List<Size> {
+    if is_faithful(readings, history) {
+      change_count(sources, seconds, history) >= both.changes
+        and if explains(sources, seconds, readings, wordings, history, both.changes) {
+          every at, steps in both.steps {
+            any step in steps { takes(sources, seconds, history, at, step) }
+          }
+        }
+    }
+  } by {
+    if history[borrower] == history[second] {
+      best_is_settled_best(
+        sources, seconds, borrower, second, switched, others, readings, wordings, other, history,
+      )
+    } else {
+      best_is_settled_best(
+        sources, seconds, borrower, first, sources, others, readings, wordings, one, history,
+      )
+    }
+  }
+
+  if one.changes == both.changes {
+    settled_best_is_best(
+      sources, seconds, borrower, first, sources, others, readings, wordings, one,
+    )
+  }
+
+  if other.changes == both.changes {
+    settled_best_is_best(
+      sources, seconds, borrower, second, switched, others, readings, wordings, other,
+    )
+  }
+
+  prove every at, steps in both.steps {
+    every step in steps {
+      is_possible(sources, seconds, readings, wordings, both.changes, at, step)
+    }
+  } by {
+    prove both.steps[at].has(step)
+    if one.changes == both.changes and one.steps[at].has(step) {
+      prove is_possible(sources, seconds, readings, wordings, one.changes, at, step)
+    } else {
+      prove other.changes == both.changes and other.steps[at].has(step)
+      prove is_possible(sources, seconds, readings, wordings, other.changes, at, step)
+    }
+  }
+}
+
+// With no change at all, every copy reads as the top does.
+pub proof fn no_change_is_agreement(
+  sources: [Size],
+  seconds: [Size?],
+  history: [Size],
+  count: Int,
+) {
+  require is_mixture(sources, seconds) and history.size == sources.size
+  require change_count(sources, seconds, history) == 0 and 0 <= count <= sources.size
+  claim every at in 0..count { history[at] == history[0] }
+
+  if count > 0 {
+    no_change_is_agreement(sources, seconds, history, count - 1)
+    count_range(range_list(0, sources.size), at => differs(sources, seconds, history, at))
+    prove range_list(0, sources.size)[count - 1] == count - 1
+    prove not differs(sources, seconds, history, count - 1)
+  }
+}
+
+// If all that survives agrees, every copy can have that wording.
+pub proof fn agreement_is_free(
+  sources: [Size],
+  seconds: [Size?],
+  readings: [Size?],
+  wording: Size,
+) {
+  require is_mixture(sources, seconds) and readings.size == sources.size
+  claim if every reading in readings { reading is none or reading == wording } {
+    any history: List<Size> {
+      is_faithful(readings, history) and change_count(sources, seconds, history) == 0
+    }
+  }
+
+  same = sources.map(_ => wording)
+  prove every at in 0..sources.size { not differs(sources, seconds, same, at) }
+  prove change_count(sources, seconds, same) == 0
+  prove if every reading in readings { reading is none or reading == wording } {
+    is_faithful(readings, same)
+  }
+}
+
+// The best histories that keep `held` are those of the best that give the source this wording.
+proof fn held_steps_tell(
+  sources: [Size],
+  seconds: [Size?],
+  readings: [Size?],
+  wordings: Int,
+  found: Explanation,
+  at: Size,
+  first: Size,
+  held: [Size?],
+  narrowed: Explanation,
+  is_borrowed: Bool,
+) {
+  require is_mixture(sources, seconds) and readings.size == sources.size and at < sources.size
+  require is_exact(sources, seconds, readings, wordings, found)
+  require any step in found.steps[sources[at]] { step.to == first }
+  require held == readings.with_item_at(sources[at], some(first))
+  require is_exact(sources, seconds, held, wordings, narrowed)
+  claim (any step in narrowed.steps[at] { is_borrowing(step, first) == is_borrowed })
+    == can_borrow_given(sources, seconds, readings, wordings, found.changes, at, first, is_borrowed)
+
+  source = sources[at]
+  prove any history: List<Size> {
+    explains(sources, seconds, readings, wordings, history, found.changes)
+      and history[source] == first
+  }
+
+  prove readings[source] is none or readings[source] == first
+  prove every history: List<Size> {
+    is_faithful(held, history) == (is_faithful(readings, history) and history[source] == first)
+  }
+
+  prove narrowed.changes == found.changes
+  prove every history: List<Size> {
+    explains(sources, seconds, held, wordings, history, found.changes)
+      == (explains(sources, seconds, readings, wordings, history, found.changes)
+        and history[source] == first)
+  }
+
+  prove every history: List<Size> {
+    every step: Step {
+      if is_faithful(held, history) and takes(sources, seconds, history, at, step) {
+        is_borrowing(step, first) == borrows(sources, seconds, history, at)
+      }
+    }
+  }
+}
+
+spec fn can_borrow_given(
+  sources: [Size],
+  seconds: [Size?],
+  readings: [Size?],
+  wordings: Int,
+  changes: Int,
+  at: Size,
+  first: Size,
+  is_borrowed: Bool,
+) -> Bool {
+  any history: List<Size> {
+    explains(sources, seconds, readings, wordings, history, changes)
+      and at < sources.size
+      and history.get(sources[at]) == first
+      and borrows(sources, seconds, history, at) == is_borrowed
+  }
+}
+
+// Every best history gives the first source one of its best wordings.
+proof fn firsts_cover(
+  sources: [Size],
+  seconds: [Size?],
+  readings: [Size?],
+  wordings: Int,
+  found: Explanation,
+  at: Size,
+  firsts: [Size],
+  is_borrowed: Bool,
+) {
+  require is_mixture(sources, seconds) and at < sources.size
+  require is_exact(sources, seconds, readings, wordings, found)
+  require every step in found.steps[sources[at]] { firsts.has(step.to) }
+  claim can_borrow(sources, seconds, readings, wordings, found.changes, at, is_borrowed)
+    == any first in firsts {
+      can_borrow_given(sources, seconds, readings, wordings, found.changes, at, first, is_borrowed)
+    }
+
+  prove every history: List<Size> {
+    if explains(sources, seconds, readings, wordings, history, found.changes) {
+      firsts.has(history[sources[at]])
+    }
+  }
+}
