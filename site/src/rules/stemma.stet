@@ -167,6 +167,7 @@ pub fn Stemma.numbered(self) -> Numbered {
         and @second_source_of(books[at]) == seconds[at].map(second => books[second])
     }
 
+    proof some_link_is_ready(self, waiting, books)
     next = waiting.find_where(link => @has_sources_in(link, books)) else panic("there's no loop")
     link = waiting.remove(next)
     sources.push(books.find(link.source) else panic("its sources are numbered"))
@@ -406,6 +407,14 @@ pub fn Stemma.fitted(self, names: [Text]) -> Stemma {
     }
   }
 
+  // So do its borrowers, unless that would give one the same source twice.
+  claim every link: Link {
+    result.second_links.has(link)
+      == (stays(link.book, names)
+        and not result.links.has(link)
+        and any second in @second_links { second.inherited(@links, names) == link })
+  }
+
   // Nothing is added but the new manuscripts, which hang from the archetype.
   claim every link in result.links {
     @has(link.book) or (link.book is :surviving(_) and link.source is :archetype)
@@ -428,6 +437,15 @@ pub fn Stemma.fitted(self, names: [Text]) -> Stemma {
       }
     }
 
+    invariant every kept in fitted.second_links {
+      any second in @second_links { second.inherited(@links[..done], names) == kept }
+    }
+
+    invariant every second in @second_links {
+      passed = second.inherited(@links[..done], names)
+      not fitted.has(second.book) or fitted.links.has(passed) or fitted.second_links.has(passed)
+    }
+
     // Taking out one more book only changes the heir of its own copies.
     prove every each in @links {
       heir_of(each.source, @links[..done + 1], names) == heir_of(
@@ -445,10 +463,26 @@ pub fn Stemma.fitted(self, names: [Text]) -> Stemma {
       (heir_of(each.source, @links[..done], names) == link.book) == (each.source == link.book)
     }
 
+    prove every second in @second_links {
+      before = second.inherited(@links[..done], names)
+      second.inherited(@links[..done + 1], names)
+        == if stays(link.book, names) {
+          before
+        } else {
+          before.passed_up(link.inherited(@links[..done], names))
+        }
+    } by {
+      one_more_goes(self, done, second.source, names)
+    }
+
     if link.book is :surviving(name) and not names.has(name) { fitted.remove(link.book) }
   }
 
+  spec thinned = fitted
   for name in names {
+    invariant fitted.second_links == thinned.second_links
+    invariant every link in thinned.links { fitted.links.has(link) }
+
     if not fitted.has(:surviving(name)) { fitted.add(:surviving(name), :archetype) }
   }
 
@@ -458,6 +492,10 @@ pub fn Stemma.fitted(self, names: [Text]) -> Stemma {
 pub spec fn stays(book: Book, names: [Text]) -> Bool {
   :surviving(name) = book else return true
   names.has(name)
+}
+
+pub spec fn Link.inherited(self, links: [Link], names: [Text]) -> Link {
+  Link { book: @book, source: heir_of(@source, links, names) }
 }
 
 // The book itself if it stays, and otherwise the nearest above it that does.
