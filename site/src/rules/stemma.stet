@@ -381,6 +381,13 @@ pub fn Stemma.move(edit self, book: Book, source: Book) {
   proof never_loops(self)
   spec before = @links + @second_links
   spec below = @descendants(book)
+
+  // No book is lost, so every second link still has both its ends.
+  prove every link in @links { moved.links.has(link.moved(book, source)) }
+  prove every link in @links {
+    any kept in moved.links { kept.book == link.book }
+  }
+
   @links = moved.links
   proof descent.new_link_makes_no_loop(before, @links + @second_links, Link { book, source }, below)
 }
