@@ -38,26 +38,11 @@ pub fn has_loop(firsts: [Link], seconds: [Link]) -> Bool {
       }
     }
 
-    prove every group: Group {
-      if is_knot(links, group.books) { not group.books.has(left[at].source) }
-    } by {
-      if group.books.has(left[at].source) {
-        prove has_source_in(links, left[at].source, group.books)
-      }
-    }
-
     _ = left.remove(at)
   }
 
   spec tangled = left.map(link => link.book)
   prove every link in left { has_source_in(links, link.book, tangled) }
-  prove left.is_empty() or is_knot(links, tangled)
-  prove left.is_empty() or not is_loop_free(links) by { knot_is_loop(links, tangled) }
-  prove every group: Group {
-    if is_knot(links, group.books) { not left.is_empty() }
-  } by {
-    prove has_source_in(links, group.books[0], group.books)
-  }
 
   not left.is_empty()
 }

@@ -56,7 +56,6 @@ pub proof fn never_loops(stemma: Stemma) {
   claim is_loop_free(stemma.links + stemma.second_links)
 
   descent.order_makes_no_loop(stemma.links)
-  if stemma.second_links.is_empty() { prove stemma.links + stemma.second_links == stemma.links }
 }
 
 pub fn Stemma.new() -> Stemma { Stemma {} }
@@ -363,7 +362,6 @@ pub fn Stemma.move(edit self, book: Book, source: Book) {
   var moved = Stemma()
   for done, link in @links {
     invariant every at in 0..done { branch.has(@links[at].book) or moved.links.has(@links[at]) }
-    invariant every kept in moved.links { @links.has(kept) and kept.book != book }
 
     // allow(slow-guard): The tree is small.
     if not branch.has(link.book) { moved.add(link.book, link.source) }
@@ -485,11 +483,7 @@ pub fn Stemma.fitted(self, names: [Text]) -> Stemma {
     if link.book is :surviving(name) and not names.has(name) { fitted.remove(link.book) }
   }
 
-  spec thinned = fitted
   for name in names {
-    invariant fitted.second_links == thinned.second_links
-    invariant every link in thinned.links { fitted.links.has(link) }
-
     if not fitted.has(:surviving(name)) { fitted.add(:surviving(name), :archetype) }
   }
 

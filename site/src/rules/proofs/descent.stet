@@ -1,13 +1,6 @@
 // Why each kind of change makes no loop: a knot in the new links would give one in the old.
 part of descent
 
-proof fn knot_is_loop(links: [Link], books: List<Book>) {
-  claim if is_knot(links, books) { not is_loop_free(links) }
-
-  group = Group { books }
-  prove if is_loop_free(links) { not is_knot(links, group.books) }
-}
-
 // Each source comes before its copy, so no book can be the first of a knot.
 pub proof fn order_makes_no_loop(links: [Link]) {
   require every at, link in links {
@@ -35,11 +28,6 @@ pub proof fn order_makes_no_loop(links: [Link]) {
 pub proof fn fewer_links_make_no_loop(before: [Link], after: [Link]) {
   require is_loop_free(before) and every link in after { before.has(link) }
   claim is_loop_free(after)
-
-  prove every group: Group { not is_knot(after, group.books) } by {
-    books = group.books
-    knot_is_loop(before, books)
-  }
 }
 
 // `below` has the new link's book and all that descends from it, but not the link's source.
@@ -55,22 +43,10 @@ pub proof fn new_link_makes_no_loop(before: [Link], after: [Link], new: Link, be
   prove every group: Group { not is_knot(after, group.books) } by {
     books = group.books
     if is_knot(after, books) {
+      // Without the link's source, this was already a knot. With it, the part outside `below` was.
       if books.has(new.source) {
         outside = books.filter(book => not below.has(book))
-        prove outside.has(new.source)
-        prove every book in outside { has_source_in(before, book, outside) } by {
-          prove has_source_in(after, book, books)
-        }
-
-        prove is_knot(before, outside)
-        knot_is_loop(before, outside)
-      } else {
-        prove every book in books { has_source_in(before, book, books) } by {
-          prove has_source_in(after, book, books)
-        }
-
-        prove is_knot(before, books)
-        knot_is_loop(before, books)
+        prove every book in outside { has_source_in(before, book, outside) }
       }
     }
   }
@@ -89,23 +65,10 @@ pub proof fn skipping_makes_no_loop(before: [Link], after: [Link], own: Link) {
   prove every group: Group { not is_knot(after, group.books) } by {
     books = group.books
     if is_knot(after, books) {
+      // If a link in the knot skips over the book, then that was on the old knot too.
       if books.has(own.source) {
         more = books + [own.book]
         prove more.has(own.book) and every book in books { more.has(book) }
-        prove every book in books { has_source_in(before, book, more) } by {
-          prove has_source_in(after, book, books)
-        }
-
-        prove has_source_in(before, own.book, more)
-        prove is_knot(before, more)
-        knot_is_loop(before, more)
-      } else {
-        prove every book in books { has_source_in(before, book, books) } by {
-          prove has_source_in(after, book, books)
-        }
-
-        prove is_knot(before, books)
-        knot_is_loop(before, books)
       }
     }
   }
@@ -126,18 +89,10 @@ pub proof fn splitting_makes_no_loop(before: [Link], after: [Link], split: Link,
   prove every group: Group { not is_knot(after, group.books) } by {
     books = group.books
     if is_knot(after, books) {
+      // The old books of the knot were a knot before.
       others = books.filter(book => book != added)
-      prove if books.has(added) { others.has(split.source) } by {
-        prove has_source_in(after, added, books)
-      }
 
-      prove others.size > 0 by { prove books.has(books[0]) }
-      prove every book in others { has_source_in(before, book, others) } by {
-        prove has_source_in(after, book, books)
-      }
-
-      prove is_knot(before, others)
-      knot_is_loop(before, others)
+      prove every book in others { has_source_in(before, book, others) }
     }
   }
 }

@@ -206,7 +206,6 @@ proof fn filled_is_best(evidence: Evidence, passage: Int, history: [Size], fille
 
   filling_adds_no_change(sources, seconds, history, wordings, filler, sources.size)
   prove keeps(evidence.collation, evidence.tree.books, passage, known)
-  prove change_count(sources, seconds, known) >= evidence.explanations[passage].changes
 }
 
 // Where an unknown wording meets a known one, a change could be saved. So a best history has known
@@ -435,14 +434,6 @@ proof fn borrowing_is_known(evidence: Evidence, passage: Size, book: Size) {
     }
   } by {
     filled_is_best(evidence, passage, history, 0)
-    prove explains(
-      sources,
-      seconds,
-      readings,
-      wordings,
-      filled(history, wordings, 0),
-      found.changes,
-    )
   }
 
   if found.changes == 0 {

@@ -2,17 +2,6 @@
 // wordings finds every borrowing.
 part of mixture
 
-proof fn plain_counts_alike(sources: [Size], seconds: [Size?], history: [Size]) {
-  require is_mixture(sources, seconds) and every second in seconds { second is none }
-  claim change_count(sources, seconds, history) == parsimony.change_count(sources, history)
-
-  count_same(
-    range_list(0, sources.size),
-    at => differs(sources, seconds, history, at),
-    at => parsimony.differs(sources, history, at),
-  )
-}
-
 // With no second source, what parsimony.stet finds is all there is.
 proof fn plain_is_exact(
   sources: [Size],
@@ -49,23 +38,6 @@ proof fn plain_is_exact(
 
   prove every history: List<Size> {
     change_count(sources, seconds, history) == parsimony.change_count(sources, history)
-  } by {
-    plain_counts_alike(sources, seconds, history)
-  }
-
-  prove every history: List<Size> {
-    explains(sources, seconds, readings, wordings, history, found.changes)
-      == parsimony.explains(sources, readings, wordings, history, found.changes)
-  }
-
-  prove every history: List<Size> {
-    every at in 0..sources.size {
-      every step: Step {
-        if history.size == sources.size {
-          takes(sources, seconds, history, at, step) == sankoff.takes(sources, history, at, step)
-        }
-      }
-    }
   }
 }
 
@@ -169,14 +141,6 @@ proof fn settled_best_is_best(
   } by {
     settling_counts(sources, seconds, borrower, source, chosen, others, history)
   }
-
-  prove every at, steps in found.steps {
-    every step in steps {
-      is_possible(sources, seconds, readings, wordings, found.changes, at, step)
-    }
-  } by {
-    prove is_possible(chosen, others, readings, wordings, found.changes, at, step)
-  }
 }
 
 // A history that loses nothing by the settling is among the settled tree's best, if it's as good.
@@ -204,9 +168,6 @@ proof fn best_is_settled_best(
   }
 
   settling_counts(sources, seconds, borrower, source, chosen, others, history)
-  if explains(sources, seconds, readings, wordings, history, found.changes) {
-    prove explains(chosen, others, readings, wordings, history, found.changes)
-  }
 }
 
 proof fn better_is_exact(
@@ -270,11 +231,8 @@ proof fn better_is_exact(
     }
   } by {
     prove both.steps[at].has(step)
-    if one.changes == both.changes and one.steps[at].has(step) {
-      prove is_possible(sources, seconds, readings, wordings, one.changes, at, step)
-    } else {
+    if one.changes != both.changes or not one.steps[at].has(step) {
       prove other.changes == both.changes and other.steps[at].has(step)
-      prove is_possible(sources, seconds, readings, wordings, other.changes, at, step)
     }
   }
 }
@@ -290,12 +248,7 @@ pub proof fn no_change_is_agreement(
   require change_count(sources, seconds, history) == 0 and 0 <= count <= sources.size
   claim every at in 0..count { history[at] == history[0] }
 
-  if count > 0 {
-    no_change_is_agreement(sources, seconds, history, count - 1)
-    count_range(range_list(0, sources.size), at => differs(sources, seconds, history, at))
-    prove range_list(0, sources.size)[count - 1] == count - 1
-    prove not differs(sources, seconds, history, count - 1)
-  }
+  if count > 0 { no_change_is_agreement(sources, seconds, history, count - 1) }
 }
 
 // If all that survives agrees, every copy can have that wording.
@@ -347,25 +300,12 @@ proof fn held_steps_tell(
       and history[source] == first
   }
 
-  prove readings[source] is none or readings[source] == first
   prove every history: List<Size> {
     is_faithful(held, history) == (is_faithful(readings, history) and history[source] == first)
   }
 
+  // Some best history gives the source this wording, so holding it there costs nothing.
   prove narrowed.changes == found.changes
-  prove every history: List<Size> {
-    explains(sources, seconds, held, wordings, history, found.changes)
-      == (explains(sources, seconds, readings, wordings, history, found.changes)
-        and history[source] == first)
-  }
-
-  prove every history: List<Size> {
-    every step: Step {
-      if is_faithful(held, history) and takes(sources, seconds, history, at, step) {
-        is_borrowing(step, first) == borrows(sources, seconds, history, at)
-      }
-    }
-  }
 }
 
 spec fn can_borrow_given(

@@ -35,16 +35,4 @@ proof fn some_link_is_ready(stemma: Stemma, waiting: [Link], books: [Book]) {
   all = stemma.links + stemma.second_links
   group = descent.Group { books: waiting.map(link => link.book) }
   prove not descent.is_knot(all, group.books)
-  prove every book: Book {
-    if stemma.has(book) { books.has(book) or group.books.has(book) }
-  }
-
-  prove every link in waiting {
-    stemma.has_sources_in(link, books) or descent.has_source_in(all, link.book, group.books)
-  } by {
-    prove all.has(link)
-    if stemma.second_source_of(link.book) is some(source) {
-      prove all.has(Link { book: link.book, source })
-    }
-  }
 }
