@@ -85,6 +85,10 @@ test "the menus allow for a second source, and offer no loop" {
   expect not tab.texts(role(:menuitem)).any(it => it.starts_with("Copied from γ"))
   tab.click("Copied from Fleury +3")
   expect tab.texts(css(".last-move .chips")) == ["nothing", "Line 6 Line 12 Line 18"]
+  tab.press("ctrl+z")
+  tab.click("Remove the link")
+  tab.click("Move")
+  expect tab.is_visible("Copied from Fleury +8")
 }
 
 test "a removed second source passes to the book that takes its copies" {
@@ -118,6 +122,8 @@ test "a gap makes no uncertain borrowing, and a link follows corrections to the 
 
 test "two links can each save a change that neither saves alone" {
   tab = open_project("Passage,A,B,C,D,E\n1,oak,oak,ash,ash,ash", "Ω>A Ω>B Ω>C Ω>D Ω>E")
+  select(tab, "Ω")
+  expect figures(tab)[0] == "2" and tab.texts(css(".text li")) == ["1 ash"]
   give(tab, "D", "C ±0")
   expect figures(tab)[0] == "2" and notes(tab, "Ω") == ["lost, 1 uncertain"]
   expect link_text(tab)
