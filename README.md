@@ -22,6 +22,18 @@ The page opens on an invented tale, in which two manuscripts are misplaced and o
 
 Work is kept in the browser. The last 200 changes can be undone, until you leave the page or change the project in another tab. Escape or a reload asks before it discards what's in the table's dialog, and a correction is refused if another tab has changed the table since it began. **Project** saves it to a file, or downloads the findings as CSV.
 
+## Ignoring capitals and punctuation
+
+The table's dialog has a tick box for this, both for a new table and for a correction. While it's ticked, the figures, move costs, clues, borrowings and findings all go by these rules, and a note beside the figures says so.
+
+- **Two cells of a passage have the same wording** if they match once capitals are lowered, punctuation is dropped and spaces are evened out. Spelling, accents and word division still count, so `to-day` is `today`, and `to day` isn't.
+- **Capitals are those of any alphabet,** and σ and ς are alike. İ is lowered to i, and the capital ⹒ to ⁊. But ſ isn't s, and ß isn't ss, since those are spellings.
+- **Punctuation is all that Unicode calls so,** except that & and ⁊ are words. Symbols, such as + and °, aren't punctuation.
+- **A wording goes by its commonest form,** or on a tie by that of the earliest manuscript in the table. That's what a lost copy is said to read. A manuscript is always shown with its own form.
+- **The box doesn't change which cells are gaps.** Cells that are all punctuation and aren't gaps, such as `!` and `??`, share a wording.
+- **Ticking it never raises a tree's count,** and unticking it brings every answer back. Either keeps the tree, and is one step of Undo.
+- **It's kept with the project,** in the browser and in a file. A new table, the sample and older projects start unticked.
+
 ## Second sources
 
 - **Any book but Ω may have one, and a tree may have four.** It can be any book but the first source, or one that would make a loop. It's drawn as a solid arrow, where a suggestion is dashed. A file that breaks these rules is refused.
@@ -74,7 +86,7 @@ Some things are checked at run time: that a saved tree keeps these rules, each t
 ## Choices that the brief left open
 
 - **An omission, `om.`, is a wording,** since a copy can inherit it.
-- **Spelling, capitals and punctuation make a variant.** The kind or number of spaces between words doesn't, and nor does the encoding of an accent, a zero-width space, a soft hyphen or a mark of direction. A joiner or a variation selector does, since it shapes a letter. Regularize the table first if you want less.
+- **Spelling makes a variant, and so do capitals and punctuation unless they're ignored.** The kind or number of spaces between words doesn't, and nor does the encoding of an accent, a zero-width space, a soft hyphen or a mark of direction. A joiner or a variation selector does, since it shapes a letter. Regularize the table first if you want less.
 - **Every change counts as one,** so the count can't tell which end of the tree is the top. The top is always a lost archetype, Ω. To make a survivor the original, let it be Ω's only copy.
 - **A lost book that has a manuscript's name** is called, say, “Ω (lost)”. Its card just has its dashed edge.
 - **A damaged manuscript that has copies** doesn't hide a change between its source and them. That change is counted, and may be placed at the damaged one.
@@ -84,7 +96,7 @@ With 40 manuscripts and 500 passages, a drag stays responsive and a drop took ab
 
 ## Limits
 
-- **Restored letters don't make a gap.** `the l[on]g frost` is a wording, so it counts as a change from `the long frost`. So do `]ng frost`, `. . .` and `??`.
+- **Restored letters don't make a gap.** `the l[on]g frost` is a wording, so it counts as a change from `the long frost` unless punctuation is ignored. So do `]ng frost`, `. . .` and `??`.
 - **A pasted `"Come"` loses its quotation marks,** and so agrees with `Come`. Keeping them would misread a tab-separated file that quotes its cells.
 - **The dialog doesn't ask for the separator, or show the cells.** Headings such as `Passage;A,1;B,2` leave it to a guess. And in typed CSV, a stray comma in a row that stops early, or an unquoted speech that runs over two rows, makes a valid table with other readings.
 - **Saved work that can't be read isn't offered back.** The page shows the sample and says so. After the next change, that work is only in the browser's storage, under `project.unread`.
