@@ -91,7 +91,7 @@ fn expect_sound_clues(passages: Collation, stemma: Stemma) {
     expect clue.verdict is :two_sources or clue.shift.difference() < 0
     for side in [clue.move.book, clue.other] {
       column = passages.manuscripts.find(side.name()) else continue
-      expect clue.shared.all(passage => passages.passages[passage].cells[column] is :wording(_))
+      expect clue.shared.all(passage => passages.passages[passage].cells[column] is :wording(..))
     }
 
     // The page says that the two agree in these passages.

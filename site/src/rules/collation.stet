@@ -1,11 +1,17 @@
 // The table of readings. Nothing can change one once it's made, since it has no method that edits.
 import unicode
 
-// A gap keeps what the table said, such as "the l[…] frost", to show but never to compare.
-pub type Cell = wording(Size) | gap(Text)
+// A cell keeps what the table said. A gap's text, such as "the l[…] frost", is never compared.
+pub type Cell = wording(Size, form: Text) | gap(Text)
 
 pub fn Cell.reading(self) -> Size? {
-  if self is :wording(number) { number } else { none }
+  if self is :wording(number, _) { number } else { none }
+}
+
+pub fn Cell.text(self) -> Text {
+  match self {
+    :wording(_, text) | :gap(text) => text
+  }
 }
 
 // These are gaps only as a whole cell.
@@ -49,17 +55,18 @@ pub type Passage {
   pub readonly cells: List<Cell>,
 }
   claim every cell in @cells {
-    cell is not :wording(_) or (cell.reading() else 0) < @wordings.size
+    cell is not :wording(..) or (cell.reading() else 0) < @wordings.size
   }
   // The wordings are just those that survive, once each.
-  claim every number in 0..@wordings.size { @cells.has(:wording(number)) }
+  claim every number in 0..@wordings.size { @cells.has(:wording(number, @wordings[number])) }
   claim @wordings.all_distinct(text => text)
 
 pub fn Passage.new(label: Str, texts: [Text]) -> Passage {
   claim result.label == label and result.cells.size == texts.size
   claim every at, text in texts {
     match result.cells[at] {
-      :wording(number) => result.wordings[number] == text and not is_gap(text)
+      :wording(number, form) =>
+        result.wordings[number] == text and form == text and not is_gap(text)
       :gap(kept) => kept == text and is_gap(text)
     }
   }
@@ -73,7 +80,7 @@ pub fn Passage.new(label: Str, texts: [Text]) -> Passage {
 
   wordings = commonest_first(texts.filter(text => not is_gap(text)))
   cells = texts.map(text => if wordings.find(text) is some(at) {
-    Cell.wording(at)
+    Cell.wording(at, text)
   } else {
     Cell.gap(text)
   })
@@ -97,7 +104,7 @@ fn commonest_first(texts: [Text]) -> List<Text> {
 pub fn Passage.agrees(self, a: Size, b: Size) -> Bool {
   require a < @cells.size and b < @cells.size
 
-  @cells[a] is :wording(_) and @cells[a] == @cells[b]
+  @cells[a] is :wording(..) and @cells[a].reading() == @cells[b].reading()
 }
 
 // Every wording but one has to arise somewhere, so no tree needs fewer changes than this.
@@ -128,7 +135,7 @@ fn are_all_different(names: [Text]) -> Bool {
 pub fn Collation.witnesses_of(self, passage: Size, wording: Size) -> List<Text> {
   require passage < @passages.size
   claim every column, name in @manuscripts {
-    result.has(name) == (@passages[passage].cells[column] == :wording(wording))
+    result.has(name) == (@passages[passage].cells[column].reading() == wording)
   }
 
   claim every name in result { @manuscripts.has(name) }

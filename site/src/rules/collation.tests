@@ -1,7 +1,8 @@
 test "the commonest wording comes first, and a tie goes to the earlier" {
   passage = Passage("1", ["oak", "ash", "elm", "ash"])
   expect passage.wordings == ["ash", "oak", "elm"]
-  expect passage.cells == [:wording(1), :wording(0), :wording(2), :wording(0)]
+  expect passage.cells
+    == [:wording(1, "oak"), :wording(0, "ash"), :wording(2, "elm"), :wording(0, "ash")]
   expect passage.floor() == 2
 }
 

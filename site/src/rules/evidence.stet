@@ -28,7 +28,7 @@ pub spec fn has_all(tree: Numbered, manuscripts: [Text]) -> Bool {
 // What the table says that a book reads. That's nothing if it's lost, or if it has a gap here.
 pub spec fn attested(manuscripts: [Text], passage: Passage, book: Book) -> Size? {
   :surviving(name) = book else return none
-  :wording(number) = try passage.cells.get(try manuscripts.find(name)) else return none
+  :wording(number, _) = try passage.cells.get(try manuscripts.find(name)) else return none
   number
 }
 
@@ -243,13 +243,13 @@ pub spec fn Evidence.cell_of(self, passage: Size, book: Size) -> Cell? {
 // What's known of one book's text in one passage. An inference may have several wordings, or none
 // if the passage survives nowhere.
 pub type Knowledge =
-  | survives(Size)
+  | survives(Size, form: Text)
   | damaged(left: Text, inferred: List<Size>)
   | lost(inferred: List<Size>)
 
 pub fn Knowledge.wordings(self) -> List<Size> {
   match self {
-    :survives(wording) => [wording]
+    :survives(wording, _) => [wording]
     :damaged(_, inferred) | :lost(inferred) => inferred
   }
 }
@@ -259,7 +259,7 @@ pub fn Evidence.knowledge(self, passage: Size, book: Size) -> Knowledge {
 
   // What survives is given as it is, and an inference is never passed off as a reading.
   claim match result {
-    :survives(wording) => @cell_of(passage, book) == Cell.wording(wording)
+    :survives(wording, form) => @cell_of(passage, book) == Cell.wording(wording, form)
     :damaged(left, _) => @cell_of(passage, book) == Cell.gap(left)
     :lost(_) => @tree.books[book] is not :surviving(_)
   }
@@ -285,7 +285,7 @@ pub fn Evidence.knowledge(self, passage: Size, book: Size) -> Knowledge {
   :surviving(name) = @tree.books[book] else return :lost(inferred)
   column = @collation.manuscripts.find(name) else panic("the tree is fitted to the table")
   match here.cells[column] {
-    :wording(number) => :survives(number)
+    :wording(number, form) => :survives(number, form)
     :gap(left) => :damaged(left, inferred)
   }
 }

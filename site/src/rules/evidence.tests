@@ -25,7 +25,7 @@ test "what's inferred is kept apart from what survives" {
   evidence = weigh(table("xxy? ????"), tree(two_families))
   expect evidence.knowledge(0, 0) == :lost([0, 1])
   expect evidence.knowledge(0, 1) == :lost([0])
-  expect evidence.knowledge(0, 5) == :survives(1)
+  expect evidence.knowledge(0, 5) == :survives(1, "y")
   expect evidence.knowledge(0, 6) == :damaged("?", [0, 1])
   expect evidence.knowledge(1, 0) == :lost([])
 }

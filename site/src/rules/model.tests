@@ -27,7 +27,7 @@ fn best_histories(collation: Collation, stemma: Stemma, at: Size) -> List<Histor
   var histories: List<History> = [Map()]
   for book in stemma.books() {
     column = if book is :surviving(name) { collation.manuscripts.find(name) } else { none }
-    choices: List<Size> = if column is some(it) and passage.cells[it] is :wording(own) {
+    choices: List<Size> = if column is some(it) and passage.cells[it] is :wording(own, _) {
       [own]
     } else {
       List.filled_by(passage.wordings.size + 1, wording => Size(wording))

@@ -141,7 +141,7 @@ fn shown(collation: Collation) -> List<List<Text>> {
   for passage in collation.passages {
     grid.push(
       [passage.label] + passage.cells.map(cell => match cell {
-        :wording(number) => passage.wordings[number]
+        :wording(number, _) => passage.wordings[number]
         :gap(left) => left
       })
     )

@@ -19,7 +19,7 @@ pub view BookText(at: Size) {
         <button class="link" on.click={focus.show_passage(number)}>{passage.label}</button>
         <div>
           match known {
-            :survives(wording) => <span class="words" dir="auto">{passage.wordings[wording]}</span>
+            :survives(_, form) => <span class="words" dir="auto">{form}</span>
             :lost([wording]) => <i class="words" dir="auto">{passage.wordings[wording]}</i>
             :lost(wordings) => <Inference passage={passage} wordings={wordings}/>
             :damaged(left, _) => {

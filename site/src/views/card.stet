@@ -91,7 +91,8 @@ fn wording_notes(passage: Passage, known: Knowledge) -> List<Text> {
     :damaged(_, []) => ["gap"]
     :damaged(..) => ["gap", "inferred: {letters}"]
     :lost([]) => ["unknown"]
-    :survives(wording) | :lost([wording]) => two_lines(passage.wordings[wording])
+    :survives(_, form) => two_lines(form)
+    :lost([wording]) => two_lines(passage.wordings[wording])
     :lost(_) => ["uncertain", letters]
   }
 }
@@ -99,7 +100,7 @@ fn wording_notes(passage: Passage, known: Knowledge) -> List<Text> {
 fn short_note(known: Knowledge) -> Text {
   match known {
     :damaged(..) => "gap"
-    :survives(wording) | :lost([wording]) => letter(wording)
+    :survives(wording, _) | :lost([wording]) => letter(wording)
     :lost([first, second]) => "{letter(first)} or {letter(second)}"
     :lost(_) => "?"
   }

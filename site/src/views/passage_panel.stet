@@ -28,7 +28,7 @@ pub view PassagePanel() {
     <ul class="readings">
       for wording in 0..@passage.wordings.size {
         <li>
-          <Wording passage={@passage} wording={wording}/>
+          <Wording wording={wording} form={@passage.wordings[wording]}/>
           <small>{listed(desk.collation.witnesses_of(@at, wording))}</small>
         </li>
       }
@@ -40,7 +40,7 @@ pub view PassagePanel() {
     for number in desk.evidence.tree.as_drawn {
       book = desk.evidence.tree.books[number]
       known = desk.evidence.knowledge(@at, number)
-      if known is :survives(_) { continue }
+      if known is :survives(..) { continue }
       <div>
         <dt>
           {desk.name_of(book)} if known is :damaged(..) { <small>" (gap)"</small> }

@@ -48,5 +48,5 @@ view Passages(title: Str, passages: [Size], book: Book) {
 fn words_of(book: Book, at: Size) -> Text {
   wordings = desk.collation.passages[at].wordings
   known = desk.evidence.knowledge(at, desk.evidence.tree.number_of(book))
-  if known is :survives(wording) { wordings[wording] } else { wordings.join(" / ") }
+  if known is :survives(_, form) { form } else { wordings.join(" / ") }
 }

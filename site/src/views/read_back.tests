@@ -66,7 +66,7 @@ fn expect_traced(tab: BrowserTab, evidence: Evidence, passage: Size) {
     book = evidence.tree.books[at]
     (name, known) = (book.name(), evidence.knowledge(passage, at))
     headline = match known {
-      :survives(only) | :lost([only]) => evidence.collation.passages[passage].wordings[only]
+      :survives(only, _) | :lost([only]) => evidence.collation.passages[passage].wordings[only]
       :damaged(..) => "gap"
       :lost([]) => "unknown"
       :lost(_) => "uncertain"

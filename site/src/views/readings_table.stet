@@ -40,8 +40,8 @@ view Reading(at: Size, column: Int) {
   cell = passage.cells.get(column) else return
 
   match cell {
-    :wording(wording) => <div class="reading" class.usual={wording == 0}>
-      <Wording passage={passage} wording={wording}/>
+    :wording(wording, form) => <div class="reading" class.usual={wording == 0}>
+      <Wording wording={wording} form={form}/>
     </div>
     :gap(left) => <div class="reading gap">
       <span class="badge">"gap"</span> " " <span dir="auto">{left}</span>

@@ -5,11 +5,11 @@ const color_count = 6
 
 pub fn color_of(wording: Size) -> Int { wording % color_count }
 
-pub view Wording(passage: Passage, wording: Size) {
+pub view Wording(wording: Size, form: Str) {
   <span class="wording ink-{color_of(wording)}">
     <b>{letter(wording)}</b>
     " "
-    <span dir="auto">{passage.wordings[wording]}</span>
+    <span dir="auto">{form}</span>
   </span>
 }
 
@@ -18,6 +18,6 @@ pub view Inference(passage: Passage, wordings: [Size]) {
   <div class="inference" class.tied={wordings.size > 1}>
     if wordings.is_empty() { <small>"Nothing survives to go by"</small> }
     if wordings.size > 1 { <small>"Uncertain: equally good"</small> }
-    for wording in wordings { <Wording passage={passage} wording={wording}/> }
+    for wording in wordings { <Wording wording={wording} form={passage.wordings[wording]}/> }
   </div>
 }
