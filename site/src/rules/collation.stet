@@ -1,5 +1,6 @@
 // The table of readings. Nothing can change one once it's made, since it has no method that edits.
 import unicode
+import ./plain_words { plain_words }
 
 // A cell keeps what the table said. A gap's text, such as "the l[…] frost", is never compared.
 pub type Cell = wording(Size, form: Text) | gap(Text)
@@ -101,6 +102,21 @@ fn commonest_first(texts: [Text]) -> List<Text> {
   distinct.sorted_by(text => -texts.count(other => other == text))
 }
 
+// The same cells, with one wording for all the forms that differ only in capitals and punctuation.
+fn Passage.loosened(self) -> Passage {
+  // The commonest form comes first, so that's the one that gives a wording its name.
+  plain = @wordings.map(form => plain_words(form))
+  names = plain.map(words => @wordings[plain.find(words) else panic("it's in the list")])
+  wordings = commonest_first(@cells.filter_map(cell => names[try cell.reading()]))
+  numbers = names.map(name => Size(wordings.find(name) else panic("every wording survives")))
+  cells = @cells.map(cell => match cell {
+    :wording(number, form) => Cell.wording(numbers[number], form)
+    :gap(_) => cell
+  })
+
+  Passage { label: @label, wordings, cells }
+}
+
 pub fn Passage.agrees(self, a: Size, b: Size) -> Bool {
   require a < @cells.size and b < @cells.size
 
@@ -129,6 +145,11 @@ fn are_all_different(names: [Text]) -> Bool {
   }
 
   true
+}
+
+// The same table, read with no regard to capitals and punctuation.
+pub fn Collation.loosened(self) -> Collation {
+  Collation { manuscripts: @manuscripts, passages: @passages.map(passage => passage.loosened()) }
 }
 
 // The manuscripts that have a wording.

@@ -1,3 +1,4 @@
+import ./collation { Collation, Passage }
 import ./helpers { MixedTradition, Tradition, table, tree }
 
 const two_families = "Ω>α α>A α>B Ω>β β>C β>D"
@@ -82,4 +83,24 @@ test "where there's a gap, a borrowing is mentioned only if it's certain" {
   evidence =
     weigh(table("xy?x???? x?yx???? x?yxyy?? xy?x??yy"), tree("Ω>A Ω>B A>C Ω>D B>E B>F C>G C>H B~C"))
   expect [0, 1, 2, 3].map(passage => evidence.borrowed(passage, 3)) == [:no, :no, :yes, :yes]
+}
+
+test "ignoring capitals and punctuation never raises a passage's count" (
+  mixed: MixedTradition,
+  stops: [[u8; 5]; 6],
+) {
+  var passages = List<Passage>()
+  for at, marks in mixed.plain.passages {
+    passages.push(Passage("{at}", List.filled_by(5, column => match marks[column] {
+      :gap => "?"
+      else => "{marks[column].name}{".".repeat(Int(stops[at][column]) % 3)}"
+    })))
+  }
+
+  exact = Collation { ..mixed.collation(), passages }
+  loose = weigh(exact.loosened(), mixed.stemma())
+  expect shift(weigh(exact, mixed.stemma()), loose).lost.is_empty()
+
+  // The count is the one that regularizing every cell by hand would give.
+  expect loose.explanations == weigh(mixed.collation(), mixed.stemma()).explanations
 }

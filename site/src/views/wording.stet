@@ -18,6 +18,8 @@ pub view Inference(passage: Passage, wordings: [Size]) {
   <div class="inference" class.tied={wordings.size > 1}>
     if wordings.is_empty() { <small>"Nothing survives to go by"</small> }
     if wordings.size > 1 { <small>"Uncertain: equally good"</small> }
-    for wording in wordings { <Wording wording={wording} form={passage.wordings[wording]}/> }
+    for wording in wordings {
+      <Wording wording={wording} form={passage.wordings[wording]}/>
+    }
   </div>
 }
