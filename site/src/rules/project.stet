@@ -5,9 +5,13 @@ import ./stemma { Stemma }
 import ./table_text
 
 // The table is kept just as it was given, and is read again each time that the project is opened.
-pub data Table is Json { text: Text, is_turned: Bool = false }
+// If it `is_loose`, capitals and punctuation make no variant.
+pub data Table is Json { text: Text, is_turned: Bool = false, is_loose: Bool = false }
 
-pub fn Table.read(self) -> Collation { table_text.read(@text, is_turned: @is_turned) }
+pub fn Table.read(self) -> Collation {
+  exact = table_text.read(@text, is_turned: @is_turned)
+  if @is_loose { exact.loosened() } else { exact }
+}
 
 pub data Project is Json { title: Text, table: Table, stemma: Stemma }
 

@@ -19,3 +19,16 @@ test "a saved tree still matches a table that has a narrow space in a manuscript
   project = Project { title: "", table, stemma: tree("Ω>A A>B\u{202f}12") }
   expect decode(json.encode(project)) == project
 }
+
+test "a project from before capitals could be ignored still counts them" {
+  older = `{"title":"","table":{"text":"Passage,A,B\n1,oak,Oak","is_turned":false},"stemma":`
+  project = decode("{older}{json.encode(tree("Ω>A A>B"))}}") else panic("it opens")
+  expect not project.table.is_loose and project.table.read().passages[0].wordings.size == 2
+}
+
+test "capitals and punctuation are never ignored in names or labels" {
+  text = each("Passage,A,a.\n1.A,oak,Oak.", "MS,1.A\nA,oak\na.,Oak.")
+  collation = Table { text, is_turned: text.starts_with("MS"), is_loose: true }.read()
+  expect collation.manuscripts == ["A", "a."] and collation.passages[0].label == "1.A"
+  expect collation.passages[0].wordings == ["oak"]
+}

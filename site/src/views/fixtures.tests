@@ -15,9 +15,13 @@ pub const small_table = """
 
 pub const two_families = "Ω>α α>A α>B Ω>β β>C β>D"
 
-pub fn open_project(table: Str = small_table, links: Str = two_families) -> BrowserTab {
+pub fn open_project(
+  table: Str = small_table,
+  links: Str = two_families,
+  is_loose: Bool = false,
+) -> BrowserTab {
   tab = open_tab("/")
-  project = Project { title: "Test", table: Table { text: table }, stemma: tree(links) }
+  project = Project { title: "Test", table: Table { text: table, is_loose }, stemma: tree(links) }
   tab.store(:local, "project", json.encode(project))
   tab.reload()
   tab

@@ -13,6 +13,10 @@ pub view Guide(on.close) {
       "For each passage, the page finds the wordings for the lost copies that need the fewest changes. "
       "Any change of wording counts as one. A passage resists the tree if the same wording has to arise twice."
     </p>
+    <p>
+      "Capitals and punctuation count too, unless you tick the box that ignores them, under “Correct the table”. "
+      "A wording then goes by its commonest form, and each manuscript still shows its own."
+    </p>
     <h3>"Gaps and ties"</h3>
     <p>
       "A damaged passage is treated like a lost one: it agrees with nothing and differs from nothing. "

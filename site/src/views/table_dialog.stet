@@ -104,6 +104,10 @@ pub view TableDialog(is_new: Bool, on.close) {
           <label>
             <input type="checkbox" checked={edit @draft.table.is_turned}/>"My rows are manuscripts"
           </label>
+          <label>
+            <input type="checkbox" checked={edit @draft.table.is_loose}/>
+            "Ignore capitals and punctuation"
+          </label>
         </div>
         <div class="check" role="status">
           if @is_file_unreadable {

@@ -1,0 +1,156 @@
+// The box that ignores capitals and punctuation.
+import test_tabs { BrowserTab, css, open_tab }
+import ./views/fixtures { card, choose, figures, open_project, saved_tree, two_families }
+
+with test_tabs
+
+const box = "Ignore capitals and punctuation"
+
+const orford = """
+  Passage,A,B,C,D
+  1,of Orford,"of orford,",of Orford,"of orford,"
+  2,The oak,the oak.,the ash,the ash
+  """
+
+fn toggle(tab: BrowserTab) {
+  choose(tab, "Correct the table…")
+  tab.click(box)
+  tab.click("Use this table")
+}
+
+fn has_note(tab: BrowserTab) -> Bool { tab.is_visible("Ignoring capitals and punctuation") }
+
+fn text_of(tab: BrowserTab, name: Str) -> List<Text> {
+  tab.press_in(card(name), "enter")
+  tab.texts(css(".text li"))
+}
+
+fn findings(tab: BrowserTab) -> List<Text> {
+  choose(tab, "Download the findings as CSV")
+  (tab.downloads().last() else panic("there's a download")).text().lines()[1..].map(it => Text(it))
+}
+
+test "a passage that differs only in capitals and punctuation stops resisting" {
+  tab = open_project(orford)
+  expect figures(tab) == ["4", "3", "1 of 2"] and tab.is_visible("1: 2 changes, resists")
+  expect not has_note(tab)
+  toggle(tab)
+  expect figures(tab) == ["1", "1", "0 of 2"] and has_note(tab) and saved_tree(tab) == two_families
+  expect text_of(tab, "Ω") == ["1 of Orford", "2 Uncertain: equally good a The oak b the ash"]
+}
+
+test "a lost copy reads a wording's commonest form, in its panel and in the findings" {
+  tab = open_project("Passage,A,B,C,D,E\n1,oak,Ash,ash!,ash!,oak", "Ω>A Ω>B Ω>C Ω>D Ω>E")
+  expect figures(tab)[0] == "3" and text_of(tab, "Ω") == ["1 Uncertain: equally good a oak b ash!"]
+  toggle(tab)
+  expect figures(tab)[0] == "2" and text_of(tab, "Ω") == ["1 ash!"]
+  expect findings(tab) == ["1,2,1,yes,ash!"]
+  tab.click("1: 2 changes, resists")
+  expect tab.texts(css(".readings .wording")) == ["a ash!", "b oak"]
+}
+
+test "a new table can ignore them, and then spelling, accents and word division still count" {
+  tab = open_project()
+  tab.click("Use your own table")
+  tab.type(css("#table-text"), """
+    Passage;A;B
+    1;ΛΌΓΟΣ;λόγος
+    2;Þorn;þorn
+    3;“Come,” he said;come he said
+    4;to-day;today
+    5;bell — book;bell book
+    6;(and) so;and so
+    7;to day;today
+    8;café;cafe
+    9;froste;frost
+    10;bell & book;bell book
+    """)
+  tab.click(box)
+  tab.click("Use this table")
+  expect tab.texts(css(".tile")).join(" ") == "0 0 0 0 0 0 1 1 1 1" and has_note(tab)
+}
+
+fn suspected_of_a_stop() -> BrowserTab {
+  rows = List.filled_by(9, at => match at / 3 {
+    0 => "{at + 1},ash,ash,oak,oak,oak"
+    1 => "{at + 1},oak,oak,ash,ash,oak"
+    else => "{at + 1},elm,Elm.,Elm.,elm,elm"
+  })
+
+  open_project("Passage,A,B,C,D,E\n{rows.join("\n")}", "{two_families} Ω>E")
+}
+
+test "a second source that only explained capitals stays drawn, and saves nothing" {
+  tab = suspected_of_a_stop()
+  expect figures(tab)[0] == "12"
+  expect tab.texts(css(".clue h2")) == ["The scribe of B may have used two sources"]
+  tab.click("Draw C as B’s second source −3")
+  expect figures(tab)[0] == "9"
+  toggle(tab)
+  expect figures(tab) == ["6", "6", "0 of 9"] and tab.is_visible("Every passage fits")
+  expect tab.is_visible(css(".second-link[data-book='B']"))
+  tab.press_in(card("B"), "enter")
+  expect tab.texts(css(".saving, .passages"))
+    == ["Its second source is C. The link saves 0 changes.", "Borrowed nothing"]
+  expect findings(tab).all(line => line.ends_with(",no"))
+}
+
+test "the clues and the costs of moves ignore them too" {
+  tab = suspected_of_a_stop()
+  tab.press_in(card("B"), "enter")
+  tab.click("Move")
+  expect tab.is_visible("Copied from C +3")
+  tab.press("escape")
+  toggle(tab)
+  expect tab.is_visible("Every passage fits") and tab.count(css(".clue, .borrowing")) == 0
+  tab.press_in(card("B"), "enter")
+  tab.click("Move")
+  expect tab.is_visible("Copied from C +6")
+}
+
+test "the box is one step of Undo, and is kept in the browser and in a file" {
+  tab = suspected_of_a_stop()
+  tab.click("Draw C as B’s second source −3")
+  toggle(tab)
+  tab.click("Undo")
+  expect figures(tab)[0] == "9" and not has_note(tab)
+  tab.click("Redo")
+  tab.reload()
+  expect figures(tab)[0] == "6" and has_note(tab)
+
+  choose(tab, "Save the project to a file")
+  choose(tab, "Open the sample")
+  expect figures(tab)[0] == "37" and not has_note(tab)
+  tab.add_file("saved.json", "application/json", tab.downloads()[0].body)
+  tab.drop_files(css(".stage"), ["saved.json"])
+  expect figures(tab)[0] == "6" and has_note(tab)
+
+  choose(tab, "Correct the table…")
+  expect tab.is_checked(box)
+  tab.click("Cancel")
+  tab.click("Use your own table")
+  expect not tab.is_checked(box)
+}
+
+test "the sample has 37 changes either way" {
+  tab = open_tab("/")
+  toggle(tab)
+  expect figures(tab) == ["37", "23", "14 of 22"] and has_note(tab)
+}
+
+test "ticking and unticking leaves the page, the findings and the project as they were" {
+  tab = open_project(orford, "{two_families} D~B")
+  before = (findings(tab), tab.texts(css("main")), tab.stored(:local, "project"))
+  toggle(tab)
+  expect findings(tab) != before.0
+  toggle(tab)
+  expect (findings(tab), tab.texts(css("main")), tab.stored(:local, "project")) == before
+}
+
+test "a correction that was begun in one tab doesn't take back another's tick" {
+  tab = open_project(orford)
+  choose(tab, "Correct the table…")
+  tab.type("Title of the work", "Mine")
+  toggle(open_tab("/"))
+  expect tab.is_disabled("Use this table") and tab.has_text(css(".check"), "in another tab")
+}
