@@ -1,6 +1,6 @@
 // The box that ignores capitals and punctuation.
-import test_tabs { BrowserTab, css, open_tab }
-import ./views/fixtures { card, choose, figures, open_project, saved_tree, two_families }
+import test_tabs { BrowserTab, css, open_tab, wait }
+import ./views/fixtures { card, choose, figures, notes, open_project, saved_tree, two_families }
 
 with test_tabs
 
@@ -153,4 +153,28 @@ test "a correction that was begun in one tab doesn't take back another's tick" {
   tab.type("Title of the work", "Mine")
   toggle(open_tab("/"))
   expect tab.is_disabled("Use this table") and tab.has_text(css(".check"), "in another tab")
+}
+
+test "a manuscript is quoted in its own form, wherever it's shown" {
+  tab = open_project(orford, is_loose: true)
+  expect text_of(tab, "B") == ["1 of orford,", "2 the oak."]
+  expect tab.texts(css(".readings-table tbody tr")) == [
+    "1 0 fits a of Orford a of orford, a of Orford a of orford,",
+    "2 1 fits a The oak a the oak. b the ash b the ash",
+  ]
+
+  tab.click("2: 1 change")
+  expect notes(tab, "B") == ["the oak."] and notes(tab, "α") == ["The oak"]
+  expect tab.texts(css(".readings li")) == ["a The oak A and B B: the oak.", "b the ash C and D"]
+  tab.hover(card("B"))
+  tab.pointer_down()
+  tab.hover(card("C"))
+  expect tab.texts(css(".preview .lost li")) == ["2 the oak."]
+}
+
+test "a passage is found by any form of its wordings" {
+  tab = open_project(orford, is_loose: true)
+  tab.type(css(".readings-table input[type=search]"), "oak.")
+  wait(1s)
+  expect tab.texts(css(".readings-table tbody .link")) == ["2"]
 }

@@ -117,6 +117,16 @@ fn Passage.loosened(self) -> Passage {
   Passage { label: @label, wordings, cells }
 }
 
+// All the ways in which its wordings are written.
+pub fn Passage.forms(self) -> List<Text> {
+  var forms = copy @wordings
+  for cell in @cells {
+    if cell is :wording(_, form) and not forms.has(form) { forms.push(form) }
+  }
+
+  forms
+}
+
 pub fn Passage.agrees(self, a: Size, b: Size) -> Bool {
   require a < @cells.size and b < @cells.size
 

@@ -3,6 +3,7 @@
 
 .readings { display: grid; gap: 0.5rem; margin: 0; padding: 0; list-style: none; }
 .readings small { display: block; padding-inline-start: 1.55rem; color: var(--muted-foreground); }
+.other-form span { color: var(--foreground); font: 0.9rem var(--font-heading); overflow-wrap: anywhere; }
 
 .inferences { display: grid; grid-template-columns: fit-content(35%) 1fr; gap: 0.5rem 0.9rem; margin: 0; }
 .inferences > div { display: contents; }

@@ -2,6 +2,7 @@
 import icons { Icon }
 import ../desk
 import ../focus
+import ../rules/collation { Cell, Passage }
 import ../rules/evidence { Evidence }
 import ./wording { Inference, Wording }
 import ./words { changes_text, listed }
@@ -30,6 +31,7 @@ pub view PassagePanel() {
         <li>
           <Wording wording={wording} form={@passage.wordings[wording]}/>
           <small>{listed(desk.collation.witnesses_of(@at, wording))}</small>
+          <OtherForms passage={@passage} wording={wording}/>
         </li>
       }
     </ul>
@@ -49,6 +51,25 @@ pub view PassagePanel() {
       </div>
     }
   </dl>
+}
+
+// No manuscript is left listed under words that it doesn't have.
+view OtherForms(passage: Passage, wording: Size) {
+  for form in passage.forms() {
+    if form == passage.wordings[wording] { continue }
+    names = manuscripts_with(passage, :wording(wording, form))
+    if names.is_empty() { continue }
+    <small class="other-form">"{listed(names)}: " <span dir="auto">{form}</span></small>
+  }
+}
+
+fn manuscripts_with(passage: Passage, cell: Cell) -> List<Text> {
+  var names = List<Text>()
+  for column, name in desk.collation.manuscripts {
+    if passage.cells[column] == cell { names.push(name) }
+  }
+
+  names
 }
 
 fn verdict(evidence: Evidence, at: Size) -> Text {

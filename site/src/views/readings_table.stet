@@ -8,7 +8,7 @@ import ./wording { Wording }
 
 type Fit = fits | resists
 
-// `words` has all the passage's wordings, for the search to find.
+// `words` has every form of the passage's wordings, for the search to find.
 data Row { number: Size, passage: Text, changes: Int, fit: Fit, words: Text }
 Row is fields.Fields
 
@@ -56,7 +56,7 @@ fn rows_of(evidence: Evidence) -> List<Row> {
     passage: passages[number].label,
     changes: evidence.explanations[number].changes,
     fit: if evidence.extra_in(number) > 0 { :resists } else { :fits },
-    words: passages[number].wordings.join(" "),
+    words: passages[number].forms().join(" "),
   })
 }
 
