@@ -89,26 +89,29 @@ pub fn branch_path(source: Point, top: Point) -> Text {
   "M {source.x} {start} C {source.x} {stem} {top.x} {start} {top.x} {stem} L {top.x} {top.y}"
 }
 
-// An SVG path between any two cards, which meets each near a corner, clear of its branches. If
-// they're in the same row, it hangs below them.
-pub fn Layout.crossing_path(self, from: Point, to: Point) -> Text {
-  inset = (@card_width / 2.0 - 12.0) * if from.x < to.x { 1.0 } else { -1.0 }
-  (start_x, end_x) = (from.x + inset, if from.x == to.x { to.x + inset } else { to.x - inset })
-  (start_y, start_bend) = edge_facing(from, to)
-  (end_y, end_bend) = edge_facing(to, from)
-  "M {start_x} {start_y} C {start_x} {start_bend} {end_x} {end_bend} {end_x} {end_y}"
-}
-
 // A line that leaves one point, and arrives at another, straight up or down. It bends at two
 // heights.
 pub data Curve { from: Point, to: Point, first_bend: F64, last_bend: F64 }
 
-// The line from a second source has a curve in each space between rows, and crosses any row on its
-// way between two cards. Each of the four lines has a lane of its own there.
+// The line from a second source that's drawn.
 pub fn Layout.course(self, from: Point, to: Point, lane: Int) -> List<Curve> {
-  inset = min(@card_width / 2.0 - 12.0, 40.0) * if from.x < to.x { 1.0 } else { -1.0 }
-  (start_x, end_x) =
-    (from.x + inset / 2.0, if from.x == to.x { to.x + inset } else { to.x - inset })
+  inset = min(@card_width / 2.0 - 12.0, 40.0)
+  @route(from, to, inset / 2.0, inset, lane)
+}
+
+// The line from one that's only suggested, which meets each card nearer to a corner.
+pub fn Layout.suggested_course(self, from: Point, to: Point, lane: Int) -> List<Curve> {
+  inset = @card_width / 2.0 - 12.0
+  @route(from, to, inset, inset, lane)
+}
+
+// A line between two cards, which meets each this far from its middle, clear of its branches. It
+// has a curve in each space between rows, and crosses any row on its way between two cards. There
+// are four lanes there, which lines take in turn.
+fn Layout.route(self, from: Point, to: Point, leaves: F64, arrives: F64, lane: Int) -> List<Curve> {
+  side = if from.x < to.x { 1.0 } else { -1.0 }
+  start_x = from.x + leaves * side
+  end_x = if from.x == to.x { to.x + arrives * side } else { to.x - arrives * side }
   var curves = List<Curve>(), last = Point { x: start_x, y: from.y }
   step = if from.y < to.y { row_height } else { -row_height }
   while (to.y - last.y).abs() > row_height {
@@ -118,7 +121,7 @@ pub fn Layout.course(self, from: Point, to: Point, lane: Int) -> List<Curve> {
       y,
     })
 
-    next = Point { x: x + (F64(lane) - 1.5) * gutter / 4.0, y }
+    next = Point { x: x + (F64(lane % 4) - 1.5) * gutter / 4.0, y }
     curves.push(curve_between(last, next))
     last = next
   }

@@ -57,13 +57,14 @@ test "drawing second sources moves no card" (mixed: MixedTradition) {
 }
 
 // A curve stays within the box of its ends and bends, and a straight line joins it to the next.
+// This tries the lines of both drawn and suggested sources.
 fn expect_clear_courses(numbered: Numbered) {
   layout = arrange(numbered)
   half = layout.card_width / 2.0
   for from in layout.tops {
     for to in layout.tops.filter(top => top != from) {
-      for lane in [0, 3] {
-        curves = layout.course(from, to, lane)
+      drawn = [0, 3].map(lane => layout.course(from, to, lane))
+      for curves in drawn + [0, 3, 8].map(lane => layout.suggested_course(from, to, lane)) {
         (start, end) = (curves[0].from, curves[curves.size - 1].to)
         expect (start.x - from.x).abs() < half and [0.0, card_height].has(start.y - from.y)
         expect (end.x - to.x).abs() < half and [0.0, card_height].has(end.y - to.y)

@@ -2,7 +2,7 @@
 // drawn, which is in second_link.stet.
 import ../desk
 import ../rules/clues { Clue }
-import ../rules/layout { Point, card_height }
+import ../rules/layout { Point, card_height, course_path }
 import ../rules/stemma { Book }
 import ./words { shortened }
 
@@ -14,18 +14,22 @@ pub view Borrowings() {
   for at, clue in @drawn key (clue.move.book, clue.other) {
     // The notes under one row of cards each take a line, so that none covers another.
     row = top_of(clue.move.book).y
-    <Borrowing clue={clue} line={@drawn[..at].count(it => top_of(it.move.book).y == row)}/>
+    <Borrowing
+      clue={clue}
+      line={@drawn[..at].count(it => top_of(it.move.book).y == row)}
+      lane={desk.stemma.second_links.size + at}
+    />
   }
 }
 
 fn top_of(book: Book) -> Point { desk.layout.tops[desk.evidence.tree.number_of(book)] }
 
-view Borrowing(clue: Clue, line: Int) {
+view Borrowing(clue: Clue, line: Int, lane: Int) {
   live to = top_of(clue.move.book)
-  live from = top_of(clue.other)
+  live course = desk.layout.suggested_course(top_of(clue.other), @to, lane)
 
   <g class="borrowing" data-book={desk.name_of(clue.move.book)}>
-    <path d={desk.layout.crossing_path(@from, @to)} marker-end="url(#arrowhead)"/>
+    <path d={course_path(@course)} marker-end="url(#arrowhead)"/>
     <text x={@to.x} y={@to.y + card_height + 19.0 + line_height * F64(line)}>
       "also used {shortened(desk.name_of(clue.other))}?"
     </text>

@@ -166,3 +166,14 @@ test "a clue's button says if it replaces a second source, and there's none for 
   tab.click("Draw M2 as M0’s second source, in place of M8 −4")
   expect saved_tree(tab).ends_with("f6>M13 M8~M10 M8~M11 M8~M12 M2~M0")
 }
+
+test "a suggestion's line goes round the cards between its two books" {
+  rows = "1,x,x,x,y,y,x,x\n".repeat(4) + "2,y,y,y,y,x,x,x\n".repeat(4)
+  tab = open_project("Passage,A,B,C,D,E,F,G\n{rows}", "Ω>A A>B B>C C>D Ω>E Ω>F Ω>G")
+  expect tab.texts(css(".borrowing text")) == ["also used E?"]
+
+  // The cards of B and C end at 226, and the line passes down their right sides.
+  expect tab.attribute(css(".borrowing path"), "d")
+    == "M 250 236 C 250 296 233.5 256 233.5 316 L 233.5 382 C 233.5 442 227.5 402 227.5 462 "
+      + "L 227.5 528 C 227.5 588 214 548 214 608"
+}
