@@ -188,3 +188,31 @@ test "a drop on the cost at a card's foot makes that book the source" {
   tab.pointer_up()
   expect saved_tree(tab) == "Ω>α α>A Ω>β β>C β>D C>B"
 }
+
+test "the carried book's label leaves both costs of a card to be read" {
+  tab = open_tab("/")
+  tab.resize(each(1280, 390), 800)
+  hold(tab, "Ghent", "Fleury")
+  (under, above) =
+    (css(".mark[data-book='Fleury']:not(.beside)"), css(".mark.beside[data-book='Fleury']"))
+  expect tab.texts(under) == ["−5"] and tab.texts(above) == ["−7"]
+  expect tab.texts(css(".ghost-card")) == ["Ghent"]
+  label = tab.bounding_box(css(".ghost-card"))
+  expect not tab.bounding_boxes(css(".mark")).any(mark => mark.overlaps(label))
+}
+
+test "the label covers no cost, wherever on a card or its stem the pointer is" {
+  set_time_limit(2m)
+  tab = open_project(links: "Ω>α α>A Ω>B B>C C>D")
+  tab.resize(each(1280, 390), 800)
+  hold(tab, "A", "D")
+
+  // C's card begins 316 down the drawing, and B's cost hangs straight above it.
+  for down in [-50.0, -20.0, 1.0, 33.0, 85.0] {
+    point(tab, (454.0, 316.0 + down))
+    wait(1s)
+    expect tab.count(css(".mark.aimed[data-book='C']")) == 1
+    label = tab.bounding_box(css(".ghost-card"))
+    expect not tab.bounding_boxes(css(".mark")).any(mark => mark.overlaps(label))
+  }
+}

@@ -12,6 +12,11 @@ pub const stem_height = 36.0
 pub const mark_top = 62.0
 pub const mark_height = 24.0
 
+// The carried book's label just fits between the costs of one row and those of the next, when its
+// middle is this far above the lower row.
+pub const label_height = 22.0
+const label_rise = 48.0
+
 const gutter = 12.0
 const row_height = 146.0
 
@@ -175,4 +180,15 @@ pub fn Layout.place_at(self, tree: Numbered, point: Point) -> Place? {
   }
 
   none
+}
+
+// The middle of the carried book's label. It follows the pointer, but stays above the cost on the
+// stem of any book that's pointed at.
+pub fn Layout.label_at(self, tree: Numbered, pointer: Point) -> Point {
+  y = match @place_at(tree, pointer)?.book() {
+    none | some(:archetype) => pointer.y - label_rise
+    some(book) => @tops[tree.number_of(book)].y - label_rise
+  }
+
+  Point { x: pointer.x.clamp(60.0, @width - 60.0), y }
 }

@@ -12,8 +12,8 @@
 .aimed rect { fill: var(--tone); stroke: none; }
 .aimed text { fill: var(--paper); }
 
-.ghost-card rect { fill: var(--foreground); filter: drop-shadow(0 4px 5px #0005); }
-.ghost-card text { fill: var(--paper); font: 700 16px var(--font-heading); }
+.ghost-card rect { fill: var(--foreground); filter: drop-shadow(0 2px 3px #0005); }
+.ghost-card text { fill: var(--paper); font: 700 15px var(--font-heading); }
 
 /* A phone draws the whole tree small, so what matters during a drag is enlarged. */
 @media (max-width: 40rem) {

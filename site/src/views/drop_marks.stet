@@ -1,7 +1,7 @@
 // While a branch is carried, every place that it could go says how the count would change.
 import ../desk
 import ../drag
-import ../rules/layout { Point, card_height, mark_height, mark_top, stem_height }
+import ../rules/layout { Point, card_height, label_height, mark_height, mark_top, stem_height }
 import ../rules/stemma { Book, Place }
 import ./words { shortened, signed }
 
@@ -9,6 +9,14 @@ pub view DropMarks(carried: Book) {
   live card_width = desk.layout.card_width
 
   <g class="marks">
+    // This is drawn first, so that it can never hide a cost.
+    if drag.pointer is some(pointer) {
+      middle = desk.layout.label_at(desk.evidence.tree, pointer)
+      <g class="ghost-card" transform="translate({middle.x} {middle.y})">
+        <rect x="-58" y={-label_height / 2.0} width="116" height={label_height} rx="5"/>
+        <text y="5">{shortened(desk.name_of(carried))}</text>
+      </g>
+    }
     for at, book in desk.evidence.tree.books key book {
       top = desk.layout.tops[at]
       if drag.target == Place.under(book) {
@@ -23,15 +31,6 @@ pub view DropMarks(carried: Book) {
       }
       <Mark place={:under(book)} at={Point { x: top.x, y: top.y + mark_top }}/>
       <Mark place={:beside(book)} at={Point { x: top.x, y: top.y - stem_height / 2.0 - 2.0 }}/>
-    }
-    if drag.pointer is some(pointer) {
-      <g
-        class="ghost-card"
-        transform="translate({pointer.x.clamp(60.0, desk.layout.width - 60.0)} {pointer.y - 42.0})"
-      >
-        <rect x="-58" y="-17" width="116" height="34" rx="5"/>
-        <text y="5">{shortened(desk.name_of(carried))}</text>
-      </g>
     }
   </g>
 }
