@@ -11,13 +11,16 @@ const line_height = 18.0
 pub view Borrowings() {
   live drawn = desk.clues.filter(clue => clue.verdict is :two_sources and not clue.is_faint())
 
+  // The drawn links have the first lanes, and lane 0 runs too close to a card for dashes to show.
+  live first_lane = max(desk.stemma.second_links.size, 1)
+
   for at, clue in @drawn key (clue.move.book, clue.other) {
     // The notes under one row of cards each take a line, so that none covers another.
     row = top_of(clue.move.book).y
     <Borrowing
       clue={clue}
       line={@drawn[..at].count(it => top_of(it.move.book).y == row)}
-      lane={desk.stemma.second_links.size + at}
+      lane={@first_lane + at}
     />
   }
 }

@@ -174,6 +174,6 @@ test "a suggestion's line goes round the cards between its two books" {
 
   // The cards of B and C end at 226, and the line passes down their right sides.
   expect tab.attribute(css(".borrowing path"), "d")
-    == "M 250 236 C 250 296 233.5 256 233.5 316 L 233.5 382 C 233.5 442 227.5 402 227.5 462 "
-      + "L 227.5 528 C 227.5 588 214 548 214 608"
+    == "M 250 236 C 250 296 236.5 256 236.5 316 L 236.5 382 C 236.5 442 230.5 402 230.5 462 "
+      + "L 230.5 528 C 230.5 588 214 548 214 608"
 }
