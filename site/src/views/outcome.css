@@ -12,7 +12,7 @@
 .difference.better { color: var(--gain); }
 .difference.worse { color: var(--loss); }
 
-.chips { display: flex; flex-wrap: wrap; gap: 3px; max-height: 5.4rem; overflow-y: auto; }
+.chips { --rows: 3; --row-height: 1.375rem; --row-gap: 3px; min-width: 0; margin: -3px; }
 .chips small { color: var(--muted-foreground); }
-.chips button { width: auto; min-height: 0; padding: 0.15rem 0.5rem; border-radius: 1rem; background: color-mix(in oklab, var(--tone, var(--ink-line)) 14%, var(--card)); font-size: 0.78rem; }
+.chips button { display: block; width: auto; max-width: 100%; min-height: 0; padding: 0 0.5rem; overflow: hidden; text-overflow: ellipsis; white-space: nowrap; border-radius: 1rem; background: color-mix(in oklab, var(--tone, var(--ink-line)) 14%, var(--card)); font-size: 0.78rem; }
 .chips button:hover, .chips button[aria-pressed="true"] { background: var(--tone, var(--foreground)); color: var(--paper); }

@@ -2,6 +2,7 @@
 import icons { Icon }
 import ../desk { Outcome }
 import ../focus
+import ./whole_rows { WholeRows }
 import ./words { move_text, signed }
 
 pub view LastMove(outcome: Outcome) {
@@ -28,14 +29,25 @@ pub view Difference(changes: Int) {
   <b class="difference" class.better={changes < 0} class.worse={changes > 0}>{signed(changes)}</b>
 }
 
+// A label has one line, so a longer one than this may be cut short.
+const most_sure_to_fit = 20
+
 // A button to trace each of these passages.
 pub view Chips(passages: [Size]) {
   <div class="chips">
-    if passages.is_empty() { <small>"nothing"</small> }
-    for at in passages {
-      <button class="plain" aria-pressed={focus.traced == at} on.click={focus.show_passage(at)}>
-        {desk.collation.passages[at].label}
-      </button>
-    }
+    <WholeRows count={passages.size}>
+      if passages.is_empty() { <small>"nothing"</small> }
+      for at in passages {
+        label = desk.collation.passages[at].label
+        <button
+          class="plain"
+          aria-pressed={focus.traced == at}
+          data-tip={if label.char_count() > most_sure_to_fit { some(label) } else { none }}
+          on.click={focus.show_passage(at)}
+        >
+          {label}
+        </button>
+      }
+    </WholeRows>
   </div>
 }

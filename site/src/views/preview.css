@@ -11,6 +11,11 @@ ul { margin: 0; padding: 0; list-style: none; }
 li { margin: 0; overflow: hidden; font: 1.02rem/1.5 var(--font-heading); text-overflow: ellipsis; white-space: nowrap; }
 small { display: inline-block; min-width: 3.2rem; color: var(--muted-foreground); font: 0.75rem var(--font-sans); }
 
+/* A short window must still have room for both lists. */
+@media (max-height: 48rem) {
+  li { font-size: 0.92rem; line-height: 1.15; }
+}
+
 /* On a narrow screen the panel is out of sight, so the preview rises from the window's bottom. */
 @media (max-width: 60rem) {
   .preview { position: fixed; inset: auto 0 0; z-index: 20; max-height: 30dvh; gap: 0.4rem; padding: 0.7rem 1rem; box-shadow: 0 -4px 18px #0004; pointer-events: none; }

@@ -2,6 +2,7 @@
 import ../desk
 import ../drag
 import ../focus
+import ./whole_rows { WholeRows }
 import ./words { changes_text }
 
 // With more passages than this, the tiles are small and have no numbers.
@@ -33,26 +34,28 @@ pub view Strip() {
       role="group"
       aria-label="Passages"
     >
-      for at, passage in desk.collation.passages key at {
-        changes = desk.evidence.explanations[at].changes
-        resists = desk.evidence.extra_in(at) > 0
-        is_gained = drag.preview?.shift.gained.has(at) else false
-        is_lost = drag.preview?.shift.lost.has(at) else false
-        <button
-          id="tile-{at}"
-          tabindex={if at == focus.passage { 0 } else { -1 }}
-          class="plain tile"
-          class.resists={resists}
-          class.gained={is_gained}
-          class.lost={is_lost}
-          aria-pressed={focus.traced == at}
-          aria-label="{passage.label}: {changes_text(changes)}{if resists { ", resists" } else { "" }}"
-          data-tip={passage.label}
-          on.click={if focus.traced == at { focus.open(:clues) } else { focus.show_passage(at) }}
-        >
-          if is_gained { "−1" } else if is_lost { "+1" } else { "{changes}" }
-        </button>
-      }
+      <WholeRows count={@count}>
+        for at, passage in desk.collation.passages key at {
+          changes = desk.evidence.explanations[at].changes
+          resists = desk.evidence.extra_in(at) > 0
+          is_gained = drag.preview?.shift.gained.has(at) else false
+          is_lost = drag.preview?.shift.lost.has(at) else false
+          <button
+            id="tile-{at}"
+            tabindex={if at == focus.passage { 0 } else { -1 }}
+            class="plain tile"
+            class.resists={resists}
+            class.gained={is_gained}
+            class.lost={is_lost}
+            aria-pressed={focus.traced == at}
+            aria-label="{passage.label}: {changes_text(changes)}{if resists { ", resists" } else { "" }}"
+            data-tip={passage.label}
+            on.click={if focus.traced == at { focus.open(:clues) } else { focus.show_passage(at) }}
+          >
+            if is_gained { "−1" } else if is_lost { "+1" } else { "{changes}" }
+          </button>
+        }
+      </WholeRows>
     </div>
   </div>
 }
