@@ -6,7 +6,7 @@ import ./evidence { Evidence }
 
 pub fn report(evidence: Evidence) -> Text {
   tree = evidence.tree
-  lost = tree.as_drawn.map(at => tree.books[at]).filter(book => book is not :surviving(_))
+  lost = tree.in_order().filter(book => book is not :surviving(_))
   headings: List<Text> = ["Passage", "Changes", "Fewest in any tree", "Resists"]
   var writer = csv.Writer.for_people(',')
   borrowers = tree.borrowers()

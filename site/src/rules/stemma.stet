@@ -93,6 +93,8 @@ pub fn Stemma.second_source_of(self, book: Book) -> Book? {
 // The archetype, and then the others in the order of their links.
 pub fn Stemma.books(self) -> List<Book> {
   claim every book: Book { result.has(book) == @has(book) }
+  claim result.size == @links.size + 1 and result[0] is :archetype
+  claim every at, link in @links { result[at + 1] == link.book }
 
   [Book.archetype] + @links.map(link => link.book)
 }
@@ -111,6 +113,7 @@ pub type Numbered {
   pub readonly as_drawn: List<Size>,
 }
   claim is_numbered(@books, @sources, @seconds)
+  claim every number in @as_drawn { number < @books.size }
 
 fn is_numbered(books: [Book], sources: [Size], seconds: [Size?]) -> Bool {
   books.size == sources.size
@@ -136,6 +139,9 @@ pub fn Numbered.name_of(self, book: Book) -> Text {
   name
 }
 
+// The books, as they're drawn and listed.
+pub fn Numbered.in_order(self) -> List<Book> { @as_drawn.map(at => @books[at]) }
+
 // The books that have a second source, as they're drawn.
 pub fn Numbered.borrowers(self) -> List<Size> { @as_drawn.filter(at => @seconds[at] is not none) }
 
@@ -154,12 +160,24 @@ pub fn Stemma.numbered(self) -> Numbered {
       and @second_source_of(book) == result.seconds[at].map(second => result.books[second])
   }
 
+  // The books that are drawn and listed are just the tree's, in its own order, and each hangs from
+  // its own first source. None that's counted is left out.
+  claim result.in_order() == @books()
+  claim result.as_drawn.size == @links.size + 1 and result.as_drawn[0] == 0
+  claim every at, link in @links {
+    number = result.as_drawn[at + 1]
+    result.books[number] == link.book and result.books[result.sources[number]] == link.source
+  }
+
+  claim every number in 0..result.books.size { result.as_drawn.has(number) }
+
   var books: List<Book> = [:archetype], sources: List<Size> = [0], seconds: List<Size?> = [none]
   var waiting = copy @links
   while not waiting.is_empty() {
     invariant books.size + waiting.size == @links.size + 1
     invariant is_numbered(books, sources, seconds) and books[0] is :archetype
-    invariant every link in waiting { @links.has(link) }
+    invariant books.all_distinct(book => book) and waiting.all_distinct(link => link.book)
+    invariant every link in waiting { @links.has(link) and not books.has(link.book) }
     invariant every link in @links { waiting.has(link) or books.has(link.book) }
     invariant every at in 1..books.size {
       @links.has(Link { book: books[at], source: books[sources[at]] })

@@ -108,7 +108,7 @@ view MoveButton(clue: Clue) {
 }
 
 view IdleCopies() {
-  live idle = desk.evidence.tree.books.filter(book => desk.stemma.is_idle(book))
+  live idle = desk.evidence.tree.in_order().filter(book => desk.stemma.is_idle(book))
 
   if not @idle.is_empty() {
     <h3>"Lost copies that explain nothing"</h3>

@@ -6,19 +6,20 @@ import ../rules/stemma { Book, Place }
 import ./words { shortened, signed }
 
 pub view DropMarks(carried: Book) {
+  live tree = desk.evidence.tree
   live card_width = desk.layout.card_width
 
   <g class="marks">
     // This is drawn first, so that it can never hide a cost.
     if drag.pointer is some(pointer) {
-      middle = desk.layout.label_at(desk.evidence.tree, pointer)
+      middle = desk.layout.label_at(@tree, pointer)
       <g class="ghost-card" transform="translate({middle.x} {middle.y})">
         <rect x="-58" y={-label_height / 2.0} width="116" height={label_height} rx="5"/>
         <text y="5">{shortened(desk.name_of(carried))}</text>
       </g>
     }
-    for at, book in desk.evidence.tree.books key book {
-      top = desk.layout.tops[at]
+    for at in @tree.as_drawn key @tree.books[at] {
+      (book, top) = (@tree.books[at], desk.layout.tops[at])
       if drag.target == Place.under(book) {
         <rect
           class="halo"

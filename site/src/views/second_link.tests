@@ -1,5 +1,5 @@
 import test_tabs { BrowserTab, css, role }
-import ./fixtures { card, figures, labels, notes, open_project }
+import ./fixtures { card, choose, figures, labels, notes, open_project }
 
 with test_tabs
 
@@ -64,4 +64,15 @@ test "a borrowing that only some best reconstructions have is marked as uncertai
   tab.click("1: 2 changes, resists")
   expect marks(tab) == [0, 1, 0] and tab.texts(css(".borrowed-note")) == ["borrowed?"]
   expect notes(tab, "Ω") == ["uncertain", "a or b"]
+}
+
+// A has to be counted after D, its second source, and so do its copies.
+test "the books are drawn and listed in the tree's order, though they're counted in another" {
+  tab = open_project(four_passages, "Ω>A A>α α>B Ω>β β>C Ω>D D~A")
+  expect tab.texts(css(".card-place .name")) == ["Ω", "A", "α", "B", "β", "C", "D"]
+  expect tab.texts(css(".idle")) == ["The count is the same without α and β."]
+  tab.click(css("#tile-3"))
+  expect tab.texts(css(".inferences dt")) == ["Ω", "α", "B (gap)", "β"]
+  choose(tab, "Download the findings as CSV")
+  expect tab.downloads()[0].text().lines()[0].ends_with("Resists,Ω,α,β,A from D")
 }

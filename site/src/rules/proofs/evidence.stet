@@ -86,6 +86,12 @@ proof fn wording_is_kept(
   require has_all(tree, collation.manuscripts) and keeps(collation, tree.books, passage, history)
   require number < collation.passages[passage].wordings.size
   claim history.has(number)
+
+  here = collation.passages[passage]
+  column = here.cells.find(:wording(number, here.wordings[number])) else 0
+  witness = Book.surviving(collation.manuscripts[column])
+  prove attested(collation.manuscripts, here, witness) == number
+  prove history[tree.books.find(witness) else 0] == number
 }
 
 // All the wordings but one take a change to bring in.
