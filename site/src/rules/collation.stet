@@ -104,6 +104,24 @@ fn commonest_first(texts: [Text]) -> List<Text> {
 
 // The same cells, with one wording for all the forms that differ only in capitals and punctuation.
 fn Passage.loosened(self) -> Passage {
+  claim result.label == @label and result.cells.size == @cells.size
+
+  // No reading is altered, and no gap is made or filled.
+  claim every at, cell in @cells {
+    result.cells[at].text() == cell.text() and (result.cells[at] is :gap(_)) == (cell is :gap(_))
+  }
+
+  claim every a, one in @cells {
+    every b, other in @cells {
+      result.agrees(a, b)
+        == (one is :wording(first, _)
+          and other is :wording(second, _)
+          and plain_words(@wordings[first]) == plain_words(@wordings[second]))
+    }
+  }
+
+  claim result.merges(self)
+
   // The commonest form comes first, so that's the one that gives a wording its name.
   plain = @wordings.map(form => plain_words(form))
   names = plain.map(words => @wordings[plain.find(words) else panic("it's in the list")])
@@ -115,6 +133,15 @@ fn Passage.loosened(self) -> Passage {
   })
 
   Passage { label: @label, wordings, cells }
+}
+
+// It has the same gaps as the other passage, and keeps together the manuscripts that agree there.
+pub spec fn Passage.merges(self, other: Passage) -> Bool {
+  @cells.size == other.cells.size and every a, one in other.cells {
+    (@cells[a].reading() is none) == (one.reading() is none) and every b, two in other.cells {
+      if one.reading() == two.reading() { @cells[a].reading() == @cells[b].reading() }
+    }
+  }
 }
 
 // All the ways in which its wordings are written.
@@ -159,6 +186,11 @@ fn are_all_different(names: [Text]) -> Bool {
 
 // The same table, read with no regard to capitals and punctuation.
 pub fn Collation.loosened(self) -> Collation {
+  claim result.manuscripts == @manuscripts and result.passages.size == @passages.size
+  claim every at, passage in @passages {
+    result.passages[at] == passage.loosened() and result.passages[at].merges(passage)
+  }
+
   Collation { manuscripts: @manuscripts, passages: @passages.map(passage => passage.loosened()) }
 }
 

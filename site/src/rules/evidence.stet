@@ -153,6 +153,23 @@ pub fn Evidence.changes(self) -> Int {
   @explanations.sum(it => it.changes)
 }
 
+// Ignoring capitals and punctuation never raises a tree's count, in any passage or in all.
+pub proof fn loosening_never_raises(collation: Collation, stemma: Stemma) {
+  require stemma.fits(collation.manuscripts)
+  claim if collation.loosened() returns loosened
+      and weigh(collation, stemma) returns exact
+      and weigh(loosened, stemma) returns loose {
+    (every at, found in loose.explanations { found.changes <= exact.explanations[at].changes })
+      and if loose.changes() returns after and exact.changes() returns before { after <= before }
+  }
+
+  if collation.loosened() returns loosened
+      and weigh(collation, stemma) returns exact
+      and weigh(loosened, stemma) returns loose {
+    merging_never_raises(exact, loose, exact.explanations.size)
+  }
+}
+
 // No tree needs fewer changes than this, though there may be none that needs so few.
 pub fn Evidence.floor(self) -> Int {
   claim result == @collation.passages.sum(passage => max(passage.wordings.size - 1, 0))

@@ -165,6 +165,66 @@ proof fn rise_has_a_passage(lower: Evidence, higher: Evidence, count: Int) {
   if count > 0 { rise_has_a_passage(lower, higher, count - 1) }
 }
 
+// The wording of `loose` that one of `exact` has become.
+spec fn merged(exact: Passage, loose: Passage, wording: Size) -> Size {
+  column = exact.cells.find_where(it => it.reading() == wording) else return 0
+  cell = loose.cells.get(column) else return 0
+  cell.reading() else 0
+}
+
+// Books that read alike still do once wordings are merged, so no change is added.
+proof fn merging_adds_no_change(tree: Numbered, history: [Size], after: [Size], count: Int) {
+  require history.size == tree.books.size and after.size == history.size
+  require every a, one in history {
+    every b, other in history { one != other or after[a] == after[b] }
+  }
+
+  require 0 <= count <= history.size
+  claim range_list(0, count).count(at => differs(tree.sources, tree.seconds, after, at))
+    <= range_list(0, count).count(at => differs(tree.sources, tree.seconds, history, at))
+
+  if count > 0 { merging_adds_no_change(tree, history, after, count - 1) }
+}
+
+// A best history of the exact passage gives one of the loose passage that's no worse.
+proof fn merged_passage_is_no_worse(exact: Evidence, loose: Evidence, passage: Int) {
+  require loose.tree == exact.tree and loose.collation.manuscripts == exact.collation.manuscripts
+  require 0 <= passage < exact.explanations.size and passage < loose.explanations.size
+  require loose.collation.passages[passage].merges(exact.collation.passages[passage])
+  claim loose.explanations[passage].changes <= exact.explanations[passage].changes
+
+  (was, now) = (exact.collation.passages[passage], loose.collation.passages[passage])
+  prove any history: List<Size> { exact.is_best(passage, history) }
+  prove every history: List<Size> {
+    if exact.is_best(passage, history) {
+      loose.explanations[passage].changes <= exact.explanations[passage].changes
+    }
+  } by {
+    after = history.map(wording => merged(was, now, wording))
+    merging_adds_no_change(exact.tree, history, after, history.size)
+    prove keeps(loose.collation, loose.tree.books, passage, after)
+  }
+}
+
+proof fn merging_never_raises(exact: Evidence, loose: Evidence, count: Int) {
+  require loose.tree == exact.tree and loose.collation.manuscripts == exact.collation.manuscripts
+  require 0 <= count <= exact.explanations.size and count <= loose.explanations.size
+  require every at in 0..count {
+    loose.collation.passages[at].merges(exact.collation.passages[at])
+  }
+
+  claim every at in 0..count {
+    loose.explanations[at].changes <= exact.explanations[at].changes
+  }
+
+  claim loose.changes_before(count) <= exact.changes_before(count)
+
+  if count > 0 {
+    merging_never_raises(exact, loose, count - 1)
+    merged_passage_is_no_worse(exact, loose, count - 1)
+  }
+}
+
 spec fn filled(history: [Size], wordings: Int, filler: Size) -> List<Size> {
   history.map(wording => if wording < wordings { wording } else { filler })
 }
