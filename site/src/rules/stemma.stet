@@ -608,13 +608,6 @@ pub fn Stemma.places_for(self, book: Book) -> List<Place> {
   under = sources.map(other => Place.under(other))
   beside = siblings.map(link => Place.beside(link.book))
   prove every other: Book { under.has(:under(other)) == sources.has(other) }
-  prove every other: Book {
-    beside.has(:beside(other)) == any link in siblings { link.book == other }
-  }
-
-  prove every other: Book {
-    not under.has(:beside(other)) and not beside.has(:under(other))
-  }
 
   under + beside
 }

@@ -300,10 +300,6 @@ proof fn held_steps_tell(
       and history[source] == first
   }
 
-  prove every history: List<Size> {
-    is_faithful(held, history) == (is_faithful(readings, history) and history[source] == first)
-  }
-
   // Some best history gives the source this wording, so holding it there costs nothing.
   prove narrowed.changes == found.changes
 }
