@@ -19,6 +19,7 @@ The page opens on an invented tale, in which two manuscripts are misplaced and o
 - **Clues** lists repeated coincidences. Each points to a misplaced manuscript, or to a scribe who may have used two sources.
 - **Draw a second source** from a book's panel, or by a clue's button.
 - **Use your own table** takes CSV, or cells pasted from a spreadsheet: a column of passage labels, and then a column for each manuscript.
+- **A long list of passages,** in the panel or the strip, scrolls by whole rows, and says how many it has if some are out of sight. A label that's too long for a row is cut short, and has a tooltip.
 
 Work is kept in the browser. The last 200 changes can be undone, until you leave the page or change the project in another tab. Escape or a reload asks before it discards what's in the table's dialog, and a correction is refused if another tab has changed the table since it began. **Project** saves it to a file, or downloads the findings as CSV.
 
@@ -71,15 +72,17 @@ A saved project keeps its table as it was given, so it's counted by this rule wh
 | The count is the true minimum for the tree as drawn, with its second sources. | For each passage, and for the total, some choice of wordings needs just that many changes, and none needs fewer, even with wordings that no manuscript has. | The cost shown at each place during a drag and in **Move**, and for each choice of second source. It comes from a shortcut, which is compared with the proved count on generated trees. |
 | No tree can go below the floor. | The floor is one change for each surviving wording of a passage after its first, and no tree that has all the manuscripts needs fewer, whatever its second sources. The passages that resist are just those above their floor, and there's none just when the total equals the floor. | |
 | A damaged or missing passage never counts as agreement or as a change. | A gap never becomes a wording or a wording's witness, and the minimum leaves it as free as a lost copy. If all that survives of a passage agrees, there's no change. A gap in a book with no copies and no borrowers is never a change. | Which cells are gaps, that each mark of damage gives the same count, drag costs, clues and findings as a blank, and that no clue's coincidences rest on one. |
-| Surviving readings are never altered. | Each cell keeps the text that was read for it, two cells have the same wording just when they have the same text, and every reconstruction keeps each surviving wording. A book is said to read what the table has for it, an inference is never given as a surviving reading, and no lost book goes by a manuscript's name. | Splitting the table, and evening out its spaces, accents and unseen characters: drawn tables are written with each separator, line end and way of quoting, and must come back cell for cell. That no edit to the tree touches the saved table. |
+| Surviving readings are never altered. | Each cell keeps the text that was read for it, with the box ticked or not. Unticked, two cells have the same wording just when they have the same text. Every reconstruction keeps each surviving wording. A book is said to read what the table has for it, an inference is never given as a surviving reading, and no lost book goes by a manuscript's name. | Splitting the table, and evening out its spaces, accents and unseen characters: drawn tables are written with each separator, line end and way of quoting, and must come back cell for cell. That no edit to the tree touches the saved table, and that the page quotes each manuscript in its own form. |
+| Ignoring capitals and punctuation never raises a tree's count. | That's so in each passage and in all, whatever the second sources. No gap is made or filled, two surviving cells agree just when their plain words are the same, and a wording goes by a form that one of its manuscripts has. | Making the plain words, by lowering capitals and dropping punctuation. That a wording goes by its commonest form, which is compared with counting them one by one. That the box turns this on, and that unticking brings every answer back. |
 | Equally good reconstructions are shown as uncertain. | A book is given all the wordings that it has in some best reconstruction, once each, and no others. It's given none if the passage survives nowhere. The same goes for whether a branch has a change. A number is in a branch's range just when that scribe made so many changes in some best reconstruction. | That the page and the findings show them all, and call them uncertain. A card has little room, and may cut a long tie short or show only “?”. |
 | A borrowing is shown as certain only if every best reconstruction has it. | The answer is yes just when all of them have it. It's uncertain just when some have it and some don't, and neither the book nor its second source has a gap. | That the panel, the line and the findings give that answer, and that a link's saving compares the right two trees. |
 | A move shows the evidence gained and lost. | The passages gained and lost are just those that need fewer changes and more, and the figures are the two trees' totals. | That the page compares the right two trees, and that no passage moves by more than the strip's ±1. |
 | No book descends from itself. | In every tree, drawn or read from a file, there's no loop through any mix of first and second sources. Every copy has one first source, and none is there twice. At most four have a second, which is in the tree and isn't their first. | That a file which keeps these rules is opened. |
 | The tree changes only as it's told to. | The places offered are just those that hang a book from nothing that descends from it, other than under either of its sources or beside Ω. The second sources offered go by the same rule, while there's room. Drawing or removing one changes no other link. A move, or adding a lost copy, changes only the first sources that it names. A removed book's copies and borrowers go to its source, and a second link is dropped only if it's that book's own or has become a first. Neither a move nor tidying loses or adds a manuscript, and tidying keeps both books of every second link. | That a drop or a button makes the change that was meant, that tidying keeps the count, and Undo. |
+| The books that are drawn and listed are just the tree's, in its own order. | The list of books that the views are given is Ω and then each of the tree's books, once each, in the tree's order and with its own first source, whatever the second sources. None that's counted is left out. | That the cards, a passage's inferences, the idle copies and the findings follow that list. Menus go by cost, and a book's borrowers by the order of their links. |
 | The tree has just the table's manuscripts. | A project is only opened if that's so. When the table is corrected, every first source is kept where both books stay, the copies and borrowers of one that has gone pass to the nearest book above it that stays, a second source that so becomes the first is dropped, and nothing is added but the new manuscripts, under Ω. | That a saved project reads back as it was, and that nothing begun in one tab takes back what another has saved. |
 
-The proofs are about calls that return. They start from the table's cells, once those are split and the gaps are known, and end at the numbers and lists that the views are given. None is about what's drawn, so page tests read back the figures, ranges and ties of drawn traditions, and the lists and lines of hand-worked ones, and check that no cost covers a card's text. Counts, ties, ranges and borrowings are also compared with trying every history of small mixed traditions. The clues, the layout and the files are only tested, as is that a second source's line crosses no card. For the clues, a text is copied down drawn trees with no second source, a branch is put in each wrong place, and no scribe may be suspected.
+The proofs are about calls that return. They start from the table's cells, once those are split and the gaps are known, and end at the numbers and lists that the views are given. None is about what's drawn, so page tests read back the figures, ranges and ties of drawn traditions, and the lists and lines of hand-worked ones, and check that no cost covers a card's text, that the carried book's label covers no cost, and that a long list of passages shows whole rows. Counts, ties, ranges and borrowings are also compared with trying every history of small mixed traditions. The clues, the layout and the files are only tested, as is that a second source's line, drawn or suggested, crosses no card. For the clues, a text is copied down drawn trees with no second source, a branch is put in each wrong place, and no scribe may be suspected.
 
 Some things are checked at run time: that a saved tree keeps these rules, each time that it's read; that a tree has just its table's manuscripts, each time that it's counted; and that a change to the tree names books that are in it, makes no loop and keeps to the rules for second sources.
 
@@ -92,12 +95,13 @@ Some things are checked at run time: that a saved tree keeps these rules, each t
 - **A damaged manuscript that has copies** doesn't hide a change between its source and them. That change is counted, and may be placed at the damaged one.
 - **A clue takes two coincidences** between the same two copies. It's called two sources if every place that would explain them loses two other passages, and it's marked as possible chance if the coincidences are few. At most five are shown, with misplacements tried first. They look one move ahead, and don't search for the best tree.
 
-With 40 manuscripts and 500 passages, a drag stays responsive and a drop took about half a second. With 160 and 1,000 it took about six seconds, as did opening the page. Each second source doubles the counting. With all four, on 20 manuscripts and 200 passages, each step of a drag took under a tenth of a second and a drop about half a second, or two seconds if the readings were random.
+With 40 manuscripts and 500 passages, a drag stays responsive and a drop took about half a second. With 160 and 1,000 it took about six seconds, as did opening the page. Ignoring capitals and punctuation made no difference to those times. Each second source doubles the counting. With all four, on 20 manuscripts and 200 passages, each step of a drag took under a tenth of a second and a drop about half a second, or two seconds if the readings were random.
 
 ## Limits
 
 - **Restored letters don't make a gap.** `the l[on]g frost` is a wording, so it counts as a change from `the long frost` unless punctuation is ignored. So do `]ng frost`, `. . .` and `??`.
-- **A pasted `"Come"` loses its quotation marks,** and so agrees with `Come`. Keeping them would misread a tab-separated file that quotes its cells.
+- **A pasted `"Come"` loses its quotation marks,** and so agrees with `Come` even when punctuation counts. Keeping them would misread a tab-separated file that quotes its cells.
+- **Ignoring punctuation also ignores an editor's brackets,** so `[and] so` agrees with `and so`, and `om.` with `om`.
 - **The dialog doesn't ask for the separator, or show the cells.** Headings such as `Passage;A,1;B,2` leave it to a guess. And in typed CSV, a stray comma in a row that stops early, or an unquoted speech that runs over two rows, makes a valid table with other readings.
 - **Saved work that can't be read isn't offered back.** The page shows the sample and says so. After the next change, that work is only in the browser's storage, under `project.unread`.
 - **A family gets no clue where its source is damaged.** If a damaged manuscript's copies all side with its source's source, the passages resist, but the page says that no coincidence repeats.
@@ -107,7 +111,7 @@ With 40 manuscripts and 500 passages, a drag stays responsive and a drop took ab
 
 ## The code
 
-- site/src/rules has no vars or views. sankoff.stet and parsimony.stet explain one passage, and mixture.stet does so with second sources, by trying each source for each scribe. stemma.stet is the tree, descent.stet finds its loops, collation.stet is the table, and evidence.stet weighs one against the other. forecast.stet and clues.stet build on that, and the lemmas are in proofs/.
+- site/src/rules has no vars or views. sankoff.stet and parsimony.stet explain one passage, and mixture.stet does so with second sources, by trying each source for each scribe. stemma.stet is the tree, descent.stet finds its loops, collation.stet is the table, plain_words.stet drops capitals and punctuation, and evidence.stet weighs one against the other. forecast.stet and clues.stet build on that, and the lemmas are in proofs/.
 - desk.stet, focus.stet and drag.stet hold the state, and site/src/views draws it.
 
 It uses Stet's look, data table, zoomable, undo, uploads, icons, dialogs, toasts, tabs, menus, tooltips and shortcuts. It leaves out extra/tree_view and its `movable`, which draw an indented outline, because a stemma needs branches that carry labels, a cost at every place during a drag, and drops that add a lost copy. It leaves out extra/panes because the panel has to go under the tree on a phone, and the data table's grid because readings aren't edited in place.
