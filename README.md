@@ -67,24 +67,34 @@ A saved project keeps its table as it was given, so it's counted by this rule wh
 
 ## The rules that it keeps
 
-| Rule | What's proved | What's only tested |
+A *book* is a manuscript or a lost copy. A *reconstruction* gives a wording to every lost copy and every gap, and a *best* one needs the fewest changes.
+
+The proofs cover the counting and the changes to the tree. They don't say how long an answer takes, or that one comes. These jobs are only tested, for every rule below:
+
+- **Reading the table:** splitting it into cells, evening out spaces, accents and unseen characters, and telling which cells are gaps.
+- **Showing the answers,** in the tree, the panels and the findings, and that a drop, a button or the tick box does what was meant.
+- **The places and costs shown during a drag,** in **Move** and in the menu of second sources. The costs come from a shortcut, which is compared with the proved count on generated trees.
+- **The clues, Undo and saving,** including that nothing begun in one tab takes back what another has saved.
+
+| Rule | What's proved | What else is only tested |
 |-|-|-|
-| The count is the true minimum for the tree as drawn, with its second sources. | For each passage, and for the total, some choice of wordings needs just that many changes, and none needs fewer, even with wordings that no manuscript has. | The cost shown at each place during a drag and in **Move**, and for each choice of second source. It comes from a shortcut, which is compared with the proved count on generated trees. |
-| No tree can go below the floor. | The floor is one change for each surviving wording of a passage after its first, and no tree that has all the manuscripts needs fewer, whatever its second sources. The passages that resist are just those above their floor, and there's none just when the total equals the floor. | |
-| A damaged or missing passage never counts as agreement or as a change. | A gap never becomes a wording or a wording's witness, and the minimum leaves it as free as a lost copy. If all that survives of a passage agrees, there's no change. A gap in a book with no copies and no borrowers is never a change. | Which cells are gaps, that each mark of damage gives the same count, drag costs, clues and findings as a blank, and that no clue's coincidences rest on one. |
-| Surviving readings are never altered. | Each cell keeps the text that was read for it, with the box ticked or not. Unticked, two cells have the same wording just when they have the same text. Every reconstruction keeps each surviving wording. A book is said to read what the table has for it, an inference is never given as a surviving reading, and no lost book goes by a manuscript's name. | Splitting the table, and evening out its spaces, accents and unseen characters: drawn tables are written with each separator, line end and way of quoting, and must come back cell for cell. That no edit to the tree touches the saved table, and that the page quotes each manuscript in its own form. |
-| Ignoring capitals and punctuation never raises a tree's count. | That's so in each passage and in all, whatever the second sources. No gap is made or filled, two surviving cells agree just when their plain words are the same, and a wording goes by a form that one of its manuscripts has. | Making the plain words, by lowering capitals and dropping punctuation. That a wording goes by its commonest form, which is compared with counting them one by one. That the box turns this on, and that unticking brings every answer back. |
-| Equally good reconstructions are shown as uncertain. | A book is given all the wordings that it has in some best reconstruction, once each, and no others. It's given none if the passage survives nowhere. The same goes for whether a branch has a change. A number is in a branch's range just when that scribe made so many changes in some best reconstruction. | That the page and the findings show them all, and call them uncertain. A card has little room, and may cut a long tie short or show only “?”. |
-| A borrowing is shown as certain only if every best reconstruction has it. | The answer is yes just when all of them have it. It's uncertain just when some have it and some don't, and neither the book nor its second source has a gap. | That the panel, the line and the findings give that answer, and that a link's saving compares the right two trees. |
-| A move shows the evidence gained and lost. | The passages gained and lost are just those that need fewer changes and more, and the figures are the two trees' totals. | That the page compares the right two trees, and that no passage moves by more than the strip's ±1. |
-| No book descends from itself. | In every tree, drawn or read from a file, there's no loop through any mix of first and second sources. Every copy has one first source, and none is there twice. At most four have a second, which is in the tree and isn't their first. | That a file which keeps these rules is opened. |
-| The tree changes only as it's told to. | The places offered are just those that hang a book from nothing that descends from it, other than under either of its sources or beside Ω. The second sources offered go by the same rule, while there's room. Drawing or removing one changes no other link. A move, or adding a lost copy, changes only the first sources that it names. A removed book's copies and borrowers go to its source, and a second link is dropped only if it's that book's own or has become a first. Neither a move nor tidying loses or adds a manuscript, and tidying keeps both books of every second link. | That a drop or a button makes the change that was meant, that tidying keeps the count, and Undo. |
-| The books that are drawn and listed are just the tree's, in its own order. | The list of books that the views are given is Ω and then each of the tree's books, once each, in the tree's order and with its own first source, whatever the second sources. None that's counted is left out. | That the cards, a passage's inferences, the idle copies and the findings follow that list. Menus go by cost, and a book's borrowers by the order of their links. |
-| The tree has just the table's manuscripts. | A project is only opened if that's so. When the table is corrected, every first source is kept where both books stay, the copies and borrowers of one that has gone pass to the nearest book above it that stays, a second source that so becomes the first is dropped, and nothing is added but the new manuscripts, under Ω. | That a saved project reads back as it was, and that nothing begun in one tab takes back what another has saved. |
+| The count is the true minimum for the tree as drawn, with its second sources. | In each passage and in all, some reconstruction needs just that many changes. None needs fewer, even with wordings that no manuscript has. | |
+| No tree can go below the floor. | A passage's floor is one less than its number of surviving wordings, or 0 if it has none. No tree of all the manuscripts needs fewer, whatever its second sources. The passages that resist are just those above their floor. | |
+| A damaged or missing passage never counts as agreement or as a change. | A cell that's [taken for a gap](#which-cells-are-gaps) agrees with nothing, and is counted as if the book were lost there. If all that survives of a passage agrees, there's no change. A change can be placed at a gap only if the book has copies or borrowers. | That no clue rests on a gap. |
+| Surviving readings are never altered. | Once a cell is read, it keeps its text, with the box ticked or not. Unticked, two surviving cells agree just when they have the same text. Every reconstruction keeps each surviving wording, and an inference is never given as a surviving reading. A lost book's full name is never a manuscript's. | That no edit to the tree touches the saved table. |
+| Ignoring capitals and punctuation never raises a tree's count. | That's so in each passage and in all, whatever the second sources. No gap is made or filled. Two surviving cells agree just when they match without capitals and punctuation, and a wording goes by a form that one of its manuscripts has. | Lowering the capitals and dropping the punctuation. That the form is the commonest, and that unticking brings every answer back. |
+| Equally good reconstructions are shown as uncertain. | A book's possible wordings are just those that it has in some best reconstruction, or none if the passage survives nowhere. A change is certain just when every best reconstruction has it, and possible when only some do. A branch's range has just the numbers of changes that its scribe makes in best reconstructions. | That the panels and the findings show the whole tie. A card has little room, and may cut it short or show only “?”. |
+| A borrowing is shown as certain only if every best reconstruction has it. | The answer is yes just when all of them have it. If only some do, it's uncertain, but it's no where the book or its second source has a gap. | What a link saves. |
+| A move shows the evidence gained and lost. | Given the trees before and after, the passages gained are just those that need fewer changes, and those lost need more. The figures are the two trees' totals. | That no passage moves by more than the strip's ±1. |
+| No book descends from itself. | No tree has a loop through any mix of first and second sources. Each book is in it once, and all but Ω have one first source. At most four have a second, which is in the tree and isn't their first. | |
+| A book can go anywhere that's sound. | The places allowed are all those that make no loop, except under either of its sources, or beside itself or Ω. The second sources allowed are all those that make no loop and aren't its sources already, within the limit of four. | |
+| The tree changes only as it's told to. | A move, or adding a lost copy, changes only the first sources that it names. Drawing or removing a second source changes no other link. A removed book's copies and borrowers go to its source, and a second link is dropped only if it's that book's own or has become a first. No move or tidying loses or adds a manuscript, and tidying keeps both books of every second link. | The rest of tidying: that it removes just the lost copies that explain nothing, leaves the other books where they were, and keeps the count. |
+| The books that are drawn and listed are just the tree's, in its own order. | The list that the page draws from is Ω and then each of the tree's books, once each, in the tree's order and with its own first source, whatever the second sources. | That the cards, a passage's inferences, the idle copies and the findings follow that list. Menus go by cost, and a book's borrowers by the order of their links. |
+| The tree has just the table's manuscripts. | When the table is corrected, the copies and borrowers of a manuscript that has gone pass to the nearest book above it that stays. A second source that's now also the first is dropped. Every other link is kept if both its books stay. Only new manuscripts are added, under Ω. One that's renamed counts as gone, and as new. | |
 
-The proofs are about calls that return. They start from the table's cells, once those are split and the gaps are known, and end at the numbers and lists that the views are given. None is about what's drawn, so page tests read back the figures, ranges and ties of drawn traditions, and the lists and lines of hand-worked ones, and check that no cost covers a card's text, that the carried book's label covers no cost, and that a long list of passages shows whole rows. Counts, ties, ranges and borrowings are also compared with trying every history of small mixed traditions. The clues, the layout and the files are only tested, as is that a second source's line, drawn or suggested, crosses no card. For the clues, a text is copied down drawn trees with no second source, a branch is put in each wrong place, and no scribe may be suspected.
+Some rules are checked each time, as the page runs. A saved project is refused if its tree breaks the rules above, or hasn't just its table's manuscripts. The manuscripts are checked again at each count. A change to the tree is stopped if it names a book that isn't there, makes a loop or breaks the rules for second sources. That every sound project does open is only tested.
 
-Some things are checked at run time: that a saved tree keeps these rules, each time that it's read; that a tree has just its table's manuscripts, each time that it's counted; and that a change to the tree names books that are in it, makes no loop and keeps to the rules for second sources.
+The tests compare counts, ties, ranges and borrowings with trying every history of small traditions, and read the answers back from the page. They write generated tables with each separator, line end and way of quoting, which must come back cell for cell. For the clues, they copy a text down trees with no second source and put a branch in each wrong place, and no scribe may be suspected. They also check that no cost covers a card's text, that the carried book's label covers no cost, that a second source's line crosses no card, and that a long list shows whole rows.
 
 ## Choices that the brief left open
 
