@@ -73,3 +73,47 @@ Most of these are limits that README.md names. I tried each, and each could misl
 - **Correcting a manuscript's name loses its place.** Rename Ely in the sample, and it goes under Ω, while Hereford passes to β. The dialog warns only of the first. Undo brings both back.
 - **Saved work that can't be read isn't offered back,** and the warning goes at the next change.
 - **The findings can be misread.** A lost book's `- Sire` is written as `'- Sire`, which keeps a spreadsheet from running it. A tie between `the long | frost` and `the great | frost` looks like a tie of four. A label such as `1.10` isn't marked as text. README.md names only the last.
+
+## 2027-01-09, again, at 88ed6f9
+
+I found one more bug, in how a move is shown, and no wrong count or lost work. The code hasn't changed since the review above, so its two bugs stand.
+
+### What I tried
+
+All of it was on the built page, in Chromium, where the review above didn't look.
+
+- **A known borrower.** I drew 786 right trees, each with one scribe who followed a second source in half the passages. Some passage resisted in 655, and all of those got a clue. In 625, one of the clues' buttons made every passage fit. In the last 219, I also checked that no suggestion's line crossed a card.
+- **Random use.** Over 7,000 clicks, double clicks, drags, keys, corrections and reloads, with Undo during a drag or in a menu. Nothing panicked, and the tree and figures came back from each reload.
+- **Other ways in.** Touch on a phone's screen, a pinch that starts on two cards, the keyboard alone, a drag while zoomed in, and a chain of 30 copies.
+- **Long texts.** With 8 manuscripts and 20,000 passages, opening and a drop took under four seconds each. Scrolling a book's text of 300 very uneven passages skipped none. I also filled the browser's storage.
+- **Tables and names.** Rows that are manuscripts, about 30 oddly spaced or quoted tables, Hebrew and Arabic sigla, and sorting and searching “The readings”.
+
+### The bug
+
+**A move onto a manuscript with a Hebrew or Arabic name shows its counts backwards.**
+
+Input: use this as your own table. The first manuscript is aleph, U+05D0, which is the usual siglum of Codex Sinaiticus. Drop B on aleph, and then drop A on aleph.
+
+    Passage,א,A,B,D
+    1,oak,ash,oak,ash
+    2,oak,ash,oak,ash
+    3,oak,ash,oak,ash
+
+Right answer: the first drop takes the count from 6 to 3, so the foot of the panel should name the source and then say `6 → 3 −3`. The second takes it back, and should say `3 → 6 +3`.
+
+What it did: from left to right, the screen has these, each with the aleph at the far end.
+
+| Drop | The count | On the screen |
+|-|-|-|
+| B on aleph | falls from 6 to 3 | `B copied from 3− 3 → 6` |
+| A on aleph | rises from 3 to 6 | `A copied from 3+ 6 → 3` |
+
+So the arrow says that the better tree is worse, and the worse one better. “Changes needed”, the color and the lists of passages are right. An Arabic siglum, U+0623, does the same. The page's text is in the right order, so it takes a screenshot to see this.
+
+### For the owner to decide
+
+- **A clue can suspect the source in place of the borrower, with no word of doubt.** For A to E, let passages 1 to 4 be `oak,ash,ash,oak,ash`, 5 to 8 be `oak,oak,ash,oak,ash`, and 9 to 12 be `oak,ash,ash,oak,oak`. Drop C on B. Drawing C as E's second source saves 8, and makes every passage fit. But the clues say that A may belong with D, and that C's scribe may have used E, for 4 each. They leave out the usual “The borrowing could also have run from C to E”. In 30 of my 655 trees, the clues likewise missed the one link that explained everything. README.md says that they don't search for the best tree. Should they still name that link?
+- **Typed CSV with a space after each comma can't have quotation marks.** Under `Passage, A, B`, the row `1, he woke, he said, he called` is refused, since a comma “needs quotation marks”. Then `1, "he woke, he said", he called` is refused too, with “Check that its quotation marks are in pairs”. They are, and nothing mentions the space.
+- **A sheet whose first column is empty gets its labels as a manuscript.** `,Passage,A,B` over `,1,oak,oak` gives three manuscripts and 1 change. Any other empty column is passed over. Only the dialog's list of names shows it.
+- **A project of over about 5 MB isn't kept in the browser.** With 16 manuscripts and 4,000 long lines, the page says that it couldn't save. But a reload doesn't ask, and brings back the project before. README.md gives no limit.
+- **The search skips what's left of a damaged cell.** In the sample, `and they t[` finds nothing, though Ely's Line 5 shows it.
