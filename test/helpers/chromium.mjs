@@ -63,6 +63,7 @@ async function openTab(command, site) {
   const { sessionId } = await command("Target.attachToTarget", { targetId, flatten: true });
   const send = (method, params) => command(method, params, sessionId);
   await send("Performance.enable");
+  await command("Browser.setDownloadBehavior", { behavior: "deny" });
 
   // Calls a function in the page.
   async function run(action, ...values) {

@@ -3,20 +3,35 @@ import assert from "node:assert/strict";
 import { execFileSync } from "node:child_process";
 import { card } from "./chromium.mjs";
 
-export function spelled(rate, secondSources) {
+function spelled(rate, secondSources) {
   const script = `${import.meta.dirname}/spellings.py`;
   return JSON.parse(execFileSync("python3", [script, rate, secondSources], { maxBuffer: 1e7 }));
 }
 
-// Opens the project, drops M41 on M50 and undoes that. It returns the figures after each.
-export async function openDropAndUndo(tab, title, project) {
-  const mostSeconds = project.stemma.second_links.length === 0 ? 5 : 15;
+// The trees that a scholar may have drawn for that text. In a wrong one, most passages resist.
+export const shapes = {
+  right: (links) => links,
+  flat: (links) => surviving(links).map(({ book }) => ({ book, source: "archetype" })),
+  scrambled: (links) => [
+    ...links.filter((link) => link.book.lost),
+    ...surviving(links).map(({ book }, at, all) => ({ book, source: all[(at * 11) % all.length].source })),
+  ],
+};
+
+const surviving = (links) => links.filter((link) => link.book.surviving);
+
+// Opens the project, drops M41 on M50 and undoes that, and then asks for every other answer that
+// takes any counting. It returns the figures after each of the first three.
+export async function timeSteps(tab, rate, secondSources, shape) {
+  const title = `rate ${rate}, ${secondSources} second sources, ${shape} tree`;
+  const project = spelled(rate, secondSources);
+  project.stemma.links = shapes[shape](project.stemma.links);
   const figures = [], times = [];
   async function timed(name, step) {
     const start = await tab.clock();
     await step();
     const seconds = (await tab.clock()) - start;
-    assert.ok(seconds <= mostSeconds, `${title}: ${name} took ${seconds.toFixed(1)} s`);
+    assert.ok(seconds <= (secondSources === 0 ? 5 : 15), `${title}: ${name} took ${seconds.toFixed(1)} s`);
     times.push(`${name} ${seconds.toFixed(1)} s`);
     return tab.texts("#changes, #floor");
   }
@@ -29,6 +44,17 @@ export async function openDropAndUndo(tab, title, project) {
   });
   figures.push(await timed("the drop", () => tab.release()));
   figures.push(await timed("Undo", () => tab.click("[aria-label=Undo]")));
+  assert.deepEqual(figures[2], figures[0]);
+
+  // This is one of the books that may have a second source.
+  await timed("a panel", () => tab.click(card("M79")));
+  await timed("its menus", async () => {
+    for (const menu of ["Move", "second source"]) await tab.click(".panel .actions > button", menu);
+  });
+  await timed("the findings", async () => {
+    await tab.click("button", "Project");
+    await tab.click("[role=menuitem]", "findings");
+  });
   console.log(`${title}: ${times.join(", ")}`);
   return figures;
 }
