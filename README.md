@@ -5,7 +5,7 @@ A movable family tree of manuscripts. Give it a table of how each manuscript wor
 It's a web page with no server, written in Stet. Stet's pages are experimental, and this one has only been tried in Chromium.
 
     stet run --watch    # serves it at http://127.0.0.1:8080
-    stet test           # needs Node 22.15 or later, and Chromium
+    stet test --scripts # needs Node 22.15 or later, Python 3 and Chromium
     stet prove
     stet release        # writes the site to site/dist
 
@@ -73,7 +73,7 @@ The proofs cover the counting and the changes to the tree. They don't say how lo
 
 - **Reading the table:** splitting it into cells, evening out spaces, accents and unseen characters, and telling which cells are gaps.
 - **Showing the answers,** in the tree, the panels and the findings, and that a drop, a button or the tick box does what was meant.
-- **The places and costs shown during a drag,** in **Move** and in the menu of second sources. The costs come from a shortcut, which is compared with the proved count on generated trees.
+- **The places and costs shown during a drag,** in **Move**, on a clue's move and in the menu of second sources. The costs come from a shortcut, which is compared with the proved count on generated trees.
 - **The clues, Undo and saving,** including that nothing begun in one tab takes back what another has saved.
 
 | Rule | What's proved | What else is only tested |
@@ -105,7 +105,21 @@ The tests compare counts, ties, ranges and borrowings with trying every history 
 - **A damaged manuscript that has copies** doesn't hide a change between its source and them. That change is counted, and may be placed at the damaged one.
 - **A clue takes two coincidences** between the same two copies. It's called two sources if every place that would explain them loses two other passages, and it's marked as possible chance if the coincidences are few. At most five are shown, with misplacements tried first. They look one move ahead, and don't search for the best tree.
 
-With 40 manuscripts and 500 passages, a drag stays responsive and a drop took about half a second. With 160 and 1,000 it took about six seconds, as did opening the page. Ignoring capitals and punctuation made no difference to those times. Each second source doubles the counting. With all four, on 20 manuscripts and 200 passages, each step of a drag took under a tenth of a second and a drop about half a second, or two seconds if the readings were random.
+## How long it takes
+
+These times are for 40 manuscripts and 500 lines in their scribes' own spellings, with 38 lost copies, in Chromium. test/spellings.mjs measures the first rows, and slow/spellings.mjs all of them.
+
+| Wordings to a line | Tree | Second sources | Opening | A drop | Undo |
+|-|-|-|-|-|-|
+| about 36 | right | 0 | 0.9 s | 0.4 s | 1.1 s |
+| about 36 | right | 4 | 2.4 s | 1.8 s | 2.5 s |
+| about 36 | scrambled | 0 | 0.9 s | 0.6 s | 1.1 s |
+| about 36 | scrambled | 4 | 4.5 s | 4.9 s | 4.9 s |
+| about 23 | scrambled | 4 | 5.8 s | 5.8 s | 5.9 s |
+| 3 or 4 | right | 0 | 0.7 s | 0.5 s | 0.9 s |
+| 3 or 4 | right | 4 | 1.2 s | 1.1 s | 1.3 s |
+
+The 23 wordings were the slowest that were tried, since more of them are shared, and so have to be searched for clues. Each second source doubles the counting. With all four, a step of a drag took up to 0.6 s. With 160 manuscripts, 1,000 passages and four wordings to each, opening took 2.4 s and a drop 1.5 s.
 
 ## Limits
 

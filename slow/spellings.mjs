@@ -4,7 +4,7 @@
 import { withTab } from "../test/helpers/chromium.mjs";
 import { shapes, timeSteps } from "../test/helpers/timing.mjs";
 
-// These rates give a line about 3, 15, 25, 36 and 40 wordings.
+// These rates give a line about 4, 14, 23, 36 and 40 wordings.
 for (const rate of [0.005, 0.03, 0.06, 0.15, 0.5]) {
   for (const shape of Object.keys(shapes)) {
     for (const secondSources of [0, 4]) await withTab(240, (tab) => timeSteps(tab, rate, secondSources, shape));

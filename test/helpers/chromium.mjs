@@ -31,7 +31,7 @@ export async function withTab(seconds, steps) {
     chromium.kill();
     server.close().closeAllConnections();
     await ended;
-    fs.rmSync(profile, { recursive: true, force: true, maxRetries: 10 });
+    await fs.promises.rm(profile, { recursive: true, force: true, maxRetries: 10 });
   }
 }
 

@@ -3,8 +3,8 @@
 // A coincidence is a wording that a book shares with a distant one, and not with its own source, so
 // that the tree has two scribes invent it. One is chance. When the same two books keep doing it,
 // either one of them is in the wrong place, or its scribe had both in front of them.
-import ./evidence { Evidence, Shift, shift, weigh }
-import ./forecast { parts, prospects }
+import ./evidence { Evidence, Shift }
+import ./forecast { Prospect, parts, prospects, prospects_at }
 import ./stemma { Book, Move, Place, Stemma }
 
 // It takes this many passages to say that something is repeated.
@@ -93,9 +93,10 @@ fn repeated_pairs(evidence: Evidence, stemma: Stemma) -> List<Pair> {
 fn seems_held(evidence: Evidence, book: Size, other: Size) -> Bool {
   var holds = 0
   for explanation in evidence.explanations {
-    [own] = explanation.steps[book] else continue
-    is_foreign = explanation.steps[other].all(step => step.from != own.to and step.to != own.to)
-    if own.from == own.to and is_foreign { holds += 1 }
+    if explanation.change_at(book) is not :absent { continue }
+    [own] = explanation.wordings_of(book) else continue
+    theirs = explanation.steps[other]
+    if not theirs.gives(own) and not theirs.has(:drops(own)) { holds += 1 }
     if holds == repeated { return true }
   }
 
@@ -109,12 +110,15 @@ fn coincidences(evidence: Evidence, book: Size, resisting: [Size]) -> List<List<
   two = parts(evidence, book)
   var shared = List.filled(evidence.tree.books.size, List<Size>())
   for passage in resisting {
-    if evidence.explanations[passage].change_at(book) is :absent { continue }
+    // The wordings that its scribe could make are just those that suit the top of the branch.
+    wording = evidence.explanations[passage].steps[book].only_made() else continue
+    if evidence.has_gap(passage, book) { continue }
+    if not two.may_agree(evidence.collation.passages[passage]) { continue }
     cuts = two.best_cuts(evidence, passage)
-    [wording] = cuts[0].top else continue
-    if cuts.any(cut => cut.top != [wording]) or evidence.has_gap(passage, book) { continue }
     for other in 0..shared.size {
-      is_shared = cuts.all(cut => cut.rest.steps[other].all(step => step.to == wording))
+      is_shared = cuts.all(
+        cut => cut.rest.steps[other].gives(wording) and cut.rest.wordings_of(other).size == 1
+      )
       if is_shared and not evidence.has_gap(passage, other) { shared[other].push(passage) }
     }
   }
@@ -125,7 +129,7 @@ fn coincidences(evidence: Evidence, book: Size, resisting: [Size]) -> List<List<
 // Of the pairs that share the same passages, this tells of the one whose move saves the most,
 // without a new lost book if it can. If no move saves anything, it tells of the smallest branch.
 fn best_clue(evidence: Evidence, stemma: Stemma, rivals: [Pair]) -> Clue {
-  tried = rivals[..min(rivals.size, most_rivals)].map(pair => clue_for(evidence, stemma, pair))
+  tried = rivals[..min(rivals.size, most_rivals)].map(pair => clue_for(evidence, pair))
   best = tried.min_by(clue => rank(clue)) else panic("a pair is its own rival")
   if best.verdict is :two_sources and settled_elsewhere(evidence, stemma, rivals) is some(clue) {
     return clue
@@ -147,7 +151,7 @@ fn settled_elsewhere(evidence: Evidence, stemma: Stemma, rivals: [Pair]) -> Clue
     settling = prospects(evidence, stemma, book)
       .filter(it => it.lost.size < repeated and pair.shared.all(passage => it.gained.has(passage)))
     best = settling.min_by(it => (it.difference(), it.place is :beside(_))) else continue
-    return clue_if_moved(evidence, stemma, pair, best.place)
+    return clue_if_moved(evidence, pair, best)
   }
 
   none
@@ -158,23 +162,31 @@ fn rank(clue: Clue) -> (Int, Bool) {
   (-saving, saving > 0 and clue.move.place is :beside(_))
 }
 
-fn clue_for(evidence: Evidence, stemma: Stemma, pair: Pair) -> Clue {
-  other = evidence.tree.books[pair.other]
-  under = clue_if_moved(evidence, stemma, pair, :under(other))
-  if other is :archetype { return under }
+fn clue_for(evidence: Evidence, pair: Pair) -> Clue {
+  (book, other) = (evidence.tree.books[pair.book], evidence.tree.books[pair.other])
+  var places: List<Place> = [:under(other)]
+  if other is not :archetype { places.push(:beside(other)) }
+  found = prospects_at(evidence, book, places)
+  [under, beside] = found else return clue_if_moved(evidence, pair, found[0])
 
   // A new lost book is only proposed if it does better than copying directly. It can't pass on
   // what the other book has from a second source.
-  beside = clue_if_moved(evidence, stemma, pair, :beside(other))
-  is_settled = pair.shared.all(passage => beside.shift.gained.has(passage))
-  if is_settled and beside.shift.after < under.shift.after { beside } else { under }
+  is_settled = pair.shared.all(passage => beside.gained.has(passage))
+  is_better = is_settled and beside.difference() < under.difference()
+  clue_if_moved(evidence, pair, if is_better { beside } else { under })
 }
 
-fn clue_if_moved(evidence: Evidence, stemma: Stemma, pair: Pair, place: Place) -> Clue {
-  move = Move { book: evidence.tree.books[pair.book], place }
-  effect = shift(evidence, weigh(evidence.collation, stemma.after(move)))
+fn clue_if_moved(evidence: Evidence, pair: Pair, prospect: Prospect) -> Clue {
+  move = Move { book: evidence.tree.books[pair.book], place: prospect.place }
+  before = evidence.changes()
+  shift = Shift {
+    gained: prospect.gained,
+    lost: prospect.lost,
+    before,
+    after: before + prospect.difference(),
+  }
 
   // If the book is repeatedly tied to where it is as well, this place won't do.
-  verdict: Verdict = if effect.lost.size >= repeated { :two_sources } else { :misplaced }
-  Clue { verdict, other: evidence.tree.books[pair.other], shared: pair.shared, move, shift: effect }
+  verdict: Verdict = if shift.lost.size >= repeated { :two_sources } else { :misplaced }
+  Clue { verdict, other: evidence.tree.books[pair.other], shared: pair.shared, move, shift }
 }

@@ -1,4 +1,5 @@
 import ./collation { Collation }
+import ./evidence { shift, weigh }
 import ./forecast { prospects }
 import ./helpers { MixedTradition, Tradition, book, table, tree }
 import ./sample { sample }
@@ -88,6 +89,7 @@ fn expect_sound_clues(passages: Collation, stemma: Stemma) {
     expect clue.shared.all(passage => evidence.resisting().has(passage))
     expect stemma.places_for(clue.move.book).has(clue.move.place)
     expect clue.shared.size >= 2 and clue.shared.all(passage => clue.shift.gained.has(passage))
+    expect clue.shift == shift(evidence, weigh(passages, stemma.after(clue.move)))
     expect clue.verdict is :two_sources or clue.shift.difference() < 0
     for side in [clue.move.book, clue.other] {
       column = passages.manuscripts.find(side.name()) else continue

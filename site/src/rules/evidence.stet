@@ -2,6 +2,7 @@
 import ./collation { Cell, Collation, Passage }
 import ./mixture { Borrowed, borrows, change_count, differs, explain, explains, is_possible, takes }
 import ./parsimony { Change, Explanation, is_faithful, is_in_order }
+import ./sankoff { Step }
 import ./stemma { Book, Numbered, Stemma }
 
 part proofs/evidence
@@ -56,14 +57,18 @@ pub spec fn has_just_the_best(
   wordings = max(passage.wordings.size, 1)
   found.steps.size == tree.books.size
     and (every at, steps in found.steps {
-      every step in steps {
-        is_possible(tree.sources, tree.seconds, readings, wordings, found.changes, at, step)
+      every step: Step {
+        if steps.has(step) {
+          is_possible(tree.sources, tree.seconds, readings, wordings, found.changes, at, step)
+        }
       }
     })
     and every history: List<Size> {
       if explains(tree.sources, tree.seconds, readings, wordings, history, found.changes) {
         every at, steps in found.steps {
-          any step in steps { takes(tree.sources, tree.seconds, history, at, step) }
+          every step: Step {
+            if takes(tree.sources, tree.seconds, history, at, step) { steps.has(step) }
+          }
         }
       }
     }

@@ -6,6 +6,7 @@
 //
 // Where other books have second sources, that's done for each way of settling which source they
 // follow. Only the ways that need the fewest changes matter, since a join costs at most one.
+import ./collation { Passage }
 import ./evidence { Evidence, columns_of, readings_in }
 import ./parsimony { Explanation, explain }
 import ./sankoff { is_tree }
@@ -15,35 +16,49 @@ import ./stemma { Book, Numbered, Place, Stemma }
 // that branch, and `changes` is what the two parts need between them.
 pub data Cut { sources: List<Size>, top: List<Size>, rest: Explanation, changes: Int }
 
-fn Cut.fits_under(self, book: Size) -> Bool { @rest.steps[book].any(step => @top.has(step.to)) }
+fn Cut.fits_under(self, book: Size) -> Bool {
+  @top.any(wording => @rest.steps[book].gives(wording))
+}
 
 // A new lost book can side with either the book below it or the one above. If the one below follows
 // its second source, that leaves the one above.
 fn Cut.fits_beside(self, book: Size, first_source: Size) -> Bool {
-  if @sources[book] != first_source { return @fits_under(first_source) }
-  @rest.steps[book].any(step => @top.has(step.to) or @top.has(step.from))
+  @fits_under(first_source) or (@sources[book] == first_source and @fits_under(book))
 }
 
-// Each book's column of the table, for the branch alone and for the rest alone. Leaving out a
-// book's readings has the same effect as leaving out the book.
-type Halves { sources: List<Size>, branch: List<Size?>, rest: List<Size?> }
-  claim is_tree(@sources) and @branch.size == @sources.size and @rest.size == @sources.size
+// A plain tree, and each book's column of the table.
+type Half { sources: List<Size>, columns: List<Size?> }
+  claim is_tree(@sources) and @columns.size == @sources.size
+
+fn Half.explained(self, passage: Passage) -> Explanation {
+  explain(@sources, readings_in(passage, @columns), max(passage.wordings.size, 1))
+}
+
+// The branch is numbered afresh, from its top. The rest keeps the tree's numbers, since leaving out
+// a book's readings has the same effect as leaving out the book.
+type Halves { branch: Half, rest: Half }
 
 fn halves(take sources: List<Size>, columns: [Size?], top: Size) -> Halves {
   proved require is_tree(sources) and columns.size == sources.size
 
-  var is_in_branch = List<Bool>()
-  var branch: List<Size?> = copy columns, rest: List<Size?> = copy columns
-  for at, source in sources {
-    is_in_branch.push(at == top or (at > 0 and is_in_branch[source]))
-    if is_in_branch[at] { rest[at] = none } else { branch[at] = none }
+  var branch = Half { sources: [0], columns: [columns[top]] }
+  var books: List<Size> = [top], rest: List<Size?> = copy columns
+  rest[top] = none
+  for at in top + 1..sources.size {
+    invariant is_tree(branch.sources) and branch.sources.size == books.size
+
+    source = books.find(sources[at]) else continue
+    books.push(at)
+    branch.sources.push(source)
+    branch.columns.push(rest[at].take())
   }
 
-  Halves { sources, branch, rest }
+  Halves { branch, rest: Half { sources, columns: rest } }
 }
 
-// The halves of each plain tree that the other books' second sources allow.
-pub type Parts { top: Size, trees: List<Halves> }
+// The halves of each plain tree that the other books' second sources allow. `inside` has the
+// table's columns that any of them puts in the branch, and `outside` those that any leaves out.
+pub type Parts { trees: List<Halves>, inside: List<Size>, outside: List<Size> }
 
 pub fn parts(evidence: Evidence, top: Size) -> Parts {
   tree = evidence.tree
@@ -61,17 +76,24 @@ pub fn parts(evidence: Evidence, top: Size) -> Parts {
   }
 
   columns = columns_of(evidence.collation.manuscripts, tree.books)
-  Parts { top, trees: trees.map(sources => halves(sources, columns, top)) }
+  halved = trees.map(sources => halves(sources, columns, top))
+  inside = Set.of(halved.flat_map(two => two.branch.columns.filter_map(column => column)))
+  outside = Set.of(halved.flat_map(two => two.rest.columns.filter_map(column => column)))
+  Parts { trees: halved, inside: inside.keys(), outside: outside.keys() }
+}
+
+// Whether a wording may survive in both parts. If none does, which is usual where scribes spell in
+// their own ways, one join costs as much as another, and there's no need to explain the parts.
+pub fn Parts.may_agree(self, passage: Passage) -> Bool {
+  @inside.any(one => @outside.any(other => one != other and passage.agrees(one, other)))
 }
 
 pub fn Parts.best_cuts(self, evidence: Evidence, passage: Size) -> List<Cut> {
   here = evidence.collation.passages[passage]
-  wordings = max(here.wordings.size, 1)
   var cuts = @trees.map(two => {
-    branch = explain(two.sources, readings_in(here, two.branch), wordings)
-    rest = explain(two.sources, readings_in(here, two.rest), wordings)
+    (branch, rest) = (two.branch.explained(here), two.rest.explained(here))
     changes = branch.changes + rest.changes
-    Cut { sources: two.sources, top: branch.wordings_of(@top), rest, changes }
+    Cut { sources: two.rest.sources, top: branch.wordings_of(0), rest, changes }
   })
 
   fewest = cuts.map(cut => cut.changes).min()
@@ -96,6 +118,7 @@ fn effects(evidence: Evidence, top: Size, joins: [Join]) -> List<Effect> {
   now = Join { at: tree.sources[top], second: tree.seconds[top] }
   var found = List.filled(joins.size, Effect {})
   for passage in evidence.passages_where(at => evidence.explanations[at].changes > 0) {
+    if not two.may_agree(evidence.collation.passages[passage]) { continue }
     cuts = two.best_cuts(evidence, passage)
     fits_now = cuts.any(cut => now.fits(tree, cut))
     for number, join in joins {
@@ -115,8 +138,12 @@ pub data Prospect { place: Place, gained: List<Size>, lost: List<Size> }
 pub fn Prospect.difference(self) -> Int { @lost.size - @gained.size }
 
 pub fn prospects(evidence: Evidence, stemma: Stemma, book: Book) -> List<Prospect> {
+  prospects_at(evidence, book, stemma.places_for(book))
+}
+
+pub fn prospects_at(evidence: Evidence, book: Book, places: [Place]) -> List<Prospect> {
   tree = evidence.tree
-  (top, places) = (tree.number_of(book), stemma.places_for(book))
+  top = tree.number_of(book)
   found = effects(evidence, top, places.map(place => Join {
     at: tree.number_of(place.book()),
     is_beside: place is :beside(_),

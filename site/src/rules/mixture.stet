@@ -4,7 +4,7 @@
 // source, if it has one, and that too comes before the copy. Settling which source each scribe
 // followed leaves a plain tree, so the best histories are those of the best such trees.
 import ./parsimony { Explanation, is_faithful, is_passage }
-import ./sankoff { Step, is_history, is_tree }
+import ./sankoff { Step, Steps, is_history, is_tree }
 
 part proofs/mixture
 
@@ -28,13 +28,15 @@ pub spec fn change_count(sources: [Size], seconds: [Size?], history: [Size]) -> 
   range_list(0, sources.size).count(at => differs(sources, seconds, history, at))
 }
 
-// A step leads from a source that the scribe followed, or from either if the wording is a change.
+// A scribe keeps the wording of a source that they followed, and a change drops those of both.
 pub spec fn takes(sources: [Size], seconds: [Size?], history: [Size], at: Int, step: Step) -> Bool {
-  0 <= at < sources.size
-    and history.get(at) == step.to
-    and (step.from != step.to) == differs(sources, seconds, history, at)
-    and (history.get(sources[at]) == step.from
-      or (seconds.get(at) is some(some(second)) and history.get(second) == step.from))
+  0 <= at < sources.size and match step {
+    :keeps(wording) => not differs(sources, seconds, history, at) and history.get(at) == wording
+    :makes(wording) => differs(sources, seconds, history, at) and history.get(at) == wording
+    :drops(wording) => differs(sources, seconds, history, at)
+      and (history.get(sources[at]) == wording
+        or (seconds.get(at) is some(some(second)) and history.get(second) == wording))
+  }
 }
 
 // Whether a faithful history, made of the passage's own wordings, has just this many changes.
@@ -86,13 +88,17 @@ pub spec fn is_exact(
     and (every history: List<Size> {
       if explains(sources, seconds, readings, wordings, history, found.changes) {
         every at, steps in found.steps {
-          any step in steps { takes(sources, seconds, history, at, step) }
+          every step: Step {
+            if takes(sources, seconds, history, at, step) { steps.has(step) }
+          }
         }
       }
     })
     and every at, steps in found.steps {
-      every step in steps {
-        is_possible(sources, seconds, readings, wordings, found.changes, at, step)
+      every step: Step {
+        if steps.has(step) {
+          is_possible(sources, seconds, readings, wordings, found.changes, at, step)
+        }
       }
     }
 }
@@ -105,10 +111,13 @@ pub fn explain(
 ) -> Explanation {
   proved require is_mixture(sources, seconds) and is_passage(sources, readings, wordings)
   claim is_exact(sources, seconds, readings, wordings, result)
+  claim every steps in result.steps { steps.width() == wordings }
 
   // A surviving reading is never altered.
   claim every at, reading in readings {
-    every step in result.steps[at] { reading is none or reading == step.to }
+    every wording: Size {
+      if result.steps[at].gives(wording) { reading is none or reading == wording }
+    }
   }
 
   // Gaps never make a change: if all that survives agrees, there's none.
@@ -154,20 +163,14 @@ spec fn is_better_of(one: Explanation, other: Explanation, better: Explanation) 
 
 fn better_of(take one: Explanation, take other: Explanation) -> Explanation {
   proved require one.steps.size == other.steps.size
+  proved require every at, steps in one.steps { steps.width() == other.steps[at].width() }
   claim is_better_of(old one, old other, result)
+  claim every at, steps in result.steps { steps.width() == (old one).steps[at].width() }
 
   if one.changes < other.changes { return one }
   if other.changes < one.changes { return other }
-  for at, steps in other.steps { add_missing(edit one.steps[at], steps) }
+  for at, steps in other.steps { one.steps[at].add_all(steps) }
   one
-}
-
-fn add_missing(edit steps: List<Step>, more: [Step]) {
-  claim every step: Step { steps.has(step) == ((old steps).has(step) or more.has(step)) }
-
-  for step in more {
-    if not steps.has(step) { steps.push(step) }
-  }
 }
 
 // The copy reads as its second source, and not as its first.
@@ -194,8 +197,7 @@ pub spec fn can_borrow(
   }
 }
 
-// A step doesn't say which source was followed, so the first source is held to each of its best
-// wordings in turn.
+// A step doesn't say which source was followed, so this takes some more counting.
 pub fn borrowed(
   sources: [Size],
   seconds: [Size?],
@@ -211,53 +213,52 @@ pub fn borrowed(
   claim (result is not :yes)
     == can_borrow(sources, seconds, readings, wordings, found.changes, at, false)
 
-  firsts = found.wordings_of(sources[at])
-  var is_in_some = false, is_in_all = true
-  for done, first in firsts {
-    invariant is_in_some == any earlier in 0..done {
-      can_borrow_given(
-        sources,
-        seconds,
-        readings,
-        wordings,
-        found.changes,
-        at,
-        firsts[earlier],
-        true,
-      )
-    }
+  second = seconds[at] else return :no
+  if not borrows_in_some(sources, seconds, readings, wordings, found, at, second) { return :no }
 
-    invariant is_in_all == not any earlier in 0..done {
-      can_borrow_given(
-        sources,
-        seconds,
-        readings,
-        wordings,
-        found.changes,
-        at,
-        firsts[earlier],
-        false,
-      )
-    }
-
-    var held: List<Size?> = copy readings
-    held[sources[at]] = first
-    prove first < wordings
-    narrowed = explain(sources, seconds, held, wordings)
-    proof held_steps_tell(
-      sources, seconds, readings, wordings, found, at, first, held, narrowed, true,
-    )
-    proof held_steps_tell(
-      sources, seconds, readings, wordings, found, at, first, held, narrowed, false,
-    )
-    if narrowed.steps[at].any(step => is_borrowing(step, first)) { is_in_some = true }
-    if narrowed.steps[at].any(step => not is_borrowing(step, first)) { is_in_all = false }
-  }
-
-  proof firsts_cover(sources, seconds, readings, wordings, found, at, firsts, true)
-  proof firsts_cover(sources, seconds, readings, wordings, found, at, firsts, false)
-  if not is_in_some { :no } else if is_in_all { :yes } else { :uncertain }
+  // Every best history borrows just if the link saves a change.
+  var others: List<Size?> = copy seconds
+  others[at] = none
+  unlinked = explain(sources, others, readings, wordings)
+  proof saving_needs_borrowing(sources, seconds, at, others, readings, wordings, found, unlinked)
+  if unlinked.changes > found.changes { :yes } else { :uncertain }
 }
 
-// The copy has another wording than its first source, and yet no change.
-fn is_borrowing(step: Step, first: Size) -> Bool { step.from == step.to and step.to != first }
+// The copy and its second source are held to each wording that both can have. If either of them
+// survives, that's one at most.
+fn borrows_in_some(
+  sources: [Size],
+  seconds: [Size?],
+  readings: [Size?],
+  wordings: Size,
+  found: Explanation,
+  at: Size,
+  second: Size,
+) -> Bool {
+  proved require is_mixture(sources, seconds) and is_passage(sources, readings, wordings)
+  proved require is_exact(sources, seconds, readings, wordings, found)
+  proved require at < sources.size and seconds[at] == second
+  claim result == can_borrow(sources, seconds, readings, wordings, found.changes, at, true)
+
+  for own in 0..wordings {
+    invariant every history: List<Size> {
+      if explains(sources, seconds, readings, wordings, history, found.changes)
+          and history[at] < own {
+        not borrows(sources, seconds, history, at)
+      }
+    }
+
+    if not (found.steps[at].gives(own) and found.steps[second].gives(own)) { continue }
+    var held: List<Size?> = copy readings
+    held[at] = own
+    held[second] = own
+    narrowed = explain(sources, seconds, held, wordings)
+    proof held_steps_tell(
+      sources, seconds, readings, wordings, found, at, second, own, held, narrowed,
+    )
+    firsts = narrowed.wordings_of(sources[at])
+    if narrowed.changes == found.changes and firsts.any(first => first != own) { return true }
+  }
+
+  false
+}

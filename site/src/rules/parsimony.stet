@@ -3,12 +3,12 @@
 // Copies, wordings and histories are numbered as in sankoff.stet. `readings` has the wording of
 // each copy whose text survives here. It has none both for a lost copy and for a damaged one, so
 // nothing below can treat a gap as a wording.
-import ./sankoff { Solution, Step, is_history, is_tree, takes }
+import ./sankoff { Solution, Step, Steps, is_history, is_tree, takes }
 
 part proofs/parsimony
 
-// `steps` has, for each copy, what it and its source read in the best histories.
-pub data Explanation { changes: Int, steps: List<List<Step>> }
+// `steps` has, for each copy, the wordings that it keeps, drops and makes in the best histories.
+pub data Explanation { changes: Int, steps: List<Steps> }
 
 // A history is faithful if it leaves every surviving reading as it is.
 pub spec fn is_faithful(readings: [Size?], history: [Size]) -> Bool {
@@ -48,6 +48,7 @@ pub spec fn explains(
 pub fn explain(sources: [Size], readings: [Size?], wordings: Size) -> Explanation {
   proved require is_passage(sources, readings, wordings)
   claim result.steps.size == sources.size
+  claim every steps in result.steps { steps.width() == wordings }
 
   // The count is the true minimum: some history has that many changes, and none has fewer, even
   // if it gives the lost copies wordings that no manuscript has.
@@ -63,20 +64,26 @@ pub fn explain(sources: [Size], readings: [Size?], wordings: Size) -> Explanatio
   claim every history: List<Size> {
     if explains(sources, readings, wordings, history, result.changes) {
       every at, steps in result.steps {
-        any step in steps { takes(sources, history, at, step) }
+        every step: Step {
+          if takes(sources, history, at, step) { steps.has(step) }
+        }
       }
     }
   }
 
   claim every at, steps in result.steps {
-    every step in steps {
-      is_possible(sources, readings, wordings, result.changes, at, step)
+    every step: Step {
+      if steps.has(step) {
+        is_possible(sources, readings, wordings, result.changes, at, step)
+      }
     }
   }
 
   // A surviving reading is never altered.
   claim every at, reading in readings {
-    every step in result.steps[at] { reading is none or reading == step.to }
+    every wording: Size {
+      if result.steps[at].gives(wording) { reading is none or reading == wording }
+    }
   }
 
   // Gaps never make a change: if all that survives agrees, there's none.
@@ -104,18 +111,14 @@ pub spec fn is_in_order(numbers: [Size]) -> Bool {
 pub fn Explanation.wordings_of(self, at: Size) -> List<Size> {
   require at < @steps.size
   claim is_in_order(result)
-  claim every wording: Size {
-    result.has(wording) == any step in @steps[at] { step.to == wording }
-  }
+  claim every wording: Size { result.has(wording) == @steps[at].gives(wording) }
 
   var wordings = List<Size>()
-  for step in @steps[at] {
-    invariant wordings.all_distinct(wording => wording)
-
-    if not wordings.has(step.to) { wordings.push(step.to) }
+  for wording in 0..@steps[at].width() {
+    if @steps[at].gives(wording) { wordings.push(wording) }
   }
 
-  wordings.sorted()
+  wordings
 }
 
 // Whether a copy differs from its source in all of the best histories, in some or in none.
@@ -123,13 +126,14 @@ pub type Change = certain | possible | absent
 
 pub fn Explanation.change_at(self, at: Size) -> Change {
   require at < @steps.size
-  claim (result is :absent) == every step in @steps[at] { step.from == step.to }
-  claim (result is :possible)
-    == ((any step in @steps[at] { step.from == step.to })
-      and any step in @steps[at] { step.from != step.to })
 
-  if @steps[at].all(step => step.from == step.to) { return :absent }
-  if @steps[at].all(step => step.from != step.to) { :certain } else { :possible }
+  spec can_keep = any wording: Size { @steps[at].has(:keeps(wording)) }
+  spec can_make = any wording: Size { @steps[at].has(:makes(wording)) }
+  claim (result is :absent) == not can_make
+  claim (result is :possible) == (can_keep and can_make)
+
+  if not @steps[at].can_change() { return :absent }
+  if @steps[at].can_keep() { :possible } else { :certain }
 }
 
 pub spec fn is_possible(

@@ -66,3 +66,11 @@ test "it agrees with trying every history" (top: Wording, rest: [(u8, Wording?);
     expect (found.change_at(at) is :certain) == (changed == best.size)
   }
 }
+
+test "however many wordings tie, each of them is offered" {
+  wordings: Size = each(2, 31, 32, 33, 64, 65, 300)
+  all = List.filled_by(wordings, wording => Size(wording))
+  found = explain(List.filled(wordings + 1, Size(0)), [none] + all.map(it => some(it)), wordings)
+  expect found.changes == wordings - 1 and found.wordings_of(0) == all
+  expect found.wordings_of(wordings) == [wordings - 1] and found.change_at(wordings) is :possible
+}

@@ -6,11 +6,83 @@
 // source has another.
 part proofs/sankoff
 
-// The wording of a source, and that of its copy.
-pub data Step { from: Size, to: Size }
+// A copy either keeps its source's wording, or drops that and makes another.
+pub type Step = keeps(Size) | drops(Size) | makes(Size)
 
-// `steps` has, for each copy, every step that leads to it in some cheapest history.
-pub data Solution { cost: Int, steps: List<List<Step>> }
+// A set of steps, with three flags for each wording. A list of the pairs that a change could join
+// would grow with the square of the wordings, which all tie where scribes spell in their own ways.
+pub type Steps { flags: List<u8> }
+
+const kept: u8 = 1
+const dropped: u8 = 2
+const made: u8 = 4
+
+// How many wordings the passage has.
+pub fn Steps.width(self) -> Size { @flags.size }
+
+pub fn Steps.has(self, step: Step) -> Bool {
+  match step {
+    :keeps(wording) => @is_flagged(wording, kept)
+    :drops(wording) => @is_flagged(wording, dropped)
+    :makes(wording) => @is_flagged(wording, made)
+  }
+}
+
+fn Steps.is_flagged(self, wording: Size, flag: u8) -> Bool {
+  wording < @flags.size and @flags[wording] & flag != 0
+}
+
+// Whether some step leaves the copy with this wording.
+pub fn Steps.gives(self, wording: Size) -> Bool {
+  claim result == (@has(:keeps(wording)) or @has(:makes(wording)))
+
+  @is_flagged(wording, kept | made)
+}
+
+pub fn Steps.can_keep(self) -> Bool {
+  claim result == any wording: Size { @has(:keeps(wording)) }
+
+  @flags.any(flags => flags & kept != 0)
+}
+
+pub fn Steps.can_change(self) -> Bool {
+  claim result == any wording: Size { @has(:makes(wording)) }
+
+  @flags.any(flags => flags & made != 0)
+}
+
+// These two return none unless there's just one such wording.
+pub fn Steps.only_dropped(self) -> Size? {
+  claim every only: Size {
+    (result == only) == every wording: Size { @has(:drops(wording)) == (wording == only) }
+  }
+
+  @only_flagged(dropped)
+}
+
+pub fn Steps.only_made(self) -> Size? {
+  claim every only: Size {
+    (result == only) == every wording: Size { @has(:makes(wording)) == (wording == only) }
+  }
+
+  @only_flagged(made)
+}
+
+fn Steps.only_flagged(self, flag: u8) -> Size? {
+  first = @flags.find_where(flags => flags & flag != 0)
+  if first == @flags.find_last_where(flags => flags & flag != 0) { first } else { none }
+}
+
+pub fn Steps.add_all(edit self, more: Steps) {
+  proved require @width() == more.width()
+  claim @width() == more.width()
+  claim every step: Step { @has(step) == ((old self).has(step) or more.has(step)) }
+
+  for wording, flags in more.flags { @flags[wording] |= flags }
+}
+
+// `steps` has, for each copy, every step that it takes in some cheapest history.
+pub data Solution { cost: Int, steps: List<Steps> }
 
 pub spec fn is_tree(sources: [Size]) -> Bool {
   sources.size > 0 and sources[0] == 0 and every at in 1..sources.size { sources[at] < at }
@@ -28,11 +100,11 @@ pub spec fn is_history(history: [Size], copies: Int, wordings: Int) -> Bool {
 }
 
 pub spec fn takes(sources: [Size], history: [Size], at: Int, step: Step) -> Bool {
-  0 <= at < sources.size
-    and at < history.size
-    and sources[at] < history.size
-    and history[sources[at]] == step.from
-    and history[at] == step.to
+  0 <= at < sources.size and at < history.size and sources[at] < history.size and match step {
+    :keeps(wording) => history[sources[at]] == wording and history[at] == wording
+    :drops(wording) => history[sources[at]] == wording and history[at] != wording
+    :makes(wording) => history[sources[at]] != wording and history[at] == wording
+  }
 }
 
 // What a history costs, for the first `count` copies.
@@ -53,7 +125,8 @@ pub fn solve(
   count: Size,
 ) -> Solution {
   proved require is_problem(sources, costs, wordings) and 0 < count <= sources.size
-  claim result.steps.size == count and result.steps[0].size > 0
+  claim result.steps.size == count and every steps in result.steps { steps.width() == wordings }
+  claim any wording in 0..wordings { result.steps[0].has(:keeps(wording)) }
   claim is_lower_bound(sources, costs, wordings, count, result)
   claim is_reached(sources, costs, wordings, count, result)
 
@@ -62,10 +135,10 @@ pub fn solve(
   least = own.min() else panic("there's at least one wording")
   if last == 0 {
     alone = Solution { cost: least, steps: [top_steps(own, least)] }
-    prove every step in alone.steps[0] {
-      is_taken(sources, costs, wordings, 1, least, 0, step)
+    prove every step: Step {
+      if alone.steps[0].has(step) { is_taken(sources, costs, wordings, 1, least, 0, step) }
     } by {
-      top_step_is_taken(sources, costs, wordings, step)
+      if step is :keeps(wording) { top_step_is_taken(sources, costs, wordings, wording) }
     }
 
     return alone
@@ -73,7 +146,7 @@ pub fn solve(
 
   spec before = costs
   source = sources[last]
-  costs[source] = folded(costs[source], own, least)
+  fold(edit costs[source], own, least)
   spec after = costs
   var solution = solve(sources, costs, wordings, last)
   spec smaller = solution
@@ -102,7 +175,9 @@ pub spec fn is_lower_bound(
 pub spec fn respects(sources: [Size], history: [Size], cost: Int, solution: Solution) -> Bool {
   cost >= solution.cost
     and (cost > solution.cost or every at, steps in solution.steps {
-      any step in steps { takes(sources, history, at, step) }
+      every step: Step {
+        if takes(sources, history, at, step) { steps.has(step) }
+      }
     })
 }
 
@@ -115,8 +190,10 @@ pub spec fn is_reached(
   solution: Solution,
 ) -> Bool {
   every at, steps in solution.steps {
-    every step in steps {
-      is_taken(sources, costs, wordings, count, solution.cost, at, step)
+    every step: Step {
+      if steps.has(step) {
+        is_taken(sources, costs, wordings, count, solution.cost, at, step)
+      }
     }
   }
 }
@@ -137,61 +214,53 @@ pub spec fn is_taken(
   }
 }
 
-fn top_steps(own: [Int], least: Int) -> List<Step> {
-  claim every step in result {
-    step.from == step.to and step.to < own.size and own[step.to] == least
+fn top_steps(own: [Int], least: Int) -> Steps {
+  claim result.width() == own.size
+  claim every step: Step {
+    result.has(step) == (step is :keeps(wording) and wording < own.size and own[wording] == least)
   }
 
-  claim every wording in 0..own.size {
-    if own[wording] == least { result.has(Step { from: wording, to: wording }) }
-  }
-
-  var steps = List<Step>()
-  for wording, cost in own {
-    if cost == least { steps.push(Step { from: wording, to: wording }) }
-  }
-
-  steps
+  Steps { flags: own.map(cost => if cost == least { kept } else { u8(0) }) }
 }
 
 // A copy either keeps its source's wording, or pays one change to have its cheapest.
-fn folded(source_costs: [Int], own: [Int], least: Int) -> List<Int> {
+fn fold(edit source_costs: List<Int>, own: [Int], least: Int) {
   proved require source_costs.size == own.size
-  claim result.size == own.size
+  claim source_costs.size == own.size
   claim every wording in 0..own.size {
-    result[wording] == source_costs[wording] + min(own[wording], least + 1)
+    source_costs[wording] == (old source_costs)[wording] + min(own[wording], least + 1)
   }
 
-  List.filled_by(own.size, wording => source_costs[wording] + min(own[wording], least + 1))
+  for wording, cost in own { source_costs[wording] += min(cost, least + 1) }
 }
 
-// The source can have the first wording, and then the copy can do no better than the second.
-spec fn is_best_step(source_steps: [Step], own: [Int], least: Int, step: Step) -> Bool {
-  step.from < own.size
-    and step.to < own.size
-    and (any earlier in source_steps { earlier.to == step.from })
-    and own[step.to] + (if step.from == step.to { 0 } else { 1 }) == min(own[step.from], least + 1)
-}
-
-fn best_steps(source_steps: [Step], own: [Int], least: Int) -> List<Step> {
-  claim every step: Step {
-    result.has(step) == is_best_step(source_steps, own, least, step)
+// A change costs one more than the copy's cheapest wording. So it may keep a wording of its
+// source's that costs no more than that, and may drop one that isn't its cheapest, for any that is.
+spec fn is_best_step(source: Steps, own: [Int], least: Int, step: Step) -> Bool {
+  match step {
+    :keeps(wording) => wording < own.size and source.gives(wording) and own[wording] <= least + 1
+    :drops(wording) => wording < own.size and source.gives(wording) and own[wording] > least
+    :makes(wording) => wording < own.size
+      and own[wording] == least
+      and any other in 0..own.size { source.gives(other) and own[other] > least }
   }
+}
 
-  var steps = List<Step>()
-  for from in 0..own.size {
-    if not source_steps.any(step => step.to == from) { continue }
-    for to, cost in own {
-      invariant every step: Step {
-        steps.has(step)
-          == ((step.from < from or (step.from == from and step.to < to))
-            and is_best_step(source_steps, own, least, step))
-      }
+fn best_steps(source: Steps, own: [Int], least: Int) -> Steps {
+  claim result.width() == own.size
+  claim every step: Step { result.has(step) == is_best_step(source, own, least, step) }
 
-      change = if from == to { 0 } else { 1 }
-      if cost + change == min(own[from], least + 1) { steps.push(Step { from, to }) }
+  can_change = any wording in 0..own.size { source.gives(wording) and own[wording] > least }
+  var flags = List.filled(own.size, u8(0))
+  for wording, cost in own {
+    var flag: u8 = if can_change and cost == least { made } else { 0 }
+    if source.gives(wording) {
+      if cost <= least + 1 { flag |= kept }
+      if cost > least { flag |= dropped }
     }
+
+    flags[wording] = flag
   }
 
-  steps
+  Steps { flags }
 }

@@ -51,12 +51,12 @@ fn count_text(evidence: Evidence, at: Size) -> Text? {
 
 // Gives "a→b", with a question mark if some equally good history has no change here.
 fn change_text(explanation: Explanation, at: Size) -> Text? {
-  doubt = if explanation.change_at(at) is :possible { "?" } else { "" }
-  match explanation.steps[at].filter(step => step.from != step.to) {
-    [] => none
-    [only] => "{letter(only.from)}→{letter(only.to)}{doubt}"
-    else => "change{doubt}"
-  }
+  change = explanation.change_at(at)
+  if change is :absent { return none }
+  doubt = if change is :possible { "?" } else { "" }
+  steps = explanation.steps[at]
+  (some(from), some(to)) = (steps.only_dropped(), steps.only_made()) else return "change{doubt}"
+  "{letter(from)}→{letter(to)}{doubt}"
 }
 
 view Label(top: Point, text: Str) {

@@ -309,7 +309,7 @@ proof fn steps_are_the_best(evidence: Evidence, passage: Int, book: Int, wording
   require 0 <= passage < evidence.explanations.size and 0 <= book < evidence.tree.books.size
   require not evidence.collation.passages[passage].wordings.is_empty()
 
-  spec is_offered = any step in evidence.explanations[passage].steps[book] { step.to == wording }
+  spec is_offered = evidence.explanations[passage].steps[book].gives(wording)
   claim is_offered == evidence.could_read(passage, book, wording)
 
   prove every history: List<Size> {
@@ -318,9 +318,7 @@ proof fn steps_are_the_best(evidence: Evidence, passage: Int, book: Int, wording
     best_is_known(evidence, passage, history)
   }
 
-  prove every step in evidence.explanations[passage].steps[book] {
-    evidence.could_read(passage, book, step.to)
-  }
+  prove if is_offered { evidence.could_read(passage, book, wording) }
 }
 
 proof fn all_steps_are_the_best(evidence: Evidence, passage: Int, book: Int) {
@@ -329,7 +327,7 @@ proof fn all_steps_are_the_best(evidence: Evidence, passage: Int, book: Int) {
   spec steps = evidence.explanations[passage].steps[book]
   claim every wording: Size {
     if not evidence.collation.passages[passage].wordings.is_empty() {
-      (any step in steps { step.to == wording }) == evidence.could_read(passage, book, wording)
+      steps.gives(wording) == evidence.could_read(passage, book, wording)
     }
   } by {
     steps_are_the_best(evidence, passage, book, wording)
@@ -355,9 +353,10 @@ proof fn change_is_as_shown(evidence: Evidence, passage: Int, book: Size) {
   prove any history: List<Size> { evidence.is_best(passage, history) }
   prove every history: List<Size> {
     if evidence.is_best(passage, history) {
-      any step in steps {
-        (step.from != step.to)
-          == differs(evidence.tree.sources, evidence.tree.seconds, history, book)
+      if differs(evidence.tree.sources, evidence.tree.seconds, history, book) {
+        any wording: Size { steps.has(:makes(wording)) }
+      } else {
+        any wording: Size { steps.has(:keeps(wording)) }
       }
     }
   } by {
@@ -365,12 +364,15 @@ proof fn change_is_as_shown(evidence: Evidence, passage: Int, book: Size) {
     wordings = max(evidence.collation.passages[passage].wordings.size, 1)
     known = filled(history, wordings, 0)
     prove is_history(known, known.size, wordings)
-    prove any step in steps {
-      takes(evidence.tree.sources, evidence.tree.seconds, known, book, step)
-    }
+    is_changed = differs(evidence.tree.sources, evidence.tree.seconds, known, book)
+    step: Step = if is_changed { :makes(known[book]) } else { :keeps(known[book]) }
+    prove takes(evidence.tree.sources, evidence.tree.seconds, known, book, step)
+    prove steps.has(step)
   }
 
-  prove every step in steps { evidence.can_have(passage, book, step.from != step.to) }
+  prove every step: Step {
+    if steps.has(step) { evidence.can_have(passage, book, step is not :keeps(_)) }
+  }
 }
 
 // The range of a scribe's changes in the first `count` passages.

@@ -1,5 +1,5 @@
-// Why the best histories are those of the best plain trees, and why holding a source to each of its
-// wordings finds every borrowing.
+// Why the best histories are those of the best plain trees, and why a few more counts find
+// every borrowing.
 part of mixture
 
 // With no second source, what parsimony.stet finds is all there is.
@@ -23,14 +23,18 @@ proof fn plain_is_exact(
   require every history: List<Size> {
     if parsimony.explains(sources, readings, wordings, history, found.changes) {
       every at, steps in found.steps {
-        any step in steps { sankoff.takes(sources, history, at, step) }
+        every step: Step {
+          if sankoff.takes(sources, history, at, step) { steps.has(step) }
+        }
       }
     }
   }
 
   require every at, steps in found.steps {
-    every step in steps {
-      parsimony.is_possible(sources, readings, wordings, found.changes, at, step)
+    every step: Step {
+      if steps.has(step) {
+        parsimony.is_possible(sources, readings, wordings, found.changes, at, step)
+      }
     }
   }
 
@@ -122,8 +126,10 @@ proof fn settled_best_is_best(
   }
 
   claim every at, steps in found.steps {
-    every step in steps {
-      is_possible(sources, seconds, readings, wordings, found.changes, at, step)
+    every step: Step {
+      if steps.has(step) {
+        is_possible(sources, seconds, readings, wordings, found.changes, at, step)
+      }
     }
   }
 
@@ -163,7 +169,9 @@ proof fn best_is_settled_best(
   claim change_count(sources, seconds, history) >= found.changes
   claim if explains(sources, seconds, readings, wordings, history, found.changes) {
     every at, steps in found.steps {
-      any step in steps { takes(sources, seconds, history, at, step) }
+      every step: Step {
+        if takes(chosen, others, history, at, step) { steps.has(step) }
+      }
     }
   }
 
@@ -197,16 +205,20 @@ proof fn better_is_exact(
       change_count(sources, seconds, history) >= both.changes
         and if explains(sources, seconds, readings, wordings, history, both.changes) {
           every at, steps in both.steps {
-            any step in steps { takes(sources, seconds, history, at, step) }
+            every step: Step {
+              if takes(sources, seconds, history, at, step) { steps.has(step) }
+            }
           }
         }
     }
   } by {
-    if history[borrower] == history[second] {
+    if history[borrower] == history[second] or history[borrower] != history[first] {
       best_is_settled_best(
         sources, seconds, borrower, second, switched, others, readings, wordings, other, history,
       )
-    } else {
+    }
+
+    if history[borrower] == history[first] or history[borrower] != history[second] {
       best_is_settled_best(
         sources, seconds, borrower, first, sources, others, readings, wordings, one, history,
       )
@@ -226,8 +238,10 @@ proof fn better_is_exact(
   }
 
   prove every at, steps in both.steps {
-    every step in steps {
-      is_possible(sources, seconds, readings, wordings, both.changes, at, step)
+    every step: Step {
+      if steps.has(step) {
+        is_possible(sources, seconds, readings, wordings, both.changes, at, step)
+      }
     }
   } by {
     prove both.steps[at].has(step)
@@ -273,7 +287,7 @@ pub proof fn agreement_is_free(
   }
 }
 
-// The best histories that keep `held` are those of the best that give the source this wording.
+// The best histories that keep `held` are those in which the copy and its second source read `own`.
 proof fn held_steps_tell(
   sources: [Size],
   seconds: [Size?],
@@ -281,69 +295,95 @@ proof fn held_steps_tell(
   wordings: Int,
   found: Explanation,
   at: Size,
-  first: Size,
+  second: Size,
+  own: Size,
   held: [Size?],
   narrowed: Explanation,
-  is_borrowed: Bool,
 ) {
-  require is_mixture(sources, seconds) and readings.size == sources.size and at < sources.size
+  require is_mixture(sources, seconds) and readings.size == sources.size
+  require at < sources.size and seconds[at] == second
   require is_exact(sources, seconds, readings, wordings, found)
-  require any step in found.steps[sources[at]] { step.to == first }
-  require held == readings.with_item_at(sources[at], some(first))
+  require found.steps[at].gives(own) and found.steps[second].gives(own)
+  require held == readings.with_item_at(at, some(own)).with_item_at(second, some(own))
   require is_exact(sources, seconds, held, wordings, narrowed)
-  claim (any step in narrowed.steps[at] { is_borrowing(step, first) == is_borrowed })
-    == can_borrow_given(sources, seconds, readings, wordings, found.changes, at, first, is_borrowed)
 
-  source = sources[at]
-  prove any history: List<Size> {
-    explains(sources, seconds, readings, wordings, history, found.changes)
-      and history[source] == first
-  }
+  spec firsts = narrowed.steps[sources[at]]
+  claim (narrowed.changes == found.changes
+      and any first: Size { first != own and firsts.gives(first) })
+    == any history: List<Size> {
+      explains(sources, seconds, readings, wordings, history, found.changes)
+        and history[at] == own
+        and borrows(sources, seconds, history, at)
+    }
 
-  // Some best history gives the source this wording, so holding it there costs nothing.
-  prove narrowed.changes == found.changes
-}
-
-spec fn can_borrow_given(
-  sources: [Size],
-  seconds: [Size?],
-  readings: [Size?],
-  wordings: Int,
-  changes: Int,
-  at: Size,
-  first: Size,
-  is_borrowed: Bool,
-) -> Bool {
-  any history: List<Size> {
-    explains(sources, seconds, readings, wordings, history, changes)
-      and at < sources.size
-      and history.get(sources[at]) == first
-      and borrows(sources, seconds, history, at) == is_borrowed
+  gives_is_exact(sources, seconds, readings, wordings, found, at)
+  gives_is_exact(sources, seconds, readings, wordings, found, second)
+  gives_is_exact(sources, seconds, held, wordings, narrowed, sources[at])
+  prove every history: List<Size> {
+    is_faithful(held, history)
+      == (is_faithful(readings, history) and history[at] == own and history[second] == own)
   }
 }
 
-// Every best history gives the first source one of its best wordings.
-proof fn firsts_cover(
+// The steps give a copy just the wordings that it has in the best histories.
+pub proof fn gives_is_exact(
   sources: [Size],
   seconds: [Size?],
   readings: [Size?],
   wordings: Int,
   found: Explanation,
   at: Size,
-  firsts: [Size],
-  is_borrowed: Bool,
 ) {
-  require is_mixture(sources, seconds) and at < sources.size
-  require is_exact(sources, seconds, readings, wordings, found)
-  require every step in found.steps[sources[at]] { firsts.has(step.to) }
-  claim can_borrow(sources, seconds, readings, wordings, found.changes, at, is_borrowed)
-    == any first in firsts {
-      can_borrow_given(sources, seconds, readings, wordings, found.changes, at, first, is_borrowed)
+  require is_exact(sources, seconds, readings, wordings, found) and at < sources.size
+  claim every history: List<Size> {
+    if explains(sources, seconds, readings, wordings, history, found.changes) {
+      found.steps[at].gives(history[at])
+    }
+  } by {
+    step: Step = if differs(sources, seconds, history, at) {
+      :makes(history[at])
+    } else {
+      :keeps(history[at])
     }
 
-  prove every history: List<Size> {
-    if explains(sources, seconds, readings, wordings, history, found.changes) {
-      firsts.has(history[sources[at]])
+    prove takes(sources, seconds, history, at, step)
+  }
+
+  claim every wording: Size {
+    if found.steps[at].gives(wording) {
+      any history: List<Size> {
+        explains(sources, seconds, readings, wordings, history, found.changes)
+          and history[at] == wording
+      }
     }
+  }
+}
+
+// A history costs the same without the link unless it borrows, and then costs one more.
+proof fn saving_needs_borrowing(
+  sources: [Size],
+  seconds: [Size?],
+  at: Size,
+  others: [Size?],
+  readings: [Size?],
+  wordings: Int,
+  found: Explanation,
+  unlinked: Explanation,
+) {
+  require at < sources.size and is_settled(sources, seconds, at, sources[at], sources, others)
+  require readings.size == sources.size
+  require is_exact(sources, seconds, readings, wordings, found)
+  require is_exact(sources, others, readings, wordings, unlinked)
+  claim (unlinked.changes > found.changes)
+    == not can_borrow(sources, seconds, readings, wordings, found.changes, at, false)
+
+  prove every history: List<Size> {
+    if is_faithful(readings, history) {
+      change_count(sources, others, history)
+        == change_count(sources, seconds, history)
+          + if borrows(sources, seconds, history, at) { 1 } else { 0 }
+    }
+  } by {
+    settling_counts(sources, seconds, at, sources[at], sources, others, history)
   }
 }

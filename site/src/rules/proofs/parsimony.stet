@@ -127,14 +127,18 @@ proof fn solution_explains(
   claim every history: List<Size> {
     if explains(sources, readings, wordings, history, solution.cost) {
       every at, steps in solution.steps {
-        any step in steps { takes(sources, history, at, step) }
+        every step: Step {
+          if takes(sources, history, at, step) { steps.has(step) }
+        }
       }
     }
   }
 
   claim every at, steps in solution.steps {
-    every step in steps {
-      is_possible(sources, readings, wordings, solution.cost, at, step)
+    every step: Step {
+      if steps.has(step) {
+        is_possible(sources, readings, wordings, solution.cost, at, step)
+      }
     }
   } by {
     none_is_better(sources, readings, wordings, costs, solution, readings.map(it => it else 0))

@@ -103,9 +103,10 @@ proof fn bound_extends(
     price_of_folded(sources, before, after, wordings, last, least, history, last)
     prove respects(sources, history, price(sources, after, history, last), smaller)
     prove price(sources, before, history, last + 1) >= price(sources, after, history, last)
-    step = Step { from: history[sources[last]], to: history[last] }
     if price(sources, before, history, last + 1) == larger.cost {
-      prove larger.steps[last].has(step) and takes(sources, history, last, step)
+      prove every step: Step {
+        if takes(sources, history, last, step) { larger.steps[last].has(step) }
+      }
     }
   }
 }
@@ -162,19 +163,33 @@ proof fn reach_extends(
   claim is_reached(sources, before, wordings, last + 1, larger)
 
   prove every at in 0..last {
-    every step in smaller.steps[at] {
-      is_taken(sources, before, wordings, last + 1, larger.cost, at, step)
+    every step: Step {
+      if smaller.steps[at].has(step) {
+        is_taken(sources, before, wordings, last + 1, larger.cost, at, step)
+      }
     }
   } by {
     earlier_step_stays(sources, before, after, wordings, last, least, larger.cost, at, step)
   }
 
-  prove every step in larger.steps[last] {
-    is_taken(sources, before, wordings, last + 1, larger.cost, last, step)
-  } by {
-    if smaller.steps[sources[last]].first_where(it => it.to == step.from) is some(earlier) {
-      last_step_is_taken(sources, before, after, wordings, last, least, larger.cost, earlier, step)
+  prove every step: Step {
+    if larger.steps[last].has(step) {
+      is_taken(sources, before, wordings, last + 1, larger.cost, last, step)
     }
+  } by {
+    (source, own) = (smaller.steps[sources[last]], before[last])
+    cheapest = own.find(least) else 0
+    dearer = range_list(0, wordings).first_where(it => source.gives(it) and own[it] > least) else 0
+    (from, to) = match step {
+      :keeps(wording) => (wording, wording)
+      :drops(wording) => (wording, cheapest)
+      :makes(wording) => (Size(dearer), wording)
+    }
+
+    earlier: Step = if source.has(:keeps(from)) { :keeps(from) } else { :makes(from) }
+    last_step_is_taken(
+      sources, before, after, wordings, last, least, larger.cost, earlier, from, to, step,
+    )
   }
 }
 
@@ -215,11 +230,15 @@ proof fn last_step_is_taken(
   least: Int,
   cost: Int,
   earlier: Step,
+  from: Size,
+  to: Size,
   step: Step,
 ) {
   require is_folded(sources, before, after, wordings, last, least)
   require is_taken(sources, after, wordings, last, cost, sources[last], earlier)
-  require is_best_step([earlier], before[last], least, step)
+  require (earlier == :keeps(from) or earlier == :makes(from)) and from < wordings and to < wordings
+  require before[last][to] + (if from == to { 0 } else { 1 }) == min(before[last][from], least + 1)
+  require if from == to { step == :keeps(to) } else { step == :drops(from) or step == :makes(to) }
   claim is_taken(sources, before, wordings, last + 1, cost, last, step)
 
   prove every history: List<Size> {
@@ -229,15 +248,15 @@ proof fn last_step_is_taken(
       is_taken(sources, before, wordings, last + 1, cost, last, step)
     }
   } by {
-    history_extends(sources, before, after, wordings, last, least, history, step.to, last, step)
+    history_extends(sources, before, after, wordings, last, least, history, to, last, step)
   }
 }
 
-proof fn top_step_is_taken(sources: [Size], costs: [List<Int>], wordings: Int, step: Step) {
-  require is_problem(sources, costs, wordings) and step.from == step.to and step.to < wordings
-  claim is_taken(sources, costs, wordings, 1, costs[0][step.to], 0, step)
+proof fn top_step_is_taken(sources: [Size], costs: [List<Int>], wordings: Int, wording: Size) {
+  require is_problem(sources, costs, wordings) and wording < wordings
+  claim is_taken(sources, costs, wordings, 1, costs[0][wording], 0, :keeps(wording))
 
-  history = sources.map(_ => step.to)
-  prove is_history(history, sources.size, wordings) and takes(sources, history, 0, step)
-  prove price(sources, costs, history, 1) == costs[0][step.to]
+  history = sources.map(_ => wording)
+  prove is_history(history, sources.size, wordings) and takes(sources, history, 0, :keeps(wording))
+  prove price(sources, costs, history, 1) == costs[0][wording]
 }
