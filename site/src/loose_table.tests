@@ -178,3 +178,37 @@ test "a passage is found by any form of its wordings" {
   wait(1s)
   expect tab.texts(css(".readings-table tbody .link")) == ["2"]
 }
+
+const marks_of_damage = "Passage,A,B,C,D\n1,??,. . .,elm,elm\n2,***,†,elm,elm\n3,(…),⟨…⟩,elm,elm"
+
+test "marks of damage that are all punctuation become gaps, and don't agree" {
+  tab = open_project(marks_of_damage, "Ω>α α>A α>C Ω>β β>B β>D")
+  expect figures(tab) == ["6", "6", "0 of 3"]
+  choose(tab, "Correct the table…")
+  expect tab.texts(css(".check")) == ["4 manuscripts (A, B, C, D), 3 passages and 0 gaps."]
+  tab.click(box)
+  expect tab.texts(css(".check")) == ["4 manuscripts (A, B, C, D), 3 passages and 6 gaps."]
+  tab.click("Use this table")
+  expect figures(tab) == ["0", "0", "0 of 3"] and tab.count(css(".clue")) == 0
+  expect tab.texts(css(".readings-table tbody tr"))[0] == "1 0 fits gap ?? gap . . . a elm a elm"
+  expect notes(tab, "A") == ["3 gaps"]
+    and text_of(tab, "A") == ["1 ?? gap", "2 *** gap", "3 (…) gap"]
+  expect findings(tab)[0] == "1,0,0,no,elm,elm,elm"
+  tab.click("Undo")
+  expect figures(tab) == ["6", "6", "0 of 3"]
+}
+
+test "a cell of punctuation needs no change once it's ignored, but a symbol or an omission does" {
+  (a, b, changes) = each(
+    (",", ";", "0"),
+    ("!", "oak", "0"),
+    ("oak!", "Oak", "0"),
+    ("&", "oak", "1"),
+    ("+", "oak", "1"),
+    ("om.", "oak", "1"),
+  )
+  tab = open_project("Passage\tA\tB\n1\t{a}\t{b}", "Ω>A Ω>B")
+  expect figures(tab)[0] == "1"
+  toggle(tab)
+  expect figures(tab)[0] == changes
+}
