@@ -120,6 +120,8 @@ fn Passage.loosened(self) -> Passage {
     }
   }
 
+  // No two manuscripts agree, and none needs a change, on the strength of no words at all.
+  claim every wording in result.wordings { plain_words(wording) != "" }
   claim result.merges(self)
 
   // The commonest form comes first, so that's the one that gives a wording its name.

@@ -4,7 +4,7 @@ import ./clues { find_clues }
 import ./collation { Collation, Passage, is_gap }
 import ./evidence { weigh }
 import ./forecast { prospects }
-import ./helpers { Tradition }
+import ./helpers { MixedTradition, Tradition }
 import ./report { report }
 import ./table_text
 
@@ -111,6 +111,41 @@ test "however damage is marked, it says no more than a blank does" (
         if cell is :gap(left) { expect unicode.words(left) == unicode.words(damage) }
       }
     }
+  }
+}
+
+// A space, and everything that Unicode calls punctuation but the signs for "and".
+fn punctuation() -> List<Char> {
+  ranges = unicode.category_ranges("P") else panic("it's a category")
+  var marks: List<Char> = [' ']
+  for range in ranges.chunks(2) {
+    for code in range[0]..=range[1] {
+      marks.push(Char.of(u32(code)) else panic("it's a character"))
+    }
+  }
+
+  marks.filter(mark => mark is not '&' | '⁊')
+}
+
+test "once punctuation is ignored, a cell of any punctuation says no more than a blank does" (
+  mixed: MixedTradition,
+  picks: [u16; 4],
+) {
+  (stemma, marks) = (mixed.stemma(), punctuation())
+  damage = picks.map(pick => "{marks[Int(pick) % marks.size]}").join("")
+  blank = weigh(table_with(mixed.plain, ""), stemma)
+  marked = weigh(table_with(mixed.plain, "\"{damage.replace(`"`, `""`)}\"").loosened(), stemma)
+  expect marked.explanations == blank.explanations and marked.floor() == blank.floor()
+  expect find_clues(marked, stemma) == find_clues(blank, stemma)
+  expect report(marked) == report(blank)
+}
+
+test "that's so of every mark, even with a joiner or a variation selector, and it's still shown" {
+  unseen = each("", "\u{200d}", "\u{fe0f}")
+  for mark in punctuation() {
+    cell = "{mark}{unseen} {mark}"
+    exact = Collation { manuscripts: ["A", "B"], passages: [Passage("1", [cell, "oak"])] }
+    expect exact.loosened().passages[0].cells == [:gap(cell), :wording(0, "oak")]
   }
 }
 
