@@ -31,7 +31,7 @@ The table's dialog has a tick box for this, both for a new table and for a corre
 - **Capitals are those of any alphabet,** and σ and ς are alike. İ is lowered to i, and the capital ⹒ to ⁊. But ſ isn't s, and ß isn't ss, since those are spellings.
 - **Punctuation is all that Unicode calls so,** except that & and ⁊ are words. Symbols, such as + and °, aren't punctuation.
 - **A wording goes by its commonest form,** or on a tie by that of the earliest manuscript in the table. That's what a lost copy is said to read. A manuscript is always shown with its own form.
-- **The box doesn't change which cells are gaps.** Cells that are all punctuation and aren't gaps, such as `!` and `??`, share a wording.
+- **A cell that's all punctuation is a gap,** as `??`, `†` and `(…)` are, and is shown as it was written. Characters that can't be seen are passed over. That's the only gap that the box makes, and it never fills one.
 - **Ticking it never raises a tree's count,** and unticking it brings every answer back. Either keeps the tree, and is one step of Undo.
 - **It's kept with the project,** in the browser and in a file. A new table, the sample and older projects start unticked.
 
@@ -61,7 +61,7 @@ A damaged or missing passage is a gap. What's left of it is shown as it was writ
 - square brackets anywhere in it hold only dots, ellipses, dashes (`-`, `–` or `—`), question marks and spaces, as in `the l[—]g` or `[– – –]`; or
 - square brackets anywhere in it hold the whole word lac, lacuna, damaged, missing or illegible, in any capitals, alone or among other words, as in `[ Lacuna ]` or `[two words missing]`.
 
-**Any other mark is read as a wording.** That includes a bare `lacuna` or `missing`, since a text may have those words, and `[lace]`, `[and] so` and `and so...`. Brackets count in pairs, which may be nested, and a word is a run of letters and digits. Characters that can't be seen are passed over.
+**Any other mark is read as a wording,** unless it's all punctuation and [that's ignored](#ignoring-capitals-and-punctuation). That includes a bare `lacuna` or `missing`, since a text may have those words, and `[lace]`, `[and] so` and `and so...`. Brackets count in pairs, which may be nested, and a word is a run of letters and digits. Characters that can't be seen are passed over.
 
 A saved project keeps its table as it was given, so it's counted by this rule whenever it's opened.
 
@@ -82,7 +82,7 @@ The proofs cover the counting and the changes to the tree. They don't say how lo
 | No tree can go below the floor. | A passage's floor is one less than its number of surviving wordings, or 0 if it has none. No tree of all the manuscripts needs fewer, whatever its second sources. The passages that resist are just those above their floor. | |
 | A damaged or missing passage never counts as agreement or as a change. | A cell that's [taken for a gap](#which-cells-are-gaps) agrees with nothing, and is counted as if the book were lost there. If all that survives of a passage agrees, there's no change. A change can be placed at a gap only if the book has copies or borrowers. | That no clue rests on a gap. |
 | Surviving readings are never altered. | Once a cell is read, it keeps its text, with the box ticked or not. Unticked, two surviving cells agree just when they have the same text. Every reconstruction keeps each surviving wording, and an inference is never given as a surviving reading. A lost book's full name is never a manuscript's. | That no edit to the tree touches the saved table. |
-| Ignoring capitals and punctuation never raises a tree's count. | That's so in each passage and in all, whatever the second sources. No gap is made or filled. Two surviving cells agree just when they match without capitals and punctuation, and a wording goes by a form that one of its manuscripts has. | Lowering the capitals and dropping the punctuation. That the form is the commonest, and that unticking brings every answer back. |
+| Ignoring capitals and punctuation never raises a tree's count. | That's so in each passage and in all, whatever the second sources. No gap is filled, and one is made just where nothing is left of a cell. Two other cells agree just when they match without capitals and punctuation, and a wording goes by a form that one of its manuscripts has. | Lowering the capitals, dropping the punctuation and telling that nothing is left. That the form is the commonest, and that unticking brings every answer back. |
 | Equally good reconstructions are shown as uncertain. | A book's possible wordings are just those that it has in some best reconstruction, or none if the passage survives nowhere. A change is certain just when every best reconstruction has it, and possible when only some do. A branch's range has just the numbers of changes that its scribe makes in best reconstructions. | That the panels and the findings show the whole tie. A card has little room, and may cut it short or show only “?”. |
 | A borrowing is shown as certain only if every best reconstruction has it. | The answer is yes just when all of them have it. If only some do, it's uncertain, but it's no where the book or its second source has a gap. | What a link saves. |
 | A move shows the evidence gained and lost. | Given the trees before and after, the passages gained are just those that need fewer changes, and those lost need more. The figures are the two trees' totals. | That no passage moves by more than the strip's ±1. |
@@ -123,7 +123,7 @@ The 23 wordings were the slowest that were tried, since more of them are shared,
 
 ## Limits
 
-- **Restored letters don't make a gap.** `the l[on]g frost` is a wording, so it counts as a change from `the long frost` unless punctuation is ignored. So do `]ng frost`, `. . .` and `??`.
+- **Restored letters don't make a gap.** `the l[on]g frost` is a wording, so it counts as a change from `the long frost` unless punctuation is ignored. So do `. . .` and `??`, and `]ng frost` counts either way.
 - **A pasted `"Come"` loses its quotation marks,** and so agrees with `Come` even when punctuation counts. Keeping them would misread a tab-separated file that quotes its cells.
 - **Ignoring punctuation also ignores an editor's brackets,** so `[and] so` agrees with `and so`, and `om.` with `om`.
 - **The dialog doesn't ask for the separator, or show the cells.** Headings such as `Passage;A,1;B,2` leave it to a guess. And in typed CSV, a stray comma in a row that stops early, or an unquoted speech that runs over two rows, makes a valid table with other readings.

@@ -1,6 +1,6 @@
 // The table of readings. Nothing can change one once it's made, since it has no method that edits.
 import unicode
-import ./plain_words { plain_words }
+import ./plain_words { is_nothing, plain_words }
 
 // A cell keeps what the table said. A gap's text, such as "the l[…] frost", is never compared.
 pub type Cell = wording(Size, form: Text) | gap(Text)
@@ -103,12 +103,15 @@ fn commonest_first(texts: [Text]) -> List<Text> {
 }
 
 // The same cells, with one wording for all the forms that differ only in capitals and punctuation.
+// A cell that's all punctuation, such as "??" or "†", has no words left to compare, so it's a gap.
 fn Passage.loosened(self) -> Passage {
   claim result.label == @label and result.cells.size == @cells.size
 
-  // No reading is altered, and no gap is made or filled.
+  // No reading is altered, no gap is filled, and only that one kind is made.
   claim every at, cell in @cells {
-    result.cells[at].text() == cell.text() and (result.cells[at] is :gap(_)) == (cell is :gap(_))
+    result.cells[at].text() == cell.text()
+      and (result.cells[at] is :wording(..))
+        == (cell is :wording(number, _) and not is_nothing(plain_words(@wordings[number])))
   }
 
   claim every a, one in @cells {
@@ -116,7 +119,8 @@ fn Passage.loosened(self) -> Passage {
       result.agrees(a, b)
         == (one is :wording(first, _)
           and other is :wording(second, _)
-          and plain_words(@wordings[first]) == plain_words(@wordings[second]))
+          and plain_words(@wordings[first]) == plain_words(@wordings[second])
+          and not is_nothing(plain_words(@wordings[first])))
     }
   }
 
@@ -127,20 +131,26 @@ fn Passage.loosened(self) -> Passage {
   // The commonest form comes first, so that's the one that gives a wording its name.
   plain = @wordings.map(form => plain_words(form))
   names = plain.map(words => @wordings[plain.find(words) else panic("it's in the list")])
-  wordings = commonest_first(@cells.filter_map(cell => names[try cell.reading()]))
-  numbers = names.map(name => Size(wordings.find(name) else panic("every wording survives")))
+  named: List<Text> = @cells.filter_map(cell => {
+    number = try cell.reading()
+    if is_nothing(plain[number]) { none } else { names[number] }
+  })
+
+  wordings = commonest_first(named)
   cells = @cells.map(cell => match cell {
-    :wording(number, form) => Cell.wording(numbers[number], form)
-    :gap(_) => cell
+    :wording(number, form) if not is_nothing(plain[number]) =>
+      Cell.wording(wordings.find(names[number]) else panic("it survives"), form)
+    else => Cell.gap(cell.text())
   })
 
   Passage { label: @label, wordings, cells }
 }
 
-// It has the same gaps as the other passage, and keeps together the manuscripts that agree there.
+// It has all the gaps that the other passage has, and keeps together the manuscripts that agree
+// there.
 pub spec fn Passage.merges(self, other: Passage) -> Bool {
   @cells.size == other.cells.size and every a, one in other.cells {
-    (@cells[a].reading() is none) == (one.reading() is none) and every b, two in other.cells {
+    (one.reading() is not none or @cells[a].reading() is none) and every b, two in other.cells {
       if one.reading() == two.reading() { @cells[a].reading() == @cells[b].reading() }
     }
   }

@@ -62,8 +62,7 @@ test "a tie between forms, or between wordings, goes to the earliest manuscript"
 }
 
 test "a gap stays a gap, though it has the same letters as a wording" {
-  (gap, word) =
-    each(("the l[…]g", "the lg"), ("lac.", "lac!"), ("[missing]", "missing"), ("?", "!"))
+  (gap, word) = each(("the l[…]g", "the lg"), ("lac.", "lac!"), ("[missing]", "missing"))
   passage = Passage("1", [gap, gap, word]).loosened()
   expect passage.cells == [:gap(gap), :gap(gap), :wording(0, word)] and passage.wordings == [word]
 }
@@ -78,13 +77,16 @@ table Form | text: Str  | word: Str {
   divided  | "a sh"     | "a sh"
   dashed   | "a — sh"   | "a sh"
   damaged  | "oak[...]" | ""
+  queried  | "?"        | ""
+  dagger   | "†"        | ""
+  cry      | "!"        | ""
 }
 
 test "wordings and their names agree with counting the forms one by one" (forms: List<Form>) {
   passage = Passage("1", forms.map(form => Text(form.text))).loosened()
   expect passage.cells.map(cell => cell.text()) == forms.map(form => Text(form.text))
   for at, form in forms {
-    if form is :damaged {
+    if form.word == "" {
       expect passage.cells[at] is :gap(_)
       continue
     }

@@ -124,7 +124,7 @@ fn punctuation() -> List<Char> {
     }
   }
 
-  marks.filter(mark => mark is not '&' | '⁊')
+  marks.filter(mark => mark is not '&' | '⁊' | '⹒')
 }
 
 test "once punctuation is ignored, a cell of any punctuation says no more than a blank does" (

@@ -12,6 +12,11 @@ pub fn plain_words(text: Str) -> Text {
   unicode.words(unicode.nfc(kept)).join(" ")
 }
 
+// Whether a reading's plain words have nothing in them that can be seen.
+pub fn is_nothing(words: Str) -> Bool {
+  words.chars.all(char => char.is_space() or unicode.is_default_ignorable(char))
+}
+
 // Unicode's case folding won't do, since it also changes spellings, such as ſ to s. Unicode names ⹒
 // as the capital of ⁊, but doesn't lower it.
 fn lowered(char: Char) -> Char {

@@ -15,7 +15,8 @@ pub view Guide(on.close) {
     </p>
     <p>
       "Capitals and punctuation count too, unless you tick the box that ignores them, under “Correct the table”. "
-      "A wording then goes by its commonest form, and each manuscript still shows its own."
+      "A wording then goes by its commonest form, and each manuscript still shows its own. "
+      "A cell that has nothing but punctuation is then a gap."
     </p>
     <h3>"Gaps and ties"</h3>
     <p>

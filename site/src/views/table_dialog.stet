@@ -95,7 +95,8 @@ pub view TableDialog(is_new: Bool, on.close) {
           "question marks and spaces, or if they hold the whole word lac, lacuna, damaged, missing or illegible, "
           "in any capitals, alone or among other words. "
           <b>"Any other mark is read as a wording."</b>
-          " So is an omission (om.), or “lacuna” or “missing” with no brackets, and spelling counts."
+          " So is an omission (om.), or “lacuna” or “missing” with no brackets, and spelling counts. "
+          "But if punctuation is ignored, a cell that has nothing else, such as ?? or †, is a gap."
         </small>
         <div class="row">
           <uploads.FileButton accept=".csv,.tsv,.txt" multiple={false} on.files={load(value)}>
