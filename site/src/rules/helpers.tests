@@ -1,10 +1,10 @@
 import ./collation { Collation, Passage }
 import ./stemma { Book, Move, Stemma }
 
-// In these tests, a book with a name in capitals survives.
+// In these tests, a book survives if its name is in capitals, or in Hebrew or Arabic.
 pub fn book(name: Str) -> Book {
   if name == "Ω" { return :archetype }
-  if name[0] is 'A'..='Z' { :surviving(name) } else { :lost(name) }
+  if name.chars.list()[0] is 'A'..='Z' | '\u{590}'..='\u{6ff}' { :surviving(name) } else { :lost(name) }
 }
 
 // Reads links such as "Ω>α α>A", where each source comes before its copy. "B~A" makes B the second
