@@ -26,7 +26,7 @@ export async function withTab(seconds, steps) {
   const frozen = new Promise((_, fail) => setTimeout(fail, seconds * 1000, new Error("The page froze.")).unref());
   try {
     const site = `http://127.0.0.1:${server.address().port}`;
-    await Promise.race([openTab(connect(chromium), site).then(steps), frozen]);
+    return await Promise.race([openTab(connect(chromium), site).then(steps), frozen]);
   } finally {
     chromium.kill();
     server.close().closeAllConnections();
@@ -102,6 +102,11 @@ async function openTab(command, site) {
       await tab.press();
       await tab.release();
     },
+    async type(selector, text) {
+      await run((it) => document.querySelector(it).select(), selector);
+      await send("Input.insertText", { text });
+      await drawn();
+    },
     async open(project) {
       await send("Page.navigate", { url: `${site}/empty` });
       await run((text) => localStorage.setItem("project", text), JSON.stringify(project));
@@ -110,12 +115,12 @@ async function openTab(command, site) {
       await drawn();
     },
 
-    // The seconds that the page's thread has worked, which other programs don't add to.
+    // The seconds that the page's thread has worked, which other programs don't add to. Opening a
+    // project may start another thread.
     async clock() {
       const { metrics } = await send("Performance.getMetrics");
       return metrics.find((it) => it.name === "ThreadTime").value;
     },
   };
-  await send("Page.navigate", { url: `${site}/empty` });
   return tab;
 }

@@ -1,7 +1,7 @@
 // Times what a scholar does with a text of 40 manuscripts and 500 lines.
 import assert from "node:assert/strict";
 import { execFileSync } from "node:child_process";
-import { card } from "./chromium.mjs";
+import { card, withTab } from "./chromium.mjs";
 
 function spelled(rate, secondSources) {
   const script = `${import.meta.dirname}/spellings.py`;
@@ -20,18 +20,23 @@ export const shapes = {
 
 const surviving = (links) => links.filter((link) => link.book.surviving);
 
-// Opens the project, drops M41 on M50 and undoes that, and then asks for every other answer that
-// takes any counting. It returns the figures after each of the first three.
-export async function timeSteps(tab, rate, secondSources, shape) {
-  const title = `rate ${rate}, ${secondSources} second sources, ${shape} tree`;
+export function timeProject(rate, secondSources, shape) {
   const project = spelled(rate, secondSources);
   project.stemma.links = shapes[shape](project.stemma.links);
+  const title = `rate ${rate}, ${secondSources} second sources, ${shape} tree`;
+  return withTab(240, (tab) => timeSteps(tab, project, title, secondSources === 0 ? 5 : 15));
+}
+
+// Opens the project, drops M41 on M50 and undoes that, and then asks for every other answer that
+// takes any counting. It returns the figures after each of the first three.
+async function timeSteps(tab, project, title, mostSeconds) {
   const figures = [], times = [];
+  let spent = 0;
   async function timed(name, step) {
-    const start = await tab.clock();
     await step();
-    const seconds = (await tab.clock()) - start;
-    assert.ok(seconds <= (secondSources === 0 ? 5 : 15), `${title}: ${name} took ${seconds.toFixed(1)} s`);
+    const seconds = (await tab.clock()) - spent;
+    spent += seconds;
+    assert.ok(0 < seconds && seconds <= mostSeconds, `${title}: ${name} took ${seconds.toFixed(1)} s`);
     times.push(`${name} ${seconds.toFixed(1)} s`);
     return tab.texts("#changes, #floor");
   }
@@ -49,7 +54,11 @@ export async function timeSteps(tab, rate, secondSources, shape) {
   // This is one of the books that may have a second source.
   await timed("a panel", () => tab.click(card("M79")));
   await timed("its menus", async () => {
-    for (const menu of ["Move", "second source"]) await tab.click(".panel .actions > button", menu);
+    for (const [menu, items] of [["Move", ".place"], ["second source", ".offer"]]) {
+      await tab.click(".actions > button", menu);
+      assert.notEqual((await tab.texts(items)).length, 0);
+      await tab.click("h1");
+    }
   });
   await timed("the findings", async () => {
     await tab.click("button", "Project");
