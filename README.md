@@ -19,6 +19,7 @@ The page opens on an invented tale, in which two manuscripts are misplaced and o
 - **Clues** lists repeated coincidences. Each points to a misplaced manuscript, or to a scribe who may have used two sources.
 - **Draw a second source** from a book's panel, or by a clue's button.
 - **Use your own table** takes CSV, or cells pasted from a spreadsheet: a column of passage labels, and then a column for each manuscript.
+- **Hebrew, Arabic and other text that runs from right to left** leaves the words and numbers around it in their order. In a sentence, such a name is between two marks that can't be seen. They're never saved or downloaded.
 - **A long list of passages,** in the panel or the strip, scrolls by whole rows, and says how many it has if some are out of sight. A label that's too long for a row is cut short, and has a tooltip.
 
 Work is kept in the browser. The last 200 changes can be undone, until you leave the page or change the project in another tab. Escape or a reload asks before it discards what's in the table's dialog, and a correction is refused if another tab has changed the table since it began. **Project** saves it to a file, or downloads the findings as CSV.
@@ -94,7 +95,7 @@ The proofs cover the counting and the changes to the tree. They don't say how lo
 
 Some rules are checked each time, as the page runs. A saved project is refused if its tree breaks the rules above, or hasn't just its table's manuscripts. The manuscripts are checked again at each count. A change to the tree is stopped if it names a book that isn't there, makes a loop or breaks the rules for second sources. That every sound project does open is only tested.
 
-The tests compare counts, ties, ranges and borrowings with trying every history of small traditions, and read the answers back from the page. They write generated tables with each separator, line end and way of quoting, which must come back cell for cell. For the clues, they copy a text down trees with no second source and put a branch in each wrong place, and no scribe may be suspected. They also check that no cost covers a card's text, that the carried book's label covers no cost, that a second source's line crosses no card, and that a long list shows whole rows.
+The tests compare counts, ties, ranges and borrowings with trying every history of small traditions, and read the answers back from the page. They write generated tables with each separator, line end and way of quoting, which must come back cell for cell. For the clues, they copy a text down trees with no second source and put a branch in each wrong place, and no scribe may be suspected. They also check that no cost covers a card's text, that the carried book's label covers no cost, that a second source's line crosses no card, and that a long list shows whole rows. A script measures where each letter is drawn when the names, labels and wordings run from right to left.
 
 ## Choices that the brief left open
 
@@ -131,6 +132,7 @@ The 23 wordings were the slowest that were tried, since more of them are shared,
 - **A family gets no clue where its source is damaged.** If a damaged manuscript's copies all side with its source's source, the passages resist, but the page says that no coincidence repeats.
 - **The findings' labels aren't marked as text,** so a spreadsheet may take `1.10` or `3-4` for a number or a date.
 - **Unicode's compatibility ideographs make no variant.** Evening out accents also turns U+FA19 into U+795E, though fonts draw them differently.
+- **The dialog's field is plain text,** so neighboring cells that run from right to left are shown there in that order. The line below it lists the manuscripts in their true order.
 - **A manuscript has no short siglum for its card.** `Paris, BnF, lat. 1234` and `Paris, BnF, gr. 1234` are shortened alike there. The tooltip and the panel have the whole name.
 
 ## The code

@@ -2,6 +2,7 @@
 import storage
 import extra/undo { History }
 import ./rules/clues { find_clues }
+import ./rules/direction { set_apart }
 import ./rules/evidence { Shift, shift, weigh }
 import ./rules/layout { arrange }
 import ./rules/project { Project, decode }
@@ -27,7 +28,9 @@ pub live layout = arrange(@evidence.tree)
 pub live can_undo = @history.can_undo()
 pub live can_redo = @history.can_redo()
 
-pub fn name_of(book: Book) -> Text { @evidence.tree.name_of(book) }
+// The first is for a sentence, and the second for an attribute, or for a name that's to be cut short.
+pub fn name_of(book: Book) -> Text { set_apart(bare_name_of(book)) }
+pub fn bare_name_of(book: Book) -> Text { @evidence.tree.name_of(book) }
 
 // Every change is one step that can be undone.
 pub fn open(next: Project) {

@@ -4,6 +4,7 @@ import json
 import widgets/toasts
 import ./desk
 import ./focus
+import ./rules/direction { set_apart }
 import ./rules/project { Project, decode }
 import ./rules/report { report }
 
@@ -30,5 +31,5 @@ pub fn replace_project(project: Project) {
   if project == desk.project { return }
   desk.open(project)
   focus.open(:clues)
-  toasts.show("Opened “{project.title}”. Undo brings back what you had.")
+  toasts.show("Opened “{set_apart(project.title)}”. Undo brings back what you had.")
 }

@@ -1,6 +1,6 @@
 // Names that run from right to left. test/right_to_left.mjs reads the whole screen with them.
 import test_tabs { BrowserTab, css }
-import ./views/fixtures { card, open_project }
+import ./views/fixtures { card, choose, open_project }
 
 with test_tabs
 
@@ -16,7 +16,7 @@ fn last_move(tab: BrowserTab) -> Text {
   (move, totals) = (tab.bounding_box(css(".last-move p > b")), tab.bounding_box(css(".totals")))
   difference = tab.bounding_box(css(".totals .difference"))
   expect move.x + move.width <= totals.x and totals.x + totals.width / 2.0 < difference.x
-  tab.texts(css(".last-move p"))[0].replace("\u{2068}", "").replace("\u{2069}", "")
+  tab.texts(css(".last-move p"))[0].replace("\u{2066}", "").replace("\u{2069}", "")
 }
 
 test "a move onto a Hebrew or Arabic name shows its counts in order" {
@@ -29,4 +29,21 @@ test "a move onto a Hebrew or Arabic name shows its counts in order" {
   expect last_move(tab) == "B copied from {name} 6 → 3 −3"
   drop(tab, "A", name)
   expect last_move(tab) == "A copied from {name} 3 → 6 +3"
+}
+
+test "what's saved or downloaded has no marks of direction" {
+  tab = open_project("Passage,א,A,أ\nשורה,אלון,ash,אלון", "Ω>א Ω>A Ω>أ א~أ")
+  drop(tab, "A", "א")
+  choose(tab, "Correct the table…")
+  tab.type("Title of the work", "ספר")
+  tab.click("Use this table")
+  choose(tab, "Save the project to a file")
+  choose(tab, "Download the findings as CSV")
+  [project, findings] = tab.downloads() else panic("there are two")
+  expect (project.name, findings.name) == ("ספר.stemma.json", "ספר findings.csv")
+  expect tab.stored(:local, "project") == project.text()
+  expect project.text().contains("א")
+    and not project.text().chars.any(it => it is '\u{2000}'..='\u{206f}')
+  expect findings.text().lines()
+    == ["Passage,Changes,Fewest in any tree,Resists,Ω,أ from א", "שורה,1,1,no,אלון,no"]
 }

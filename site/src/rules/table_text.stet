@@ -2,6 +2,7 @@
 import csv
 import unicode
 import ./collation { Collation, Passage }
+import ./direction { set_apart }
 
 pub type Problem =
   | unreadable(line: Int)
@@ -18,8 +19,8 @@ pub fn Problem.message(self) -> Text {
       "The table needs a heading for the passages, and then at least two manuscripts."
     :no_passages => "The table names its manuscripts, but has no passages yet."
     :unnamed(number) => "Manuscript {number} has readings, but no name."
-    :named_twice(name) => "Two manuscripts are both called “{name}”."
-    :too_many_cells(label) => "“{label}” has more cells than the headings do. A wording with a comma in it needs quotation marks."
+    :named_twice(name) => "Two manuscripts are both called “{set_apart(name)}”."
+    :too_many_cells(label) => "“{set_apart(label)}” has more cells than the headings do. A wording with a comma in it needs quotation marks."
   }
 }
 

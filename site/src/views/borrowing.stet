@@ -2,6 +2,7 @@
 // drawn, which is in second_link.stet.
 import ../desk
 import ../rules/clues { Clue }
+import ../rules/direction { set_apart }
 import ../rules/layout { Point, card_height, course_path }
 import ../rules/stemma { Book }
 import ./words { shortened }
@@ -31,10 +32,10 @@ view Borrowing(clue: Clue, line: Int, lane: Int) {
   live to = top_of(clue.move.book)
   live course = desk.layout.suggested_course(top_of(clue.other), @to, lane)
 
-  <g class="borrowing" data-book={desk.name_of(clue.move.book)}>
+  <g class="borrowing" data-book={desk.bare_name_of(clue.move.book)}>
     <path d={course_path(@course)} marker-end="url(#arrowhead)"/>
     <text x={@to.x} y={@to.y + card_height + 19.0 + line_height * F64(line)}>
-      "also used {shortened(desk.name_of(clue.other))}?"
+      "also used {set_apart(shortened(desk.bare_name_of(clue.other)))}?"
     </text>
   </g>
 }

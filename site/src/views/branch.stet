@@ -24,7 +24,7 @@ pub view Branch(at: Size) {
     class.certain={@change is some(:certain)}
     class.possible={@change is some(:possible)}
     class.carried={drag.branch.has(desk.evidence.tree.books[at])}
-    data-book={desk.name_of(desk.evidence.tree.books[at])}
+    data-book={desk.bare_name_of(desk.evidence.tree.books[at])}
   >
     <path class="line" d={branch_path(@source, @top)}/>
     if drag.carried is none and @label is some(text) { <Label top={@top} text={text}/> }

@@ -15,7 +15,7 @@ const note_columns = 21
 
 pub view Card(at: Size) {
   live book = desk.evidence.tree.books[at]
-  live name = desk.name_of(@book)
+  live name = desk.bare_name_of(@book)
 
   // A card's dashed edge already says that it's lost.
   live caption = shortened(@book.name())

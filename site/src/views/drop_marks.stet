@@ -15,7 +15,7 @@ pub view DropMarks(carried: Book) {
       middle = desk.layout.label_at(@tree, pointer)
       <g class="ghost-card" transform="translate({middle.x} {middle.y})">
         <rect x="-58" y={-label_height / 2.0} width="116" height={label_height} rx="5"/>
-        <text y="5">{shortened(desk.name_of(carried))}</text>
+        <text y="5">{shortened(desk.bare_name_of(carried))}</text>
       </g>
     }
     for at in @tree.as_drawn key @tree.books[at] {
@@ -50,7 +50,7 @@ view Mark(place: Place, at: Point) {
       class.better={changes < 0}
       class.worse={changes > 0}
       class.aimed={drag.target == place}
-      data-book={desk.name_of(place.book())}
+      data-book={desk.bare_name_of(place.book())}
       transform="translate({at.x} {at.y})"
     >
       <rect

@@ -3,6 +3,7 @@ import icons { Icon }
 import ../desk
 import ../focus
 import ../rules/collation { Cell, Passage }
+import ../rules/direction { set_apart }
 import ../rules/evidence { Evidence }
 import ./wording { Inference, Wording }
 import ./words { changes_text, listed }
@@ -30,7 +31,9 @@ pub view PassagePanel() {
       for wording in 0..@passage.wordings.size {
         <li>
           <Wording wording={wording} form={@passage.wordings[wording]}/>
-          <small>{listed(desk.collation.witnesses_of(@at, wording))}</small>
+          <small>
+            {listed(desk.collation.witnesses_of(@at, wording).map(name => set_apart(name)))}
+          </small>
           <OtherForms passage={@passage} wording={wording}/>
         </li>
       }
@@ -66,7 +69,7 @@ view OtherForms(passage: Passage, wording: Size) {
 fn manuscripts_with(passage: Passage, cell: Cell) -> List<Text> {
   var names = List<Text>()
   for column, name in desk.collation.manuscripts {
-    if passage.cells[column] == cell { names.push(name) }
+    if passage.cells[column] == cell { names.push(set_apart(name)) }
   }
 
   names

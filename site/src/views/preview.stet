@@ -36,7 +36,10 @@ view Passages(title: Str, passages: [Size], book: Book) {
     for at in passages[..min(passages.size, most_listed)] {
       <li>
         <small>{desk.collation.passages[at].label}</small> " "
-        <span dir="auto">{words_of(book, at)}</span>
+        for number, words in words_of(book, at) key number {
+          if number > 0 { " / " }
+          <span dir="auto">{words}</span>
+        }
       </li>
     }
   </ul>
@@ -45,8 +48,8 @@ view Passages(title: Str, passages: [Size], book: Book) {
 
 // Only a reading that survives is quoted as the book's own, since an inferred one changes with the
 // move. Otherwise this gives all the wordings that are in dispute.
-fn words_of(book: Book, at: Size) -> Text {
+fn words_of(book: Book, at: Size) -> List<Text> {
   wordings = desk.collation.passages[at].wordings
   known = desk.evidence.knowledge(at, desk.evidence.tree.number_of(book))
-  if known is :survives(_, form) { form } else { wordings.join(" / ") }
+  if known is :survives(_, form) { [form] } else { wordings }
 }

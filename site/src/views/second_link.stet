@@ -24,7 +24,7 @@ view SecondLink(at: Size, second: Size, lane: Int) {
     class.unused={@borrowed is some(:no)}
     role="img"
     aria-label="Second source: {desk.evidence.tree.second_link_name(at)}"
-    data-book={desk.name_of(desk.evidence.tree.books[at])}
+    data-book={desk.bare_name_of(desk.evidence.tree.books[at])}
   >
     <path d={course_path(@course)} marker-end="url(#second-arrowhead)"/>
   </g>

@@ -1,12 +1,12 @@
 // Where a table of readings comes in, either to start a project or to correct the one that's open.
 import icons { Icon }
 import router
-import unicode
 import uploads
 import widgets/dialog
 import ../desk
 import ../focus
 import ../rules/collation { Collation }
+import ../rules/direction { set_apart, truncated }
 import ../rules/project { Project, Table }
 import ../rules/stemma { Stemma }
 import ../rules/table_text { first_overlong_row }
@@ -129,7 +129,7 @@ pub view TableDialog(is_new: Bool, on.close) {
               <p class="alert success">{summary(collation)}</p>
               if overlong_row is some(label) {
                 <p class="alert warning">
-                  "“{label}” has more cells than the headings do, though the last is blank. "
+                  "“{set_apart(label)}” has more cells than the headings do, though the last is blank. "
                   "If one of its wordings has a comma in it, that needs quotation marks."
                 </p>
               }
@@ -173,6 +173,6 @@ fn try_reading(table: Table) -> Reading {
 fn summary(collation: Collation) -> Text {
   passages = collation.passages.size.with_noun("passage", "passages")
   gaps = collation.passages.sum(passage => passage.cells.count(cell => cell is :gap(_)))
-  names = unicode.truncate(collation.manuscripts.join(", "), 70)
+  names = truncated(collation.manuscripts.map(name => set_apart(name)).join(", "), 70)
   "{collation.manuscripts.size} manuscripts ({names}), {passages} and {gaps.with_noun("gap", "gaps")}."
 }
