@@ -177,3 +177,33 @@ test "a suggestion's line goes round the cards between its two books" {
     == "M 250 236 C 250 296 236.5 256 236.5 316 L 236.5 382 C 236.5 442 230.5 402 230.5 462 "
       + "L 230.5 528 C 230.5 588 214 548 214 608"
 }
+
+const damaged_family = "Ω>A Ω>B Ω>S S>T S>D D>E D>F"
+
+fn damaged_table(rows: Str) -> Text { "Passage,A,B,S,T,D,E,F{rows}" }
+
+test "a damaged manuscript gets its family's clue, which credits the wordings to its copies" {
+  rows = List.filled_by(4, at => "\n{at + 1},oak,oak,ash,ash,,oak,oak").join("")
+  tab = open_project(damaged_table(rows), damaged_family)
+  expect figures(tab) == ["8", "4", "4 of 4"]
+  expect tab.texts(css(".clue h2, .clue p, .clue .chips")) == [
+    "D may belong with Ω",
+    "D’s copies share 4 wordings with Ω that this tree puts down to coincidence.",
+    "1 2 3 4",
+    "D itself has a gap in each of these passages.",
+  ]
+
+  tab.click("Try D under Ω −4")
+  expect figures(tab) == ["4", "4", "0 of 4"] and tab.is_visible("Every passage fits")
+}
+
+test "a gap with no reading below it supports no clue" {
+  tab = open_project(damaged_table("\n1,oak,oak,ash,ash,,,".repeat(4)), damaged_family)
+  expect figures(tab)[0] == "4" and tab.count(css(".clue")) == 0
+}
+
+test "a damaged manuscript's copies may side with a survivor above its source" {
+  table = "Passage,A,B,C,D,E{"\n1,oak,ash,lac.,oak,oak".repeat(2)}"
+  tab = open_project(table, "Ω>A A>B B>C C>D C>E")
+  expect figures(tab)[0] == "4" and tab.texts(css(".clue .try")) == ["Try C under Ω −2"]
+}
