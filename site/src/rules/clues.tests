@@ -1,7 +1,7 @@
 import ./collation { Collation }
 import ./evidence { shift, weigh }
 import ./forecast { prospects }
-import ./helpers { MixedTradition, Tradition, book, table, tree }
+import ./helpers { MixedTradition, Tradition, book, table, tree, written }
 import ./sample { sample }
 
 const two_families = "Ω>α α>A α>B α>C Ω>β β>D β>E"
@@ -181,4 +181,43 @@ test "a second source settles its own clue, and leaves the others" {
   found = find_clues(weigh(project.table.read(), stemma), stemma)
   expect found.map(clue => (clue.verdict, clue.move.book, clue.shift.difference()))
     == [(:misplaced, book("Ghent"), -7), (:misplaced, book("Durham"), -3)]
+}
+
+// The same tree and table, but with a manuscript F, which is all gaps, in place of a lost book.
+fn with_blank_for(lost: Book, passages: Collation, stemma: Stemma) -> Evidence {
+  blank = table(passages.passages.map(it => "{it.label}?").join(" "))
+  weigh(blank, tree(written(stemma).replace(lost.name(), "F")))
+}
+
+fn survives_in(evidence: Evidence, passage: Size, books: [Book]) -> Bool {
+  books.any(it => evidence.knowledge(passage, evidence.tree.number_of(it)) is :survives(..))
+}
+
+test "a damaged manuscript has a lost copy's coincidences, if a reading survives below it" (
+  tradition: Tradition,
+) {
+  (passages, stemma) = (tradition.collation(), tradition.stemma())
+  lost = weigh(passages, stemma)
+  for blank, replaced in lost.tree.books {
+    if replaced is not :lost(_) { continue }
+    damaged = with_blank_for(replaced, passages, stemma)
+    for at in 1..lost.tree.books.size {
+      branch = stemma.branch(lost.tree.books[at])
+      below = stemma.branch(replaced).filter(it => not branch.has(it))
+      var expected = coincidences(lost, at, lost.resisting())
+      expected[blank].retain(passage => survives_in(lost, passage, below))
+      expect coincidences(damaged, at, damaged.resisting()) == expected
+    }
+  }
+}
+
+test "so it has with second sources, where a borrower counts as a copy" (mixed: MixedTradition) {
+  (passages, stemma) = (mixed.collation(), mixed.stemma())
+  lost = weigh(passages, stemma)
+  for blank, replaced in lost.tree.books {
+    if replaced is not :lost(_) { continue }
+    damaged = with_blank_for(replaced, passages, stemma)
+    expect coincidences(damaged, blank, damaged.resisting())
+      == coincidences(lost, blank, lost.resisting())
+  }
 }
