@@ -81,7 +81,7 @@ The proofs cover the counting and the changes to the tree. They don't say how lo
 |-|-|-|
 | The count is the true minimum for the tree as drawn, with its second sources. | In each passage and in all, some reconstruction needs just that many changes. None needs fewer, even with wordings that no manuscript has. | |
 | No tree can go below the floor. | A passage's floor is one less than its number of surviving wordings, or 0 if it has none. No tree of all the manuscripts needs fewer, whatever its second sources. The passages that resist are just those above their floor. | |
-| A damaged or missing passage never counts as agreement or as a change. | A cell that's [taken for a gap](#which-cells-are-gaps) agrees with nothing, and is counted as if the book were lost there. If all that survives of a passage agrees, there's no change. A change can be placed at a gap only if the book has copies or borrowers. | That no clue rests on a gap. |
+| A damaged or missing passage never counts as agreement or as a change. | A cell that's [taken for a gap](#which-cells-are-gaps) agrees with nothing, and is counted as if the book were lost there. If all that survives of a passage agrees, there's no change. A change can be placed at a gap only if the book has copies or borrowers. | That a clue rests only on readings that survive, and credits none to a gap. |
 | Surviving readings are never altered. | Once a cell is read, it keeps its text, with the box ticked or not. Unticked, two surviving cells agree just when they have the same text. Every reconstruction keeps each surviving wording, and an inference is never given as a surviving reading. A lost book's full name is never a manuscript's. | That no edit to the tree touches the saved table. |
 | Ignoring capitals and punctuation never raises a tree's count. | That's so in each passage and in all, whatever the second sources. No gap is filled, and one is made just where nothing is left of a cell. Two other cells agree just when they match without capitals and punctuation, and a wording goes by a form that one of its manuscripts has. | Lowering the capitals, dropping the punctuation and telling that nothing is left. That the form is the commonest, and that unticking brings every answer back. |
 | Equally good reconstructions are shown as uncertain. | A book's possible wordings are just those that it has in some best reconstruction, or none if the passage survives nowhere. A change is certain just when every best reconstruction has it, and possible when only some do. A branch's range has just the numbers of changes that its scribe makes in best reconstructions. | That the panels and the findings show the whole tie. A card has little room, and may cut it short or show only “?”. |
@@ -104,6 +104,7 @@ The tests compare counts, ties, ranges and borrowings with trying every history 
 - **Every change counts as one,** so the count can't tell which end of the tree is the top. The top is always a lost archetype, Ω. To make a survivor the original, let it be Ω's only copy.
 - **A lost book that has a manuscript's name** is called, say, “Ω (lost)”. Its card just has its dashed edge.
 - **A damaged manuscript that has copies** doesn't hide a change between its source and them. That change is counted, and may be placed at the damaged one.
+- **A damaged manuscript gets the clue that a lost copy would,** on either side of it, if a reading survives in a copy or borrower below it. The clue credits those wordings to its copies, and says where it has gaps. A gap with no reading below it supports no clue.
 - **A clue takes two coincidences** between the same two copies. It's called two sources if every place that would explain them loses two other passages, and it's marked as possible chance if the coincidences are few. At most five are shown, with misplacements tried first. They look one move ahead, and don't search for the best tree.
 
 ## How long it takes
@@ -129,7 +130,6 @@ The 23 wordings were the slowest that were tried, since more of them are shared,
 - **Ignoring punctuation also ignores an editor's brackets,** so `[and] so` agrees with `and so`, and `om.` with `om`.
 - **The dialog doesn't ask for the separator, or show the cells.** Headings such as `Passage;A,1;B,2` leave it to a guess. And in typed CSV, a stray comma in a row that stops early, or an unquoted speech that runs over two rows, makes a valid table with other readings.
 - **Saved work that can't be read isn't offered back.** The page shows the sample and says so. After the next change, that work is only in the browser's storage, under `project.unread`.
-- **A family gets no clue where its source is damaged.** If a damaged manuscript's copies all side with its source's source, the passages resist, but the page says that no coincidence repeats.
 - **The findings' labels aren't marked as text,** so a spreadsheet may take `1.10` or `3-4` for a number or a date.
 - **Unicode's compatibility ideographs make no variant.** Evening out accents also turns U+FA19 into U+795E, though fonts draw them differently.
 - **The dialog's field is plain text,** so neighboring cells that run from right to left are shown there in that order. The line below it lists the manuscripts in their true order.

@@ -106,20 +106,25 @@ fn seems_held(evidence: Evidence, book: Size, other: Size) -> Bool {
 // For each other book, the passages in which it coincides with the top of the branch. Each side has
 // to have the wording for certain, on the evidence of its own part of the tree. A wording that
 // either of the book's sources could have given it is no change, and so no coincidence.
+//
+// A damaged manuscript stands for its copies, as a lost book does. With no reading below it, any
+// wording suits it as the top of a branch, and as the other book it would only echo its source.
 fn coincidences(evidence: Evidence, book: Size, resisting: [Size]) -> List<List<Size>> {
   two = parts(evidence, book)
   var shared = List.filled(evidence.tree.books.size, List<Size>())
   for passage in resisting {
     // The wordings that its scribe could make are just those that suit the top of the branch.
     wording = evidence.explanations[passage].steps[book].only_made() else continue
-    if evidence.has_gap(passage, book) { continue }
     if not two.may_agree(evidence.collation.passages[passage]) { continue }
     cuts = two.best_cuts(evidence, passage)
     for other in 0..shared.size {
       is_shared = cuts.all(
         cut => cut.rest.steps[other].gives(wording) and cut.rest.wordings_of(other).size == 1
       )
-      if is_shared and not evidence.has_gap(passage, other) { shared[other].push(passage) }
+      if not is_shared { continue }
+      if not evidence.has_gap(passage, other) or cuts.all(cut => cut.survives_below(other)) {
+        shared[other].push(passage)
+      }
     }
   }
 

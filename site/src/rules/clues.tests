@@ -62,7 +62,9 @@ test "books that are damaged in the same places have nothing in common" {
   expect clues_in("xxxyy xxxyy xx?x? xx?x? xx?x?", two_families).is_empty()
 }
 
-test "a clue rests on no gap, and its passages are all gained by its move" (tradition: Tradition) {
+test "a clue rests on readings that survive, and its passages are all gained by its move" (
+  tradition: Tradition,
+) {
   expect_sound_clues(tradition.collation(), tradition.stemma())
 }
 
@@ -91,16 +93,27 @@ fn expect_sound_clues(passages: Collation, stemma: Stemma) {
     expect clue.shared.size >= 2 and clue.shared.all(passage => clue.shift.gained.has(passage))
     expect clue.shift == shift(evidence, weigh(passages, stemma.after(clue.move)))
     expect clue.verdict is :two_sources or clue.shift.difference() < 0
-    for side in [clue.move.book, clue.other] {
-      column = passages.manuscripts.find(side.name()) else continue
-      expect clue.shared.all(passage => passages.passages[passage].cells[column] is :wording(..))
-    }
 
-    // The page says that the two agree in these passages.
-    one = passages.manuscripts.find(clue.move.book.name()) else continue
-    other = passages.manuscripts.find(clue.other.name()) else continue
-    expect clue.shared.all(passage => passages.passages[passage].agrees(one, other))
+    // The page says that the two agree in these passages, or their copies where they have gaps.
+    for passage in clue.shared {
+      (one, other) = (
+        witnesses(evidence, stemma, passage, clue.move.book),
+        witnesses(evidence, stemma, passage, clue.other),
+      )
+      expect one.any(a => other.any(b => a != b and passages.passages[passage].agrees(a, b)))
+    }
   }
+}
+
+// The columns of the manuscripts that can speak for a book. Any may for a lost one.
+fn witnesses(evidence: Evidence, stemma: Stemma, passage: Size, book: Book) -> List<Size> {
+  books: List<Book> = match evidence.knowledge(passage, evidence.tree.number_of(book)) {
+    :survives(..) => [book]
+    :damaged(..) => stemma.descendants(book)
+    :lost(_) => stemma.books()
+  }
+
+  books.filter_map(it => evidence.collation.manuscripts.find(it.name()))
 }
 
 // Every scribe copies one source, and makes up to four errors that nobody else makes.

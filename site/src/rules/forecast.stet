@@ -13,8 +13,26 @@ import ./sankoff { is_tree }
 import ./stemma { Book, Numbered, Place, Stemma }
 
 // One passage of a plain tree, with a branch cut off. `top` has the wordings that suit the top of
-// that branch, and `changes` is what the two parts need between them.
-pub data Cut { sources: List<Size>, top: List<Size>, rest: Explanation, changes: Int }
+// that branch, `readings` is what survives in the rest, and `changes` is what the two parts need.
+pub data Cut {
+  sources: List<Size>,
+  top: List<Size>,
+  readings: List<Size?>,
+  rest: Explanation,
+  changes: Int,
+}
+
+// Whether a reading survives in the rest, in a book that descends from this one.
+pub fn Cut.survives_below(self, book: Size) -> Bool {
+  var books: List<Size> = [book]
+  for at in book + 1..@sources.size {
+    if not books.has(@sources[at]) { continue }
+    if @readings[at] is not none { return true }
+    books.push(at)
+  }
+
+  false
+}
 
 fn Cut.fits_under(self, book: Size) -> Bool {
   @top.any(wording => @rest.steps[book].gives(wording))
@@ -29,10 +47,6 @@ fn Cut.fits_beside(self, book: Size, first_source: Size) -> Bool {
 // A plain tree, and each book's column of the table.
 type Half { sources: List<Size>, columns: List<Size?> }
   claim is_tree(@sources) and @columns.size == @sources.size
-
-fn Half.explained(self, passage: Passage) -> Explanation {
-  explain(@sources, readings_in(passage, @columns), max(passage.wordings.size, 1))
-}
 
 // The branch is numbered afresh, from its top. The rest keeps the tree's numbers, since leaving out
 // a book's readings has the same effect as leaving out the book.
@@ -90,10 +104,13 @@ pub fn Parts.may_agree(self, passage: Passage) -> Bool {
 
 pub fn Parts.best_cuts(self, evidence: Evidence, passage: Size) -> List<Cut> {
   here = evidence.collation.passages[passage]
+  wordings = max(here.wordings.size, 1)
   var cuts = @trees.map(two => {
-    (branch, rest) = (two.branch.explained(here), two.rest.explained(here))
+    branch = explain(two.branch.sources, readings_in(here, two.branch.columns), wordings)
+    readings = readings_in(here, two.rest.columns)
+    rest = explain(two.rest.sources, readings, wordings)
     changes = branch.changes + rest.changes
-    Cut { sources: two.rest.sources, top: branch.wordings_of(0), rest, changes }
+    Cut { sources: two.rest.sources, top: branch.wordings_of(0), readings, rest, changes }
   })
 
   fewest = cuts.map(cut => cut.changes).min()

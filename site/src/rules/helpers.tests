@@ -4,7 +4,11 @@ import ./stemma { Book, Move, Stemma }
 // In these tests, a book survives if its name is in capitals, or in Hebrew or Arabic.
 pub fn book(name: Str) -> Book {
   if name == "Ω" { return :archetype }
-  if name.chars.list()[0] is 'A'..='Z' | '\u{590}'..='\u{6ff}' { :surviving(name) } else { :lost(name) }
+  if name.chars.list()[0] is 'A'..='Z' | '\u{590}'..='\u{6ff}' {
+    :surviving(name)
+  } else {
+    :lost(name)
+  }
 }
 
 // Reads links such as "Ω>α α>A", where each source comes before its copy. "B~A" makes B the second

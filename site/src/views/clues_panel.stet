@@ -42,16 +42,27 @@ view Misplaced(clue: Clue) {
   live name = desk.name_of(clue.move.book)
   live other = desk.name_of(clue.other)
   live count = clue.shared.size
+  live sharer = sharer_of(clue, clue.move.book)
+  live partner = sharer_of(clue, clue.other)
+  live is_together = clue.move.place.book() == clue.other
 
   <article class="clue misplaced">
-    if clue.move.place.book() == clue.other {
+    if @is_together {
       <h2><Icon name={icons.git_branch}/>"{@name} may belong with {@other}"</h2>
-      <p>"They share {@count} wordings that this tree puts down to coincidence."</p>
     } else {
       <h2><Icon name={icons.git_branch}/>"{@name} may be in the wrong place"</h2>
-      <p>"It shares {@count} wordings with {@other} that this tree puts down to coincidence."</p>
     }
-    <Chips passages={clue.shared}/>
+    <p>
+      if @sharer != @name {
+        "{@sharer} share {@count} wordings with {@partner}"
+      } else if @is_together and @partner == @other {
+        "They share {@count} wordings"
+      } else {
+        "It shares {@count} wordings with {@partner}"
+      }
+      " that this tree puts down to coincidence."
+    </p>
+    <Shared clue={clue}/>
     <MoveButton clue={clue}/>
   </article>
 }
@@ -60,17 +71,26 @@ view TwoSources(clue: Clue) {
   live name = desk.name_of(clue.move.book)
   live other = desk.name_of(clue.other)
   live source = desk.stemma.source_of(clue.move.book).map(it => desk.name_of(it)) else ""
+  live sharer = sharer_of(clue, clue.move.book)
+  live partner = sharer_of(clue, clue.other)
+  live is_whole = @sharer == @name
 
   <article class="clue two-sources">
     if clue.could_be_chance() {
-      <h2><Icon name={icons.dices}/>"{@name} shares a few wordings with {@other}"</h2>
+      <h2>
+        <Icon name={icons.dices}/>
+        "{@sharer} {if @is_whole { "shares" } else { "share" }} a few wordings with {@partner}"
+      </h2>
     } else if desk.stemma.second_source_of(clue.move.book) is none {
       <h2><Icon name={icons.git_merge}/>"The scribe of {@name} may have used two sources"</h2>
     } else {
       <h2><Icon name={icons.git_merge}/>"The scribe of {@name} may have used another source"</h2>
     }
-    <p>"It agrees with {@other} in {clue.shared.size} passages, against its own family:"</p>
-    <Chips passages={clue.shared}/>
+    <p>
+      if @is_whole { "It agrees" } else { "{@sharer} agree" }
+      " with {@partner} in {clue.shared.size} passages, against its own family:"
+    </p>
+    <Shared clue={clue}/>
     <p>"But {clue.shift.lost.size} passages hold it where it is, under {@source}:"</p>
     <Chips passages={clue.shift.lost}/>
     if clue.could_be_chance() {
@@ -82,6 +102,34 @@ view TwoSources(clue: Clue) {
     <DrawButton book={clue.move.book} source={clue.other}/>
     <MoveButton clue={clue}/>
   </article>
+}
+
+// The clue's passages in which one of its two books has a gap.
+fn gaps_of(clue: Clue, book: Book) -> List<Size> {
+  at = desk.evidence.tree.number_of(book)
+  clue.shared.filter(passage => desk.evidence.has_gap(passage, at))
+}
+
+// Who has the clue's wordings on one side. A manuscript is never said to have any in a gap.
+fn sharer_of(clue: Clue, book: Book) -> Text {
+  (name, gaps) = (desk.name_of(book), gaps_of(clue, book))
+  if gaps.is_empty() { return name }
+  if gaps == clue.shared { "{name}’s copies" } else { "{name} or its copies" }
+}
+
+view Shared(clue: Clue) {
+  <Chips passages={clue.shared}/>
+  for book in [clue.move.book, clue.other] key book {
+    (name, gaps) = (desk.name_of(book), gaps_of(clue, book))
+    if gaps == clue.shared {
+      <p class="aside">"{name} itself has a gap in each of these passages."</p>
+    } else if not gaps.is_empty() {
+      <p class="aside">
+        "{name} itself has a gap in {gaps.size} of these, where the wording is its copies’:"
+      </p>
+      <Chips passages={gaps}/>
+    }
+  }
 }
 
 view DrawButton(book: Book, source: Book) {

@@ -207,3 +207,46 @@ test "a damaged manuscript's copies may side with a survivor above its source" {
   tab = open_project(table, "Ω>A A>B B>C C>D C>E")
   expect figures(tab)[0] == "4" and tab.texts(css(".clue .try")) == ["Try C under Ω −2"]
 }
+
+test "a manuscript that's damaged in only some of a clue's passages is credited with the rest" {
+  rows = "\n1,oak,oak,ash,ash,oak,oak,oak\n2,oak,oak,ash,ash,,oak,oak\n3,oak,oak,ash,ash,?,oak,oak"
+  tab = open_project(damaged_table(rows), damaged_family)
+  expect tab.texts(css(".clue p, .clue .chips")) == [
+    "D or its copies share 3 wordings with Ω that this tree puts down to coincidence.",
+    "1 2 3",
+    "D itself has a gap in 2 of these, where the wording is its copies’:",
+    "2 3",
+  ]
+}
+
+test "a clue of two sources credits damaged manuscripts' copies too" {
+  (times, heading) = each(
+    (2, "A’s copies share a few wordings with D’s copies"),
+    (3, "The scribe of A may have used two sources"),
+  )
+  rows = "\n1,,yew,yew,oak,oak,,yew,yew,oak,oak".repeat(times)
+    + "\n2,elm,elm,elm,elm,elm,ash,ash,ash,ash,ash".repeat(3)
+  tab = open_project(
+    "Passage,A,G,H,B,C,D,E,F,T,U{rows}",
+    "Ω>α α>A A>G A>H α>B α>C Ω>β β>D D>E D>F β>T β>U",
+  )
+  expect tab.texts(css(".clue h2")) == [heading]
+  expect tab.texts(css(".clue p"))[..3] == [
+    "A’s copies agree with D’s copies in {times} passages, against its own family:",
+    "A itself has a gap in each of these passages.",
+    "D itself has a gap in each of these passages.",
+  ]
+}
+
+// E and F each have errors of their own, so neither would do as the source of X.
+test "the other book of a clue may be damaged as well" {
+  rows = "\n1,,oak,oak,oak,ash,ash,ash".repeat(2)
+    + "\n2,,elm,ash,ash,ash,ash,ash\n3,,ash,elm,ash,ash,ash,ash"
+  tab = open_project("Passage,D,E,F,X,A,B,C{rows}", "Ω>D D>E D>F Ω>A A>X Ω>B Ω>C")
+  expect tab.texts(css(".clue h2, .clue p, .clue .try")) == [
+    "X may belong with D",
+    "It shares 2 wordings with D’s copies that this tree puts down to coincidence.",
+    "D itself has a gap in each of these passages.",
+    "Try X under D −2",
+  ]
+}

@@ -21,6 +21,7 @@ pub view Guide(on.close) {
     <h3>"Gaps and ties"</h3>
     <p>
       "A damaged passage is treated like a lost one: it agrees with nothing and differs from nothing. "
+      "In a clue, a damaged manuscript's copies may speak for it. "
       "Where several wordings are equally good, all are shown. Choosing one for a copy can rule out others "
       "for its neighbors, and a range such as 2–3 on a branch means that a change could be another scribe's."
     </p>
