@@ -234,3 +234,34 @@ test "a separator inside any wording is pointed out, whichever cells are blank" 
     }
   }
 }
+
+const no_labels = "The first column is for the passages' labels, so an empty one has to be deleted or given a heading."
+
+test "a table whose first column is empty is refused" {
+  tab = open_project()
+  tab.click("Use your own table")
+  for table in [
+    ",Passage,A,B\n,1,oak,oak",
+    "\tPassage\tA\tB\n\t1\toak\toak",
+    "| Passage | A | B |\n|---|---|---|\n| 1 | oak | oak |",
+  ] {
+    tab.type(css(readings), table)
+    expect tab.texts(css(".check")) == [no_labels] and tab.is_disabled("Use this table")
+  }
+}
+
+test "a heading alone, or labels alone, will do for the first column" {
+  tab = open_project()
+  said = paste_table(tab, each(",A,B\n1,oak,ash", "Passage,A,B\n,oak,ash"))
+  expect said == ["2 manuscripts (A, B), 1 passage and 0 gaps."] and figures(tab)[0] == "1"
+}
+
+test "a project that was saved with an empty first column still opens, and can be corrected" {
+  tab = open_project(",A,B\n,oak,ash", "Ω>A Ω>B")
+  expect tab.texts(css(".card-place .name")) == ["Ω", "A", "B"] and figures(tab)[0] == "1"
+  choose(tab, "Correct the table…")
+  expect tab.texts(css(".check")) == [no_labels]
+  tab.type(css(readings), "Passage,A,B\n,oak,oak")
+  tab.click("Use this table")
+  expect saved_tree(tab) == "Ω>A Ω>B" and figures(tab)[0] == "0"
+}
