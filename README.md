@@ -128,6 +128,7 @@ The 23 wordings were the slowest that were tried, since more of them are shared,
 - **Restored letters don't make a gap.** `the l[on]g frost` is a wording, so it counts as a change from `the long frost` unless punctuation is ignored. So do `. . .` and `??`, and `]ng frost` counts either way.
 - **A pasted `"Come"` loses its quotation marks,** and so agrees with `Come` even when punctuation counts. Keeping them would misread a tab-separated file that quotes its cells.
 - **Ignoring punctuation also ignores an editor's brackets,** so `[and] so` agrees with `and so`, and `om.` with `om`.
+- **The dialog refuses a table whose first column is wholly empty,** heading included, since it can't tell whether the next has labels or a manuscript. Delete that column, or give it a heading. That goes for a Markdown table too, whose rows begin with a bar. A project that was saved with such a table still opens, but has to be mended that way before it can be corrected.
 - **The dialog doesn't ask for the separator, or show the cells.** Headings such as `Passage;A,1;B,2` leave it to a guess. And in typed CSV, a stray comma in a row that stops early, or an unquoted speech that runs over two rows, makes a valid table with other readings.
 - **Saved work that can't be read isn't offered back.** The page shows the sample and says so. After the next change, that work is only in the browser's storage, under `project.unread`.
 - **The findings' labels aren't marked as text,** so a spreadsheet may take `1.10` or `3-4` for a number or a date.

@@ -60,6 +60,13 @@ pub fn first_overlong_row(text: Str) -> Text? {
   (try rows.first_where(row => row.size > rows[0].size))[0]
 }
 
+// The dialog refuses such a table, since the next column could be labels or a manuscript. `read`
+// takes it for a manuscript, so that a project that was saved that way still opens.
+pub fn has_empty_first_column(text: Str) -> Bool {
+  rows = filled_rows(text)
+  not rows.is_empty() and rows.all(row => as_seen(row[0]).is_empty())
+}
+
 fn filled_rows(text: Str) -> List<List<Text>> {
   split(text).map(row => row.map(cell => tidied(cell))).filter(row => not is_blank(row))
 }

@@ -9,7 +9,7 @@ import ../rules/collation { Collation }
 import ../rules/direction { set_apart, truncated }
 import ../rules/project { Project, Table }
 import ../rules/stemma { Stemma }
-import ../rules/table_text { first_overlong_row }
+import ../rules/table_text { first_overlong_row, has_empty_first_column }
 
 const example = "Passage,A,B,C\nLine 1,the long frost,the great frost,the great frost\nLine 2,of Orford,of Oxford,lac."
 const discard_question = "Discard what you've entered?"
@@ -165,8 +165,20 @@ fn may_discard() -> Bool {
 
 fn try_reading(table: Table) -> Reading {
   if table.text.is_blank() { return :blank }
-  Reading.accepted(table.read(), first_overlong_row(table.text)) catch problem {
+  {
+    if has_empty_first_column(table.text) { return :refused(empty_column_message(table)) }
+    Reading.accepted(table.read(), first_overlong_row(table.text))
+  } catch problem {
     :refused(problem.message())
+  }
+}
+
+fn empty_column_message(table: Table) -> Text {
+  rule = "The first column is for the passages' labels, so an empty one has to be deleted or given a heading."
+  if table.is_turned {
+    "{rule} If your rows are manuscripts, it needs their names instead."
+  } else {
+    rule
   }
 }
 
