@@ -236,19 +236,6 @@ proof fn better_is_exact(
       sources, seconds, borrower, second, switched, others, readings, wordings, other,
     )
   }
-
-  prove every at, steps in both.steps {
-    every step: Step {
-      if steps.has(step) {
-        is_possible(sources, seconds, readings, wordings, both.changes, at, step)
-      }
-    }
-  } by {
-    prove both.steps[at].has(step)
-    if one.changes != both.changes or not one.steps[at].has(step) {
-      prove other.changes == both.changes and other.steps[at].has(step)
-    }
-  }
 }
 
 // With no change at all, every copy reads as the top does.
@@ -319,14 +306,10 @@ proof fn held_steps_tell(
   gives_is_exact(sources, seconds, readings, wordings, found, at)
   gives_is_exact(sources, seconds, readings, wordings, found, second)
   gives_is_exact(sources, seconds, held, wordings, narrowed, sources[at])
-  prove every history: List<Size> {
-    is_faithful(held, history)
-      == (is_faithful(readings, history) and history[at] == own and history[second] == own)
-  }
 }
 
 // The steps give a copy just the wordings that it has in the best histories.
-pub proof fn gives_is_exact(
+proof fn gives_is_exact(
   sources: [Size],
   seconds: [Size?],
   readings: [Size?],
@@ -339,14 +322,6 @@ pub proof fn gives_is_exact(
     if explains(sources, seconds, readings, wordings, history, found.changes) {
       found.steps[at].gives(history[at])
     }
-  } by {
-    step: Step = if differs(sources, seconds, history, at) {
-      :makes(history[at])
-    } else {
-      :keeps(history[at])
-    }
-
-    prove takes(sources, seconds, history, at, step)
   }
 
   claim every wording: Size {

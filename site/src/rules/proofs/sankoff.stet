@@ -101,13 +101,6 @@ proof fn bound_extends(
     }
   } by {
     price_of_folded(sources, before, after, wordings, last, least, history, last)
-    prove respects(sources, history, price(sources, after, history, last), smaller)
-    prove price(sources, before, history, last + 1) >= price(sources, after, history, last)
-    if price(sources, before, history, last + 1) == larger.cost {
-      prove every step: Step {
-        if takes(sources, history, last, step) { larger.steps[last].has(step) }
-      }
-    }
   }
 }
 
