@@ -109,19 +109,19 @@ The tests compare counts, ties, ranges and borrowings with trying every history 
 
 ## How long it takes
 
-These times are for 40 manuscripts and 500 lines in their scribes' own spellings, with 38 lost copies, in Chromium. test/spellings.mjs measures the first rows, and slow/spellings.mjs all of them.
+These times are for 40 manuscripts and 500 lines in their scribes' own spellings, with 38 lost copies, in Chromium. They vary by about a third from run to run. test/spellings.mjs measures the first three rows, and slow/spellings.mjs all of them.
 
 | Wordings to a line | Tree | Second sources | Opening | A drop | Undo |
 |-|-|-|-|-|-|
-| about 36 | right | 0 | 0.9 s | 0.4 s | 1.1 s |
-| about 36 | right | 4 | 2.4 s | 1.8 s | 2.5 s |
-| about 36 | scrambled | 0 | 0.9 s | 0.6 s | 1.1 s |
-| about 36 | scrambled | 4 | 4.5 s | 4.9 s | 4.9 s |
-| about 23 | scrambled | 4 | 5.8 s | 5.8 s | 5.9 s |
-| 3 or 4 | right | 0 | 0.7 s | 0.5 s | 0.9 s |
-| 3 or 4 | right | 4 | 1.2 s | 1.1 s | 1.3 s |
+| about 36 | right | 0 | 1.5 s | 0.6 s | 1.3 s |
+| about 36 | right | 4 | 3.5 s | 2.6 s | 3.5 s |
+| about 36 | scrambled | 0 | 1.3 s | 0.8 s | 1.2 s |
+| about 36 | scrambled | 4 | 6.0 s | 6.1 s | 6.0 s |
+| about 23 | scrambled | 4 | 8.2 s | 8.1 s | 8.1 s |
+| 3 or 4 | right | 0 | 0.8 s | 0.5 s | 0.9 s |
+| 3 or 4 | right | 4 | 1.4 s | 1.3 s | 1.6 s |
 
-The 23 wordings were the slowest that were tried, since more of them are shared, and so have to be searched for clues. Each second source doubles the counting. With all four, a step of a drag took up to 0.6 s. With 160 manuscripts, 1,000 passages and four wordings to each, opening took 2.4 s and a drop 1.5 s.
+The 23 wordings were the slowest that were tried, since more of them are shared, and so have to be searched for clues. Each second source doubles the counting. With all four, a step of a drag took up to 0.7 s. With 160 manuscripts, 1,000 passages and four wordings to each, opening took 2.4 s and a drop 1.5 s.
 
 ## Limits
 
@@ -138,7 +138,7 @@ The 23 wordings were the slowest that were tried, since more of them are shared,
 
 ## The code
 
-- site/src/rules has no vars or views. sankoff.stet and parsimony.stet explain one passage, and mixture.stet does so with second sources, by trying each source for each scribe. stemma.stet is the tree, descent.stet finds its loops, collation.stet is the table, plain_words.stet drops capitals and punctuation, and evidence.stet weighs one against the other. forecast.stet and clues.stet build on that, and the lemmas are in proofs/.
+- site/src/rules has no vars or views. sankoff.stet and parsimony.stet explain one passage, and mixture.stet does so with second sources, by trying each source for each scribe. stemma.stet is the tree, descent.stet finds its loops, collation.stet is the table, plain_words.stet drops capitals and punctuation, direction.stet sets right-to-left names apart, and evidence.stet weighs one against the other. forecast.stet and clues.stet build on that, and the lemmas are in proofs/.
 - desk.stet, focus.stet and drag.stet hold the state, and site/src/views draws it.
 
 It uses Stet's look, data table, zoomable, undo, uploads, icons, dialogs, toasts, tabs, menus, tooltips and shortcuts. It leaves out extra/tree_view and its `movable`, which draw an indented outline, because a stemma needs branches that carry labels, a cost at every place during a drag, and drops that add a lost copy. It leaves out extra/panes because the panel has to go under the tree on a phone, and the data table's grid because readings aren't edited in place.

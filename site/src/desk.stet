@@ -28,8 +28,7 @@ pub live layout = arrange(@evidence.tree)
 pub live can_undo = @history.can_undo()
 pub live can_redo = @history.can_redo()
 
-// The first is for a sentence, and the second for an attribute, or for a name that's to be cut
-// short.
+// The first is for a sentence. The bare name is for an attribute, or to be cut short.
 pub fn name_of(book: Book) -> Text { set_apart(bare_name_of(book)) }
 pub fn bare_name_of(book: Book) -> Text { @evidence.tree.name_of(book) }
 
