@@ -131,7 +131,12 @@ The 23 wordings were the slowest that were tried, since more of them are shared,
 - **The dialog refuses a table whose first column is wholly empty,** heading included, since it can't tell whether the next has labels or a manuscript. Delete that column, or give it a heading. That goes for a Markdown table too, whose rows begin with a bar. A project that was saved with such a table still opens, but has to be mended that way before it can be corrected.
 - **The dialog doesn't ask for the separator, or show the cells.** Headings such as `Passage;A,1;B,2` leave it to a guess. And in typed CSV, a stray comma in a row that stops early, or an unquoted speech that runs over two rows, makes a valid table with other readings.
 - **Saved work that can't be read isn't offered back.** The page shows the sample and says so. After the next change, that work is only in the browser's storage, under `project.unread`.
-- **The findings' labels aren't marked as text,** so a spreadsheet may take `1.10` or `3-4` for a number or a date.
+- **A project that's too large for the browser's storage isn't kept there.** That's about 5 MB in Chromium. The page warns that it couldn't save, but a reload doesn't ask, and brings back the last project that was saved.
+- **In typed CSV, a space after a comma keeps the next cell's quotation marks from working.** `1, "he woke, he said", he called` is refused, and the refusal doesn't mention the space.
+- **A clue can suspect the source in place of the borrower,** with no word of doubt.
+- **A hidden column in “The readings” passes to another manuscript** when the table changes, since it's hidden by its position.
+- **The search doesn't find what's left of a damaged cell,** though the table shows it.
+- **A spreadsheet can misread the findings.** Their labels aren't marked as text, so it may take `1.10` or `3-4` for a number or a date. A wording that it might run has `'` put before it, as in `'- Sire`. Tied wordings have bars between them, so a tie is ambiguous if they hold bars of their own.
 - **Unicode's compatibility ideographs make no variant.** Evening out accents also turns U+FA19 into U+795E, though fonts draw them differently.
 - **The dialog's field is plain text,** so neighboring cells that run from right to left are shown there in that order. The line below it lists the manuscripts in their true order.
 - **A manuscript has no short siglum for its card.** `Paris, BnF, lat. 1234` and `Paris, BnF, gr. 1234` are shortened alike there. The tooltip and the panel have the whole name.
