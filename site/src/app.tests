@@ -1,6 +1,6 @@
 import random
 import test_tabs { css, open_tab }
-import ./views/fixtures { card, figures, open_project, small_table, two_families }
+import ./views/fixtures { card, carry, figures, open_project, small_table, two_families }
 
 with test_tabs
 
@@ -39,9 +39,7 @@ test "a large tradition can be opened and rearranged" {
   links = List.filled_by(40, at => if at < 8 { "Ω>M{at}" } else { "M{at / 2}>M{at}" })
   tab = open_project(large_table(40, 500), links.join(" "))
   before = figures(tab)[0].to_int() else panic("it's a number")
-  tab.hover(card("M7"))
-  tab.pointer_down()
-  tab.hover(card("M2"))
+  carry(tab, "M7", "M2")
   expect tab.count(css(".preview")) == 1
   tab.hover(card("M3"))
   expect tab.count(css(".preview")) == 1
@@ -55,9 +53,7 @@ test "a tradition with all four second sources can be rearranged" {
   links = List.filled_by(20, at => if at < 4 { "Ω>M{at}" } else { "M{at / 2}>M{at}" })
   tab = open_project(large_table(20, 200), "{links.join(" ")} M10~M4 M1~M9 M0~M3 M16~M12")
   before = figures(tab)[0]
-  tab.hover(card("M7"))
-  tab.pointer_down()
-  tab.hover(card("M2"))
+  carry(tab, "M7", "M2")
   cost = tab.texts(css(".mark.aimed"))
   expect cost.size == 1 and tab.texts(css(".preview .difference")) == cost
   tab.pointer_up()

@@ -1,6 +1,6 @@
 import test_tabs { BoundingBox, BrowserTab, css, open_tab, wait }
 import ./rules/layout { card_height }
-import ./views/fixtures { card, figures, notes, open_project, saved_tree, two_families }
+import ./views/fixtures { card, carry, figures, notes, open_project, saved_tree, two_families }
 
 with test_tabs
 
@@ -14,7 +14,7 @@ const nowhere = (60.0, 60.0)
 
 fn point(tab: BrowserTab, at: (F64, F64)) { tab.point_at(css("#tree"), at.0, at.1) }
 
-fn carry(tab: BrowserTab, from: (F64, F64), to: (F64, F64)) {
+fn carry_between(tab: BrowserTab, from: (F64, F64), to: (F64, F64)) {
   point(tab, from)
   tab.pointer_down()
   point(tab, to)
@@ -22,7 +22,7 @@ fn carry(tab: BrowserTab, from: (F64, F64), to: (F64, F64)) {
 
 test "a carried branch shows what it would gain and lose, and the drop does just that" {
   tab = open_project()
-  carry(tab, on_b, above_d)
+  carry_between(tab, on_b, above_d)
   expect tab.texts(css(".preview h2")) == ["B and D from one lost copy"]
   expect tab.texts(css(".preview .sum")) == ["Changes needed: 4 → 4 ±0"]
   expect tab.texts(css(".preview .gained li")) == ["bird rook"]
@@ -41,7 +41,7 @@ test "a carried branch shows what it would gain and lose, and the drop does just
 
 test "every place is marked with its cost, and a drop on a card makes that the source" {
   tab = open_project()
-  carry(tab, on_b, on_c)
+  carry_between(tab, on_b, on_c)
   expect tab.texts(css(".mark:not(.beside)")) == ["±0", "±0", "+1", "+1", "±0"]
   expect tab.count(css(".mark.worse")) == 3 and tab.count(css(".mark.better")) == 0
   expect tab.count(css(".mark.aimed[data-book='C']:not(.beside)")) == 1
@@ -67,7 +67,7 @@ test "a drop in empty space, inside the branch itself or on its own source does 
   set_time_limit(2m)
   (from, to) = each((on_b, nowhere), (on_alpha, on_a), (on_b, on_alpha))
   tab = open_project()
-  carry(tab, from, to)
+  carry_between(tab, from, to)
   expect tab.has_text(css(".preview h2"), "Moving")
   tab.pointer_up()
   expect saved_tree(tab) == two_families and tab.is_disabled("Undo")
@@ -75,7 +75,7 @@ test "a drop in empty space, inside the branch itself or on its own source does 
 
 test "Escape puts the branch back, and the next click still works" {
   tab = open_project()
-  carry(tab, on_b, on_c)
+  carry_between(tab, on_b, on_c)
   tab.press("escape")
   point(tab, above_d)
   tab.pointer_up()
@@ -86,11 +86,9 @@ test "Escape puts the branch back, and the next click still works" {
 
 test "an Undo in the middle of a drag ends it" {
   tab = open_project()
-  carry(tab, on_b, on_c)
+  carry_between(tab, on_b, on_c)
   tab.pointer_up()
-  tab.hover(card("A"))
-  tab.pointer_down()
-  tab.hover(card("D"))
+  carry(tab, "A", "D")
   tab.press("ctrl+z")
   tab.pointer_up()
   expect saved_tree(tab) == two_families
@@ -111,16 +109,14 @@ test "a drop lands where it's aimed while the tree is zoomed in" {
   tab = open_project()
   tab.click("Zoom in")
   wait(1s)
-  carry(tab, (306.0, 322.0), (454.0, 322.0))
+  carry_between(tab, (306.0, 322.0), (454.0, 322.0))
   tab.pointer_up()
   expect saved_tree(tab) == "Ω>α α>A Ω>β β>C β>D C>B"
 }
 
 // Carries one book over another, and waits for the marks to finish growing.
 fn hold(tab: BrowserTab, book: Str, over: Str) {
-  tab.hover(card(book))
-  tab.pointer_down()
-  tab.hover(card(over))
+  carry(tab, book, over)
   wait(1s)
 }
 

@@ -1,6 +1,9 @@
 // The box that ignores capitals and punctuation.
 import test_tabs { BrowserTab, css, open_tab, wait }
-import ./views/fixtures { card, choose, figures, notes, open_project, saved_tree, two_families }
+import ./views/fixtures {
+  carry, choose, figures, findings, notes, open_file, open_project, saved_tree, select, table_field,
+  two_families,
+}
 
 with test_tabs
 
@@ -21,13 +24,8 @@ fn toggle(tab: BrowserTab) {
 fn has_note(tab: BrowserTab) -> Bool { tab.is_visible("Ignoring capitals and punctuation") }
 
 fn text_of(tab: BrowserTab, name: Str) -> List<Text> {
-  tab.press_in(card(name), "enter")
+  select(tab, name)
   tab.texts(css(".text li"))
-}
-
-fn findings(tab: BrowserTab) -> List<Text> {
-  choose(tab, "Download the findings as CSV")
-  (tab.downloads().last() else panic("there's a download")).text().lines()[1..].map(it => Text(it))
 }
 
 test "a passage that differs only in capitals and punctuation stops resisting" {
@@ -44,7 +42,7 @@ test "a lost copy reads a wording's commonest form, in its panel and in the find
   expect figures(tab)[0] == "3" and text_of(tab, "Ω") == ["1 Uncertain: equally good a oak b ash!"]
   toggle(tab)
   expect figures(tab)[0] == "2" and text_of(tab, "Ω") == ["1 ash!"]
-  expect findings(tab) == ["1,2,1,yes,ash!"]
+  expect findings(tab)[1..] == ["1,2,1,yes,ash!"]
   tab.click("1: 2 changes, resists")
   expect tab.texts(css(".readings .wording")) == ["a ash!", "b oak"]
 }
@@ -52,7 +50,7 @@ test "a lost copy reads a wording's commonest form, in its panel and in the find
 test "a new table can ignore them, and then spelling, accents and word division still count" {
   tab = open_project()
   tab.click("Use your own table")
-  tab.type(css("#table-text"), """
+  tab.type(css(table_field), """
     Passage;A;B
     1;ΛΌΓΟΣ;λόγος
     2;Þorn;þorn
@@ -89,21 +87,21 @@ test "a second source that only explained capitals stays drawn, and saves nothin
   toggle(tab)
   expect figures(tab) == ["6", "6", "0 of 9"] and tab.is_visible("Every passage fits")
   expect tab.is_visible(css(".second-link[data-book='B']"))
-  tab.press_in(card("B"), "enter")
+  select(tab, "B")
   expect tab.texts(css(".saving, .passages"))
     == ["Its second source is C. The link saves 0 changes.", "Borrowed nothing"]
-  expect findings(tab).all(line => line.ends_with(",no"))
+  expect findings(tab)[1..].all(line => line.ends_with(",no"))
 }
 
 test "the clues and the costs of moves ignore them too" {
   tab = suspected_of_a_stop()
-  tab.press_in(card("B"), "enter")
+  select(tab, "B")
   tab.click("Move")
   expect tab.is_visible("Copied from C +3")
   tab.press("escape")
   toggle(tab)
   expect tab.is_visible("Every passage fits") and tab.count(css(".clue, .borrowing")) == 0
-  tab.press_in(card("B"), "enter")
+  select(tab, "B")
   tab.click("Move")
   expect tab.is_visible("Copied from C +6")
 }
@@ -121,8 +119,7 @@ test "the box is one step of Undo, and is kept in the browser and in a file" {
   choose(tab, "Save the project to a file")
   choose(tab, "Open the sample")
   expect figures(tab)[0] == "37" and not has_note(tab)
-  tab.add_file("saved.json", "application/json", tab.downloads()[0].body)
-  tab.drop_files(css(".stage"), ["saved.json"])
+  open_file(tab, tab.downloads()[0].body)
   expect figures(tab)[0] == "6" and has_note(tab)
 
   choose(tab, "Correct the table…")
@@ -166,9 +163,7 @@ test "a manuscript is quoted in its own form, wherever it's shown" {
   tab.click("2: 1 change")
   expect notes(tab, "B") == ["the oak."] and notes(tab, "α") == ["The oak"]
   expect tab.texts(css(".readings li")) == ["a The oak A and B B: the oak.", "b the ash C and D"]
-  tab.hover(card("B"))
-  tab.pointer_down()
-  tab.hover(card("C"))
+  carry(tab, "B", "C")
   expect tab.texts(css(".preview .lost li")) == ["2 the oak."]
 }
 
@@ -193,7 +188,7 @@ test "marks of damage that are all punctuation become gaps, and don't agree" {
   expect tab.texts(css(".readings-table tbody tr"))[0] == "1 0 fits gap ?? gap . . . a elm a elm"
   expect notes(tab, "A") == ["3 gaps"]
     and text_of(tab, "A") == ["1 ?? gap", "2 *** gap", "3 (…) gap"]
-  expect findings(tab)[0] == "1,0,0,no,elm,elm,elm"
+  expect findings(tab)[1] == "1,0,0,no,elm,elm,elm"
   tab.click("Undo")
   expect figures(tab) == ["6", "6", "0 of 3"]
 }

@@ -1,5 +1,7 @@
 import test_tabs { css, open_tab }
-import ./views/fixtures { choose, figures, open_project, saved_tree, two_families }
+import ./views/fixtures {
+  choose, figures, findings, open_file, open_project, saved_tree, two_families,
+}
 
 with test_tabs
 
@@ -11,8 +13,7 @@ test "a saved project opens again, after other work" {
   choose(tab, "Open the sample")
   expect figures(tab)[0] == "37"
 
-  tab.add_file("saved.json", "application/json", saved.body)
-  tab.drop_files(css(".stage"), ["saved.json"])
+  open_file(tab, saved.body)
   expect saved_tree(tab) == two_families and figures(tab) == ["4", "3", "1 of 4"]
 }
 
@@ -27,8 +28,7 @@ test "the findings are those of the tree as it's drawn" {
   tab = open_project()
   choose(tab, "Take the tree apart")
   expect saved_tree(tab) == "Ω>A Ω>B Ω>C Ω>D"
-  choose(tab, "Download the findings as CSV")
-  expect tab.downloads()[0].body.utf8_lossy().lines()[1] == `tree,2,1,yes,"[uncertain] oak | ash"`
+  expect findings(tab)[1] == `tree,2,1,yes,"[uncertain] oak | ash"`
 }
 
 test "saved work that can't be read is owned up to" {
@@ -56,7 +56,6 @@ test "a project that has damage in its table keeps its tree, and its findings co
   expect saved_tree(tab) == links and tab.count(css(".unreadable")) == 0
   expect tab.texts(css(".card-place .name")) == ["Ω", "α", "A", "C", "β", "B", "D"]
   expect figures(tab) == ["1", "1", "0 of 2"]
-  choose(tab, "Download the findings as CSV")
-  lines = tab.downloads()[0].body.utf8_lossy().lines()
+  lines = findings(tab)
   expect lines[0].ends_with("Resists,Ω,α,β") and lines[2] == "2,0,0,no,elm,elm,elm"
 }

@@ -1,15 +1,8 @@
 // Names that run from right to left. test/right_to_left.mjs reads the whole screen with them.
 import test_tabs { BrowserTab, css }
-import ./views/fixtures { card, choose, open_project }
+import ./views/fixtures { choose, correct, drop, findings, open_project }
 
 with test_tabs
-
-fn drop(tab: BrowserTab, book: Str, on: Str) {
-  tab.hover(card(book))
-  tab.pointer_down()
-  tab.hover(card(on))
-  tab.pointer_up()
-}
 
 // The foot of the panel, if the move, the totals and the difference run from left to right.
 fn last_move(tab: BrowserTab) -> Text {
@@ -34,16 +27,13 @@ test "a move onto a Hebrew or Arabic name shows its counts in order" {
 test "what's saved or downloaded has no marks of direction" {
   tab = open_project("Passage,א,A,أ\nשורה,אלון,ash,אלון", "Ω>א Ω>A Ω>أ א~أ")
   drop(tab, "A", "א")
-  choose(tab, "Correct the table…")
-  tab.type("Title of the work", "ספר")
-  tab.click("Use this table")
+  correct(tab, "ספר", field: "Title of the work")
   choose(tab, "Save the project to a file")
-  choose(tab, "Download the findings as CSV")
-  [project, findings] = tab.downloads() else panic("there are two")
-  expect (project.name, findings.name) == ("ספר.stemma.json", "ספר findings.csv")
+  lines = findings(tab)
+  [project, sheet] = tab.downloads() else panic("there are two")
+  expect (project.name, sheet.name) == ("ספר.stemma.json", "ספר findings.csv")
   expect tab.stored(:local, "project") == project.text()
   expect project.text().contains("א")
     and not project.text().chars.any(it => it is '\u{2000}'..='\u{206f}')
-  expect findings.text().lines()
-    == ["Passage,Changes,Fewest in any tree,Resists,Ω,أ from א", "שורה,1,1,no,אלון,no"]
+  expect lines == ["Passage,Changes,Fewest in any tree,Resists,Ω,أ from א", "שורה,1,1,no,אלון,no"]
 }

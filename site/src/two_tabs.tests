@@ -1,27 +1,16 @@
 // One tab begins something, another saves a change, and then the first carries on.
-import json
 import test_tabs { BrowserTab, css, open_tab }
-import ./rules/helpers { written }
-import ./rules/project { Project }
-import ./views/fixtures { card, choose, open_project, small_table }
+import ./views/fixtures {
+  choose, correct, open_project, saved_project, saved_tree, select, small_table,
+}
 
 with test_tabs
 
 type Begun = correction | move | undo
 type Meanwhile = new_passage | new_manuscript | new_title | new_lost_copy | other_project
 
-fn saved(tab: BrowserTab) -> Project {
-  json.try_decode<Project>(tab.stored(:local, "project") else "") else panic("it's saved")
-}
-
-fn correct(tab: BrowserTab, field: Str, text: Str) {
-  choose(tab, "Correct the table…")
-  tab.type(field, text)
-  tab.click("Use this table")
-}
-
 fn add_lost_copy(tab: BrowserTab, source: Str) {
-  tab.press_in(card(source), "enter")
+  select(tab, source)
   tab.click("Add a lost copy below")
 }
 
@@ -32,7 +21,7 @@ fn begin(tab: BrowserTab, begun: Begun) {
       tab.type("Title of the work", "Mine")
     }
     :move => {
-      tab.press_in(card("α"), "enter")
+      select(tab, "α")
       tab.click("Move")
     }
     :undo => add_lost_copy(tab, "A")
@@ -49,16 +38,16 @@ fn carry_on(tab: BrowserTab, begun: Begun) {
 
 test "an open menu of second sources follows another tab, and so can't close a loop" {
   tab = open_project()
-  tab.press_in(card("A"), "enter")
+  select(tab, "A")
   tab.click("Add a second source")
   expect tab.texts(css(".offer")).any(it => it.starts_with("C "))
   other = open_tab("/")
-  other.press_in(card("C"), "enter")
+  select(other, "C")
   other.click("Add a second source")
   other.click("A −1")
   expect not tab.texts(css(".offer")).any(it => it.starts_with("C "))
   tab.click("D ±0")
-  expect written(saved(other).stemma).ends_with(" A~C D~A")
+  expect saved_tree(other).ends_with(" A~C D~A")
 }
 
 test "nothing that was begun in one tab takes back what another has saved since" {
@@ -68,16 +57,16 @@ test "nothing that was begun in one tab takes back what another has saved since"
   begin(tab, begun)
   other = open_tab("/")
   match meanwhile {
-    :new_passage => correct(other, css("#table-text"), "{small_table}\nstar,sun")
-    :new_manuscript => correct(other, css("#table-text"), small_table.replace(",D", ",D,E"))
-    :new_title => correct(other, "Title of the work", "Theirs")
+    :new_passage => correct(other, "{small_table}\nstar,sun")
+    :new_manuscript => correct(other, small_table.replace(",D", ",D,E"))
+    :new_title => correct(other, "Theirs", field: "Title of the work")
     :new_lost_copy => add_lost_copy(other, "D")
     :other_project => choose(other, "Open the sample")
   }
 
-  theirs = saved(other)
+  theirs = saved_project(other)
   carry_on(tab, begun)
-  now = saved(tab)
+  now = saved_project(tab)
 
   // A change to the tree alone doesn't stand in a correction's way.
   is_corrected = begun is :correction and meanwhile is :new_lost_copy

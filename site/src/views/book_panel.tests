@@ -1,5 +1,7 @@
 import test_tabs { css, role }
-import ./fixtures { card, choose, figures, open_project, saved_tree, small_table, two_families }
+import ./fixtures {
+  card, correct, figures, findings, open_project, saved_tree, select, small_table, two_families,
+}
 
 with test_tabs
 
@@ -17,7 +19,7 @@ test "a lost copy's text is reconstructed, with its ties" {
 
 test "a surviving text is shown as it is, gaps and all" {
   tab = open_project()
-  tab.press_in(card("D"), "enter")
+  select(tab, "D")
   expect tab.texts(css(".text li"))
     == ["tree ash", "bird rook perhaps changed here", "fish p[…] gap", "moth gap"]
   expect not tab.is_visible("Remove")
@@ -72,9 +74,7 @@ test "Undo can't erase what another tab has done" {
 
 test "a lost book is told apart from a manuscript that has its name" {
   tab = open_project("Passage,A,B\n1,oak,oak", "Ω>α α>A α>B")
-  choose(tab, "Correct the table…")
-  tab.type(css("#table-text"), "Passage,A,B,Ω,α\n1,oak,oak,elm,oak")
-  tab.click("Use this table")
+  correct(tab, "Passage,A,B,Ω,α\n1,oak,oak,elm,oak")
   tab.click(card("A"))
   expect tab.texts(css(".kin")) == ["A surviving copy of α (lost)."]
   tab.click("Move")
@@ -84,6 +84,5 @@ test "a lost book is told apart from a manuscript that has its name" {
   expect tab.texts(css(".last-move p")) == ["A copied from Ω (lost) 1 → 1 ±0"]
   tab.click("1: 1 change")
   expect tab.texts(css(".inferences > div")) == ["Ω (lost) a oak", "α (lost) a oak"]
-  choose(tab, "Download the findings as CSV")
-  expect tab.downloads()[0].body.utf8_lossy().lines()[0].ends_with("Resists,Ω (lost),α (lost)")
+  expect findings(tab)[0].ends_with("Resists,Ω (lost),α (lost)")
 }

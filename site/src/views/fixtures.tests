@@ -1,3 +1,4 @@
+// What the page tests share: a small project, and the ways to work the page and read it back.
 import json
 import test_tabs { BrowserTab, css, open_tab }
 import ../rules/helpers { tree, written }
@@ -14,6 +15,9 @@ pub const small_table = """
   """
 
 pub const two_families = "Ω>α α>A α>B Ω>β β>C β>D"
+
+// The field of the table's dialog that holds the table.
+pub const table_field = "#table-text"
 
 pub fn open_project(
   table: Str = small_table,
@@ -41,13 +45,57 @@ pub fn labels(tab: BrowserTab, names: Str) -> List<Text> {
   names.words().list().map(name => tab.texts(css(".branch[data-book='{name}'] text")).join(""))
 }
 
-// The tree as it's saved, in the form that `tree` reads.
-pub fn saved_tree(tab: BrowserTab) -> Text {
-  project = json.try_decode<Project>(tab.stored(:local, "project") else "") else panic("it's saved")
-  written(project.stemma)
+pub fn saved_project(tab: BrowserTab) -> Project {
+  json.try_decode<Project>(tab.stored(:local, "project") else "") else panic("it's saved")
 }
 
+// The tree as it's saved, in the form that `tree` reads.
+pub fn saved_tree(tab: BrowserTab) -> Text { written(saved_project(tab).stemma) }
+
+pub fn select(tab: BrowserTab, name: Str) { tab.press_in(card(name), "enter") }
+
+// Picks up one book's card, and holds it over another's.
+pub fn carry(tab: BrowserTab, book: Str, over: Str) {
+  tab.hover(card(book))
+  tab.pointer_down()
+  tab.hover(card(over))
+}
+
+pub fn drop(tab: BrowserTab, book: Str, on: Str) {
+  carry(tab, book, on)
+  tab.pointer_up()
+}
+
+// Picks an item of the Project menu.
 pub fn choose(tab: BrowserTab, item: Str) {
   tab.click("Project")
   tab.click(item)
+}
+
+// Downloads the findings, and returns their lines. The first has the headings.
+pub fn findings(tab: BrowserTab) -> List<Text> {
+  choose(tab, "Download the findings as CSV")
+  (tab.downloads().last() else panic("there's a download")).text().lines().map(line => Text(line))
+}
+
+// Starts a project from this table, and returns what the dialog said of it.
+pub fn paste_table(tab: BrowserTab, table: Str) -> List<Text> {
+  tab.click("Use your own table")
+  tab.type(css(table_field), table)
+  said = tab.texts(css(".check"))
+  tab.click("Use this table")
+  said
+}
+
+// Replaces the table's text in the dialog for corrections, or else what's in another of its fields.
+pub fn correct(tab: BrowserTab, text: Str, field: Str? = none) {
+  choose(tab, "Correct the table…")
+  tab.type(field else css(table_field), text)
+  tab.click("Use this table")
+}
+
+// Drops a project's file on the page.
+pub fn open_file(tab: BrowserTab, contents: [u8]) {
+  tab.add_file("saved.json", "application/json", contents)
+  tab.drop_files(css(".stage"), ["saved.json"])
 }

@@ -1,14 +1,14 @@
 // No claim covers what's drawn. So these open drawn traditions in the page, and compare what it
 // shows with what the proved rules give.
-import json
 import random
 import test_tabs { BrowserTab, css }
 import ../rules/collation { letter }
 import ../rules/evidence { Evidence, weigh }
 import ../rules/helpers { Mark, MixedTradition, Tradition, tree, written }
-import ../rules/project { Project }
 import ../rules/stemma { Move, Stemma }
-import ./fixtures { card, choose, figures, labels, notes, open_project, saved_tree }
+import ./fixtures {
+  card, choose, figures, labels, notes, open_project, saved_project, saved_tree, select,
+}
 
 with test_tabs
 
@@ -147,7 +147,7 @@ test "edits to the tree are counted and can be undone, and never touch the table
     take_step(tab, edit stemma, step, rng.below(1000))
     if written(stemma) != before { past.push(before) }
     expect saved_tree(tab) == written(stemma)
-    expect json.try_decode<Project>(tab.stored(:local, "project") else "")?.table.text == table
+    expect saved_project(tab).table.text == table
     expect_totals(tab, weigh(passages, stemma))
   }
 
@@ -164,7 +164,7 @@ test "edits to the tree are counted and can be undone, and never touch the table
 // Makes the edit both in the page and in `stemma`. `pick` chooses the book and the place.
 fn take_step(tab: BrowserTab, edit stemma: Stemma, step: Edit, pick: Int) {
   book = copy stemma.links[pick % stemma.links.size].book
-  tab.press_in(card(book.name()), "enter")
+  select(tab, book.name())
   match step {
     :move => {
       places = stemma.places_for(book)

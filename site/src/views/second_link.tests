@@ -1,5 +1,5 @@
 import test_tabs { BrowserTab, css, role }
-import ./fixtures { card, choose, figures, labels, notes, open_project }
+import ./fixtures { carry, figures, findings, labels, notes, open_project }
 
 with test_tabs
 
@@ -38,9 +38,7 @@ test "the line shows in every tab, and during a drag" {
     expect tab.is_visible(line)
   }
 
-  tab.hover(card("D"))
-  tab.pointer_down()
-  tab.hover(card("A"))
+  carry(tab, "D", "A")
   expect tab.count(css(".preview")) == 1 and tab.is_visible(line)
 }
 
@@ -73,6 +71,5 @@ test "the books are drawn and listed in the tree's order, though they're counted
   expect tab.texts(css(".idle")) == ["The count is the same without α and β."]
   tab.click(css("#tile-3"))
   expect tab.texts(css(".inferences dt")) == ["Ω", "α", "B (gap)", "β"]
-  choose(tab, "Download the findings as CSV")
-  expect tab.downloads()[0].text().lines()[0].ends_with("Resists,Ω,α,β,A from D")
+  expect findings(tab)[0].ends_with("Resists,Ω,α,β,A from D")
 }

@@ -1,11 +1,11 @@
 import csv
 import json
 import test_tabs { BrowserTab, css, open_tab, role }
-import ./fixtures { card, choose, figures, labels, notes, open_project, saved_tree }
+import ./fixtures {
+  choose, correct, figures, findings, labels, notes, open_file, open_project, saved_tree, select,
+}
 
 with test_tabs
-
-fn select(tab: BrowserTab, name: Str) { tab.press_in(card(name), "enter") }
 
 fn give(tab: BrowserTab, name: Str, offer: Str) {
   select(tab, name)
@@ -55,8 +55,7 @@ test "with the sample put right, the findings list the borrowings, and the link 
   tab.click("Try Ghent beside Fleury −7")
   tab.click("Try Durham under Ashby −2")
   expect figures(tab) == ["24", "23", "1 of 22"] and tab.texts(css(".others button")) == ["Line 10"]
-  choose(tab, "Download the findings as CSV")
-  column = csv.rows(tab.downloads()[0].body.utf8_lossy(), ',').map(row => row[row.size - 1])
+  column = csv.rows(findings(tab).join("\n"), ',').map(row => row[row.size - 1])
   expect column[0] == "Hereford from γ" and column.size == 23
   for line in 1..=22 {
     expect column[line] == if [2, 8, 15, 20].has(line) { "yes" } else { "no" }
@@ -98,12 +97,6 @@ test "a removed second source passes to the book that takes its copies" {
   select(tab, "Hereford")
   expect link_text(tab) == ["Its second source is α. The link saves 0 changes.", "Borrowed nothing"]
   expect figures(tab)[0] == "42"
-}
-
-fn correct(tab: BrowserTab, table: Str) {
-  choose(tab, "Correct the table…")
-  tab.type(css("#table-text"), table)
-  tab.click("Use this table")
 }
 
 test "a gap makes no uncertain borrowing, and a link follows corrections to the table" {
@@ -169,8 +162,7 @@ test "a file keeps its second sources, and is refused if it has a fifth or a loo
   (links, is_opened) =
     each((last, true), ("{last},{link_json("F", "A")}", false), (link_json("A", "B"), false))
   expect saved.contains(last)
-  tab.add_file("saved.json", "application/json", saved.replace(last, links).bytes)
-  tab.drop_files(css(".stage"), ["saved.json"])
+  open_file(tab, saved.replace(last, links).bytes)
   expect tab.has_text(css(".toast"), "That isn't a project") == not is_opened
   expect saved_tree(tab) == if is_opened { four_links } else { "Ω>A Ω>B Ω>C Ω>D Ω>E Ω>F" }
 }

@@ -1,16 +1,17 @@
 import test_tabs { BrowserTab, css, open_tab }
-import ./fixtures { card, choose, figures, open_project, saved_tree, small_table, two_families }
+import ./fixtures {
+  card, choose, correct, figures, open_project, paste_table, saved_tree, small_table, table_field,
+  two_families,
+}
 
 with test_tabs
-
-const readings = "#table-text"
 
 test "a pasted table starts with every manuscript under the archetype, and can be undone" {
   tab = open_project()
   tab.click("Use your own table")
   expect tab.is_disabled("Use this table")
   tab.type("Title of the work", "Trees")
-  tab.type(css(readings), "\tA\tB\tE\n1\toak\tash\tash\n2\telm\t?\tyew")
+  tab.type(css(table_field), "\tA\tB\tE\n1\toak\tash\tash\n2\telm\t?\tyew")
   expect tab.texts(css(".check")) == ["3 manuscripts (A, B, E), 2 passages and 1 gap."]
   tab.click("Use this table")
   expect saved_tree(tab) == "Ω>A Ω>B Ω>E" and figures(tab) == ["2", "2", "0 of 2"]
@@ -22,7 +23,7 @@ test "a pasted table starts with every manuscript under the archetype, and can b
 test "a table that can't be read says why, and Cancel changes nothing" {
   tab = open_project()
   tab.click("Use your own table")
-  tab.type(css(readings), "Passage,A,A\n1,oak,ash")
+  tab.type(css(table_field), "Passage,A,A\n1,oak,ash")
   expect tab.texts(css(".check")) == ["Two manuscripts are both called “A”."]
   expect tab.is_disabled("Use this table")
   tab.click("Cancel")
@@ -32,8 +33,8 @@ test "a table that can't be read says why, and Cancel changes nothing" {
 test "a corrected table keeps the tree" {
   tab = open_project()
   choose(tab, "Correct the table…")
-  expect tab.value(css(readings)) == small_table
-  tab.type(css(readings), "Passage,A,B,C,E\ntree,oak,oak,ash,ash")
+  expect tab.value(css(table_field)) == small_table
+  tab.type(css(table_field), "Passage,A,B,C,E\ntree,oak,oak,ash,ash")
   tab.click("Use this table")
   expect saved_tree(tab) == "Ω>α α>A α>B Ω>β β>C Ω>E" and tab.is_visible("Test")
 }
@@ -41,9 +42,7 @@ test "a corrected table keeps the tree" {
 test "a shorter table takes the place of one whose last passage was being traced" {
   tab = open_project()
   tab.click("moth: no change")
-  tab.click("Use your own table")
-  tab.type(css(readings), "Passage,X,Y\nonly,oak,ash")
-  tab.click("Use this table")
+  _ = paste_table(tab, "Passage,X,Y\nonly,oak,ash")
   tab.click(css("[role=tab]", text: "Passage"))
   expect tab.texts(css(".panel h2")) == ["only"]
 }
@@ -52,25 +51,16 @@ test "a file is read, either way round, unless it isn't UTF-8" {
   tab = open_project()
   tab.click("Use your own table")
   tab.add_file("old.csv", "text/csv", [0xff, 0xfe, 0x41])
-  tab.drop_files(css(readings), ["old.csv"])
+  tab.drop_files(css(table_field), ["old.csv"])
   expect tab.has_text(css(".check"), "isn't UTF-8")
 
   tab.add_file("Trees.csv", "text/csv", "MS,1,2,3\nA,oak,elm,fir\nB,ash,elm,fir".bytes)
-  tab.drop_files(css(readings), ["Trees.csv"])
+  tab.drop_files(css(table_field), ["Trees.csv"])
   tab.click("My rows are manuscripts")
   expect tab.texts(css(".check")) == ["2 manuscripts (A, B), 3 passages and 0 gaps."]
   tab.click("Use this table")
   tab.reload()
   expect tab.is_visible("Trees") and figures(tab) == ["1", "1", "0 of 3"]
-}
-
-// Starts a project from this table, and returns what the dialog said of it.
-fn paste_table(tab: BrowserTab, table: Str) -> List<Text> {
-  tab.click("Use your own table")
-  tab.type(css(readings), table)
-  said = tab.texts(css(".check"))
-  tab.click("Use this table")
-  said
 }
 
 test "manuscripts that are damaged in the same places aren't made into a family" {
@@ -145,9 +135,7 @@ test "a correction that was left open doesn't erase one made in another tab" {
   tab = open_project()
   choose(tab, "Correct the table…")
   other = open_tab("/")
-  choose(other, "Correct the table…")
-  other.type(css(readings), "{small_table}\nstar,sun,sun,moon,moon")
-  other.click("Use this table")
+  correct(other, "{small_table}\nstar,sun,sun,moon,moon")
 
   tab.type("Title of the work", "Birds")
   tab.press("enter")
@@ -155,9 +143,7 @@ test "a correction that was left open doesn't erase one made in another tab" {
   expect tab.has_text(css(".check"), "changed in another tab") and tab.is_disabled("Use this table")
 
   tab.click("Cancel")
-  choose(tab, "Correct the table…")
-  tab.type("Title of the work", "Birds")
-  tab.click("Use this table")
+  correct(tab, "Birds", field: "Title of the work")
   expect other.is_visible("Birds") and figures(other) == ["5", "4", "1 of 5"]
 }
 
@@ -165,14 +151,14 @@ test "Escape doesn't throw away corrections without asking" {
   tab = open_project()
   choose(tab, "Correct the table…")
   corrected = "{small_table}\nstar,sun,sun,moon,moon"
-  tab.type(css(readings), corrected)
+  tab.type(css(table_field), corrected)
   tab.press("escape")
   expect tab.is_visible("Discard what you've entered?")
   tab.click("Keep editing")
-  expect tab.value(css(readings)) == corrected
+  expect tab.value(css(table_field)) == corrected
   tab.press("escape")
   tab.click("Discard")
-  expect tab.count(css(readings)) == 0 and tab.is_disabled("Undo")
+  expect tab.count(css(table_field)) == 0 and tab.is_disabled("Undo")
 }
 
 type Entered = nothing | title | cells | turning
@@ -186,7 +172,7 @@ test "leaving the dialog by a slip asks first, just when something would be lost
   match entered {
     :nothing => {}
     :title => tab.type("Title of the work", "Birds")
-    :cells => tab.type(css(readings), "Passage,A")
+    :cells => tab.type(css(table_field), "Passage,A")
     :turning => tab.click("My rows are manuscripts")
   }
 
@@ -195,7 +181,7 @@ test "leaving the dialog by a slip asks first, just when something would be lost
     :escape => {
       // A browser lets a page hold back only so many in a row.
       for _ in 0..4 { tab.press("escape") }
-      expect tab.is_visible(css(readings)) == has_work
+      expect tab.is_visible(css(table_field)) == has_work
     }
     :reload => {
       tab.reload()
@@ -207,7 +193,7 @@ test "leaving the dialog by a slip asks first, just when something would be lost
 test "a comma that pushes a wording into the last manuscript's gap is pointed out" {
   tab = open_project()
   tab.click("Use your own table")
-  tab.type(css(readings), "Passage,A,B,C\n1,oak,oak,oak\n2,yes, sir,yes,")
+  tab.type(css(table_field), "Passage,A,B,C\n1,oak,oak,oak\n2,yes, sir,yes,")
   expect tab.texts(css(".check .warning")) == [
     "“2” has more cells than the headings do, though the last is blank. "
       + "If one of its wordings has a comma in it, that needs quotation marks.",
@@ -225,7 +211,7 @@ test "a separator inside any wording is pointed out, whichever cells are blank" 
         var cells = others.map(cell => "{cell}")
         cells.insert(column, wording)
         tab.type(
-          css(readings),
+          css(table_field),
           "{"Passage,A,B,C\n1,".replace(",", separator)}{cells.join(separator)}",
         )
         expect tab.count(css(".check .warning, .check .danger"))
@@ -245,7 +231,7 @@ test "a table whose first column is empty is refused" {
     "\tPassage\tA\tB\n\t1\toak\toak",
     "| Passage | A | B |\n|---|---|---|\n| 1 | oak | oak |",
   ] {
-    tab.type(css(readings), table)
+    tab.type(css(table_field), table)
     expect tab.texts(css(".check")) == [no_labels] and tab.is_disabled("Use this table")
   }
 }
@@ -261,7 +247,7 @@ test "a project that was saved with an empty first column still opens, and can b
   expect tab.texts(css(".card-place .name")) == ["Ω", "A", "B"] and figures(tab)[0] == "1"
   choose(tab, "Correct the table…")
   expect tab.texts(css(".check")) == [no_labels]
-  tab.type(css(readings), "Passage,A,B\n,oak,oak")
+  tab.type(css(table_field), "Passage,A,B\n,oak,oak")
   tab.click("Use this table")
   expect saved_tree(tab) == "Ω>A Ω>B" and figures(tab)[0] == "0"
 }

@@ -1,12 +1,12 @@
 import test_tabs { BoundingBox, BrowserTab, css, wait }
-import ./fixtures { card, open_project }
+import ./fixtures { carry, open_project, select }
 
 with test_tabs
 
 fn borrowing(count: Int, label: Str = "Line") -> BrowserTab {
   rows = List.filled_by(count, at => "{label} {at + 1},oak,ash,ash")
   tab = open_project("Passage,A,B,C\n{rows.join("\n")}", "Ω>A Ω>B A>C B~C")
-  tab.press_in(card("C"), "enter")
+  select(tab, "C")
   tab
 }
 
@@ -65,9 +65,7 @@ test "the passages that a drop would gain and lose fit in a short window" {
   rows = "tree,oak,oak,ash,ash\nbird,wren,rook,wren,rook\n".repeat(10)
   tab = open_project("Passage,A,B,C,D\n{rows}")
   tab.resize(1280, 600)
-  tab.hover(card("B"))
-  tab.pointer_down()
-  tab.hover(card("D"))
+  carry(tab, "B", "D")
   expect tab.texts(css(".preview .more")) == ["and 2 more", "and 2 more"]
   expect is_within(tab.bounding_box(css(".preview .lost")), tab.bounding_box(css(".preview")))
 }
