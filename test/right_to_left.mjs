@@ -72,9 +72,7 @@ await withTab(240, async (tab) => {
 
   // A lost book's preview gives every wording, and a manuscript's only its own.
   for (const [book, onto] of [["β", a], [g, f], [a, b]]) {
-    await tab.hover(card(book));
-    await tab.press();
-    await tab.hover(card("Ω"));
+    await tab.carry(book, "Ω");
     await look(".preview");
     await tab.hover(card(onto));
     await look(".preview .sum");

@@ -1,6 +1,7 @@
 import random
 import test_tabs { css, open_tab }
-import ./views/fixtures { card, carry, figures, open_project, small_table, two_families }
+import ./rules/helpers { two_families }
+import ./views/fixtures { card, carry, figures, open_project, small_table }
 
 with test_tabs
 

@@ -1,6 +1,7 @@
 import test_tabs { BoundingBox, BrowserTab, css, open_tab, wait }
 import ./rules/layout { card_height }
-import ./views/fixtures { card, carry, figures, notes, open_project, saved_tree, two_families }
+import ./rules/helpers { two_families }
+import ./views/fixtures { card, carry, figures, notes, open_project, saved_tree }
 
 with test_tabs
 

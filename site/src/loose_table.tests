@@ -1,8 +1,8 @@
 // The box that ignores capitals and punctuation.
 import test_tabs { BrowserTab, css, open_tab, wait }
+import ./rules/helpers { two_families }
 import ./views/fixtures {
   carry, choose, figures, findings, notes, open_file, open_project, saved_tree, select, table_field,
-  two_families,
 }
 
 with test_tabs

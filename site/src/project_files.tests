@@ -1,7 +1,6 @@
 import test_tabs { css, open_tab }
-import ./views/fixtures {
-  choose, figures, findings, open_file, open_project, saved_tree, two_families,
-}
+import ./rules/helpers { two_families }
+import ./views/fixtures { choose, figures, findings, open_file, open_project, saved_tree }
 
 with test_tabs
 

@@ -102,6 +102,11 @@ async function openTab(command, site) {
       await tab.press();
       await tab.release();
     },
+    async carry(book, over) {
+      await tab.hover(card(book));
+      await tab.press();
+      await tab.hover(card(over));
+    },
     async type(selector, text) {
       await run((it) => document.querySelector(it).select(), selector);
       await send("Input.insertText", { text });

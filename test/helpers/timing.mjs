@@ -42,11 +42,7 @@ async function timeSteps(tab, project, title, mostSeconds) {
   }
 
   figures.push(await timed("opening", () => tab.open(project)));
-  await timed("aiming", async () => {
-    await tab.hover(card("M41"));
-    await tab.press();
-    await tab.hover(card("M50"));
-  });
+  await timed("aiming", () => tab.carry("M41", "M50"));
   figures.push(await timed("the drop", () => tab.release()));
   figures.push(await timed("Undo", () => tab.click("[aria-label=Undo]")));
   assert.deepEqual(figures[2], figures[0]);

@@ -4,25 +4,26 @@ import ./forecast { prospects }
 import ./helpers { MixedTradition, Tradition, book, table, tree, written }
 import ./sample { sample }
 
-const two_families = "Ω>α α>A α>B α>C Ω>β β>D β>E"
+// A family of three manuscripts, and one of two.
+const three_and_two = "Ω>α α>A α>B α>C Ω>β β>D β>E"
 
 fn clues_in(passages: Str, links: Str) -> List<Clue> {
   find_clues(weigh(table(passages), tree(links)), tree(links))
 }
 
 test "one coincidence is chance" {
-  expect clues_in("xxxyy xxyxy xxxxx", two_families).is_empty()
+  expect clues_in("xxxyy xxyxy xxxxx", three_and_two).is_empty()
 }
 
 test "a book that only ever sides with another family is misplaced" {
-  [clue] = clues_in("xxyyyx xxyyyx xxyyyx", "{two_families} α>F") else panic("one clue")
+  [clue] = clues_in("xxyyyx xxyyyx xxyyyx", "{three_and_two} α>F") else panic("one clue")
   expect clue.verdict is :misplaced and clue.shared == [0, 1, 2]
   expect clue.move == Move { book: book("C"), place: :under(book("β")) }
   expect clue.shift.difference() == -3
 }
 
 test "a book that sides with two families may have had two sources" {
-  [clue] = clues_in("xxxyy xxxyy xxxyy xxyxy xxyxy", two_families) else panic("one clue")
+  [clue] = clues_in("xxxyy xxxyy xxxyy xxyxy xxyxy", three_and_two) else panic("one clue")
   expect clue.verdict is :two_sources and clue.is_mutual
   expect (clue.move.book, clue.other) == (book("C"), book("E"))
   expect clue.shared == [3, 4] and clue.shift.lost == [0, 1, 2]
@@ -31,7 +32,7 @@ test "a book that sides with two families may have had two sources" {
 test "it takes two passages that hold a book to suspect two sources" {
   (holding, verdict) = each((1, Verdict.misplaced), (2, Verdict.two_sources))
   [clue] =
-    clues_in("xxxyy ".repeat(holding) + "xxyxy ".repeat(3), two_families) else panic("one clue")
+    clues_in("xxxyy ".repeat(holding) + "xxyxy ".repeat(3), three_and_two) else panic("one clue")
   expect clue.verdict == verdict and clue.shift.lost.size == holding
 }
 
@@ -46,7 +47,7 @@ test "only the five strongest clues are given" {
 
 test "a clue is faint if it has two coincidences, or few for the length of the text" {
   (holding, coinciding, is_faint) = each((3, 2, true), (12, 3, false), (13, 3, true))
-  [clue] = clues_in("xxxyy ".repeat(holding) + "xxyxy ".repeat(coinciding), two_families)
+  [clue] = clues_in("xxxyy ".repeat(holding) + "xxyxy ".repeat(coinciding), three_and_two)
     else panic("one clue")
   expect clue.is_faint() == is_faint
 }
@@ -59,7 +60,7 @@ test "two books with errors of their own need a shared source, and not two sourc
 }
 
 test "books that are damaged in the same places have nothing in common" {
-  expect clues_in("xxxyy xxxyy xx?x? xx?x? xx?x?", two_families).is_empty()
+  expect clues_in("xxxyy xxxyy xx?x? xx?x? xx?x?", three_and_two).is_empty()
 }
 
 test "a clue rests on readings that survive, and its passages are all gained by its move" (

@@ -83,10 +83,7 @@ test "any sign between two others in brackets leaves a hole, or else a wording" 
 
 // The same mark goes in every gap, which is when damage looks most like agreement.
 fn table_with(tradition: Tradition, damage: Str) -> Collation {
-  rows = tradition.passages.map(
-    row => row.map(mark => if mark is :gap { damage } else { mark.name }).join(",")
-  )
-  table_text.read("Passage,A,B,C,D,E\n{rows.map(row => "line,{row}").join("\n")}")
+  table_text.read(tradition.table_text(gap: damage))
 }
 
 test "however damage is marked, it says no more than a blank does" (

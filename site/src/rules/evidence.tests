@@ -1,7 +1,5 @@
 import ./collation { Collation, Passage }
-import ./helpers { MixedTradition, Tradition, table, tree }
-
-const two_families = "Ω>α α>A α>B Ω>β β>C β>D"
+import ./helpers { MixedTradition, Tradition, table, tree, two_families }
 
 test "a passage resists the tree if a wording has to arise twice" {
   evidence = weigh(table("xxyy xyxy xxxx xyzx ????"), tree(two_families))

@@ -11,6 +11,8 @@ pub fn book(name: Str) -> Book {
   }
 }
 
+pub const two_families = "Ω>α α>A α>B Ω>β β>C β>D"
+
 // Reads links such as "Ω>α α>A", where each source comes before its copy. "B~A" makes B the second
 // source of A.
 pub fn tree(links: Str) -> Stemma {
@@ -60,9 +62,18 @@ pub fn Tradition.stemma(self) -> Stemma {
   stemma
 }
 
-pub fn Tradition.collation(self) -> Collation {
-  rows = @passages.map(row => row.map(mark => if mark is :gap { "?" } else { mark.name }).join(""))
-  table(rows.join(" "))
+// Each passage's cells, with a separator between them.
+fn Tradition.rows(self, separator: Str, gap: Str) -> List<Text> {
+  @passages.map(row => row.map(mark => if mark is :gap { gap } else { mark.name }).join(separator))
+}
+
+pub fn Tradition.collation(self) -> Collation { table(@rows("", "?").join(" ")) }
+
+// Its table as CSV, with the same thing written in every gap.
+pub fn Tradition.table_text(self, gap: Str = "?") -> Text {
+  var text = "Passage,A,B,C,D,E"
+  for at, row in @rows(",", gap) { text.add("\n{at},{row}") }
+  text
 }
 
 // A tradition in which up to four books have a second source.

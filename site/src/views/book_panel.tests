@@ -1,6 +1,7 @@
 import test_tabs { css, role }
+import ../rules/helpers { two_families }
 import ./fixtures {
-  card, correct, figures, findings, open_project, saved_tree, select, small_table, two_families,
+  card, correct, figures, findings, open_project, saved_tree, select, small_table,
 }
 
 with test_tabs

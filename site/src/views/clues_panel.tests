@@ -1,5 +1,6 @@
 import test_tabs { BrowserTab, css, open_tab }
-import ./fixtures { figures, open_project, saved_tree, small_table, two_families }
+import ../rules/helpers { two_families }
+import ./fixtures { figures, open_project, saved_tree, small_table }
 
 with test_tabs
 
@@ -78,28 +79,30 @@ test "a scribe who may have used two other books has a note for each" {
   expect not tab.bounding_box(first).overlaps(tab.bounding_box(second))
 }
 
-// Each of seven lost books has two copies, so the cards are narrow, and all in one row.
-test "no note on a second source covers another, whichever scribes are suspected" {
-  set_time_limit(2m)
-  borrowings: List<(Int, Int)> =
-    each([(0, 4), (0, 8), (0, 12)], [(0, 6), (1, 8), (2, 10)], [(2, 8), (4, 10), (4, 12), (5, 6)])
+// Seven families of two, from M0 and M1 on. Each has four wordings of its own, before these rows.
+fn open_families(rows: Str, second_links: Str = "") -> BrowserTab {
   names = List.filled_by(14, at => "M{at}")
-  var table = "Passage,{names.join(",")}"
-  for (one, other) in List.filled_by(7, family => (2 * family, 2 * family + 1)) {
-    table.add("\nfamily,{shared_by(one, other)}".repeat(4))
-  }
-
-  for (one, other) in borrowings { table.add("\nborrowed,{shared_by(one, other)}".repeat(3)) }
+  own = List.filled_by(7, family => shared_by(2 * family, 2 * family + 1, 4))
   links = List.filled_by(7, at => "Ω>f{at} f{at}>M{2 * at} f{at}>M{2 * at + 1}")
-  tab = open_project(table, links.join(" "))
-  notes = tab.texts(css(".borrowing text"))
-  expect notes.size == borrowings.size
-  boxes = notes.map(note => tab.bounding_box(css(".borrowing text", text: note)))
-  for at, box in boxes { expect not boxes[..at].any(earlier => box.overlaps(earlier)) }
+  open_project("Passage,{names.join(",")}{own.join("")}{rows}", "{links.join(" ")} {second_links}")
 }
 
-fn shared_by(one: Int, other: Int) -> Text {
-  List.filled_by(14, at => if at == one or at == other { "y" } else { "x" }).join(",")
+// Rows for those families, in which just these two manuscripts share a wording.
+fn shared_by(one: Int, other: Int, times: Int) -> Text {
+  cells = List.filled_by(14, at => if at == one or at == other { "y" } else { "x" })
+  "\nshared,{cells.join(",")}".repeat(times)
+}
+
+// With so many manuscripts, the cards are narrow, and they're all in one row.
+test "no note on a second source covers another, whichever scribes are suspected" {
+  set_time_limit(2m)
+  pairs: List<(Int, Int)> =
+    each([(0, 4), (0, 8), (0, 12)], [(0, 6), (1, 8), (2, 10)], [(2, 8), (4, 10), (4, 12), (5, 6)])
+  tab = open_families(pairs.map(((one, other)) => shared_by(one, other, 3)).join(""))
+  notes = tab.texts(css(".borrowing text"))
+  expect notes.size == pairs.size
+  boxes = notes.map(note => tab.bounding_box(css(".borrowing text", text: note)))
+  for at, box in boxes { expect not boxes[..at].any(earlier => box.overlaps(earlier)) }
 }
 
 test "a clue's button draws its second source, which then isn't suggested" {
@@ -126,25 +129,10 @@ test "a clue that could be chance accuses no scribe, and can still be drawn" {
   expect figures(tab)[0] == "8" and tab.texts(css(".panel h2")) == ["Every passage fits"]
 }
 
-// Seven families of two, each with wordings of its own.
-fn open_families(rows: Str, own_wordings: Int, second_links: Str = "") -> BrowserTab {
-  var table = "Passage,{List.filled_by(14, at => "M{at}").join(",")}"
-  for family in 0..7 {
-    table.add("\nfamily,{shared_by(2 * family, 2 * family + 1)}".repeat(own_wordings))
-  }
-
-  links = List.filled_by(7, at => "Ω>f{at} f{at}>M{2 * at} f{at}>M{2 * at + 1}")
-  open_project(table + rows, "{links.join(" ")} {second_links}")
-}
-
-fn coinciding(one: Int, other: Int, times: Int) -> Text {
-  "\nshared,{shared_by(one, other)}".repeat(times)
-}
-
 test "a clue that could be chance goes last, even if it has more coincidences" {
   // Two families have so many wordings of their own that four coincidences are few.
-  held = coinciding(0, 1, 14) + coinciding(2, 3, 14)
-  tab = open_families(held + coinciding(0, 2, 4) + coinciding(4, 6, 3), 4)
+  held = shared_by(0, 1, 14) + shared_by(2, 3, 14)
+  tab = open_families(held + shared_by(0, 2, 4) + shared_by(4, 6, 3))
   expect tab.texts(css(".panel h3, .clue h2")) == [
     "The scribe of M4 may have used two sources",
     "Could be chance",
@@ -153,8 +141,8 @@ test "a clue that could be chance goes last, even if it has more coincidences" {
 }
 
 test "a clue's button says if it replaces a second source, and there's none for a fifth" {
-  rows = coinciding(0, 2, 4) + coinciding(4, 6, 3)
-  tab = open_families(rows, 4, "M8~M0 M8~M10 M8~M11 M8~M12")
+  rows = shared_by(0, 2, 4) + shared_by(4, 6, 3)
+  tab = open_families(rows, second_links: "M8~M0 M8~M10 M8~M11 M8~M12")
   expect tab.texts(css(".clue h2")) == [
     "The scribe of M0 may have used another source",
     "The scribe of M4 may have used two sources",

@@ -1,7 +1,7 @@
 // What the page tests share: a small project, and the ways to work the page and read it back.
 import json
 import test_tabs { BrowserTab, css, open_tab }
-import ../rules/helpers { tree, written }
+import ../rules/helpers { tree, two_families, written }
 import ../rules/project { Project, Table }
 
 // Small enough to work out by hand. "tree" fits the two families, "bird" cuts across them, "fish"
@@ -13,8 +13,6 @@ pub const small_table = """
   fish,pike,eel,pike,p[…]
   moth,,?,lac.,
   """
-
-pub const two_families = "Ω>α α>A α>B Ω>β β>C β>D"
 
 // The field of the table's dialog that holds the table.
 pub const table_field = "#table-text"

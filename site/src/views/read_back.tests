@@ -26,15 +26,6 @@ fn drawn(seed: Int) -> Tradition {
   tradition
 }
 
-fn table_of(tradition: Tradition) -> Text {
-  var text = "Passage,A,B,C,D,E"
-  for at, row in tradition.passages {
-    text.add("\n{at},{row.map(mark => if mark is :gap { "?" } else { mark.name }).join(",")}")
-  }
-
-  text
-}
-
 fn expect_totals(tab: BrowserTab, evidence: Evidence) {
   expect figures(tab)
     == ["{evidence.changes()}", "{evidence.floor()}", "{evidence.resisting().size} of 6"]
@@ -110,7 +101,7 @@ test "it shows them with second sources too, along with what's borrowed" {
 
 fn expect_shown(tradition: Tradition, stemma: Stemma) {
   evidence = weigh(tradition.collation(), stemma)
-  tab = open_project(table_of(tradition), written(stemma))
+  tab = open_project(tradition.table_text(), written(stemma))
   expect_totals(tab, evidence)
   expect_ranges(tab, evidence)
   for passage in 0..6 {
@@ -139,7 +130,7 @@ test "edits to the tree are counted and can be undone, and never touch the table
   var edits: List<Edit> = [:move, :move, :add_above, :add_below, :remove, :remove, :take_apart]
   rng.shuffle(edit edits)
 
-  (table, passages) = (table_of(tradition), tradition.collation())
+  (table, passages) = (tradition.table_text(), tradition.collation())
   var stemma = tradition.stemma(), past = List<Text>()
   tab = open_project(table, written(stemma))
   for step in edits {

@@ -1,7 +1,7 @@
 import test_tabs { BrowserTab, css, open_tab }
+import ../rules/helpers { two_families }
 import ./fixtures {
   card, choose, correct, figures, open_project, paste_table, saved_tree, small_table, table_field,
-  two_families,
 }
 
 with test_tabs
