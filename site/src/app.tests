@@ -1,13 +1,41 @@
 import random
 import test_tabs { css, open_tab }
 import ./rules/helpers { two_families }
-import ./views/fixtures { card, carry, figures, open_project, small_table }
+import ./views/fixtures {
+  card, carry, drop, figures, findings, open_project, paste_table, small_table,
+}
 
 with test_tabs
 
 test "the page opens on the sample, with its figures" {
   tab = open_tab("/")
   expect tab.texts(css(".figures dd")) == ["37", "23", "14 of 22"]
+}
+
+test "a new user goes from pasting a table to downloading the findings" {
+  tab = open_tab("/")
+  said = paste_table(tab, """
+    Passage,A,B,C,D
+    1,oak,oak,ash,ash
+    2,wren,wren,rook,rook
+    3,pike,eel,pike,lac.
+    """)
+  expect said == ["4 manuscripts (A, B, C, D), 3 passages and 1 gap."]
+  expect tab.texts(css(".masthead p")) == ["Untitled"] and figures(tab) == ["5", "3", "2 of 3"]
+  expect tab.texts(css(".clue h2")) == ["B may belong with A"]
+
+  drop(tab, "B", "A")
+  expect tab.texts(css(".last-move p")) == ["B copied from A 5 → 3 −2"]
+  expect tab.texts(css(".last-move .chips")) == ["1 2", "nothing"]
+  expect tab.texts(css(".panel h2")) == ["Every passage fits"]
+  expect findings(tab) == [
+    "Passage,Changes,Fewest in any tree,Resists,Ω",
+    "1,1,1,no,ash",
+    "2,1,1,no,rook",
+    "3,1,1,no,pike",
+  ]
+
+  expect tab.downloads().map(file => file.name) == ["Untitled findings.csv"]
 }
 
 test "the guide opens and closes" {

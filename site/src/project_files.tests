@@ -1,6 +1,7 @@
+import csv
 import test_tabs { css, open_tab }
 import ./rules/helpers { two_families }
-import ./views/fixtures { choose, figures, findings, open_file, open_project, saved_tree }
+import ./views/fixtures { choose, figures, findings, open_file, open_project, saved_tree, select }
 
 with test_tabs
 
@@ -28,6 +29,13 @@ test "the findings are those of the tree as it's drawn" {
   choose(tab, "Take the tree apart")
   expect saved_tree(tab) == "Ω>A Ω>B Ω>C Ω>D"
   expect findings(tab)[1] == `tree,2,1,yes,"[uncertain] oak | ash"`
+}
+
+test "a wording that a spreadsheet might run has a mark before it, in the findings alone" {
+  tab = open_project("Passage,A,B\n1,- Sire,- Sire", "Ω>A Ω>B")
+  select(tab, "Ω")
+  expect tab.texts(css(".text li")) == ["1 - Sire"]
+  expect csv.rows(findings(tab)[1], ',') == [["1", "0", "0", "no", "'- Sire"]]
 }
 
 test "saved work that can't be read is owned up to" {

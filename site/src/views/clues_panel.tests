@@ -226,6 +226,34 @@ test "a clue of two sources credits damaged manuscripts' copies too" {
   ]
 }
 
+test "the other book of a clue may be damaged in only some of its passages" {
+  tab = open_project(
+    """
+      Passage,A,G,H,B,C,D,E
+      1,yew,yew,yew,oak,oak,yew,oak
+      2,,yew,yew,oak,oak,yew,oak
+      3,,yew,yew,oak,oak,yew,oak
+      4,elm,elm,elm,elm,elm,ash,ash
+      5,elm,elm,elm,elm,elm,ash,ash
+      6,elm,elm,elm,elm,elm,ash,ash
+      """,
+    "Ω>α α>A A>G A>H α>B α>C Ω>β β>D β>E",
+  )
+  expect figures(tab)[0] == "9"
+  expect tab.texts(css(".clue h2, .clue p, .clue .chips, .clue .try")) == [
+    "The scribe of D may have used two sources",
+    "It agrees with A or its copies in 3 passages, against its own family:",
+    "1 2 3",
+    "A itself has a gap in 2 of these, where the wording is its copies’:",
+    "2 3",
+    "But 3 passages hold it where it is, under β:",
+    "4 5 6",
+    "The borrowing could also have run from D to A.",
+    "Draw A as D’s second source −3",
+    "Try D under A ±0",
+  ]
+}
+
 // E and F each have errors of their own, so neither would do as the source of X.
 test "the other book of a clue may be damaged as well" {
   rows = "\n1,,oak,oak,oak,ash,ash,ash".repeat(2)

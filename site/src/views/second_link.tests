@@ -57,6 +57,15 @@ test "a traced line says whether the passage was borrowed" {
   }
 }
 
+test "a borrower's branch names the wording that's dropped only if its two sources agree" {
+  tab = open_project("Passage,A,B,C,D\n1,oak,ash,elm,oak\n2,oak,oak,elm,oak", c_from_b)
+  expect figures(tab)[0] == "3"
+  tab.click("1: 2 changes")
+  expect labels(tab, "A B C D") == ["", "a→b", "change", ""]
+  tab.click("2: 1 change")
+  expect labels(tab, "A B C D") == ["", "", "a→b", ""]
+}
+
 test "a borrowing that only some best reconstructions have is marked as uncertain" {
   tab = open_project("Passage,A,B,C,D,E\n1,oak,oak,ash,ash,ash", "Ω>A Ω>B Ω>C Ω>D Ω>E C~D")
   tab.click("1: 2 changes, resists")

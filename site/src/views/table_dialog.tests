@@ -1,5 +1,6 @@
 import test_tabs { BrowserTab, css, open_tab }
 import ../rules/helpers { two_families }
+import ../rules/sample { sample }
 import ./fixtures {
   card, choose, correct, figures, open_project, paste_table, saved_tree, small_table, table_field,
 }
@@ -37,6 +38,25 @@ test "a corrected table keeps the tree" {
   tab.type(css(table_field), "Passage,A,B,C,E\ntree,oak,oak,ash,ash")
   tab.click("Use this table")
   expect saved_tree(tab) == "Ω>α α>A α>B Ω>β β>C Ω>E" and tab.is_visible("Test")
+}
+
+test "a renamed manuscript starts under the archetype, and leaves its copies to its source" {
+  tab = open_tab("/")
+
+  // Typing the whole sample again, key by key, would be slow.
+  choose(tab, "Correct the table…")
+  tab.add_file("sample.csv", "text/csv", sample().table.text.replace(",Ely,", ",Elie,").bytes)
+  tab.drop_files(css(table_field), ["sample.csv"])
+  tab.click("Use this table")
+  links = saved_tree(tab).words().list().map(link => Text(link))
+  expect links.has("Ω>Elie") and links.has("β>Hereford")
+  expect figures(tab) == ["40", "23", "17 of 22"]
+
+  // The correction is one step of Undo, and another change leaves nothing to redo.
+  tab.click("Undo")
+  expect figures(tab)[0] == "37" and not tab.is_disabled("Redo")
+  tab.click("Draw γ as Hereford’s second source −4")
+  expect figures(tab)[0] == "33" and tab.is_disabled("Redo")
 }
 
 test "a shorter table takes the place of one whose last passage was being traced" {
@@ -129,6 +149,16 @@ test "a character that can't be seen makes neither a variant nor a wording out o
   tab = open_project()
   expect paste_table(tab, table) == ["4 manuscripts (A, B, C, D), 3 passages and 4 gaps."]
   expect figures(tab) == ["0", "0", "0 of 3"]
+}
+
+test "a joiner makes a variant in a word, and a gap by itself, even if punctuation is ignored" {
+  tab = open_project()
+  tab.click("Use your own table")
+  tab.type(css(table_field), "Passage,A,B\n1,oak,o\u{200d}ak\n2,\u{200d},elm")
+  if each(false, true) { tab.click("Ignore capitals and punctuation") }
+  expect tab.texts(css(".check")) == ["2 manuscripts (A, B), 2 passages and 1 gap."]
+  tab.click("Use this table")
+  expect figures(tab)[0] == "1" and tab.texts(css(".tile")) == ["1", "0"]
 }
 
 test "a correction that was left open doesn't erase one made in another tab" {
@@ -234,6 +264,35 @@ test "a table whose first column is empty is refused" {
     tab.type(css(table_field), table)
     expect tab.texts(css(".check")) == [no_labels] and tab.is_disabled("Use this table")
   }
+}
+
+test "a table with several faults gets one refusal, and no warning" {
+  tab = open_project()
+  tab.click("Use your own table")
+  for (table, refusal) in [
+    (",Passage,A,A\n,1,oak,ash,elm", no_labels),
+    (
+      "Passage,A,A\n1,oak,ash,elm",
+      "“1” has more cells than the headings do. A wording with a comma in it needs quotation marks.",
+    ),
+    ("Passage,A,A\n1,oak,ash,", "Two manuscripts are both called “A”."),
+  ] {
+    tab.type(css(table_field), table)
+    expect tab.texts(css(".check .alert")) == [refusal] and tab.is_disabled("Use this table")
+  }
+}
+
+test "a table whose rows are manuscripts is refused and warned of by its rows" {
+  tab = open_project()
+  tab.click("Use your own table")
+  tab.click("My rows are manuscripts")
+  tab.type(css(table_field), ",MS,1\n,A,oak\n,B,ash")
+  expect tab.texts(css(".check .alert"))
+    == ["{no_labels} If your rows are manuscripts, it needs their names instead."]
+  tab.type(css(table_field), "MS,1\nA,oak,\nB,ash")
+  expect tab.texts(css(".check .success")) == ["2 manuscripts (A, B), 1 passage and 0 gaps."]
+  expect tab.has_text(css(".check .warning"), "“A” has more cells than the headings do")
+  expect not tab.is_disabled("Use this table")
 }
 
 test "a heading alone, or labels alone, will do for the first column" {
