@@ -54,7 +54,7 @@ await withTab(240, async (tab) => {
   }
 
   await tab.open(project);
-  for (const shown of [".misplaced", ".two-sources", ".borrowing"]) await look(shown);
+  for (const shown of [".misplaced", ".two-sources", ".suggested-arrow"]) await look(shown);
   await tab.click(".try", "Draw");
   for (const passage of [0, 9]) {
     await tab.click(`#tile-${passage}`);

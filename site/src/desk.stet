@@ -28,9 +28,12 @@ pub live layout = arrange(@evidence.tree)
 pub live can_undo = @history.can_undo()
 pub live can_redo = @history.can_redo()
 
-// The first is for a sentence. The bare name is for an attribute, or to be cut short.
-pub fn name_of(book: Book) -> Text { set_apart(bare_name_of(book)) }
-pub fn bare_name_of(book: Book) -> Text { @evidence.tree.name_of(book) }
+// For a sentence on the screen. It may have marks of direction that can't be seen, so it must never
+// reach a file.
+pub fn screen_name_of(book: Book) -> Text { set_apart(bare_name_of(book)) }
+
+// For an attribute, or to be cut short.
+pub fn bare_name_of(book: Book) -> Text { @evidence.tree.bare_name_of(book) }
 
 // Every change is one step that can be undone.
 pub fn open(next: Project) {

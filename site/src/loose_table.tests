@@ -100,7 +100,7 @@ test "the clues and the costs of moves ignore them too" {
   expect tab.is_visible("Copied from C +3")
   tab.press("escape")
   toggle(tab)
-  expect tab.is_visible("Every passage fits") and tab.count(css(".clue, .borrowing")) == 0
+  expect tab.is_visible("Every passage fits") and tab.count(css(".clue, .suggested-arrow")) == 0
   select(tab, "B")
   tab.click("Move")
   expect tab.is_visible("Copied from C +6")

@@ -49,9 +49,11 @@ fn names_damage(inside: Str) -> Bool {
   words.any(word => damage_words.has(word))
 }
 
-// There's a cell for each manuscript. The commonest wording comes first.
+// There's a cell for each manuscript, which has that manuscript's own *form* of a wording. Once
+// capitals and punctuation are ignored, "Oak" and "oak." are two forms of one wording.
 pub type Passage {
   pub readonly label: Text,
+  // Each wording once, in its commonest form. The commonest wording comes first.
   pub readonly wordings: List<Text>,
   pub readonly cells: List<Cell>,
 }
@@ -156,8 +158,8 @@ pub spec fn Passage.merges(self, other: Passage) -> Bool {
   }
 }
 
-// All the ways in which its wordings are written.
-pub fn Passage.forms(self) -> List<Text> {
+// Every form that any of its manuscripts has, starting with those in `wordings`.
+pub fn Passage.all_forms(self) -> List<Text> {
   var forms = copy @wordings
   for cell in @cells {
     if cell is :wording(_, form) and not forms.has(form) { forms.push(form) }

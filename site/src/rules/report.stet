@@ -10,8 +10,8 @@ pub fn report(evidence: Evidence) -> Text {
   headings: List<Text> = ["Passage", "Changes", "Fewest in any tree", "Resists"]
   var writer = csv.Writer.for_people(',')
   borrowers = tree.borrowers()
-  links = borrowers.map(book => tree.second_link_name(book))
-  writer.write_row(headings + lost.map(book => tree.name_of(book)) + links)
+  links = borrowers.map(book => tree.bare_link_name(book))
+  writer.write_row(headings + lost.map(book => tree.bare_name_of(book)) + links)
   for at, passage in evidence.collation.passages {
     writer.write_cell(passage.label)
     writer.write_cell("{evidence.explanations[at].changes}")

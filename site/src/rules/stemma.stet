@@ -9,7 +9,7 @@ part proofs/stemma
 pub type Book = archetype | lost(Text) | surviving(Text)
 pub Book is Json
 
-// A lost book may share this with a manuscript, so what people read comes from `Numbered.name_of`.
+// A lost book may share this with a manuscript. `Numbered.bare_name_of` tells the two apart.
 pub fn Book.name(self) -> Text {
   match self {
     :archetype => "Ω"
@@ -127,8 +127,9 @@ pub fn Numbered.number_of(self, book: Book) -> Size {
   @books.find(book) else panic("the book is in the tree")
 }
 
-// What the page and the findings call a book.
-pub fn Numbered.name_of(self, book: Book) -> Text {
+// What the page and the findings call a book. It's bare of the marks of direction that a sentence
+// on the screen may need, so it can go in a file.
+pub fn Numbered.bare_name_of(self, book: Book) -> Text {
   claim if not @books.has(:surviving(book.name())) { result == book.name() }
 
   // A manuscript goes by its own name, and no lost book can be mistaken for one.
@@ -146,9 +147,9 @@ pub fn Numbered.in_order(self) -> List<Book> { @as_drawn.map(at => @books[at]) }
 pub fn Numbered.borrowers(self) -> List<Size> { @as_drawn.filter(at => @seconds[at] is not none) }
 
 // Gives "Hereford from γ".
-pub fn Numbered.second_link_name(self, borrower: Size) -> Text {
+pub fn Numbered.bare_link_name(self, borrower: Size) -> Text {
   second = @seconds[borrower] else panic("it has a second source")
-  "{@name_of(@books[borrower])} from {@name_of(@books[second])}"
+  "{@bare_name_of(@books[borrower])} from {@bare_name_of(@books[second])}"
 }
 
 pub fn Stemma.numbered(self) -> Numbered {

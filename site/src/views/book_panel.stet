@@ -7,13 +7,13 @@ import ../rules/forecast { prospects }
 import ../rules/stemma { Book, Move }
 import ./book_text { BookText }
 import ./outcome { Difference }
-import ./second_source { SecondSource }
+import ./second_source_panel { SecondSourcePanel }
 import ./words { listed }
 
 pub view BookPanel() {
   live book = focus.book
 
-  <header class="panel-title"><h2>{desk.name_of(@book)}</h2></header>
+  <header class="panel-title"><h2>{desk.screen_name_of(@book)}</h2></header>
   <p class="kin">{kin_text(@book)}</p>
   <div class="actions">
     if @book is not :archetype {
@@ -28,7 +28,7 @@ pub view BookPanel() {
       <button class="small" on.click={remove(@book)}>"Remove"</button>
     }
   </div>
-  if @book is not :archetype { <SecondSource book={@book}/> }
+  if @book is not :archetype { <SecondSourcePanel book={@book}/> }
   <BookText at={desk.evidence.tree.number_of(@book)}/>
 }
 
@@ -39,8 +39,8 @@ view Places(book: Book) {
   for prospect in @ranked key prospect.place {
     <menus.MenuItem class="place" on.click={desk.make(Move { book, place: prospect.place })}>
       match prospect.place {
-        :under(source) => "Copied from {desk.name_of(source)} "
-        :beside(sibling) => "Shares a new lost source with {desk.name_of(sibling)} "
+        :under(source) => "Copied from {desk.screen_name_of(source)} "
+        :beside(sibling) => "Shares a new lost source with {desk.screen_name_of(sibling)} "
       }
       <Difference changes={prospect.difference()}/>
     </menus.MenuItem>
@@ -51,17 +51,17 @@ view Places(book: Book) {
 }
 
 fn kin_text(book: Book) -> Text {
-  source = desk.stemma.source_of(book).map(it => desk.name_of(it)) else ""
+  source = desk.stemma.source_of(book).map(it => desk.screen_name_of(it)) else ""
   var text = match book {
     :archetype => "The lost archetype, from which all the others descend."
     :lost(_) => "A lost copy of {source}."
     :surviving(_) => "A surviving copy of {source}."
   }
 
-  copies = desk.stemma.copies_of(book).map(it => desk.name_of(it))
+  copies = desk.stemma.copies_of(book).map(it => desk.screen_name_of(it))
   if not copies.is_empty() { text.add(" The source of {listed(copies)}.") }
   lent = desk.stemma.second_links.filter(link => link.source == book)
-  borrowers = lent.map(link => desk.name_of(link.book))
+  borrowers = lent.map(link => desk.screen_name_of(link.book))
   if not borrowers.is_empty() { text.add(" The second source of {listed(borrowers)}.") }
   text
 }

@@ -4,7 +4,7 @@ import ../desk
 import ../rules/clues { Clue }
 import ../rules/stemma { Book }
 import ./outcome { Chips, Difference }
-import ./second_source { NoRoom }
+import ./second_source_panel { NoRoom }
 import ./words { listed }
 
 pub view CluesPanel() {
@@ -39,8 +39,8 @@ pub view CluesPanel() {
 }
 
 view Misplaced(clue: Clue) {
-  live name = desk.name_of(clue.move.book)
-  live other = desk.name_of(clue.other)
+  live name = desk.screen_name_of(clue.move.book)
+  live other = desk.screen_name_of(clue.other)
   live count = clue.shared.size
   live sharer = sharer_of(clue, clue.move.book)
   live partner = sharer_of(clue, clue.other)
@@ -68,9 +68,9 @@ view Misplaced(clue: Clue) {
 }
 
 view TwoSources(clue: Clue) {
-  live name = desk.name_of(clue.move.book)
-  live other = desk.name_of(clue.other)
-  live source = desk.stemma.source_of(clue.move.book).map(it => desk.name_of(it)) else ""
+  live name = desk.screen_name_of(clue.move.book)
+  live other = desk.screen_name_of(clue.other)
+  live source = desk.stemma.source_of(clue.move.book).map(it => desk.screen_name_of(it)) else ""
   live sharer = sharer_of(clue, clue.move.book)
   live partner = sharer_of(clue, clue.other)
   live is_whole = @sharer == @name
@@ -112,7 +112,7 @@ fn gaps_of(clue: Clue, book: Book) -> List<Size> {
 
 // Who has the clue's wordings on one side. A manuscript is never said to have any in a gap.
 fn sharer_of(clue: Clue, book: Book) -> Text {
-  (name, gaps) = (desk.name_of(book), gaps_of(clue, book))
+  (name, gaps) = (desk.screen_name_of(book), gaps_of(clue, book))
   if gaps.is_empty() { return name }
   if gaps == clue.shared { "{name}’s copies" } else { "{name} or its copies" }
 }
@@ -120,7 +120,7 @@ fn sharer_of(clue: Clue, book: Book) -> Text {
 view Shared(clue: Clue) {
   <Chips passages={clue.shared}/>
   for book in [clue.move.book, clue.other] key book {
-    (name, gaps) = (desk.name_of(book), gaps_of(clue, book))
+    (name, gaps) = (desk.screen_name_of(book), gaps_of(clue, book))
     if gaps == clue.shared {
       <p class="aside">"{name} itself has a gap in each of these passages."</p>
     } else if not gaps.is_empty() {
@@ -135,8 +135,10 @@ view Shared(clue: Clue) {
 view DrawButton(book: Book, source: Book) {
   if desk.stemma.second_sources_for(book).has(source) {
     <button class="small try" on.click={desk.rearrange(it => it.set_second_source(book, source))}>
-      "Draw {desk.name_of(source)} as {desk.name_of(book)}’s second source"
-      if desk.stemma.second_source_of(book) is some(drawn) { ", in place of {desk.name_of(drawn)}" }
+      "Draw {desk.screen_name_of(source)} as {desk.screen_name_of(book)}’s second source"
+      if desk.stemma.second_source_of(book) is some(drawn) {
+        ", in place of {desk.screen_name_of(drawn)}"
+      }
       " "
       <Difference changes={desk.cost_of(it => it.set_second_source(book, source))}/>
     </button>
@@ -148,8 +150,12 @@ view DrawButton(book: Book, source: Book) {
 view MoveButton(clue: Clue) {
   <button class="small try" on.click={desk.make(clue.move)}>
     match clue.move.place {
-      :under(source) => "Try {desk.name_of(clue.move.book)} under {desk.name_of(source)} "
-      :beside(sibling) => "Try {desk.name_of(clue.move.book)} beside {desk.name_of(sibling)} "
+      :under(
+        source
+      ) => "Try {desk.screen_name_of(clue.move.book)} under {desk.screen_name_of(source)} "
+      :beside(
+        sibling
+      ) => "Try {desk.screen_name_of(clue.move.book)} beside {desk.screen_name_of(sibling)} "
     }
     <Difference changes={clue.shift.difference()}/>
   </button>
@@ -161,7 +167,7 @@ view IdleCopies() {
   if not @idle.is_empty() {
     <h3>"Lost copies that explain nothing"</h3>
     <p class="idle">
-      "The count is the same without {listed(@idle.map(book => desk.name_of(book)))}."
+      "The count is the same without {listed(@idle.map(book => desk.screen_name_of(book)))}."
     </p>
     <button class="small try" on.click={desk.rearrange(it => it.remove_idle())}>
       "Tidy the tree"

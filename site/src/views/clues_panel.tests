@@ -25,10 +25,10 @@ test "following the sample's clues leaves the scribe who used two sources" {
   expect tab.texts(css(".clue .chips"))
     == ["Line 2 Line 8 Line 15 Line 20", "Line 4 Line 6 Line 9 Line 12 Line 13 Line 18"]
   expect tab.texts(css(".others button")) == ["Line 10"]
-  expect tab.texts(css(".borrowing[data-book='Hereford']")) == ["also used γ?"]
+  expect tab.texts(css(".suggested-arrow[data-book='Hereford']")) == ["also used γ?"]
 
   // γ is centered over columns 2 and 3 of the third row, and Hereford is in column 4 of the fourth.
-  expect tab.attribute(css(".borrowing path"), "d") == "M 376 382 C 376 442 486 402 486 462"
+  expect tab.attribute(css(".suggested-arrow path"), "d") == "M 376 382 C 376 442 486 402 486 462"
 }
 
 test "a lone coincidence is listed, and leads to its passage" {
@@ -54,7 +54,7 @@ test "a faint suspicion is called so, and isn't drawn on the tree" {
   rows = "1,x,x,x,y,y\n".repeat(3) + "2,x,x,y,x,y\n".repeat(2)
   tab = open_project("Passage,A,B,C,D,E\n{rows}", "Ω>α α>A α>B α>C Ω>β β>D β>E")
   expect tab.is_visible("So few coincidences could well be chance.")
-  expect tab.count(css(".borrowing")) == 0
+  expect tab.count(css(".suggested-arrow")) == 0
 }
 
 test "a sister that's drawn as a daughter is misplaced, and her scribe isn't suspected" {
@@ -63,7 +63,7 @@ test "a sister that's drawn as a daughter is misplaced, and her scribe isn't sus
   expect tab.texts(css(".clue h2")) == ["B may be in the wrong place"]
   expect tab.texts(css(".clue p"))
     == ["It shares 3 wordings with Ω that this tree puts down to coincidence."]
-  expect tab.count(css(".borrowing")) == 0
+  expect tab.count(css(".suggested-arrow")) == 0
   tab.click("Try B under α −3")
   expect tab.texts(css(".panel h2")) == ["Every passage fits"]
 }
@@ -74,8 +74,10 @@ test "a scribe who may have used two other books has a note for each" {
     + "3,y,x,x,x,y,x\n".repeat(4)
     + "4,x,x,y,y,x,x\n5,x,x,x,x,y,y\n".repeat(6)
   tab = open_project("Passage,A,B,C,D,E,F\n{rows}", "Ω>α α>A α>B Ω>β β>C β>D Ω>γ γ>E γ>F")
-  (first, second) =
-    (css(".borrowing text", text: "also used C?"), css(".borrowing text", text: "also used E?"))
+  (first, second) = (
+    css(".suggested-arrow text", text: "also used C?"),
+    css(".suggested-arrow text", text: "also used E?"),
+  )
   expect not tab.bounding_box(first).overlaps(tab.bounding_box(second))
 }
 
@@ -99,20 +101,20 @@ test "no note on a second source covers another, whichever scribes are suspected
   pairs: List<(Int, Int)> =
     each([(0, 4), (0, 8), (0, 12)], [(0, 6), (1, 8), (2, 10)], [(2, 8), (4, 10), (4, 12), (5, 6)])
   tab = open_families(pairs.map(((one, other)) => shared_by(one, other, 3)).join(""))
-  notes = tab.texts(css(".borrowing text"))
+  notes = tab.texts(css(".suggested-arrow text"))
   expect notes.size == pairs.size
-  boxes = notes.map(note => tab.bounding_box(css(".borrowing text", text: note)))
+  boxes = notes.map(note => tab.bounding_box(css(".suggested-arrow text", text: note)))
   for at, box in boxes { expect not boxes[..at].any(earlier => box.overlaps(earlier)) }
 }
 
 test "a clue's button draws its second source, which then isn't suggested" {
   tab = open_tab("/")
-  expect tab.count(css(".borrowing")) == 1 and not tab.is_visible("Could be chance")
+  expect tab.count(css(".suggested-arrow")) == 1 and not tab.is_visible("Could be chance")
   tab.click("Draw γ as Hereford’s second source −4")
   expect figures(tab) == ["33", "23", "10 of 22"]
   expect tab.texts(css(".clue h2"))
     == ["Ghent may belong with Fleury", "Durham may belong with Ashby"]
-  expect tab.count(css(".borrowing")) == 0 and tab.count(css(".second-link")) == 1
+  expect tab.count(css(".suggested-arrow")) == 0 and tab.count(css(".second-link")) == 1
   tab.click("Undo")
   expect figures(tab)[0] == "37" and tab.is_disabled("Undo")
 }
@@ -158,10 +160,10 @@ test "a clue's button says if it replaces a second source, and there's none for 
 test "a suggestion's line goes round the cards between its two books" {
   rows = "1,x,x,x,y,y,x,x\n".repeat(4) + "2,y,y,y,y,x,x,x\n".repeat(4)
   tab = open_project("Passage,A,B,C,D,E,F,G\n{rows}", "Ω>A A>B B>C C>D Ω>E Ω>F Ω>G")
-  expect tab.texts(css(".borrowing text")) == ["also used E?"]
+  expect tab.texts(css(".suggested-arrow text")) == ["also used E?"]
 
   // The cards of B and C end at 226, and the line passes down their right sides.
-  expect tab.attribute(css(".borrowing path"), "d")
+  expect tab.attribute(css(".suggested-arrow path"), "d")
     == "M 250 236 C 250 296 236.5 256 236.5 316 L 236.5 382 C 236.5 442 230.5 402 230.5 462 "
       + "L 230.5 528 C 230.5 588 214 548 214 608"
 }

@@ -48,7 +48,7 @@ pub view PassagePanel() {
       if known is :survives(..) { continue }
       <div>
         <dt>
-          {desk.name_of(book)} if known is :damaged(..) { <small>" (gap)"</small> }
+          {desk.screen_name_of(book)} if known is :damaged(..) { <small>" (gap)"</small> }
         </dt>
         <dd><Inference passage={@passage} wordings={known.wordings()}/></dd>
       </div>
@@ -58,7 +58,7 @@ pub view PassagePanel() {
 
 // No manuscript is left listed under words that it doesn't have.
 view OtherForms(passage: Passage, wording: Size) {
-  for form in passage.forms() {
+  for form in passage.all_forms() {
     if form == passage.wordings[wording] { continue }
     names = manuscripts_with(passage, :wording(wording, form))
     if names.is_empty() { continue }

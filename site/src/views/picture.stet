@@ -3,11 +3,11 @@ import extra/zoomable { Zoomable }
 import ../desk
 import ../drag
 import ../focus
-import ./borrowing { Arrowhead, Borrowings }
 import ./branch { Branch }
 import ./card { Card }
 import ./drop_marks { DropMarks }
-import ./second_link { BorrowedNotes, SecondArrowhead, SecondLinks }
+import ./second_source_arrow { BorrowedNotes, SecondSourceArrowhead, SecondSourceArrows }
+import ./suggested_arrow { SuggestedArrowhead, SuggestedArrows }
 
 pub view Picture() {
   live books = desk.evidence.tree.books
@@ -20,13 +20,13 @@ pub view Picture() {
       width={desk.layout.width}
       height={desk.layout.height}
     >
-      <defs><Arrowhead/><SecondArrowhead/></defs>
-      <SecondLinks/>
+      <defs><SuggestedArrowhead/><SecondSourceArrowhead/></defs>
+      <SecondSourceArrows/>
       for at in @as_drawn key @books[at] {
         if at > 0 { <Branch at={at}/> }
       }
       for at in @as_drawn key @books[at] { <Card at={at}/> }
-      if focus.tab is :clues and drag.carried is none { <Borrowings/> }
+      if focus.tab is :clues and drag.carried is none { <SuggestedArrows/> }
       if focus.traced is some(passage) and drag.carried is none {
         <BorrowedNotes passage={passage}/>
       }

@@ -17,7 +17,7 @@ pub view Preview(carried: Book) {
         <Passages title="Evidence lost" passages={outcome.shift.lost} book={carried}/>
       </div>
     } else {
-      <h2>"Moving {desk.name_of(carried)}"</h2>
+      <h2>"Moving {desk.screen_name_of(carried)}"</h2>
       <p>"Drop it " <b>"on a manuscript"</b> " to make that its source."</p>
       <p>"Drop it " <b>"on the dashed mark above one"</b> " to give the two a new lost source."</p>
       <p>

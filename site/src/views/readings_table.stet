@@ -27,7 +27,9 @@ pub view ReadingsTable() {
           </button>
           "changes" => "{row.changes}"
           "fit" => <span class="badge" class.danger={row.fit is :resists}>{row.fit.name}</span>
-          else => if field.to_int() is some(column) { <Reading at={row.number} column={column}/> }
+          else => if field.to_int() is some(column) {
+            <ReadingCell at={row.number} column={column}/>
+          }
         }
       }
     </DataTable>
@@ -35,7 +37,7 @@ pub view ReadingsTable() {
 }
 
 // The commonest wording is drawn faintly, so that the variants stand out.
-view Reading(at: Size, column: Int) {
+view ReadingCell(at: Size, column: Int) {
   passage = desk.collation.passages.get(at) else return
   cell = passage.cells.get(column) else return
 
@@ -56,7 +58,7 @@ fn rows_of(evidence: Evidence) -> List<Row> {
     passage: passages[number].label,
     changes: evidence.explanations[number].changes,
     fit: if evidence.extra_in(number) > 0 { :resists } else { :fits },
-    words: passages[number].forms().join(" "),
+    words: passages[number].all_forms().join(" "),
   })
 }
 

@@ -21,13 +21,13 @@ const blank_draft = Draft { title: "", table: Table { text: "" } }
 
 fn draft_of(project: Project) -> Draft { Draft { title: project.title, table: project.table } }
 
-type Reading = blank | refused(Text) | accepted(Collation, overlong_row: Text?)
+type TableCheck = blank | refused(Text) | accepted(Collation, overlong_row: Text?)
 
 pub view TableDialog(is_new: Bool, on.close) {
   var began_with = if is_new { blank_draft } else { draft_of(desk.project) }
   var draft = @began_with
   var is_file_unreadable = false
-  live reading = try_reading(@draft.table)
+  live checked = check_table(@draft.table)
   live is_edited = @draft != @began_with
 
   // Only another tab can change the project while this is open. Its changes to the tree are kept.
@@ -58,7 +58,7 @@ pub view TableDialog(is_new: Bool, on.close) {
   }
 
   fn finish() {
-    :accepted(collation, _) = @reading else return
+    :accepted(collation, _) = @checked else return
     if @is_stale { return }
     tree = if is_new { Stemma() } else { desk.stemma }
     title_given = if @draft.title.is_blank() { "Untitled" } else { @draft.title.trim() }
@@ -122,7 +122,7 @@ pub view TableDialog(is_new: Bool, on.close) {
               "Copy any corrections that you need, cancel, and correct it again."
             </p>
           }
-          match @reading {
+          match @checked {
             :blank => {}
             :refused(why) => <p class="alert danger">{why}</p>
             :accepted(collation, overlong_row) => {
@@ -145,7 +145,7 @@ pub view TableDialog(is_new: Bool, on.close) {
         </small>
         <footer>
           <button type="button" on.click={on.close()}>"Cancel"</button>
-          <button class="primary" disabled={@is_stale or @reading is not :accepted(..)}>
+          <button class="primary" disabled={@is_stale or @checked is not :accepted(..)}>
             "Use this table"
           </button>
         </footer>
@@ -163,11 +163,11 @@ fn may_discard() -> Bool {
   )
 }
 
-fn try_reading(table: Table) -> Reading {
+fn check_table(table: Table) -> TableCheck {
   if table.text.is_blank() { return :blank }
   {
     if has_empty_first_column(table.text) { return :refused(empty_column_message(table)) }
-    Reading.accepted(table.read(), first_overlong_row(table.text))
+    TableCheck.accepted(table.read(), first_overlong_row(table.text))
   } catch problem {
     :refused(problem.message())
   }

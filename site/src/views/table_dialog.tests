@@ -318,7 +318,7 @@ test "however a sheet is shifted to the right, its labels never become a manuscr
     for (shift, line_end) in [(0, "\n"), (1, "\n"), (1, "\r\n"), (2, "\n")] {
       rows = ["MS/A/B", "A/oak/oak", "B/ash/elm"].map(row => "{blank}/".repeat(shift) + row)
       text = rows.join(line_end).replace("/", separator)
-      match try_reading(Table { text, is_turned }) {
+      match check_table(Table { text, is_turned }) {
         :accepted(collation, _) => expect shift == 0 and collation.manuscripts == ["A", "B"]
         :refused(why) => expect shift > 0 and why.starts_with(no_labels)
         :blank => panic("it has cells")
@@ -330,5 +330,5 @@ test "however a sheet is shifted to the right, its labels never become a manuscr
 test "a Markdown table is refused as such, whatever is in its cells" {
   (name, words) = (each("A", "Paris, BnF"), each("oak", "yes, sir", "yes; sir, no, sir"))
   table = "| Passage | {name} | B |\n|---|---|---|{"\n| 1 | {words} | {words} |".repeat(3)}"
-  expect try_reading(Table { text: table }) == :refused(no_labels)
+  expect check_table(Table { text: table }) == :refused(no_labels)
 }

@@ -23,8 +23,9 @@ pub fn signed(difference: Int) -> Text {
 
 pub fn move_text(move: Move) -> Text {
   match move.place {
-    :under(source) => "{desk.name_of(move.book)} copied from {desk.name_of(source)}"
-    :beside(sibling) => "{desk.name_of(move.book)} and {desk.name_of(sibling)} from one lost copy"
+    :under(source) => "{desk.screen_name_of(move.book)} copied from {desk.screen_name_of(source)}"
+    :beside(sibling) =>
+      "{desk.screen_name_of(move.book)} and {desk.screen_name_of(sibling)} from one lost copy"
   }
 }
 

@@ -4,16 +4,16 @@ import ../desk
 import ../focus
 import ../rules/layout { card_height, course_path }
 
-pub view SecondLinks() {
+pub view SecondSourceArrows() {
   live tree = desk.evidence.tree
 
   for lane, at in @tree.borrowers() key @tree.books[at] {
     second = @tree.seconds[at] else continue
-    <SecondLink at={at} second={second} lane={lane}/>
+    <SecondSourceArrow at={at} second={second} lane={lane}/>
   }
 }
 
-view SecondLink(at: Size, second: Size, lane: Int) {
+view SecondSourceArrow(at: Size, second: Size, lane: Int) {
   live course = desk.layout.course(desk.layout.tops[second], desk.layout.tops[at], lane)
   live borrowed = focus.traced.map(passage => desk.evidence.borrowed(passage, at))
 
@@ -23,7 +23,7 @@ view SecondLink(at: Size, second: Size, lane: Int) {
     class.uncertain={@borrowed is some(:uncertain)}
     class.unused={@borrowed is some(:no)}
     role="img"
-    aria-label="Second source: {desk.evidence.tree.second_link_name(at)}"
+    aria-label="Second source: {desk.evidence.tree.bare_link_name(at)}"
     data-book={desk.bare_name_of(desk.evidence.tree.books[at])}
   >
     <path d={course_path(@course)} marker-end="url(#second-arrowhead)"/>
@@ -42,7 +42,7 @@ pub view BorrowedNotes(passage: Size) {
 }
 
 // It keeps its size, however thick the line is.
-pub view SecondArrowhead() {
+pub view SecondSourceArrowhead() {
   <marker
     id="second-arrowhead"
     viewBox="0 0 10 10"

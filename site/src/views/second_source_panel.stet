@@ -6,7 +6,7 @@ import ../rules/forecast { offers }
 import ../rules/stemma { Book, most_second_links }
 import ./outcome { Chips, Difference }
 
-pub view SecondSource(book: Book) {
+pub view SecondSourcePanel(book: Book) {
   <h3>"Second source"</h3>
   if desk.stemma.second_source_of(book) is some(source) {
     <Drawn book={book} source={source}/>
@@ -32,7 +32,7 @@ view Drawn(book: Book, source: Book) {
   live uncertain = desk.evidence.passages_where(passage => @answers[passage] is :uncertain)
 
   <p class="saving">
-    "Its second source is {desk.name_of(source)}. The link saves {@saving.with_noun("change", "changes")}."
+    "Its second source is {desk.screen_name_of(source)}. The link saves {@saving.with_noun("change", "changes")}."
   </p>
   <div class="passages certain"><span>"Borrowed"</span> <Chips passages={@borrowed}/></div>
   if not @uncertain.is_empty() {
@@ -61,7 +61,7 @@ view Offers(book: Book) {
       class="offer"
       on.click={desk.rearrange(it => it.set_second_source(book, offer.source))}
     >
-      "{desk.name_of(offer.source)} " <Difference changes={offer.difference}/>
+      "{desk.screen_name_of(offer.source)} " <Difference changes={offer.difference}/>
     </menus.MenuItem>
   }
   if @ranked.is_empty() {

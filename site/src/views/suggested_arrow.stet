@@ -1,5 +1,5 @@
-// The dashed line that suggests a second source. It has no part in the count, unlike one that's
-// drawn, which is in second_link.stet.
+// The dashed arrow that suggests a second source. It has no part in the count, unlike one that's
+// drawn, which is in second_source_arrow.stet.
 import ../desk
 import ../rules/clues { Clue }
 import ../rules/direction { set_apart }
@@ -9,18 +9,18 @@ import ./words { shortened }
 
 const line_height = 18.0
 
-pub view Borrowings() {
-  live drawn = desk.clues.filter(clue => clue.verdict is :two_sources and not clue.is_faint())
+pub view SuggestedArrows() {
+  live suggested = desk.clues.filter(clue => clue.verdict is :two_sources and not clue.is_faint())
 
   // The drawn links have the first lanes, and lane 0 runs too close to a card for dashes to show.
   live first_lane = max(desk.stemma.second_links.size, 1)
 
-  for at, clue in @drawn key (clue.move.book, clue.other) {
+  for at, clue in @suggested key (clue.move.book, clue.other) {
     // The notes under one row of cards each take a line, so that none covers another.
     row = top_of(clue.move.book).y
-    <Borrowing
+    <SuggestedArrow
       clue={clue}
-      line={@drawn[..at].count(it => top_of(it.move.book).y == row)}
+      line={@suggested[..at].count(it => top_of(it.move.book).y == row)}
       lane={@first_lane + at}
     />
   }
@@ -28,21 +28,21 @@ pub view Borrowings() {
 
 fn top_of(book: Book) -> Point { desk.layout.tops[desk.evidence.tree.number_of(book)] }
 
-view Borrowing(clue: Clue, line: Int, lane: Int) {
+view SuggestedArrow(clue: Clue, line: Int, lane: Int) {
   live to = top_of(clue.move.book)
   live course = desk.layout.suggested_course(top_of(clue.other), @to, lane)
 
-  <g class="borrowing" data-book={desk.bare_name_of(clue.move.book)}>
-    <path d={course_path(@course)} marker-end="url(#arrowhead)"/>
+  <g class="suggested-arrow" data-book={desk.bare_name_of(clue.move.book)}>
+    <path d={course_path(@course)} marker-end="url(#suggested-arrowhead)"/>
     <text x={@to.x} y={@to.y + card_height + 19.0 + line_height * F64(line)}>
       "also used {set_apart(shortened(desk.bare_name_of(clue.other)))}?"
     </text>
   </g>
 }
 
-pub view Arrowhead() {
+pub view SuggestedArrowhead() {
   <marker
-    id="arrowhead"
+    id="suggested-arrowhead"
     viewBox="0 0 10 10"
     refX="8"
     refY="5"
