@@ -3,8 +3,9 @@
 // A coincidence is a wording that a book shares with a distant one, and not with its own source, so
 // that the tree has two scribes invent it. One is chance. When the same two books keep doing it,
 // either one of them is in the wrong place, or its scribe had both in front of them.
+import ./cut { cut_above }
 import ./evidence { Evidence, Shift }
-import ./forecast { Prospect, parts, prospects, prospects_at }
+import ./forecast { Prospect, prospects, prospects_at }
 import ./stemma { Book, Move, Place, Stemma }
 
 // It takes this many passages to say that something is repeated.
@@ -110,19 +111,17 @@ fn seems_held(evidence: Evidence, book: Size, other: Size) -> Bool {
 // A damaged manuscript stands for its copies, as a lost book does. With no reading below it, any
 // wording suits it as the top of a branch, and as the other book it would only echo its source.
 fn coincidences(evidence: Evidence, book: Size, resisting: [Size]) -> List<List<Size>> {
-  two = parts(evidence, book)
+  cut = cut_above(evidence, book)
   var shared = List.filled(evidence.tree.books.size, List<Size>())
   for passage in resisting {
     // The wordings that its scribe could make are just those that suit the top of the branch.
     wording = evidence.explanations[passage].steps[book].only_made() else continue
-    if not two.may_agree(evidence.collation.passages[passage]) { continue }
-    cuts = two.best_cuts(evidence, passage)
+    here = evidence.collation.passages[passage]
+    if not cut.may_agree(here) { continue }
+    ways = cut.best_ways(here)
     for other in 0..shared.size {
-      is_shared = cuts.all(
-        cut => cut.rest.steps[other].gives(wording) and cut.rest.wordings_of(other).size == 1
-      )
-      if not is_shared { continue }
-      if not evidence.has_gap(passage, other) or cuts.all(cut => cut.survives_below(other)) {
+      if not ways.all(way => way.is_certain_of(other, wording)) { continue }
+      if not evidence.has_gap(passage, other) or ways.all(way => way.survives_below(other)) {
         shared[other].push(passage)
       }
     }
