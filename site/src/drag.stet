@@ -1,7 +1,7 @@
 // A branch that's being carried to a new place. The tree doesn't change until it's dropped.
 import page
 import ./desk { Outcome }
-import ./rules/forecast { Prospect, prospects }
+import ./rules/forecast { Forecast, forecast_moves }
 import ./rules/layout { Point }
 import ./rules/stemma { Book, Move, Place }
 
@@ -26,8 +26,8 @@ pub live carried: Book? = if @grip is some(it) and it.is_lifted and desk.stemma.
 
 pub live branch: List<Book> = if @carried is some(book) { desk.stemma.branch(book) } else { [] }
 
-live choices: List<Prospect> = if @carried is some(book) {
-  prospects(desk.evidence, desk.stemma, book)
+live choices: List<(Place, Forecast)> = if @carried is some(book) {
+  forecast_moves(desk.evidence, desk.stemma, book)
 } else {
   []
 }
@@ -35,12 +35,13 @@ live choices: List<Prospect> = if @carried is some(book) {
 live pointed_at = desk.layout.place_at(desk.evidence.tree, try @pointer)
 
 // The place that letting go would move the branch to, and what that would do.
-pub live target: Place? = (try @choices.first_where(it => it.place == @pointed_at)).place
+pub live target: Place? = if difference_at(try @pointed_at) is none { none } else { @pointed_at }
 pub live preview: Outcome? = desk.outcome_of(Move { book: try @carried, place: try @target })
 
 // How the count would change, or none if the branch can't go there.
 pub fn difference_at(place: Place) -> Int? {
-  (try @choices.first_where(it => it.place == place)).difference()
+  (_, forecast) = try @choices.first_where(((to, _)) => to == place)
+  forecast.difference()
 }
 
 pub fn press(book: Book, event: PointerEvent) {

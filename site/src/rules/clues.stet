@@ -4,8 +4,8 @@
 // that the tree has two scribes invent it. One is chance. When the same two books keep doing it,
 // either one of them is in the wrong place, or its scribe had both in front of them.
 import ./cut { cut_above }
-import ./evidence { Evidence, Shift }
-import ./forecast { Prospect, prospects, prospects_at }
+import ./evidence { Evidence }
+import ./forecast { Forecast, forecast_moves, forecast_moves_to }
 import ./stemma { Book, Move, Place, Stemma }
 
 // It takes this many passages to say that something is repeated.
@@ -18,26 +18,30 @@ const most_rivals = 6
 pub type Verdict = misplaced | two_sources
 
 // `shared` has the coincidences between `move.book` and `other`. `move` is the best way to put the
-// two together, unless only some other place would do, and `shift` is what that move would do.
+// two together, unless only some other place would do, and `forecast` is what that move would do.
 // `is_mutual` says that the same passages could as well have gone from the book to `other`.
 pub data Clue {
   verdict: Verdict,
   other: Book,
   shared: List<Size>,
   move: Move,
-  shift: Shift,
+  forecast: Forecast,
   is_mutual: Bool = false,
 }
 
 // Chance alone gives a few coincidences, and more in a longer text. The ratio is a rule of thumb.
 pub fn Clue.is_faint(self) -> Bool {
-  @shared.size == repeated or @shared.size * 4 < @shift.lost.size
+  @shared.size == repeated or @shared.size * 4 < @forecast.lost.size
 }
 
 // Even chance coincidences make a second source look good, so these clues accuse no scribe.
 pub fn Clue.could_be_chance(self) -> Bool { @verdict is :two_sources and @is_faint() }
 
 data Pair { book: Size, other: Size, branch_size: Size, shared: List<Size>, seems_held: Bool }
+
+fn Pair.is_settled_by(self, forecast: Forecast) -> Bool {
+  @shared.all(passage => forecast.gained.has(passage))
+}
 
 // A book in the wrong place is the simpler explanation, so those come first, and a scribe is only
 // suspected for what they leave unexplained. Within each kind, the strongest clue comes first.
@@ -152,17 +156,18 @@ fn settled_elsewhere(evidence: Evidence, stemma: Stemma, rivals: [Pair]) -> Clue
     if tried.has(pair.book) or tried.size == most_rivals { continue }
     tried.add(pair.book)
     book = evidence.tree.books[pair.book]
-    settling = prospects(evidence, stemma, book)
-      .filter(it => it.lost.size < repeated and pair.shared.all(passage => it.gained.has(passage)))
-    best = settling.min_by(it => (it.difference(), it.place is :beside(_))) else continue
-    return clue_if_moved(evidence, pair, best)
+    settling = forecast_moves(evidence, stemma, book)
+      .filter(((_, it)) => it.lost.size < repeated and pair.is_settled_by(it))
+    (place, forecast) =
+      settling.min_by(((to, it)) => (it.difference(), to is :beside(_))) else continue
+    return clue_if_moved(evidence, pair, place, forecast)
   }
 
   none
 }
 
 fn rank(clue: Clue) -> (Int, Bool) {
-  saving = max(-clue.shift.difference(), 0)
+  saving = max(-clue.forecast.difference(), 0)
   (-saving, saving > 0 and clue.move.place is :beside(_))
 }
 
@@ -170,27 +175,21 @@ fn clue_for(evidence: Evidence, pair: Pair) -> Clue {
   (book, other) = (evidence.tree.books[pair.book], evidence.tree.books[pair.other])
   var places: List<Place> = [:under(other)]
   if other is not :archetype { places.push(:beside(other)) }
-  found = prospects_at(evidence, book, places)
-  [under, beside] = found else return clue_if_moved(evidence, pair, found[0])
+  found = forecast_moves_to(evidence, book, places)
 
   // A new lost book is only proposed if it does better than copying directly. It can't pass on
   // what the other book has from a second source.
-  is_settled = pair.shared.all(passage => beside.gained.has(passage))
-  is_better = is_settled and beside.difference() < under.difference()
-  clue_if_moved(evidence, pair, if is_better { beside } else { under })
+  is_beside_better = found is [(_, under), (_, beside)]
+    and pair.is_settled_by(beside)
+    and beside.difference() < under.difference()
+  (place, forecast) = found[if is_beside_better { 1 } else { 0 }]
+  clue_if_moved(evidence, pair, place, forecast)
 }
 
-fn clue_if_moved(evidence: Evidence, pair: Pair, prospect: Prospect) -> Clue {
-  move = Move { book: evidence.tree.books[pair.book], place: prospect.place }
-  before = evidence.changes()
-  shift = Shift {
-    gained: prospect.gained,
-    lost: prospect.lost,
-    before,
-    after: before + prospect.difference(),
-  }
+fn clue_if_moved(evidence: Evidence, pair: Pair, place: Place, forecast: Forecast) -> Clue {
+  move = Move { book: evidence.tree.books[pair.book], place }
 
   // If the book is repeatedly tied to where it is as well, this place won't do.
-  verdict: Verdict = if shift.lost.size >= repeated { :two_sources } else { :misplaced }
-  Clue { verdict, other: evidence.tree.books[pair.other], shared: pair.shared, move, shift }
+  verdict: Verdict = if forecast.lost.size >= repeated { :two_sources } else { :misplaced }
+  Clue { verdict, other: evidence.tree.books[pair.other], shared: pair.shared, move, forecast }
 }

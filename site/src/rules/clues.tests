@@ -1,6 +1,6 @@
 import ./collation { Collation }
 import ./evidence { shift, weigh }
-import ./forecast { prospects }
+import ./forecast { forecast_moves }
 import ./helpers { MixedTradition, Tradition, book, table, tree, written }
 import ./sample { sample }
 
@@ -19,21 +19,21 @@ test "a book that only ever sides with another family is misplaced" {
   [clue] = clues_in("xxyyyx xxyyyx xxyyyx", "{three_and_two} α>F") else panic("one clue")
   expect clue.verdict is :misplaced and clue.shared == [0, 1, 2]
   expect clue.move == Move { book: book("C"), place: :under(book("β")) }
-  expect clue.shift.difference() == -3
+  expect clue.forecast.difference() == -3
 }
 
 test "a book that sides with two families may have had two sources" {
   [clue] = clues_in("xxxyy xxxyy xxxyy xxyxy xxyxy", three_and_two) else panic("one clue")
   expect clue.verdict is :two_sources and clue.is_mutual
   expect (clue.move.book, clue.other) == (book("C"), book("E"))
-  expect clue.shared == [3, 4] and clue.shift.lost == [0, 1, 2]
+  expect clue.shared == [3, 4] and clue.forecast.lost == [0, 1, 2]
 }
 
 test "it takes two passages that hold a book to suspect two sources" {
   (holding, verdict) = each((1, Verdict.misplaced), (2, Verdict.two_sources))
   [clue] =
     clues_in("xxxyy ".repeat(holding) + "xxyxy ".repeat(3), three_and_two) else panic("one clue")
-  expect clue.verdict == verdict and clue.shift.lost.size == holding
+  expect clue.verdict == verdict and clue.forecast.lost.size == holding
 }
 
 // Each of six pairs of neighbors shares wordings of its own, and the later pairs share more.
@@ -91,9 +91,11 @@ fn expect_sound_clues(passages: Collation, stemma: Stemma) {
     expect stemma.second_source_of(clue.other) != clue.move.book
     expect clue.shared.all(passage => evidence.resisting().has(passage))
     expect stemma.places_for(clue.move.book).has(clue.move.place)
-    expect clue.shared.size >= 2 and clue.shared.all(passage => clue.shift.gained.has(passage))
-    expect clue.shift == shift(evidence, weigh(passages, stemma.after(clue.move)))
-    expect clue.verdict is :two_sources or clue.shift.difference() < 0
+    expect clue.shared.size >= 2 and clue.shared.all(passage => clue.forecast.gained.has(passage))
+    proved = shift(evidence, weigh(passages, stemma.after(clue.move)))
+    expect clue.forecast.gained == proved.gained and clue.forecast.lost == proved.lost
+    expect clue.forecast.difference() == proved.difference()
+    expect clue.verdict is :two_sources or clue.forecast.difference() < 0
 
     // The page says that the two agree in these passages, or their copies where they have gaps.
     for passage in clue.shared {
@@ -151,8 +153,8 @@ test "a scribe is only suspected if no one place would do for their book" (tradi
   for clue in find_clues(now, stemma) {
     if clue.verdict is :misplaced { continue }
     for place in stemma.places_for(clue.move.book) {
-      effect = shift(now, weigh(passages, stemma.after(Move { book: clue.move.book, place })))
-      expect effect.lost.size >= 2 or clue.shared.any(passage => not effect.gained.has(passage))
+      proved = shift(now, weigh(passages, stemma.after(Move { book: clue.move.book, place })))
+      expect proved.lost.size >= 2 or clue.shared.any(passage => not proved.gained.has(passage))
     }
   }
 }
@@ -184,7 +186,7 @@ test "from no tree at all, the clues lead to one that no single move improves" {
   evidence = weigh(passages, stemma)
   expect evidence.changes() == 30
   for link in stemma.links {
-    expect prospects(evidence, stemma, link.book).all(it => it.difference() >= 0)
+    expect forecast_moves(evidence, stemma, link.book).all(((_, it)) => it.difference() >= 0)
   }
 }
 
@@ -193,7 +195,7 @@ test "a second source settles its own clue, and leaves the others" {
   var stemma = copy project.stemma
   stemma.set_second_source(book("Hereford"), book("γ"))
   found = find_clues(weigh(project.table.read(), stemma), stemma)
-  expect found.map(clue => (clue.verdict, clue.move.book, clue.shift.difference()))
+  expect found.map(clue => (clue.verdict, clue.move.book, clue.forecast.difference()))
     == [(:misplaced, book("Ghent"), -7), (:misplaced, book("Durham"), -3)]
 }
 

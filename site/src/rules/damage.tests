@@ -3,7 +3,7 @@ import unicode
 import ./clues { find_clues }
 import ./collation { Collation, Passage, is_gap }
 import ./evidence { weigh }
-import ./forecast { prospects }
+import ./forecast { forecast_moves }
 import ./helpers { MixedTradition, Tradition }
 import ./report { report }
 import ./table_text
@@ -99,7 +99,7 @@ test "however damage is marked, it says no more than a blank does" (
     expect find_clues(marked, stemma) == find_clues(blank, stemma)
     expect report(marked) == report(blank)
     for link in stemma.links {
-      expect prospects(marked, stemma, link.book) == prospects(blank, stemma, link.book)
+      expect forecast_moves(marked, stemma, link.book) == forecast_moves(blank, stemma, link.book)
     }
 
     // What's left is kept as it was written, but for runs of spaces.

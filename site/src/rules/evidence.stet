@@ -373,7 +373,13 @@ pub fn Evidence.borrowed(self, passage: Size, book: Size) -> Borrowed {
 }
 
 // The passages that need fewer changes after a move, those that need more, and the sum of it all.
-pub data Shift { gained: List<Size>, lost: List<Size>, before: Int, after: Int }
+// Only `shift` makes one, so its claims hold of every Shift.
+pub type Shift {
+  pub readonly gained: List<Size>,
+  pub readonly lost: List<Size>,
+  pub readonly before: Int,
+  pub readonly after: Int,
+}
 
 pub fn Shift.difference(self) -> Int { @after - @before }
 

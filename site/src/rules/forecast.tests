@@ -15,13 +15,13 @@ test "a forecast allows for every second source" (mixed: MixedTradition) {
 fn expect_true_forecasts(passages: Collation, stemma: Stemma) {
   now = weigh(passages, stemma)
   for link in stemma.links {
-    found = prospects(now, stemma, link.book)
-    expect found.map(it => it.place) == stemma.places_for(link.book)
-    for prospect in found {
-      moved = stemma.after(Move { book: link.book, place: prospect.place })
-      effect = shift(now, weigh(passages, moved))
-      expect now.changes() + prospect.difference() == effect.after
-      expect prospect.gained == effect.gained and prospect.lost == effect.lost
+    found = forecast_moves(now, stemma, link.book)
+    expect found.map(((place, _)) => place) == stemma.places_for(link.book)
+    for (place, forecast) in found {
+      moved = stemma.after(Move { book: link.book, place })
+      proved = shift(now, weigh(passages, moved))
+      expect now.changes() + forecast.difference() == proved.after
+      expect forecast.gained == proved.gained and forecast.lost == proved.lost
     }
   }
 }
@@ -46,13 +46,13 @@ test "every second source is offered at its true cost, the best first" (mixed: M
   for stemma in [mixed.plain.stemma(), mixed.stemma()] {
     now = weigh(passages, stemma)
     for book in stemma.books() {
-      found = offers(now, stemma, book)
-      expect Set.of(found.map(it => it.source)) == Set.of(stemma.second_sources_for(book))
-      expect found == found.sorted_by(it => it.difference)
-      for offer in found {
+      found = forecast_second_sources(now, stemma, book)
+      expect Set.of(found.map(((source, _)) => source)) == Set.of(stemma.second_sources_for(book))
+      expect found == found.sorted_by(((_, it)) => it.difference())
+      for (source, forecast) in found {
         var drawn = copy stemma
-        drawn.set_second_source(book, offer.source)
-        expect now.changes() + offer.difference == weigh(passages, drawn).changes()
+        drawn.set_second_source(book, source)
+        expect now.changes() + forecast.difference() == weigh(passages, drawn).changes()
       }
     }
   }

@@ -3,7 +3,7 @@ import icons { Icon }
 import widgets/menus
 import ../desk
 import ../focus
-import ../rules/forecast { prospects }
+import ../rules/forecast { forecast_moves }
 import ../rules/stemma { Book, Move }
 import ./book_text { BookText }
 import ./outcome { Difference }
@@ -34,15 +34,16 @@ pub view BookPanel() {
 
 // Every move that dragging could make, the best first.
 view Places(book: Book) {
-  live ranked = prospects(desk.evidence, desk.stemma, book).sorted_by(it => it.difference())
+  live ranked =
+    forecast_moves(desk.evidence, desk.stemma, book).sorted_by(((_, it)) => it.difference())
 
-  for prospect in @ranked key prospect.place {
-    <menus.MenuItem class="place" on.click={desk.make(Move { book, place: prospect.place })}>
-      match prospect.place {
+  for (place, forecast) in @ranked key place {
+    <menus.MenuItem class="place" on.click={desk.make(Move { book, place })}>
+      match place {
         :under(source) => "Copied from {desk.screen_name_of(source)} "
         :beside(sibling) => "Shares a new lost source with {desk.screen_name_of(sibling)} "
       }
-      <Difference changes={prospect.difference()}/>
+      <Difference changes={forecast.difference()}/>
     </menus.MenuItem>
   }
   if @ranked.is_empty() {

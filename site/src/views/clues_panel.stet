@@ -91,8 +91,8 @@ view TwoSources(clue: Clue) {
       " with {@partner} in {clue.shared.size} passages, against its own family:"
     </p>
     <Shared clue={clue}/>
-    <p>"But {clue.shift.lost.size} passages hold it where it is, under {@source}:"</p>
-    <Chips passages={clue.shift.lost}/>
+    <p>"But {clue.forecast.lost.size} passages hold it where it is, under {@source}:"</p>
+    <Chips passages={clue.forecast.lost}/>
     if clue.could_be_chance() {
       <p class="aside">"So few coincidences could well be chance."</p>
     }
@@ -157,7 +157,7 @@ view MoveButton(clue: Clue) {
         sibling
       ) => "Try {desk.screen_name_of(clue.move.book)} beside {desk.screen_name_of(sibling)} "
     }
-    <Difference changes={clue.shift.difference()}/>
+    <Difference changes={clue.forecast.difference()}/>
   </button>
 }
 

@@ -2,7 +2,7 @@
 import icons { Icon }
 import widgets/menus
 import ../desk
-import ../rules/forecast { offers }
+import ../rules/forecast { forecast_second_sources }
 import ../rules/stemma { Book, most_second_links }
 import ./outcome { Chips, Difference }
 
@@ -54,14 +54,14 @@ view OfferMenu(book: Book, title: Str) {
 }
 
 view Offers(book: Book) {
-  live ranked = offers(desk.evidence, desk.stemma, book)
+  live ranked = forecast_second_sources(desk.evidence, desk.stemma, book)
 
-  for offer in @ranked key offer.source {
+  for (source, forecast) in @ranked key source {
     <menus.MenuItem
       class="offer"
-      on.click={desk.rearrange(it => it.set_second_source(book, offer.source))}
+      on.click={desk.rearrange(it => it.set_second_source(book, source))}
     >
-      "{desk.screen_name_of(offer.source)} " <Difference changes={offer.difference}/>
+      "{desk.screen_name_of(source)} " <Difference changes={forecast.difference()}/>
     </menus.MenuItem>
   }
   if @ranked.is_empty() {
