@@ -37,6 +37,17 @@ pub fn Clue.is_faint(self) -> Bool {
 // Even chance coincidences make a second source look good, so these clues accuse no scribe.
 pub fn Clue.could_be_chance(self) -> Bool { @verdict is :two_sources and @is_faint() }
 
+// Who has a clue's wordings, on the side of one of its two books. A manuscript is never said to
+// have any in a gap, where its copies speak for it.
+pub type Sharer = itself | its_copies | itself_or_copies(gaps: List<Size>)
+
+pub fn Clue.sharer_for(self, book: Book, evidence: Evidence) -> Sharer {
+  at = evidence.tree.number_of(book)
+  gaps = @shared.filter(passage => evidence.has_gap(passage, at))
+  if gaps.is_empty() { return :itself }
+  if gaps == @shared { :its_copies } else { :itself_or_copies(gaps) }
+}
+
 data Pair { book: Size, other: Size, branch_size: Size, shared: List<Size>, seems_held: Bool }
 
 fn Pair.is_settled_by(self, forecast: Forecast) -> Bool {

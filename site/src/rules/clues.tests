@@ -63,6 +63,20 @@ test "books that are damaged in the same places have nothing in common" {
   expect clues_in("xxxyy xxxyy xx?x? xx?x? xx?x?", three_and_two).is_empty()
 }
 
+test "a manuscript's copies have a clue's wordings wherever it has a gap" {
+  (passages, sharer) = each(
+    ("xxyyxxx xxyyxxx", Sharer.itself),
+    ("xxyy?xx xxyy?xx", Sharer.its_copies),
+    ("xxyyxxx xxyy?xx", Sharer.itself_or_copies([1])),
+  )
+  stemma = tree("Ω>A Ω>B Ω>C C>D C>E E>F E>G")
+  evidence = weigh(table(passages), stemma)
+  [clue] = find_clues(evidence, stemma) else panic("one clue")
+  expect (clue.move.book, clue.other) == (book("E"), book("Ω"))
+  expect clue.sharer_for(book("E"), evidence) == sharer
+  expect clue.sharer_for(book("Ω"), evidence) is :itself
+}
+
 test "a clue rests on readings that survive, and its passages are all gained by its move" (
   tradition: Tradition,
 ) {

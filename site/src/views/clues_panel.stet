@@ -38,12 +38,32 @@ pub view CluesPanel() {
   <IdleCopies/>
 }
 
+// How a clue speaks of one of its two books. `who` has the wordings, and `note` tells of the book's
+// gaps. Those are listed after it, unless they're all of the clue's passages.
+data Credit { who: Text, is_itself: Bool = false, note: Text? = none, listed_gaps: List<Size> = [] }
+
+fn credit_for(clue: Clue, book: Book) -> Credit {
+  name = desk.screen_name_of(book)
+  match clue.sharer_for(book, desk.evidence) {
+    :itself => Credit { who: name, is_itself: true }
+    :its_copies => Credit {
+      who: "{name}’s copies",
+      note: "{name} itself has a gap in each of these passages.",
+    }
+    :itself_or_copies(gaps) => Credit {
+      who: "{name} or its copies",
+      note: "{name} itself has a gap in {gaps.size} of these, where the wording is its copies’:",
+      listed_gaps: gaps,
+    }
+  }
+}
+
 view Misplaced(clue: Clue) {
   live name = desk.screen_name_of(clue.move.book)
   live other = desk.screen_name_of(clue.other)
   live count = clue.shared.size
-  live sharer = sharer_of(clue, clue.move.book)
-  live partner = sharer_of(clue, clue.other)
+  live own = credit_for(clue, clue.move.book)
+  live partner = credit_for(clue, clue.other)
   live is_together = clue.move.place.book() == clue.other
 
   <article class="clue misplaced">
@@ -53,16 +73,18 @@ view Misplaced(clue: Clue) {
       <h2><Icon name={icons.git_branch}/>"{@name} may be in the wrong place"</h2>
     }
     <p>
-      if @sharer != @name {
-        "{@sharer} share {@count} wordings with {@partner}"
-      } else if @is_together and @partner == @other {
+      if not @own.is_itself {
+        "{@own.who} share {@count} wordings with {@partner.who}"
+      } else if @is_together and @partner.is_itself {
         "They share {@count} wordings"
       } else {
-        "It shares {@count} wordings with {@partner}"
+        "It shares {@count} wordings with {@partner.who}"
       }
       " that this tree puts down to coincidence."
     </p>
-    <Shared clue={clue}/>
+    <Chips passages={clue.shared}/>
+    <GapNote credit={@own}/>
+    <GapNote credit={@partner}/>
     <MoveButton clue={clue}/>
   </article>
 }
@@ -71,15 +93,14 @@ view TwoSources(clue: Clue) {
   live name = desk.screen_name_of(clue.move.book)
   live other = desk.screen_name_of(clue.other)
   live source = desk.stemma.source_of(clue.move.book).map(it => desk.screen_name_of(it)) else ""
-  live sharer = sharer_of(clue, clue.move.book)
-  live partner = sharer_of(clue, clue.other)
-  live is_whole = @sharer == @name
+  live own = credit_for(clue, clue.move.book)
+  live partner = credit_for(clue, clue.other)
 
   <article class="clue two-sources">
     if clue.could_be_chance() {
       <h2>
         <Icon name={icons.dices}/>
-        "{@sharer} {if @is_whole { "shares" } else { "share" }} a few wordings with {@partner}"
+        "{@own.who} {if @own.is_itself { "shares" } else { "share" }} a few wordings with {@partner.who}"
       </h2>
     } else if desk.stemma.second_source_of(clue.move.book) is none {
       <h2><Icon name={icons.git_merge}/>"The scribe of {@name} may have used two sources"</h2>
@@ -87,10 +108,12 @@ view TwoSources(clue: Clue) {
       <h2><Icon name={icons.git_merge}/>"The scribe of {@name} may have used another source"</h2>
     }
     <p>
-      if @is_whole { "It agrees" } else { "{@sharer} agree" }
-      " with {@partner} in {clue.shared.size} passages, against its own family:"
+      if @own.is_itself { "It agrees" } else { "{@own.who} agree" }
+      " with {@partner.who} in {clue.shared.size} passages, against its own family:"
     </p>
-    <Shared clue={clue}/>
+    <Chips passages={clue.shared}/>
+    <GapNote credit={@own}/>
+    <GapNote credit={@partner}/>
     <p>"But {clue.forecast.lost.size} passages hold it where it is, under {@source}:"</p>
     <Chips passages={clue.forecast.lost}/>
     if clue.could_be_chance() {
@@ -104,32 +127,9 @@ view TwoSources(clue: Clue) {
   </article>
 }
 
-// The clue's passages in which one of its two books has a gap.
-fn gaps_of(clue: Clue, book: Book) -> List<Size> {
-  at = desk.evidence.tree.number_of(book)
-  clue.shared.filter(passage => desk.evidence.has_gap(passage, at))
-}
-
-// Who has the clue's wordings on one side. A manuscript is never said to have any in a gap.
-fn sharer_of(clue: Clue, book: Book) -> Text {
-  (name, gaps) = (desk.screen_name_of(book), gaps_of(clue, book))
-  if gaps.is_empty() { return name }
-  if gaps == clue.shared { "{name}’s copies" } else { "{name} or its copies" }
-}
-
-view Shared(clue: Clue) {
-  <Chips passages={clue.shared}/>
-  for book in [clue.move.book, clue.other] key book {
-    (name, gaps) = (desk.screen_name_of(book), gaps_of(clue, book))
-    if gaps == clue.shared {
-      <p class="aside">"{name} itself has a gap in each of these passages."</p>
-    } else if not gaps.is_empty() {
-      <p class="aside">
-        "{name} itself has a gap in {gaps.size} of these, where the wording is its copies’:"
-      </p>
-      <Chips passages={gaps}/>
-    }
-  }
+view GapNote(credit: Credit) {
+  if credit.note is some(note) { <p class="aside">{note}</p> }
+  if not credit.listed_gaps.is_empty() { <Chips passages={credit.listed_gaps}/> }
 }
 
 view DrawButton(book: Book, source: Book) {
