@@ -2,15 +2,17 @@
 import json { Json }
 import ./collation { Collation }
 import ./stemma { Stemma }
-import ./table_text
+import ./table_text { TableCheck }
 
 // The table is kept just as it was given, and is read again each time that the project is opened.
-// If it `is_loose`, capitals and punctuation make no variant.
 pub data Table is Json { text: Text, is_turned: Bool = false, is_loose: Bool = false }
 
 pub fn Table.read(self) -> Collation {
-  exact = table_text.read(@text, is_turned: @is_turned)
-  if @is_loose { exact.loosened() } else { exact }
+  table_text.read(@text, is_turned: @is_turned, is_loose: @is_loose)
+}
+
+pub fn Table.check(self) -> TableCheck {
+  table_text.check(@text, is_turned: @is_turned, is_loose: @is_loose)
 }
 
 pub data Project is Json { title: Text, table: Table, stemma: Stemma }

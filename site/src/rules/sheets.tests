@@ -163,7 +163,7 @@ test "every cell comes back as it was written, however the file is saved" (
 ) {
   grid = sheet.grid()
   expect shown(table_text.read(style.text(grid))) == expected(grid)
-  expect table_text.first_overlong_row(style.text(grid)) is none
+  expect table_text.check(style.text(grid)) is :accepted(_, none)
 }
 
 test "a table with its manuscripts in the rows comes back turned" (sheet: Sheet, style: Style) {

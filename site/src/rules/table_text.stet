@@ -1,32 +1,76 @@
-// Reads a table of readings from a CSV file, or from cells that were copied out of a spreadsheet.
-import csv
+// Reads a table of readings from its text, or says what's wrong with it.
 import unicode
 import ./collation { Collation, Passage }
 import ./direction { set_apart }
+import ./splitting { split }
 
+// These are in the order in which they're looked for, except that names are checked column by
+// column. A table is refused for the first that's found, but the last of them is only a warning.
 pub type Problem =
   | unreadable(line: Int)
-  | too_few_manuscripts
-  | no_passages
+  | empty_first_column(is_turned: Bool)
+  | too_many_cells(label: Text)
   | unnamed(number: Int)
   | named_twice(name: Text)
-  | too_many_cells(label: Text)
+  | too_few_manuscripts
+  | no_passages
+  | blank_extra_cells(label: Text)
+
+const labels_rule = "The first column is for the passages' labels, so an empty one has to be deleted or given a heading."
 
 pub fn Problem.message(self) -> Text {
   match self {
     :unreadable(line) => "Line {line} can't be read. Check that its quotation marks are in pairs."
+    :empty_first_column(false) => labels_rule
+    :empty_first_column(true) =>
+      "{labels_rule} If your rows are manuscripts, it needs their names instead."
+    :too_many_cells(label) => "“{set_apart(label)}” has more cells than the headings do. A wording with a comma in it needs quotation marks."
+    :unnamed(number) => "Manuscript {number} has readings, but no name."
+    :named_twice(name) => "Two manuscripts are both called “{set_apart(name)}”."
     :too_few_manuscripts =>
       "The table needs a heading for the passages, and then at least two manuscripts."
     :no_passages => "The table names its manuscripts, but has no passages yet."
-    :unnamed(number) => "Manuscript {number} has readings, but no name."
-    :named_twice(name) => "Two manuscripts are both called “{set_apart(name)}”."
-    :too_many_cells(label) => "“{set_apart(label)}” has more cells than the headings do. A wording with a comma in it needs quotation marks."
+    :blank_extra_cells(label) => "“{set_apart(label)}” has more cells than the headings do, though the last is blank. If one of its wordings has a comma in it, that needs quotation marks."
   }
 }
 
-// Usually each row is a passage. In a table that `is_turned`, each row is a manuscript.
-pub fn read(text: Str, is_turned: Bool = false) -> Collation {
-  rows = read_rows(text)
+// Usually each row is a passage. In a table that `is_turned`, each row is a manuscript. If it
+// `is_loose`, capitals and punctuation make no variant.
+pub fn read(text: Str, is_turned: Bool = false, is_loose: Bool = false) -> Collation {
+  collate(filled_rows(text), is_turned, is_loose)
+}
+
+pub type TableCheck = blank | refused(Problem) | accepted(Collation, warning: Problem?)
+
+// For a table that's being entered. This asks more than `read` does, which has to open every
+// project that was ever saved.
+pub fn check(text: Str, is_turned: Bool = false, is_loose: Bool = false) -> TableCheck {
+  if text.is_blank() { return :blank }
+  {
+    rows = filled_rows(text)
+
+    // The next column could be labels or a manuscript. `read` takes it for a manuscript.
+    if not rows.is_empty() and rows.all(row => as_seen(row[0]).is_empty()) {
+      fail Problem.empty_first_column(is_turned)
+    }
+
+    // Extra cells are refused unless they're blank. Even then, a stray separator may have pushed a
+    // wording into a gap.
+    overlong = rows.find_where(row => row.size > rows[0].size)
+    warning = overlong.map(at => Problem.blank_extra_cells(rows[at][0]))
+    TableCheck.accepted(collate(rows, is_turned, is_loose), warning)
+  } catch problem {
+    :refused(problem)
+  }
+}
+
+fn filled_rows(text: Str) -> List<List<Text>> {
+  rows = split(text) catch unreadable { fail Problem.unreadable(unreadable.line) }
+  rows.map(row => row.map(cell => tidied(cell))).filter(row => not is_blank(row))
+}
+
+fn collate(take rows: List<List<Text>>, is_turned: Bool, is_loose: Bool) -> Collation {
+  square_off(edit rows)
   lines = if is_turned { turned(rows) } else { rows }
   [headings, ..] = lines else fail Problem.too_few_manuscripts
 
@@ -50,111 +94,18 @@ pub fn read(text: Str, is_turned: Bool = false) -> Collation {
 
   if manuscripts.size < 2 { fail Problem.too_few_manuscripts }
   if passages.is_empty() { fail Problem.no_passages }
-  Collation { manuscripts, passages }
+  exact = Collation { manuscripts, passages }
+  if is_loose { exact.loosened() } else { exact }
 }
 
-// The first cell of the first row that's longer than the headings. If its extra cells are blank,
-// `read` accepts it, though a stray separator may have pushed a wording into a gap.
-pub fn first_overlong_row(text: Str) -> Text? {
-  rows = filled_rows(text)
-  (try rows.first_where(row => row.size > rows[0].size))[0]
-}
-
-// The dialog refuses such a table, since the next column could be labels or a manuscript. `read`
-// takes it for a manuscript, so that a project that was saved that way still opens.
-pub fn has_empty_first_column(text: Str) -> Bool {
-  rows = filled_rows(text)
-  not rows.is_empty() and rows.all(row => as_seen(row[0]).is_empty())
-}
-
-fn filled_rows(text: Str) -> List<List<Text>> {
-  split(text).map(row => row.map(cell => tidied(cell))).filter(row => not is_blank(row))
-}
-
-// Every row comes back as long as the first. One that stops early ends in gaps.
-fn read_rows(text: Str) -> List<List<Text>> {
-  var rows = filled_rows(text)
-  width = (rows.first() else return []).size
+// Makes every row as long as the first. One that stops early ends in gaps.
+fn square_off(edit rows: List<List<Text>>) {
+  width = (rows.first() else return).size
   for edit row in rows {
     if row.size > width and not is_blank(row[width..]) { fail Problem.too_many_cells(row[0]) }
     row.truncate(width)
     row.grow_by(width - row.size, "")
   }
-
-  rows
-}
-
-// A spreadsheet pastes a cell's own quotation marks just as they are, in rows of one length. So if
-// such rows make no sense as CSV, their quotation marks are part of the readings.
-fn split(text: Str) -> List<List<Text>> {
-  separator = separator_of(text)
-  rows_in(text, separator, :allow_bare) catch problem {
-    if separator != '\t' { fail problem }
-    rows = rows_in(text, separator, :off)
-    if rows.any(row => row.size != rows[0].size) { fail problem }
-    rows
-  }
-}
-
-fn rows_in(text: Str, separator: csv.Separator, quotes: csv.QuoteMode) -> List<List<Text>> {
-  repaired = csv.repair(text, separator, csv.Leniency { quotes })
-  var reader = csv.reader(repaired, separator), rows = List<List<Text>>()
-  while (reader.next() catch e { fail Problem.unreadable(e.line) }) {
-    width = (rows.first() else reader.row).size
-    if separator == '\t' and runs_together(reader.row, width) {
-      fail Problem.unreadable(reader.line)
-    }
-
-    rows.push(reader.row)
-  }
-
-  rows
-}
-
-// A speech that opens in one pasted cell and closes in another takes in what separates them. That
-// leaves its row too short or too long, unless it takes in both a tab and a line's end.
-fn runs_together(row: [Text], width: Size) -> Bool {
-  row.any(cell => {
-    (has_tab, has_line_end) = (cell.has('\t'), cell.has('\n') or cell.has('\r'))
-    if has_tab { has_line_end or row.size < width } else { has_line_end and row.size > width }
-  })
-}
-
-// Readings and shelfmarks are full of punctuation, which misleads a guess from the whole text. So
-// that's only made if the headings leave the separator open.
-fn separator_of(text: Str) -> csv.Separator {
-  marks = marks_between_headings(text)
-  if marks.has('\t') { return '\t' }
-  if marks is [only] { only } else { csv.guess_separator(text) }
-}
-
-const separators: List<csv.Separator> = ['\t', ',', ';', '|']
-
-// The separators in the first line that has any text, outside quotation marks. One that a space
-// follows is taken for punctuation, as in "Paris, BnF".
-fn marks_between_headings(text: Str) -> List<csv.Separator> {
-  bytes = (text.strip_prefix("\u{feff}") else text).bytes
-  var marks = List<csv.Separator>(), is_quoted = false, may_open = true, has_text = false
-  for at, byte in bytes {
-    if byte == '"' and (is_quoted or may_open) {
-      // A doubled quotation mark closes the cell and opens it again.
-      is_quoted = not is_quoted
-      has_text = true
-    } else if is_quoted {
-      continue
-    } else if separators.first_where(it => it == byte) is some(mark) {
-      is_tight = bytes.get(at + 1) is some(next) and not next.is_space()
-      if is_tight and not marks.has(mark) { marks.push(mark) }
-      may_open = true
-    } else if byte is '\n' | '\r' {
-      if has_text { break }
-    } else {
-      may_open = false
-      has_text = true
-    }
-  }
-
-  marks
 }
 
 // Spacing, and the way that an accent is encoded, can't be seen, so they don't make a variant.

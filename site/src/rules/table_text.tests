@@ -90,3 +90,24 @@ test "any text is either read or refused" (text: Text, is_turned: Bool) {
   table = read("Passage,A,B\n{text}", is_turned: is_turned) catch _ { return }
   expect table.manuscripts.size >= 2
 }
+
+test "however a sheet is shifted to the right, its labels never become a manuscript" {
+  (separator, is_turned) = (each(",", ";", "\t", "|"), each(false, true))
+  for blank in ["", " ", `""`, "\u{a0}", "\u{200b}", "\u{200f}"] {
+    for (shift, line_end) in [(0, "\n"), (1, "\n"), (1, "\r\n"), (2, "\n")] {
+      rows = ["MS/A/B", "A/oak/oak", "B/ash/elm"].map(row => "{blank}/".repeat(shift) + row)
+      text = rows.join(line_end).replace("/", separator)
+      match check(text, is_turned: is_turned) {
+        :accepted(collation, _) => expect shift == 0 and collation.manuscripts == ["A", "B"]
+        :refused(problem) => expect shift > 0 and problem == :empty_first_column(is_turned)
+        :blank => panic("it has cells")
+      }
+    }
+  }
+}
+
+test "a Markdown table is refused as such, whatever is in its cells" {
+  (name, words) = (each("A", "Paris, BnF"), each("oak", "yes, sir", "yes; sir, no, sir"))
+  table = "| Passage | {name} | B |\n|---|---|---|{"\n| 1 | {words} | {words} |".repeat(3)}"
+  expect check(table) == :refused(:empty_first_column(false))
+}

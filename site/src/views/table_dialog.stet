@@ -9,7 +9,6 @@ import ../rules/collation { Collation }
 import ../rules/direction { set_apart, truncated }
 import ../rules/project { Project, Table }
 import ../rules/stemma { Stemma }
-import ../rules/table_text { first_overlong_row, has_empty_first_column }
 
 const example = "Passage,A,B,C\nLine 1,the long frost,the great frost,the great frost\nLine 2,of Orford,of Oxford,lac."
 const discard_question = "Discard what you've entered?"
@@ -21,13 +20,11 @@ const blank_draft = Draft { title: "", table: Table { text: "" } }
 
 fn draft_of(project: Project) -> Draft { Draft { title: project.title, table: project.table } }
 
-type TableCheck = blank | refused(Text) | accepted(Collation, overlong_row: Text?)
-
 pub view TableDialog(is_new: Bool, on.close) {
   var began_with = if is_new { blank_draft } else { draft_of(desk.project) }
   var draft = @began_with
   var is_file_unreadable = false
-  live checked = check_table(@draft.table)
+  live checked = @draft.table.check()
   live is_edited = @draft != @began_with
 
   // Only another tab can change the project while this is open. Its changes to the tree are kept.
@@ -124,15 +121,10 @@ pub view TableDialog(is_new: Bool, on.close) {
           }
           match @checked {
             :blank => {}
-            :refused(why) => <p class="alert danger">{why}</p>
-            :accepted(collation, overlong_row) => {
+            :refused(problem) => <p class="alert danger">{problem.message()}</p>
+            :accepted(collation, warning) => {
               <p class="alert success">{summary(collation)}</p>
-              if overlong_row is some(label) {
-                <p class="alert warning">
-                  "“{set_apart(label)}” has more cells than the headings do, though the last is blank. "
-                  "If one of its wordings has a comma in it, that needs quotation marks."
-                </p>
-              }
+              if warning is some(problem) { <p class="alert warning">{problem.message()}</p> }
             }
           }
         </div>
@@ -161,25 +153,6 @@ fn may_discard() -> Bool {
     decline: "Keep editing",
     is_destructive: true,
   )
-}
-
-fn check_table(table: Table) -> TableCheck {
-  if table.text.is_blank() { return :blank }
-  {
-    if has_empty_first_column(table.text) { return :refused(empty_column_message(table)) }
-    TableCheck.accepted(table.read(), first_overlong_row(table.text))
-  } catch problem {
-    :refused(problem.message())
-  }
-}
-
-fn empty_column_message(table: Table) -> Text {
-  rule = "The first column is for the passages' labels, so an empty one has to be deleted or given a heading."
-  if table.is_turned {
-    "{rule} If your rows are manuscripts, it needs their names instead."
-  } else {
-    rule
-  }
 }
 
 fn summary(collation: Collation) -> Text {

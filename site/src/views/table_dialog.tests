@@ -310,25 +310,3 @@ test "a project that was saved with an empty first column still opens, and can b
   tab.click("Use this table")
   expect saved_tree(tab) == "Ω>A Ω>B" and figures(tab)[0] == "0"
 }
-
-test "however a sheet is shifted to the right, its labels never become a manuscript" {
-  set_time_limit(2m)
-  (separator, is_turned) = (each(",", ";", "\t", "|"), each(false, true))
-  for blank in ["", " ", `""`, "\u{a0}", "\u{200b}", "\u{200f}"] {
-    for (shift, line_end) in [(0, "\n"), (1, "\n"), (1, "\r\n"), (2, "\n")] {
-      rows = ["MS/A/B", "A/oak/oak", "B/ash/elm"].map(row => "{blank}/".repeat(shift) + row)
-      text = rows.join(line_end).replace("/", separator)
-      match check_table(Table { text, is_turned }) {
-        :accepted(collation, _) => expect shift == 0 and collation.manuscripts == ["A", "B"]
-        :refused(why) => expect shift > 0 and why.starts_with(no_labels)
-        :blank => panic("it has cells")
-      }
-    }
-  }
-}
-
-test "a Markdown table is refused as such, whatever is in its cells" {
-  (name, words) = (each("A", "Paris, BnF"), each("oak", "yes, sir", "yes; sir, no, sir"))
-  table = "| Passage | {name} | B |\n|---|---|---|{"\n| 1 | {words} | {words} |".repeat(3)}"
-  expect check_table(Table { text: table }) == :refused(no_labels)
-}
