@@ -1,6 +1,7 @@
 // The table of readings. Nothing can change one once it's made, since it has no method that edits.
 import unicode
-import ./plain_words { is_nothing, plain_words }
+import ./plain_words { plain_words }
+import ./spacing { is_nothing, visible }
 
 // A cell keeps what the table said. A gap's text, such as "the l[…] frost", is never compared.
 pub type Cell = wording(Size, form: Text) | gap(Text)
@@ -22,9 +23,9 @@ const gap_marks: List<Text> = ["", "?", "-", "–", "—", "…", "...", "lac", 
 const damage_words: List<Text> = ["lac", "lacuna", "damaged", "missing", "illegible"]
 
 // An omission, written "om.", isn't a gap: the scribe left the words out, and a copy can inherit
-// that. Characters that can't be seen play no part.
+// that.
 pub fn is_gap(text: Str) -> Bool {
-  lower = unicode.split_where(text, unicode.is_default_ignorable).join("").trim().lower_ascii()
+  lower = visible(text).lower_ascii()
   gap_marks.has(lower) or bracketed(lower).any(inside => is_hole(inside) or names_damage(inside))
 }
 

@@ -1,5 +1,6 @@
 // What's left of a reading once its capitals and punctuation are ignored.
 import unicode
+import ./spacing { respaced }
 
 pub fn plain_words(text: Str) -> Text {
   var kept = ""
@@ -9,12 +10,7 @@ pub fn plain_words(text: Str) -> Text {
   }
 
   // A small letter may join with an accent that its capital couldn't, as in ǰ.
-  unicode.words(unicode.nfc(kept)).join(" ")
-}
-
-// Whether a reading's plain words have nothing in them that can be seen.
-pub fn is_nothing(words: Str) -> Bool {
-  words.chars.all(char => char.is_space() or unicode.is_default_ignorable(char))
+  respaced(unicode.nfc(kept))
 }
 
 // Unicode's case folding won't do, since it also changes spellings, such as ſ to s. Unicode names ⹒

@@ -1,7 +1,7 @@
 // Reads a table of readings from its text, or says what's wrong with it.
-import unicode
 import ./collation { Collation, Passage }
 import ./direction { set_apart }
+import ./spacing { as_seen, tidied }
 import ./splitting { split }
 
 // These are in the order in which they're looked for, except that names are checked column by
@@ -106,27 +106,6 @@ fn square_off(edit rows: List<List<Text>>) {
     row.truncate(width)
     row.grow_by(width - row.size, "")
   }
-}
-
-// Spacing, and the way that an accent is encoded, can't be seen, so they don't make a variant.
-fn tidied(cell: Str) -> Text {
-  unicode.nfc(unicode.trim(cell)).replace("\u{a0}", " ").words().list().join(" ")
-}
-
-// A reading also loses its thin and wide spaces, and what can't be seen at all. A name keeps them,
-// since a saved tree knows a book by it.
-fn as_seen(reading: Str) -> Text {
-  seen = unicode.nfc(unicode.split_where(reading, is_unseen).join(""))
-  unicode.split_where(seen, char => char.is_space()).filter(word => word != "").join(" ")
-}
-
-// These only say where a line may break, or which way it runs. Joiners and variation selectors
-// aren't among them, since they change the shapes of letters.
-fn is_unseen(char: Char) -> Bool {
-  is_about_breaks = char is '\u{ad}' | '\u{200b}' | '\u{2060}' | '\u{feff}'
-  is_about_direction =
-    char is '\u{61c}' | '\u{200e}' | '\u{200f}' | '\u{202a}'..='\u{202e}' | '\u{2066}'..='\u{2069}'
-  is_about_breaks or is_about_direction
 }
 
 fn is_blank(cells: [Text]) -> Bool { cells.all(cell => cell.is_empty()) }
