@@ -178,6 +178,10 @@ pub fn Passage.agrees(self, a: Size, b: Size) -> Bool {
 // Every wording but one has to arise somewhere, so no tree needs fewer changes than this.
 pub fn Passage.floor(self) -> Int { max(@wordings.size - 1, 0) }
 
+// How many wordings the counting has to choose among. It gives one to every book, so a passage that
+// survives nowhere gets a stand-in, which needs no change and is never shown.
+pub fn Passage.choices(self) -> Size { max(@wordings.size, 1) }
+
 // Editors label a passage's wordings a, b, c…
 pub fn letter(wording: Size) -> Text {
   first = Char(u8('a') + u8(wording % 26))

@@ -81,7 +81,7 @@ pub type CutPassage {
 
 // The passage, in each of the ways that need the fewest changes.
 pub fn Cut.best_ways(self, passage: Passage) -> List<CutPassage> {
-  wordings = max(passage.wordings.size, 1)
+  wordings = passage.choices()
   var found = @ways.map(((branch, rest)) => {
     of_branch = explain(branch.sources, readings_in(passage, branch.columns), wordings)
     readings = readings_in(passage, rest.columns)

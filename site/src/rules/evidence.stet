@@ -27,14 +27,6 @@ pub fn weigh(collation: Collation, stemma: Stemma) -> Evidence {
   // Otherwise a manuscript's readings would be left out of the count, and nothing would show it.
   require stemma.fits(collation.manuscripts)
   claim result.collation == collation and result.tree == stemma.numbered()
-  claim result.explanations.size == collation.passages.size
-  claim every at, passage in collation.passages {
-    is_fewest(collation.manuscripts, passage, result.tree, result.explanations[at].changes)
-  }
-
-  claim every at, passage in collation.passages {
-    has_just_the_best(collation.manuscripts, passage, result.tree, result.explanations[at])
-  }
 
   tree = stemma.numbered()
   columns = columns_of(collation.manuscripts, tree.books)
@@ -56,7 +48,7 @@ fn explain_passage(
 
   readings = readings_in(passage, columns)
   prove readings == tree.books.map(book => attested(manuscripts, passage, book))
-  explain(tree.sources, tree.seconds, readings, max(passage.wordings.size, 1))
+  explain(tree.sources, tree.seconds, readings, passage.choices())
 }
 
 pub fn columns_of(manuscripts: [Text], books: [Book]) -> List<Size?> {

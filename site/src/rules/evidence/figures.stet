@@ -1,5 +1,4 @@
-// The numbers by which a tree is judged: its count, the floor, what resists, and each scribe's
-// share.
+// The numbers by which a tree is judged: its count, its floor and each scribe's share.
 part of evidence
 
 pub fn Evidence.changes(self) -> Int {

@@ -1,5 +1,4 @@
-// What's known of one book in one passage: what it read or could have read, and if it borrowed
-// that.
+// What one book read in one passage, or could have read, and whether it borrowed that.
 part of evidence
 
 pub spec fn Evidence.could_read(self, passage: Int, book: Int, wording: Size) -> Bool {
@@ -104,14 +103,7 @@ pub fn Evidence.borrowed(self, passage: Size, book: Size) -> Borrowed {
   here = @collation.passages[passage]
   readings = readings_in(here, columns_of(@collation.manuscripts, @tree.books))
   prove readings == @tree.books.map(it => attested(@collation.manuscripts, here, it))
-  answer = mixture.borrowed(
-    @tree.sources,
-    @tree.seconds,
-    readings,
-    max(here.wordings.size, 1),
-    found,
-    book,
-  )
+  answer = mixture.borrowed(@tree.sources, @tree.seconds, readings, here.choices(), found, book)
   is_damaged = @has_gap(passage, book) or @has_gap(passage, second)
   if answer is :uncertain and is_damaged { :no } else { answer }
 }

@@ -1,5 +1,5 @@
-// The terms in which the claims are put. None of this runs, and none of it may share a definition
-// with the code that it checks.
+// The terms in which the claims are put. They never run, and are kept apart from the code that they
+// check even where they look like it, so that one slip can't change both.
 part of evidence
 
 pub spec fn has_all(tree: Numbered, manuscripts: [Text]) -> Bool {
@@ -26,6 +26,12 @@ pub spec fn is_fewest(manuscripts: [Text], passage: Passage, tree: Numbered, cha
     }
 }
 
+// The wordings below this number are those that an explanation speaks of. They're the passage's
+// own, or a single stand-in if it has none, since a history has to give each book something.
+pub spec fn known_wordings(passage: Passage) -> Int {
+  if passage.wordings.is_empty() { 1 } else { passage.wordings.size }
+}
+
 // The explanation has the steps of every best history, and of no other.
 pub spec fn has_just_the_best(
   manuscripts: [Text],
@@ -34,7 +40,7 @@ pub spec fn has_just_the_best(
   found: Explanation,
 ) -> Bool {
   readings = tree.books.map(book => attested(manuscripts, passage, book))
-  wordings = max(passage.wordings.size, 1)
+  wordings = known_wordings(passage)
   found.steps.size == tree.books.size
     and (every at, steps in found.steps {
       every step: Step {

@@ -1,5 +1,4 @@
-// The evidence that a move gains and loses, from the proved counts of the trees before and after
-// it.
+// The evidence that a move gains and loses, by the proved counts before and after it.
 part of evidence
 
 // The passages that need fewer changes after a move, those that need more, and the sum of it all.

@@ -261,7 +261,7 @@ proof fn filling_adds_no_change(
 proof fn filled_is_best(evidence: Evidence, passage: Int, history: [Size], filler: Size) {
   require evidence.is_best(passage, history)
 
-  spec wordings = max(evidence.collation.passages[passage].wordings.size, 1)
+  spec wordings = known_wordings(evidence.collation.passages[passage])
   spec known = filled(history, wordings, filler)
   spec sources = evidence.tree.sources
   spec seconds = evidence.tree.seconds
@@ -279,7 +279,7 @@ proof fn filled_is_best(evidence: Evidence, passage: Int, history: [Size], fille
 proof fn all_known_or_none(evidence: Evidence, passage: Int, history: [Size], count: Int) {
   require evidence.is_best(passage, history) and 0 < count <= history.size
 
-  spec wordings = max(evidence.collation.passages[passage].wordings.size, 1)
+  spec wordings = known_wordings(evidence.collation.passages[passage])
   claim every at in 0..count { (history[at] < wordings) == (history[0] < wordings) }
 
   if count > 1 {
@@ -361,7 +361,7 @@ proof fn change_is_as_shown(evidence: Evidence, passage: Int, book: Size) {
     }
   } by {
     filled_is_best(evidence, passage, history, 0)
-    wordings = max(evidence.collation.passages[passage].wordings.size, 1)
+    wordings = known_wordings(evidence.collation.passages[passage])
     known = filled(history, wordings, 0)
     prove is_history(known, known.size, wordings)
     is_changed = differs(evidence.tree.sources, evidence.tree.seconds, known, book)
@@ -479,7 +479,7 @@ proof fn borrowing_is_known(evidence: Evidence, passage: Size, book: Size) {
 
   spec here = evidence.collation.passages[passage]
   spec readings = evidence.tree.books.map(it => attested(evidence.collation.manuscripts, here, it))
-  spec wordings = max(here.wordings.size, 1)
+  spec wordings = known_wordings(here)
   spec found = evidence.explanations[passage]
   spec sources = evidence.tree.sources
   spec seconds = evidence.tree.seconds

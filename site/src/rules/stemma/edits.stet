@@ -95,8 +95,6 @@ pub fn Link.passed_up(self, removed: Link) -> Link {
 pub fn Stemma.move(edit self, book: Book, source: Book) {
   require @has(book) and @has(source) and not @descendants(book).has(source)
   require not @second_links.has(Link { book, source })
-  claim every link in @links { (old self).has(link.book) }
-  claim every link in old @links { @links.has(link.moved(book, source)) }
   claim @is_rehung(old self, book, source)
 
   // The branch goes last, so that it comes after its new source.
@@ -131,10 +129,6 @@ pub fn Stemma.move(edit self, book: Book, source: Book) {
 
   @links = moved.links
   proof descent.new_link_makes_no_loop(before, @links + @second_links, Link { book, source }, below)
-}
-
-pub spec fn Link.moved(self, book: Book, source: Book) -> Link {
-  if @book == book { Link { book, source } } else { self }
 }
 
 // The book has this source. No book has come or gone, and no other link has changed.

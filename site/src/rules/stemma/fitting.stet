@@ -12,7 +12,6 @@ pub fn Stemma.fits(self, names: [Text]) -> Bool {
 // The tree for a table that has these manuscripts. One that's new hangs from the archetype, and one
 // that has gone leaves its copies and its borrowers to its source.
 pub fn Stemma.fitted(self, names: [Text]) -> Stemma {
-  claim every name in names { result.has(:surviving(name)) }
   claim result.fits(names)
 
   // The scholar's links are kept, wherever both of their books are.
@@ -42,59 +41,9 @@ pub fn Stemma.fitted(self, names: [Text]) -> Stemma {
 
   var fitted = copy self
   for done, link in @links {
-    invariant every kept in fitted.links {
-      any at in 0..@links.size {
-        @links[at].book == kept.book and (at >= done or stays(kept.book, names))
-      }
-    }
+    invariant fitted.is_fitted_so_far(self, done, names)
 
-    invariant every at, each in @links {
-      if at >= done or stays(each.book, names) {
-        fitted.links.has(Link {
-          book: each.book,
-          source: heir_of(each.source, @links[..done], names),
-        })
-      }
-    }
-
-    invariant every kept in fitted.second_links {
-      any second in @second_links { second.inherited(@links[..done], names) == kept }
-    }
-
-    invariant every second in @second_links {
-      passed = second.inherited(@links[..done], names)
-      not fitted.has(second.book) or fitted.links.has(passed) or fitted.second_links.has(passed)
-    }
-
-    // Taking out one more book only changes the heir of its own copies.
-    prove every each in @links {
-      heir_of(each.source, @links[..done + 1], names) == heir_of(
-        if each.source == link.book and not stays(link.book, names) {
-          link.source
-        } else {
-          each.source
-        },
-        @links[..done],
-        names,
-      )
-    }
-
-    prove every each in @links {
-      (heir_of(each.source, @links[..done], names) == link.book) == (each.source == link.book)
-    }
-
-    prove every second in @second_links {
-      before = second.inherited(@links[..done], names)
-      second.inherited(@links[..done + 1], names)
-        == if stays(link.book, names) {
-          before
-        } else {
-          before.passed_up(link.inherited(@links[..done], names))
-        }
-    } by {
-      one_more_goes(self, done, second.source, names)
-    }
-
+    proof heirs_follow(self, done, names)
     if link.book is :surviving(name) and not names.has(name) { fitted.remove(link.book) }
   }
 

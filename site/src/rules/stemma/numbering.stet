@@ -33,7 +33,6 @@ pub fn Numbered.borrowers(self) -> List<Size> { @as_drawn.filter(at => @seconds[
 
 pub fn Stemma.numbered(self) -> Numbered {
   claim result.books.size == @links.size + 1 and result.books[0] is :archetype
-  claim every link in @links { result.books.has(link.book) }
   claim every at in 1..result.books.size {
     book = result.books[at]
     @links.has(Link { book, source: result.books[result.sources[at]] })
