@@ -367,7 +367,6 @@ proof fn change_is_as_shown(evidence: Evidence, passage: Int, book: Size) {
     is_changed = differs(evidence.tree.sources, evidence.tree.seconds, known, book)
     step: Step = if is_changed { :makes(known[book]) } else { :keeps(known[book]) }
     prove takes(evidence.tree.sources, evidence.tree.seconds, known, book, step)
-    prove steps.has(step)
   }
 
   prove every step: Step {

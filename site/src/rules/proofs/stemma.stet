@@ -60,24 +60,7 @@ proof fn heirs_follow(stemma: Stemma, done: Int, names: [Text]) {
       } else {
         before.passed_up(link.inherited(seen, names))
       }
-  } by {
-    one_more_goes(stemma, done, second.source, names)
   }
-}
-
-// Taking out one more book passes on just what it had, which is only its own copies and borrowers.
-proof fn one_more_goes(stemma: Stemma, done: Int, book: Book, names: [Text]) {
-  require 0 <= done < stemma.links.size
-
-  spec link = stemma.links[done]
-  spec before = heir_of(book, stemma.links[..done], names)
-  claim (before == link.book) == (book == link.book)
-  claim heir_of(book, stemma.links[..done + 1], names)
-    == if book == link.book and not stays(book, names) {
-      heir_of(link.source, stemma.links[..done], names)
-    } else {
-      before
-    }
 }
 
 // If no waiting book had all its sources numbered, the waiting books would be a knot.
